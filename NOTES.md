@@ -1,0 +1,22 @@
+# Notes
+
+## Open questions about the spec
+- **May a band pinch shut?** Between loops that barely overlap, the least area can belong to two
+  cones that meet along one edge, which four triangles would share. That isn't counted as a band,
+  so the cheapest one that stays open is returned.
+- **Does "any number of corners" include one or two?** Such a loop has no area to overlap with, so
+  it's refused. To end in a tip, give a small loop.
+- **Is a loop inside another a hole?** It's taken to be one, whichever way it runs, and a loop
+  inside a hole is solid again.
+- **May loops on one level touch?** A loop that crosses or touches itself or another is refused,
+  since no proper surface passes through such a point. Outlines that follow the edges of pixels can
+  touch at a corner, and have to be moved apart first.
+
+## Rules that must always hold
+1. Every point that I give is in the mesh, exactly where I put it.
+2. A band has exactly as many triangles as its two loops have corners.
+3. No loop joins more than one loop above it, or more than one below.
+4. No other band between the same two loops has less area.
+5. It doesn't matter where a loop starts, or which way round it runs.
+6. The surface has no gaps, and its triangles face out of the solid.
+7. Where one loop seems to become several, I'm told.
