@@ -1,0 +1,55 @@
+// Exact tests on points in a plane. The sweeps rely on these never contradicting each other, which
+// rounded arithmetic would for points that are nearly in line.
+import big { Integer }
+import math
+import vectors { Vec2 }
+
+pub type Point = Vec2<F64>
+pub type Turn = left | straight | right
+
+// The order in which a sweep meets points: by x, and then by y.
+pub fn is_before(a: Point, b: Point) -> Bool { a.x < b.x or (a.x == b.x and a.y < b.y) }
+
+// Which way a walk from a to b has to turn to reach c. Coordinates have to be finite.
+pub fn turn(a: Point, b: Point, c: Point) -> Turn {
+  leftward = (b.x - a.x) * (c.y - a.y)
+  rightward = (b.y - a.y) * (c.x - a.x)
+  rounding = 4.0 * F64.epsilon() * (leftward.abs() + rightward.abs()) + F64.smallest_normal()
+  if leftward - rightward > rounding { return :left }
+  if rightward - leftward > rounding { return :right }
+
+  // Sweeps meet these cases all the time, and they don't need the slow test.
+  if c == b or c == a or a.x == b.x == c.x or a.y == b.y == c.y { return :straight }
+  exact_turn(a, b, c)
+}
+
+fn exact_turn(a: Point, b: Point, c: Point) -> Turn {
+  unit = [a.x, a.y, b.x, b.y, c.x, c.y].map(last_bit).min() else panic("there are six numbers")
+  leftward = difference(b.x, a.x, unit).mul(difference(c.y, a.y, unit))
+  rightward = difference(b.y, a.y, unit).mul(difference(c.x, a.x, unit))
+  order = leftward.compare(rightward)
+  if order > 0 { :left } else if order < 0 { :right } else { :straight }
+}
+
+// Any x is a whole multiple of 2^last_bit(x).
+fn last_bit(x: F64) -> Int { x.frexp().1 - 53 }
+
+// Returns x - y, as a multiple of 2^unit.
+fn difference(x: F64, y: F64, unit: Int) -> Integer { multiple(x, unit).sub(multiple(y, unit)) }
+
+fn multiple(x: F64, unit: Int) -> Integer {
+  digits = x.ldexp(-last_bit(x)).to_int() else panic("a coordinate is finite")
+  Integer.from_int(digits).shl(last_bit(x) - unit)
+}
+
+// The area inside a loop, rounded just once. It's negative if the loop runs clockwise.
+pub fn signed_area(points: [Point]) -> F64 {
+  var sum = math.ExactSum.new()
+  for i, point in points {
+    next = points[(i + 1) % points.size]
+    sum.add_product(point.x, next.y)
+    sum.add_product(-point.y, next.x)
+  }
+
+  sum.value() / 2.0
+}

@@ -1,0 +1,39 @@
+// A ring is a loop in a standard form: it runs counterclockwise from its leftmost corner, and has
+// no point twice in a row. Every later step works on rings, so none of them can depend on where a
+// loop started or which way it ran, even to break a tie.
+import ./plane { Point }
+
+// `vertex` is the corner's index in the mesh.
+pub data Corner { at: Point, vertex: Size }
+
+pub type Ring { pub readonly corners: List<Corner>, pub readonly area: F64 }
+  claim @corners.size >= 3
+
+// Returns none if there are fewer than three corners. The points are numbered from first_vertex.
+pub fn Ring.of(points: [Point], first_vertex: Size) -> Ring? {
+  var corners = List<Corner>()
+  for i, at in points {
+    if is_corner(points, i) { corners.push(Corner { at, vertex: first_vertex + i }) }
+  }
+
+  if corners.size < 3 { return none }
+  area = plane.signed_area(points)
+  if area < 0.0 { corners.reverse() }
+  start = leftmost(corners)
+  Ring { corners: corners[start..] + corners[..start], area: area.abs() }
+}
+
+// Of several equal points in a row, the last is the corner.
+fn is_corner(points: [Point], i: Size) -> Bool { points[i] != points[(i + 1) % points.size] }
+
+fn leftmost(corners: [Corner]) -> Size {
+  var best = 0
+  for i, corner in corners {
+    if plane.is_before(corner.at, corners[best].at) { best = i }
+  }
+
+  best
+}
+
+// Counts round the ring as many times as it takes.
+pub fn Ring.corner(self, i: Size) -> Corner { @corners[i % @corners.size] }

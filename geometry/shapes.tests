@@ -1,0 +1,41 @@
+// Loops for the other tests to use.
+import math { tau }
+import random
+import vectors { vec2 }
+import ./plane { Point }
+import ./ring { Ring }
+
+pub fn polygon(points: [(Int, Int)]) -> List<Point> { points.map(((x, y)) => vec2(F64(x), F64(y))) }
+
+pub fn rectangle(left: Int, bottom: Int, right: Int, top: Int) -> List<Point> {
+  polygon([(left, bottom), (right, bottom), (right, top), (left, top)])
+}
+
+// A square round the origin.
+pub fn square(radius: Int) -> List<Point> { rectangle(-radius, -radius, radius, radius) }
+
+// A jagged loop that never crosses itself. Its corners are from 0.3 to 1 away from its center.
+pub fn star(edit rng: random.Rng, corner_count: Size, center: Point) -> List<Point> {
+  List.filled_by(corner_count, i => {
+    angle = tau * (F64(i) + 0.4 * rng.float()) / F64(corner_count)
+    center + vec2(angle.cos(), angle.sin()) * (0.3 + 0.7 * rng.float())
+  })
+}
+
+// The same loop from another corner, and half of the time the other way round.
+pub fn restarted(edit rng: random.Rng, points: [Point]) -> List<Point> {
+  start = rng.below(points.size)
+  turned = points[start..] + points[..start]
+  if rng.chance(0.5) { turned.reversed() } else { turned }
+}
+
+// Numbers the loops' points from 0, in order.
+pub fn rings_of(loops: [List<Point>]) -> List<Ring> {
+  var rings = List<Ring>(), first_vertex = 0
+  for points in loops {
+    rings.push(Ring.of(points, first_vertex) else panic("a test's loop has three corners"))
+    first_vertex += points.size
+  }
+
+  rings
+}
