@@ -1,0 +1,154 @@
+// Finds the band of least area between two rings, by the method of Fuchs, Kedem and Uselton (1977).
+//
+// Each side of either ring makes one triangle with a corner of the other, its apex. Call the ring
+// with more corners "long" and the other "short". A band is fixed by its path: the apex of each
+// long side in turn, and then of the first again, one lap later. For a given first apex, dynamic
+// programming finds the cheapest path. Cheapest paths never need to cross, so each new one is
+// looked for between two that are known, and all the starts take long * short * log(short) steps.
+import ./plane { Point }
+import ./ring { Ring }
+import ./triangle { Triangle }
+
+pub data Stitching { triangles: List<Triangle>, area: F64 }
+
+// `upright` is the square of the side's length times the gap between the levels.
+data Side { from: Point, along: Point, upright: F64 }
+
+// `short` goes round twice and one side further, so that a path can start anywhere without
+// wrapping.
+data Sides { long: List<Side>, short: List<Side>, lap: Size }
+
+data Path { apexes: List<Int>, twice_area: F64 }
+
+// Each cell of the search has a mark, from which its path is traced back. One bit says that this is
+// the best apex for the side before, leaving aside the start, and one that the start is better yet.
+const enters_here: u8 = 1
+const fans_from_start: u8 = 2
+
+// The triangles face away from the rings' insides.
+pub fn stitch(lower: Ring, upper: Ring, gap: F64) -> Stitching {
+  if lower.corners.size >= upper.corners.size { return stitch_long_below(lower, upper, gap) }
+
+  // A band that's mirrored top to bottom has the same area, and faces the other way.
+  var mirrored = stitch_long_below(upper, lower, gap)
+  triangle.flip_all(edit mirrored.triangles)
+  mirrored
+}
+
+fn stitch_long_below(long: Ring, short: Ring, gap: F64) -> Stitching {
+  lap = short.corners.size
+  path = cheapest_path(Sides {
+    long: sides_of(long, long.corners.size, gap),
+    short: sides_of(short, 2 * lap + 1, gap),
+    lap,
+  })
+
+  Stitching { triangles: triangles_along(path.apexes, long, short), area: path.twice_area / 2.0 }
+}
+
+fn sides_of(ring: Ring, count: Size, gap: F64) -> List<Side> {
+  List.filled_by(count, i => {
+    from = ring.corner(i).at
+    along = ring.corner(i + 1).at - from
+    Side { from, along, upright: (along * gap).length_squared() }
+  })
+}
+
+fn Side.twice_area(self, apex: Point) -> F64 {
+  flat = @along.cross(apex - @from)
+  (@upright + flat * flat).sqrt()
+}
+
+fn cheapest_path(sides: Sides) -> Path {
+  count = sides.long.size + 1
+  first = cheapest_from(sides, 0, List.filled(count, 0), List.filled(count, sides.lap))
+  var best = copy first
+  improve(edit best, sides, first.apexes, first.apexes.map(apex => apex + sides.lap))
+  best
+}
+
+// Tries every start that's strictly between those of the paths low and high.
+fn improve(edit best: Path, sides: Sides, low: [Int], high: [Int]) {
+  if high[0] - low[0] < 2 { return }
+  middle = cheapest_from(sides, (low[0] + high[0]) / 2, low, high)
+  if middle.twice_area < best.twice_area { best = middle }
+  improve(edit best, sides, low, middle.apexes)
+  improve(edit best, sides, middle.apexes, high)
+}
+
+// The cheapest path from this start that stays between the paths low and high.
+fn cheapest_from(sides: Sides, start: Size, low: [Int], high: [Int]) -> Path {
+  short = sides.short[start..start + sides.lap + 1]
+  rows = List.filled_by(sides.long.size, i => Row {
+    first: max(low[i] - start, 0),
+    last: min(high[i + 1] - start, sides.lap),
+  })
+
+  var marks = List.filled(rows.sum(row => row.size()), u8(0)), done = 0
+  var costs = List.filled(short.size, F64.infinity())
+  costs[0] = 0.0
+  for i, row in rows {
+    side = sides.long[(i + 1) % sides.long.size]
+    advance(edit costs, edit marks[done..done + row.size()], row, short, side)
+    done += row.size()
+  }
+
+  Path { apexes: trace_back(rows, marks, start, sides.lap), twice_area: costs[sides.lap] }
+}
+
+// The apexes, counted from the start, that a path may pass between one long side and the next.
+data Row { first: Size, last: Size }
+
+fn Row.size(self) -> Int { @last - @first + 1 }
+
+// costs holds twice the area of the cheapest path so far, for each apex that the last long side
+// could have. This moves it on to the next long side.
+//
+// A path mustn't go the whole lap between two long sides, since the band would then pinch shut into
+// two cones. So the fan from the start is costed apart from the rest, and can't reach the end.
+fn advance(edit costs: [F64], edit marks: [u8], row: Row, short: [Side], side: Side) {
+  var fan = if row.first == 0 { costs[0] } else { F64.infinity() }, rest = F64.infinity()
+  for i, edit mark in marks {
+    apex = row.first + i
+    enters = apex > 0 and costs[apex] <= rest
+    if enters { rest = costs[apex] }
+    fans = apex < short.size - 1 and fan <= rest
+    mark = u8(enters) * enters_here + u8(fans) * fans_from_start
+    costs[apex] = (if fans { fan } else { rest }) + side.twice_area(short[apex].from)
+
+    step = short[apex].twice_area(side.from)
+    fan += step
+    rest += step
+  }
+}
+
+fn trace_back(rows: [Row], marks: [u8], start: Size, lap: Size) -> List<Int> {
+  var apexes = List.filled(rows.size + 1, start), apex = lap, end = marks.size
+  for i, row in reverse rows {
+    apexes[i + 1] = start + apex
+    apex = apex_before(apex, row, marks[end - row.size()..end])
+    end -= row.size()
+  }
+
+  apexes
+}
+
+fn apex_before(apex: Size, row: Row, marks: [u8]) -> Size {
+  if (marks[apex - row.first] & fans_from_start) != 0 { return 0 }
+  var before = apex
+  while (marks[before - row.first] & enters_here) == 0 { before -= 1 }
+  before
+}
+
+fn triangles_along(apexes: [Int], long: Ring, short: Ring) -> List<Triangle> {
+  var triangles = List<Triangle>()
+  for i in 0..long.corners.size {
+    next = long.corner(i + 1).vertex
+    triangles.push([long.corner(i).vertex, next, short.corner(apexes[i]).vertex])
+    for j in apexes[i]..apexes[i + 1] {
+      triangles.push([short.corner(j + 1).vertex, short.corner(j).vertex, next])
+    }
+  }
+
+  triangles
+}

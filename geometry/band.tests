@@ -1,0 +1,113 @@
+import random
+import vectors { Vec3, vec2 }
+import ./shapes { rectangle, rings_of, square, star }
+
+type Place = Vec3<F64>
+
+fn area_of(a: Place, b: Place, c: Place) -> F64 { (b - a).cross(c - a).length() / 2.0 }
+fn raised(points: [Point], height: F64) -> List<Place> { points.map(at => Vec3.of(at, height)) }
+
+// Tries every order of the triangles, from every first span. Two cones don't count as a band.
+fn least_area_of_all(lower: [Place], upper: [Place]) -> F64 {
+  count = lower.size + upper.size
+  var least = F64.infinity()
+  for order in 0..1 << count {
+    is_lower = List.filled_by(count, k => ((order >> k) & 1) == 1)
+    changes = List.filled_by(count, k => Int(is_lower[k] != is_lower[(k + 1) % count])).sum()
+    if is_lower.count(it_is => it_is) != lower.size or changes == 2 { continue }
+    for start in 0..upper.size {
+      var i = 0, j = start, area = 0.0
+      for moves_lower in is_lower {
+        (a, b) = (lower[i % lower.size], upper[j % upper.size])
+        if moves_lower { i += 1 } else { j += 1 }
+        area += area_of(
+          a,
+          b,
+          if moves_lower { lower[i % lower.size] } else { upper[j % upper.size] },
+        )
+      }
+
+      least = min(least, area)
+    }
+  }
+
+  least
+}
+
+// The plain search: a whole table for each start. It allows two cones.
+fn least_area_by_tables(lower: [Place], upper: [Place]) -> F64 {
+  var least = F64.infinity()
+  for start in 0..upper.size {
+    var areas = List.filled(upper.size + 1, F64.infinity())
+    areas[0] = 0.0
+    for i in 0..=lower.size {
+      for j in 0..=upper.size {
+        (a, b) = (lower[i % lower.size], upper[(start + j) % upper.size])
+        if i > 0 { areas[j] += area_of(a, b, lower[i - 1]) }
+        if j > 0 {
+          areas[j] =
+            min(areas[j], areas[j - 1] + area_of(a, b, upper[(start + j - 1) % upper.size]))
+        }
+      }
+    }
+
+    least = min(least, areas[upper.size])
+  }
+
+  least
+}
+
+// Stitches two counterclockwise loops, checks that the result is a tube, and returns its area.
+fn checked_area(lower: List<Point>, upper: List<Point>, gap: F64) -> F64 {
+  rings = rings_of([lower, upper])
+  band = stitch(rings[0], rings[1], gap)
+  expect band.triangles.size == lower.size + upper.size
+
+  places = raised(lower, 0.0) + raised(upper, gap)
+  var edges = Set<(Int, Int)>(), area = 0.0
+  for [a, b, c] in band.triangles {
+    edges.extend([(a, b), (b, c), (c, a)])
+    area += area_of(places[a], places[b], places[c])
+  }
+
+  expect edges.size == 3 * band.triangles.size
+  rim = List.filled_by(lower.size, i => (i, (i + 1) % lower.size))
+    + List.filled_by(upper.size, i => (lower.size + (i + 1) % upper.size, lower.size + i))
+
+  expect edges.filter(((a, b)) => not edges.has((b, a))) == Set.of(rim)
+  expect band.area.is_near(area, 1e-11)
+  area
+}
+
+test "equal squares are joined by upright walls" {
+  expect checked_area(square(1), square(1), 3.0) == 24.0
+}
+
+test "a band that's nearly flat covers just the ground between its loops" {
+  expect checked_area(square(3), rectangle(0, 0, 2, 1), 1e-9).is_near(34.0, 1e-7)
+}
+
+test "a band stays open where two cones would have less area" {
+  (lower, upper) = (square(1), rectangle(9, 9, 11, 11))
+  area = checked_area(lower, upper, 1.0)
+  expect area > least_area_by_tables(raised(lower, 0.0), raised(upper, 1.0)) + 1.0
+  expect area.is_near(least_area_of_all(raised(lower, 0.0), raised(upper, 1.0)), 1e-11)
+}
+
+test "no other band has less area" (seed: u32) {
+  var rng = random.new(seed)
+  lower = star(edit rng, rng.between(3, 5), vec2(0.0, 0.0))
+  upper = star(edit rng, rng.between(3, 5), vec2(each(0.0, 1.0, 3.0), 0.0))
+  gap = 0.01 + rng.float()
+  least = least_area_of_all(raised(lower, 0.0), raised(upper, gap))
+  expect checked_area(lower, upper, gap).is_near(least, 1e-11)
+}
+
+test "halving the starts finds as small a band as trying them all" (seed: u32) {
+  var rng = random.new(seed)
+  lower = star(edit rng, rng.between(8, 40), vec2(0.0, 0.0))
+  upper = star(edit rng, rng.between(8, 40), vec2(0.0, 0.0))
+  gap = 0.01 + rng.float()
+  least = least_area_by_tables(raised(lower, 0.0), raised(upper, gap))
+  expect checked_area(lower, upper, gap).is_near(least, 1e-11)
+}
