@@ -1,0 +1,88 @@
+// Slow, plain geometry in whole numbers. Loops on a small grid are full of the cases that trouble a
+// sweep: upright edges, corners in line, and corners that share an x.
+import random
+
+pub type Cell = (Int, Int)
+
+fn cross(a: Cell, b: Cell, c: Cell) -> Int { (b.0 - a.0) * (c.1 - a.1) - (b.1 - a.1) * (c.0 - a.0) }
+
+fn is_on(point: Cell, a: Cell, b: Cell) -> Bool {
+  cross(a, b, point) == 0 and min(a, b) <= point <= max(a, b)
+}
+
+fn edges_meet(a: Cell, b: Cell, c: Cell, d: Cell) -> Bool {
+  crosses = cross(a, b, c) * cross(a, b, d) < 0 and cross(c, d, a) * cross(c, d, b) < 0
+  crosses or is_on(a, c, d) or is_on(b, c, d) or is_on(c, a, b) or is_on(d, a, b)
+}
+
+fn edges_of(cells: [Cell]) -> List<(Cell, Cell)> {
+  List.filled_by(cells.size, i => (cells[i], cells[(i + 1) % cells.size]))
+}
+
+pub fn loops_meet(one: [Cell], other: [Cell]) -> Bool {
+  edges_of(one).any(((a, b)) => edges_of(other).any(((c, d)) => edges_meet(a, b, c, d)))
+}
+
+pub fn meets_itself(cells: [Cell]) -> Bool {
+  edges = edges_of(cells)
+  for i, (a, b) in edges {
+    after = edges[(i + 1) % edges.size].1
+    if is_on(after, a, b) or is_on(a, b, after) { return true }
+    for j in 2..edges.size - 1 {
+      (c, d) = edges[(i + j) % edges.size]
+      if edges_meet(a, b, c, d) { return true }
+    }
+  }
+
+  false
+}
+
+pub fn encloses(cells: [Cell], point: Cell) -> Bool {
+  crossings = edges_of(cells).count(((a, b)) => {
+    (a.1 > point.1) != (b.1 > point.1) and (cross(a, b, point) > 0) == (b.1 > a.1)
+  })
+
+  crossings % 2 == 1
+}
+
+// A loop on a grid from 0 to size, which may well cross itself. No two corners in a row are equal.
+pub fn scribble(edit rng: random.Rng, size: Int) -> List<Cell> {
+  loop {
+    cells = List.filled_by(rng.between(3, 5), _ => (rng.between(0, size), rng.between(0, size)))
+    if edges_of(cells).all(((a, b)) => a != b) { return cells }
+  }
+}
+
+// Loops that neither cross nor touch, on a grid from 0 to 24. They start as a nest of squares and
+// some triangles, and then grow and move corners at random.
+pub fn tangle(edit rng: random.Rng) -> List<List<Cell>> {
+  var loops = List<List<Cell>>()
+  for low in [0, 3, 6, 9] {
+    high = 24 - low
+    if rng.chance(0.6) {
+      loops.push([(low, low), (high, low), (high, high), (low, high)])
+    }
+  }
+
+  for _ in 0..rng.between(1, 12) {
+    (x, y) = (rng.below(23), rng.below(23))
+    triangle = [(x, y), (x + 1, y), (x, y + 1)]
+    if not loops.any(other => loops_meet(other, triangle)) { loops.push(copy triangle[..]) }
+  }
+
+  for _ in 0..150 {
+    index = rng.below(loops.size)
+    var changed = loops.swap_remove(index)
+    before = copy changed
+    i = rng.below(changed.size)
+    cell = (
+      (changed[i].0 + rng.between(-4, 4)).clamp(0, 24),
+      (changed[i].1 + rng.between(-4, 4)).clamp(0, 24),
+    )
+    if rng.chance(0.5) { changed.insert(i, cell) } else { changed[i] = cell }
+    is_clear = not meets_itself(changed) and not loops.any(other => loops_meet(other, changed))
+    loops.push(if is_clear { changed } else { before })
+  }
+
+  loops
+}

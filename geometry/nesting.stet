@@ -1,0 +1,77 @@
+// Finds which rings of a level lie inside which, and checks in the same sweep that none cross or
+// touch. As in Shamos and Hoey's method, only edges that are neighbors on the line are compared.
+import ./plane { Point }
+import ./ring { Ring }
+import ./sweep { Stop }
+
+// `parent` is the innermost ring round this one, and `depth` is how many there are in all.
+pub data Nesting { parent: Size?, depth: Size }
+
+pub fn Nesting.is_hole(self) -> Bool { @depth % 2 == 1 }
+
+// Two rings that cross or touch. They're the same if a ring meets itself.
+pub data Collision { first: Size, second: Size }
+
+fn collision(a: Size, b: Size) -> Collision { Collision { first: min(a, b), second: max(a, b) } }
+
+data Edge { left: Point, right: Point, ring: Size, has_inside_above: Bool }
+
+pub fn nest(rings: [Ring]) -> List<Nesting> fails Collision {
+  var nestings = List.filled(rings.size, Nesting { parent: none, depth: 0 })
+  var edges = List<Edge>()  // Those that the line crosses, from the bottom up.
+  stops = sweep.stops(rings, List.filled_by(rings.size, i => i))
+  for i, stop in stops {
+    at = stop.corner.at
+    if stops.get(i + 1) is some(next) and next.corner.at == at {
+      fail collision(stop.ring, next.ring)
+    }
+
+    slot = edges.partition_point(edge => plane.turn(edge.left, edge.right, at) == :left)
+    if slot > 0 and at == rings[stop.ring].corners[0].at {
+      nestings[stop.ring] = nesting_above(edges[slot - 1], nestings)
+    }
+
+    pass(edit edges, slot, stop)
+  }
+
+  nestings
+}
+
+// The nesting of a ring that begins just above this edge.
+fn nesting_above(edge: Edge, nestings: [Nesting]) -> Nesting {
+  if not edge.has_inside_above { return nestings[edge.ring] }
+  Nesting { parent: edge.ring, depth: nestings[edge.ring].depth + 1 }
+}
+
+// Replaces the edges that end at a stop with those that start there. `slot` edges lie below it.
+fn pass(edit edges: List<Edge>, slot: Size, stop: Stop) fails Collision {
+  at = stop.corner.at
+  var end = slot
+  while edges.get(end) is some(edge) and plane.turn(edge.left, edge.right, at) == :straight {
+    if edge.right != at { fail collision(edge.ring, stop.ring) }
+    end += 1
+  }
+
+  match stop.ahead() {
+    :nothing => edges.remove_range(slot, end)
+    :one(right) => edges[slot] = edge_from(stop, right)
+    :two(lower, upper) => {
+      edges.insert(slot, edge_from(stop, lower))
+      edges.insert(slot + 1, edge_from(stop, upper))
+    }
+  }
+
+  for above in max(slot, 1)..min(slot + 3, edges.size) {
+    (a, b) = (edges[above - 1], edges[above])
+    if a.separates_ends_of(b) and b.separates_ends_of(a) { fail collision(a.ring, b.ring) }
+  }
+}
+
+fn edge_from(stop: Stop, right: Point) -> Edge {
+  Edge { left: stop.corner.at, right, ring: stop.ring, has_inside_above: right == stop.next }
+}
+
+fn Edge.separates_ends_of(self, other: Edge) -> Bool {
+  sides = (plane.turn(@left, @right, other.left), plane.turn(@left, @right, other.right))
+  sides is (:left, :right) | (:right, :left)
+}
