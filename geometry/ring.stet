@@ -2,11 +2,18 @@
 // no point twice in a row. Every later step works on rings, so none of them can depend on where a
 // loop started or which way it ran, even to break a tie.
 import ./plane { Point }
+import ./span { Span }
 
 // `vertex` is the corner's index in the mesh.
 pub data Corner { at: Point, vertex: Size }
 
-pub type Ring { pub readonly corners: List<Corner>, pub readonly area: F64 }
+// `across` is the range of the corners' x, and `up` that of their y.
+pub type Ring {
+  pub readonly corners: List<Corner>,
+  pub readonly area: F64,
+  pub readonly across: Span,
+  pub readonly up: Span,
+}
   claim @corners.size >= 3
 
 // Returns none if there are fewer than three corners. The points are numbered from first_vertex.
@@ -20,7 +27,21 @@ pub fn Ring.of(points: [Point], first_vertex: Size) -> Ring? {
   area = plane.signed_area(points)
   if area < 0.0 { corners.reverse() }
   start = leftmost(corners)
-  Ring { corners: corners[start..] + corners[..start], area: area.abs() }
+  Ring {
+    corners: corners[start..] + corners[..start],
+    area: area.abs(),
+    across: extent(corners, at => at.x),
+    up: extent(corners, at => at.y),
+  }
+}
+
+fn extent(corners: [Corner], axis: fn(Point) -> F64) -> Span {
+  var range = Span { low: F64.infinity(), high: -F64.infinity() }
+  for corner in corners {
+    range = range.hull(Span.between(axis(corner.at), axis(corner.at)))
+  }
+
+  range
 }
 
 // Of several equal points in a row, the last is the corner.
