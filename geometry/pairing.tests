@@ -1,0 +1,64 @@
+import random
+import ./grid
+import ./plane { Point }
+import ./shapes { polygon, rectangle, rings_of, square }
+
+fn section_of(loops: [List<Point>]) -> Section {
+  rings = rings_of(loops)
+  Section { nestings: nesting.nest(rings) catch _ { panic("a test's loops are apart") }, rings }
+}
+
+fn paired(lower: [List<Point>], upper: [List<Point>]) -> Pairing {
+  pair(section_of(lower), section_of(upper))
+}
+
+fn strip(left: Int, right: Int) -> List<Point> { rectangle(left, 0, right, 1) }
+
+test "loops join those that they overlap, and not those that they only touch" {
+  pairing =
+    paired([strip(0, 2), strip(4, 6), strip(8, 10)], [strip(5, 7), strip(10, 12), strip(1, 3)])
+  expect pairing.above == [2, 0, none]
+  expect pairing.below == [1, none, 0]
+}
+
+test "a loop joins the likeliest of several, and the first of equals" {
+  expect paired([strip(0, 9)], [strip(0, 2), strip(3, 9)]).above == [1]
+  expect paired([strip(0, 9)], [strip(5, 9), strip(0, 4)]).above == [0]
+  expect paired([strip(5, 9), strip(0, 4)], [strip(0, 9)]).below == [0]
+}
+
+test "a loop whose likeliest partner is taken joins the next" {
+  expect paired([strip(0, 6), strip(7, 12)], [strip(0, 10), strip(11, 20)]).above == [0, 1]
+}
+
+test "a thin pipe that narrows quickly joins wall to wall and hole to hole" {
+  expect paired([square(10), square(9)], [square(7), square(8)]).above == [1, 0]
+}
+
+test "a post goes on when the pipe round it ends" {
+  pairing = paired([square(10), square(9), square(2)], [square(3)])
+  expect pairing.above == [none, none, 0]
+  expect pairing.links.size == 1
+}
+
+test "a pipe isn't linked to the posts in it" {
+  loops = [square(10), square(9), strip(-3, -1), strip(1, 3)]
+  pairing = paired(loops, loops)
+  expect pairing.above == [0, 1, 2, 3]
+  expect pairing.links.size == 4
+}
+
+test "a hole ends with the loop round it" {
+  hole = rectangle(1, 1, 2, 2)
+  pairing =
+    paired([rectangle(0, 0, 9, 3), hole], [rectangle(0, 0, 3, 3), hole, rectangle(4, 0, 9, 3)])
+  expect pairing.above == [2, none]
+}
+
+test "a tangle joins each loop of a copy of itself" (seed: u32) {
+  var rng = random.new(seed)
+  loops = grid.tangle(edit rng).map(cells => polygon(cells))
+  pairing = paired(loops, loops.reversed())
+  for i, partner in pairing.above { expect partner == loops.size - 1 - i }
+  expect pairing.links.size == loops.size
+}
