@@ -5,6 +5,7 @@ pub module
 
 import vectors { Vec2, Vec3 }
 import ./geometry/band
+import ./geometry/cap
 import ./geometry/nesting
 import ./geometry/pairing { Pairing, Section }
 import ./geometry/ring { Ring }
@@ -35,9 +36,21 @@ pub type Triangle = triangle.Triangle
 // The wall between two loops on neighboring levels.
 pub data Band { lower: LoopId, upper: LoopId, triangles: List<Triangle>, area: F64 }
 
+// One of the two sides of a level.
+pub type Side = below | above
+
+// A flat lid on a loop that joins nothing on this side. `openings` are the loops directly inside
+// the rim that end there too, and which the lid goes round.
+pub data Cap { rim: LoopId, openings: List<LoopId>, side: Side, triangles: List<Triangle> }
+
 // `vertices` has every given point in the order that it was given, with its level's height as z.
 // The other lists run from the bottom of the stack to the top.
-pub data Mesh { vertices: List<Vec3<F64>>, bands: List<Band> }
+pub data Mesh { vertices: List<Vec3<F64>>, bands: List<Band>, caps: List<Cap> }
+
+// The whole surface: the bands' triangles, and then the caps'.
+pub fn Mesh.triangles(self) -> List<Triangle> {
+  @bands.flat_map(band => band.triangles) + @caps.flat_map(cap => cap.triangles)
+}
 
 // A level is named by its position in the list that was given.
 pub type Problem =
@@ -67,13 +80,17 @@ Problem is Shown {
 // Builds the surface. The levels may come in any order.
 pub fn skin(levels: [Level]) -> Mesh fails Problem {
   layers = stack(levels)
-  var mesh = Mesh { vertices: vertices_of(levels), bands: [] }
+  var mesh = Mesh { vertices: vertices_of(levels), bands: [], caps: [] }
+  if layers.first() is some(bottom) { mesh.caps.append(caps_of(bottom, :below, _ => true)) }
   for i in 1..layers.size {
     (lower, upper) = (layers[i - 1], layers[i])
     pairs = pairing.pair(lower.section, upper.section)
     mesh.bands.append(bands_between(lower, upper, pairs))
+    mesh.caps.append(caps_of(lower, :above, index => pairs.above[index] is none))
+    mesh.caps.append(caps_of(upper, :below, index => pairs.below[index] is none))
   }
 
+  if layers.last() is some(top) { mesh.caps.append(caps_of(top, :above, _ => true)) }
   mesh
 }
 
@@ -155,4 +172,29 @@ fn band_between(lower: Layer, lower_index: Size, upper: Layer, upper_index: Size
     area: wall.area,
     triangles: take wall.triangles,
   }
+}
+
+// Each loop that ends is the rim of a cap, unless it's directly inside such a rim.
+fn caps_of(layer: Layer, side: Side, ends: fn(Size) -> Bool) -> List<Cap> {
+  nestings = layer.section.nestings
+  var openings = Map<Size, List<Size>>()  // By rim.
+  for index in List.filled_by(nestings.size, i => i).sorted_by(i => nestings[i].depth) {
+    if not ends(index) { continue }
+    if nestings[index].parent is some(parent) and edit openings.get(parent) is some(inner) {
+      inner.push(index)
+    } else {
+      openings[index] = []
+    }
+  }
+
+  openings.map((rim, inner) => cap_of(layer, side, rim, inner))
+}
+
+fn cap_of(layer: Layer, side: Side, rim: Size, openings: [Size]) -> Cap {
+  var triangles = cap.fill(layer.section.rings, [rim] + openings)
+
+  // Where a hole ends there's solid beyond it, so its cap faces back into the hole.
+  faces_up = (side == :above) != layer.section.nestings[rim].is_hole()
+  if not faces_up { triangle.flip_all(edit triangles) }
+  Cap { rim: layer.id(rim), openings: openings.map(index => layer.id(index)), side, triangles }
 }

@@ -1,0 +1,138 @@
+// The rules that the whole surface keeps, checked through the package's public names alone.
+import random
+import vectors { Vec3 }
+import ../geometry/grid
+import ../geometry/shapes { polygon, rectangle, restarted, square }
+import ../skinning { Level, Loop, LoopId, Mesh, Side, Triangle, skin }
+
+fn stacked(loops: [List<Loop>]) -> List<Level> {
+  List.filled_by(loops.size, i => Level { height: F64(i), loops: loops[i] })
+}
+
+// This is only the solid's volume if the surface is closed and faces out.
+fn volume(mesh: Mesh) -> F64 {
+  at = mesh.vertices
+  mesh.triangles().sum(([a, b, c]) => at[a].dot(at[b].cross(at[c]))) / 6.0
+}
+
+// Every edge is used once in each direction. A loop that joins nothing is a sheet with a cap on
+// each face, so the edges across it are used twice.
+fn check_closed(mesh: Mesh) {
+  var counts = Map<(Int, Int), Int>(), is_joined = Set<Int>()
+  for [a, b, c] in mesh.triangles() {
+    for edge in [(a, b), (b, c), (c, a)] { counts.increment(edge) }
+  }
+
+  for band in mesh.bands {
+    is_joined.extend(band.triangles.flat_map(triangle => triangle))
+  }
+
+  for (a, b), count in counts {
+    expect counts.get((b, a)) == count
+    expect count == 1 or (count == 2 and not is_joined.has(a) and not is_joined.has(b))
+  }
+}
+
+fn closed_volume(loops: [List<Loop>]) -> F64 {
+  mesh = skin(stacked(loops))
+  check_closed(mesh)
+  volume(mesh)
+}
+
+test "solids have the volumes that they should" {
+  (wall, hole, post) = (square(3), square(2), square(1))
+  expect closed_volume([[wall], [wall]]) == 36.0
+  expect closed_volume([[wall], [post], [wall]]).is_near(104.0 / 3.0, 1e-12)
+  expect closed_volume([[hole, wall], [wall, hole]]) == 20.0                  // A pipe.
+  expect closed_volume([[wall], [wall, hole], [wall, hole]]) == 56.0          // A cup.
+  expect closed_volume([[wall], [wall, hole], [wall, hole], [wall]]) == 92.0  // A closed box.
+  expect closed_volume([[wall], [wall, hole, post], [wall, hole, post], [post]]) == 64.0
+}
+
+test "a pipe's ends are open, and a cup's floor is a cap on its hole" {
+  mesh = skin(stacked([[square(3)], [square(3), square(2)], [square(2), square(3)]]))
+  expect mesh.caps.map(cap => (cap.rim, cap.openings, cap.side)) == [
+    (LoopId { level: 0, index: 0 }, [], :below),
+    (LoopId { level: 1, index: 1 }, [], :below),
+    (LoopId { level: 2, index: 1 }, [LoopId { level: 2, index: 0 }], :above),
+  ]
+}
+
+test "a loop that joins nothing is capped on both sides" {
+  mesh = skin(stacked([[square(1)], [rectangle(5, 5, 6, 6)]]))
+  expect mesh.bands.is_empty()
+  expect mesh.caps.map(cap => cap.side) == [:below, :above, :below, :above]
+  expect skin(stacked([[square(1)]])).triangles().size == 4
+}
+
+test "no levels give an empty mesh" {
+  mesh = skin([])
+  expect mesh.vertices.is_empty() and mesh.triangles().is_empty()
+}
+
+fn tangled_levels(edit rng: random.Rng) -> List<Level> {
+  var levels = stacked(List.filled_by(3, _ => grid.tangle(edit rng).map(cells => polygon(cells))))
+  rng.shuffle(edit levels)
+  levels
+}
+
+fn points_of(levels: [Level], id: LoopId) -> List<Vec3<F64>> {
+  levels[id.level].loops[id.index].map(point => Vec3.of(point, levels[id.level].height))
+}
+
+fn places(mesh: Mesh, triangles: [Triangle]) -> List<Vec3<F64>> {
+  triangles.flat_map(triangle => triangle.map(vertex => mesh.vertices[vertex]))
+}
+
+test "any stack is closed, and each loop has one band or cap on each side" (seed: u32) {
+  var rng = random.new(seed)
+  levels = tangled_levels(edit rng)
+  mesh = skin(levels)
+  check_closed(mesh)
+
+  var uses_of = Map<(LoopId, Side), Int>()
+  for band in mesh.bands {
+    expect levels[band.upper.level].height == levels[band.lower.level].height + 1.0
+    corners = points_of(levels, band.lower) + points_of(levels, band.upper)
+    used = places(mesh, band.triangles)
+    expect band.triangles.size == corners.size
+    expect corners.all(corner => used.has(corner)) and used.all(corner => corners.has(corner))
+    uses_of.increment((band.lower, :above))
+    uses_of.increment((band.upper, :below))
+  }
+
+  for cap in mesh.caps {
+    for id in [cap.rim] + cap.openings { uses_of.increment((id, cap.side)) }
+  }
+
+  expect uses_of.size == 2 * levels.sum(level => level.loops.size)
+  expect uses_of.all((_, count) => count == 1)
+}
+
+test "reversing or restarting loops moves no triangle, and changes no area" (seed: u32) {
+  var rng = random.new(seed)
+  levels = tangled_levels(edit rng)
+  var changed = copy levels
+  for edit level in changed {
+    level.loops = level.loops.map(points => restarted(edit rng, points))
+  }
+
+  (before, after) = (skin(levels), skin(changed))
+  expect places(before, before.triangles()) == places(after, after.triangles())
+  expect before.bands.map(band => band.area) == after.bands.map(band => band.area)
+}
+
+test "a tangle that's repeated makes a prism" (seed: u32) {
+  var rng = random.new(seed)
+  tangle = grid.tangle(edit rng)
+  loops = tangle.map(cells => polygon(cells))
+  var area = 0.0
+  for i, points in loops {
+    around = tangle.count(other => other != tangle[i] and grid.encloses(other, tangle[i][0]))
+    var twice = 0.0
+    for k, point in points { twice += point.cross(points[(k + 1) % points.size]) }
+    area += twice.abs() / if around % 2 == 0 { 2.0 } else { -2.0 }
+  }
+
+  expect closed_volume([loops, loops]).is_near(area, 1e-9)
+}
