@@ -7,7 +7,7 @@ import vectors { Vec2, Vec3 }
 import ./geometry/band
 import ./geometry/cap
 import ./geometry/nesting
-import ./geometry/pairing { Pairing, Section }
+import ./geometry/pairing { Link, Pairing, Section }
 import ./geometry/ring { Ring }
 import ./geometry/triangle
 
@@ -43,9 +43,18 @@ pub type Side = below | above
 // the rim that end there too, and which the lid goes round.
 pub data Cap { rim: LoopId, openings: List<LoopId>, side: Side, triangles: List<Triangle> }
 
+// A loop that overlaps several on the level to this side of it. It's joined to one of them at most.
+// The limbs are in the order that they were given.
+pub data Branch { trunk: LoopId, limbs: List<LoopId>, side: Side }
+
 // `vertices` has every given point in the order that it was given, with its level's height as z.
 // The other lists run from the bottom of the stack to the top.
-pub data Mesh { vertices: List<Vec3<F64>>, bands: List<Band>, caps: List<Cap> }
+pub data Mesh {
+  vertices: List<Vec3<F64>>,
+  bands: List<Band>,
+  caps: List<Cap>,
+  branches: List<Branch>,
+}
 
 // The whole surface: the bands' triangles, and then the caps'.
 pub fn Mesh.triangles(self) -> List<Triangle> {
@@ -80,7 +89,7 @@ Problem is Shown {
 // Builds the surface. The levels may come in any order.
 pub fn skin(levels: [Level]) -> Mesh fails Problem {
   layers = stack(levels)
-  var mesh = Mesh { vertices: vertices_of(levels), bands: [], caps: [] }
+  var mesh = Mesh { vertices: vertices_of(levels), bands: [], caps: [], branches: [] }
   if layers.first() is some(bottom) { mesh.caps.append(caps_of(bottom, :below, _ => true)) }
   for i in 1..layers.size {
     (lower, upper) = (layers[i - 1], layers[i])
@@ -88,6 +97,8 @@ pub fn skin(levels: [Level]) -> Mesh fails Problem {
     mesh.bands.append(bands_between(lower, upper, pairs))
     mesh.caps.append(caps_of(lower, :above, index => pairs.above[index] is none))
     mesh.caps.append(caps_of(upper, :below, index => pairs.below[index] is none))
+    mesh.branches.append(branches_of(lower, :above, upper, pairs.links))
+    mesh.branches.append(branches_of(upper, :below, lower, pairs.links))
   }
 
   if layers.last() is some(top) { mesh.caps.append(caps_of(top, :above, _ => true)) }
@@ -197,4 +208,24 @@ fn cap_of(layer: Layer, side: Side, rim: Size, openings: [Size]) -> Cap {
   faces_up = (side == :above) != layer.section.nestings[rim].is_hole()
   if not faces_up { triangle.flip_all(edit triangles) }
   Cap { rim: layer.id(rim), openings: openings.map(index => layer.id(index)), side, triangles }
+}
+
+// `next` is the layer on that side of this one.
+fn branches_of(layer: Layer, side: Side, next: Layer, links: [Link]) -> List<Branch> {
+  var linked = List.filled(layer.section.rings.size, List<Size>())
+  for link in links {
+    match side {
+      :above => linked[link.lower].push(link.upper)
+      :below => linked[link.upper].push(link.lower)
+    }
+  }
+
+  var branches = List<Branch>()
+  for index, others in linked {
+    if others.size < 2 { continue }
+    limbs = others.sorted().map(other => next.id(other))
+    branches.push(Branch { trunk: layer.id(index), limbs, side })
+  }
+
+  branches
 }
