@@ -27,7 +27,7 @@ pub data Level { height: F64, loops: List<Loop> }
 pub data LoopId { level: Size, index: Size }
 
 LoopId is Shown {
-  fn text(self) -> Text { "loop {@index} of level {@level}" }
+  fn text(self) -> LogLine { "loop {@index} of level {@level}" }
 }
 
 // Three indexes into the mesh's vertices, counterclockwise as seen from outside the solid.
@@ -72,7 +72,7 @@ pub type Problem =
   | loops_meet(LoopId, LoopId)
 
 Problem is Shown {
-  fn text(self) -> Text {
+  fn text(self) -> LogLine {
     allowed = "a number from {-max_coordinate} to {max_coordinate}"
     match self {
       :bad_height(level) => "the height of level {level} isn't {allowed}"
