@@ -1,0 +1,57 @@
+// Skins large stacks of several shapes, checks each mesh's size, and prints how long it took.
+import math { tau }
+import vectors { vec2 }
+import ../skinning { Level, Loop }
+
+// A wavy loop that changes a little with its height.
+fn blob(corner_count: Size, height: F64) -> Loop {
+  List.filled_by(corner_count, i => {
+    angle = tau * F64(i) / F64(corner_count)
+    vec2(angle.cos(), angle.sin()) * (100.0 + 10.0 * (5.0 * angle + height / 10.0).sin())
+  })
+}
+
+// Small squares in rows of `width`, from the origin to (50, 50).
+fn specks(width: Size) -> List<Loop> {
+  step = 50.0 / F64(width)
+  List.filled_by(width * width, i => {
+    corner = vec2(F64(i % width), F64(i / width))
+    [vec2(0.0, 0.0), vec2(0.5, 0.0), vec2(0.5, 0.5), vec2(0.0, 0.5)].map(at => (corner + at) * step)
+  })
+}
+
+// A sweep across this crosses every edge at once.
+fn zigzag(teeth: Size) -> Loop {
+  List.filled_by(2 * teeth + 1, i => vec2(F64(1 + i % 2 * 99), F64(i)))
+    + [vec2(0.0, F64(2 * teeth)), vec2(0.0, 0.0)]
+}
+
+fn stack(count: Size, loops_at: fn(F64) -> List<Loop>) -> List<Level> {
+  List.filled_by(count, i => Level { height: F64(i), loops: loops_at(F64(i)) })
+}
+
+// By Euler's formula, a closed piece has 2 * vertices - 4 triangles, and 4 more for each handle.
+fn run(title: Str, levels: [Level], pieces: Int = 1, handles: Int = 0) {
+  start = Clock.monotonic()
+  mesh = skinning.skin(levels)
+  Console.print("{title}: {(Clock.monotonic() - start).ms()} ms")
+  if mesh.triangles().size != 2 * mesh.vertices.size + 4 * (handles - pieces) {
+    panic("the mesh has the wrong number of triangles")
+  }
+}
+
+fn two(lower: List<Loop>, upper: List<Loop>) -> List<Level> {
+  [Level { height: 0.0, loops: lower }, Level { height: 1.0, loops: upper }]
+}
+
+fn main() {
+  run("500 levels of 200 corners", stack(500, height => [blob(200, height)]))
+  run("2 levels of 1,000 corners", stack(2, height => [blob(1_000, height)]))
+  run("2 levels of 5,000 corners", stack(2, height => [blob(5_000, height)]))
+  run("100,000 levels of 8 corners", stack(100_000, height => [blob(8, height / 100.0)]))
+  run("1,000,000 corners to 8", two([blob(1_000_000, 0.0)], [blob(8, 0.0)]))
+  run("2 levels of 90,000 loops", stack(2, _ => specks(300)), pieces: 90_000)
+  run("a plate with 90,000 holes", stack(2, _ => [blob(100, 0.0)] + specks(300)), handles: 90_000)
+  run("one loop to 10,000", two([blob(10_000, 0.0)], specks(100)), pieces: 10_000)
+  run("a zigzag of 20,000 teeth", stack(1, _ => [zigzag(20_000)]))
+}
