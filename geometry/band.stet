@@ -20,6 +20,14 @@ data Sides { long: List<Side>, short: List<Side>, lap: Size }
 
 data Path { apexes: List<Int>, twice_area: F64 }
 
+// A path has an apex for each long side, never goes back, and ends one lap after it starts.
+spec fn is_one_lap(apexes: [Int], side_count: Int, lap: Int) -> Bool {
+  apexes.size == side_count + 1
+    and apexes.size > 0
+    and apexes[side_count] == apexes[0] + lap
+    and every i in 0..side_count { apexes[i] <= apexes[i + 1] }
+}
+
 // Each cell of the search has a mark, from which its path is traced back. One bit says that this is
 // the best apex for the side before, leaving aside the start, and one that the start is better yet.
 const enters_here: u8 = 1
@@ -27,6 +35,8 @@ const fans_from_start: u8 = 2
 
 // The triangles face away from the rings' insides.
 pub fn stitch(lower: Ring, upper: Ring, gap: F64) -> Stitching {
+  claim result.triangles.size == lower.corners.size + upper.corners.size
+
   if lower.corners.size >= upper.corners.size { return stitch_long_below(lower, upper, gap) }
 
   // A band that's mirrored top to bottom has the same area, and faces the other way.
@@ -69,6 +79,11 @@ fn cheapest_path(sides: Sides) -> Path {
 
 // Tries every start that's strictly between those of the paths low and high.
 fn improve(edit best: Path, sides: Sides, low: [Int], high: [Int]) {
+  decreases max(high[0] - low[0], 0)
+  claim if is_one_lap((old best).apexes, sides.long.size, sides.lap) {
+    is_one_lap(best.apexes, sides.long.size, sides.lap)
+  }
+
   if high[0] - low[0] < 2 { return }
   middle = cheapest_from(sides, (low[0] + high[0]) / 2, low, high)
   if middle.twice_area < best.twice_area { best = middle }
@@ -78,6 +93,9 @@ fn improve(edit best: Path, sides: Sides, low: [Int], high: [Int]) {
 
 // The cheapest path from this start that stays between the paths low and high.
 fn cheapest_from(sides: Sides, start: Size, low: [Int], high: [Int]) -> Path {
+  claim result.apexes.size > 0 and result.apexes[0] == start
+  claim if sides.long.size > 0 { is_one_lap(result.apexes, sides.long.size, sides.lap) }
+
   short = sides.short[start..start + sides.lap + 1]
   rows = List.filled_by(sides.long.size, i => Row {
     first: max(low[i] - start, 0),
@@ -123,8 +141,20 @@ fn advance(edit costs: [F64], edit marks: [u8], row: Row, short: [Side], side: S
 }
 
 fn trace_back(rows: [Row], marks: [u8], start: Size, lap: Size) -> List<Int> {
+  claim result.size == rows.size + 1 and result[0] == start
+  claim if rows.size > 0 { is_one_lap(result, rows.size, lap) }
+
   var apexes = List.filled(rows.size + 1, start), apex = lap, end = marks.size
   for i, row in reverse rows {
+    invariant apexes.size == rows.size + 1 and apexes[0] == start and apex >= 0
+    invariant if i == rows.size {
+      apex == lap
+    } else {
+      start + apex <= apexes[i + 1] and apexes[rows.size] == start + lap
+    }
+
+    invariant every k in i + 1..rows.size { apexes[k] <= apexes[k + 1] }
+
     apexes[i + 1] = start + apex
     apex = apex_before(apex, row, marks[end - row.size()..end])
     end -= row.size()
@@ -134,6 +164,8 @@ fn trace_back(rows: [Row], marks: [u8], start: Size, lap: Size) -> List<Int> {
 }
 
 fn apex_before(apex: Size, row: Row, marks: [u8]) -> Size {
+  claim result <= apex
+
   if (marks[apex - row.first] & fans_from_start) != 0 { return 0 }
   var before = apex
   while (marks[before - row.first] & enters_here) == 0 { before -= 1 }
@@ -141,8 +173,13 @@ fn apex_before(apex: Size, row: Row, marks: [u8]) -> Size {
 }
 
 fn triangles_along(apexes: [Int], long: Ring, short: Ring) -> List<Triangle> {
+  proved require is_one_lap(apexes, long.corners.size, short.corners.size)
+  claim result.size == long.corners.size + short.corners.size
+
   var triangles = List<Triangle>()
   for i in 0..long.corners.size {
+    invariant triangles.size == i + apexes[i] - apexes[0]
+
     next = long.corner(i + 1).vertex
     triangles.push([long.corner(i).vertex, next, short.corner(apexes[i]).vertex])
     for j in apexes[i]..apexes[i + 1] {

@@ -16,10 +16,24 @@ pub type Ring {
 }
   claim @corners.size >= 3
 
+// How many corners a loop has: one for each point that differs from the next one round.
+pub spec fn corner_count(points: [Point]) -> Int { corners_before(points, points.size) }
+
+spec fn corners_before(points: [Point], end: Int) -> Int {
+  if not 0 < end <= points.size { return 0 }
+  next = if end == points.size { points[0] } else { points[end] }
+  corners_before(points, end - 1) + if points[end - 1] == next { 0 } else { 1 }
+}
+
 // Returns none if there are fewer than three corners. The points are numbered from first_vertex.
 pub fn Ring.of(points: [Point], first_vertex: Size) -> Ring? {
+  claim (result is none) == (corner_count(points) < 3)
+  claim if result is some(ring) { ring.corners.size == corner_count(points) }
+
   var corners = List<Corner>()
   for i, at in points {
+    invariant corners.size == corners_before(points, i)
+
     if is_corner(points, i) { corners.push(Corner { at, vertex: first_vertex + i }) }
   }
 
