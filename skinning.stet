@@ -3,6 +3,8 @@
 
 pub module
 
+part terms
+
 import vectors { Vec2, Vec3 }
 import ./geometry/band
 import ./geometry/cap
@@ -88,10 +90,34 @@ Problem is Shown {
 
 // Builds the surface. The levels may come in any order.
 pub fn skin(levels: [Level]) -> Mesh fails Problem {
+  claim if succeeds { identical(result.vertices, given_points(levels)) }
+  claim if succeeds {
+    every band in result.bands { has_a_triangle_per_corner(band, levels) }
+  }
+
+  claim if succeeds {
+    every band in result.bands { rises_one_level(band, levels) }
+  }
+
+  claim if succeeds { joins_no_loop_twice(result.bands) }
+  claim terminates
+
   layers = stack(levels)
   var mesh = Mesh { vertices: vertices_of(levels), bands: [], caps: [], branches: [] }
   if layers.first() is some(bottom) { mesh.caps.append(caps_of(bottom, :below, _ => true)) }
   for i in 1..layers.size {
+    invariant identical(mesh.vertices, given_points(levels))
+    invariant every band in mesh.bands { has_a_triangle_per_corner(band, levels) }
+    invariant every band in mesh.bands { rises_one_level(band, levels) }
+    invariant joins_no_loop_twice(mesh.bands)
+    invariant every band in mesh.bands {
+      every k in i - 1..layers.size { band.lower.level != layers[k].level }
+    }
+
+    invariant every band in mesh.bands {
+      every k in i..layers.size { band.upper.level != layers[k].level }
+    }
+
     (lower, upper) = (layers[i - 1], layers[i])
     pairs = pairing.pair(lower.section, upper.section)
     mesh.bands.append(bands_between(lower, upper, pairs))
@@ -106,6 +132,8 @@ pub fn skin(levels: [Level]) -> Mesh fails Problem {
 }
 
 fn vertices_of(levels: [Level]) -> List<Vec3<F64>> {
+  claim identical(result, given_points(levels))
+
   var vertices = List<Vec3<F64>>()
   for level in levels {
     for points in level.loops {
@@ -123,8 +151,27 @@ fn Layer.id(self, index: Size) -> LoopId { LoopId { level: @level, index } }
 
 // Checks the levels, and puts them in order from the bottom up.
 fn stack(levels: [Level]) -> List<Layer> fails Problem {
+  claim if succeeds {
+    every level in levels {
+      any layer in result { layer.height == level.height }
+    }
+  }
+
+  claim if succeeds {
+    every layer in result { layer.is_from(levels) }
+  }
+
+  claim if succeeds {
+    every i in 0..result.size {
+      every j in 0..i { result[j].height < result[i].height }
+    }
+  }
+
   var layers = List<Layer>(), first_vertex = 0
   for position, level in levels {
+    invariant layers.size == position
+    invariant every i, layer in layers { layer.level == i and layer.is_from(levels) }
+
     layers.push(layer_of(level, position, first_vertex))
     first_vertex += level.loops.sum(points => points.size)
   }
@@ -139,9 +186,17 @@ fn stack(levels: [Level]) -> List<Layer> fails Problem {
 }
 
 fn layer_of(level: Level, position: Size, first_vertex: Size) -> Layer fails Problem {
+  claim if succeeds {
+    result.level == position
+      and result.height == level.height
+      and has_the_corners_of(result.section.rings, level.loops)
+  }
+
   if not is_in_range(level.height) { fail :bad_height(position) }
   var rings = List<Ring>(), vertex = first_vertex
   for index, points in level.loops {
+    invariant has_the_corners_of(rings, level.loops[..index])
+
     id = LoopId { level: position, index }
     if not points.all(at => is_in_range(at.x) and is_in_range(at.y)) { fail :bad_coordinate(id) }
     rings.push(Ring.of(points, vertex) else fail :too_few_corners(id))
@@ -165,8 +220,18 @@ fn layer_of(level: Level, position: Size, first_vertex: Size) -> Layer fails Pro
 fn is_in_range(number: F64) -> Bool { number.abs() <= max_coordinate }
 
 fn bands_between(lower: Layer, upper: Layer, pairs: Pairing) -> List<Band> {
+  claim joins_no_loop_twice(result)
+  claim every band in result { band.is_between(lower, upper) }
+
   var bands = List<Band>()
   for index, partner in pairs.above {
+    invariant joins_no_loop_twice(bands)
+    invariant every band in bands {
+      band.is_between(lower, upper)
+        and band.lower.index < index
+        and pairs.above[band.lower.index] == band.upper.index
+    }
+
     if partner is some(upper_index) { bands.push(band_between(lower, index, upper, upper_index)) }
   }
 
@@ -174,6 +239,9 @@ fn bands_between(lower: Layer, upper: Layer, pairs: Pairing) -> List<Band> {
 }
 
 fn band_between(lower: Layer, lower_index: Size, upper: Layer, upper_index: Size) -> Band {
+  claim result.lower.index == lower_index and result.upper.index == upper_index
+  claim result.is_between(lower, upper)
+
   gap = upper.height - lower.height
   var wall = band.stitch(lower.section.rings[lower_index], upper.section.rings[upper_index], gap)
   if lower.section.nestings[lower_index].is_hole() { triangle.flip_all(edit wall.triangles) }

@@ -17,6 +17,13 @@ pub type Pairing {
   pub readonly below: List<Size?>,
   pub readonly links: List<Link>,
 }
+  // Partners name each other, so no two rings have the same one.
+  claim every i, partner in @above {
+    if partner is some(j) { j < @below.size and @below[j] == i }
+  }
+  claim every j, partner in @below {
+    if partner is some(i) { i < @above.size and @above[i] == j }
+  }
 
 pub fn pair(lower: Section, upper: Section) -> Pairing {
   var pairing = Pairing {
