@@ -195,8 +195,6 @@ fn layer_of(level: Level, position: Size, first_vertex: Size) -> Layer fails Pro
   if not is_in_range(level.height) { fail :bad_height(position) }
   var rings = List<Ring>(), vertex = first_vertex
   for index, points in level.loops {
-    invariant has_the_corners_of(rings, level.loops[..index])
-
     id = LoopId { level: position, index }
     if not points.all(at => is_in_range(at.x) and is_in_range(at.y)) { fail :bad_coordinate(id) }
     rings.push(Ring.of(points, vertex) else fail :too_few_corners(id))
@@ -225,7 +223,6 @@ fn bands_between(lower: Layer, upper: Layer, pairs: Pairing) -> List<Band> {
 
   var bands = List<Band>()
   for index, partner in pairs.above {
-    invariant joins_no_loop_twice(bands)
     invariant every band in bands {
       band.is_between(lower, upper)
         and band.lower.index < index

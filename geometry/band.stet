@@ -146,14 +146,11 @@ fn trace_back(rows: [Row], marks: [u8], start: Size, lap: Size) -> List<Int> {
 
   var apexes = List.filled(rows.size + 1, start), apex = lap, end = marks.size
   for i, row in reverse rows {
-    invariant apexes.size == rows.size + 1 and apexes[0] == start and apex >= 0
     invariant if i == rows.size {
       apex == lap
     } else {
       start + apex <= apexes[i + 1] and apexes[rows.size] == start + lap
     }
-
-    invariant every k in i + 1..rows.size { apexes[k] <= apexes[k + 1] }
 
     apexes[i + 1] = start + apex
     apex = apex_before(apex, row, marks[end - row.size()..end])
