@@ -75,7 +75,7 @@ pub type Problem =
 
 Problem is Shown {
   fn text(self) -> LogLine {
-    allowed = "a number from {-max_coordinate} to {max_coordinate}"
+    allowed: LogLine = "a number from {-max_coordinate} to {max_coordinate}"
     match self {
       :bad_height(level) => "the height of level {level} isn't {allowed}"
       :same_height(first, second) => "levels {first} and {second} are at the same height"

@@ -56,6 +56,10 @@ fn refusal(levels: [Level]) -> Text {
 }
 
 test "a refusal says what's wrong, and where" {
+  expect refusal([Level { height: F64.nan(), loops: [] }])
+    == "the height of level 0 isn't a number from -1e+60 to 1e+60"
+  expect refusal(stacked([[square(1).map(at => at * 1e61)]]))
+    == "loop 0 of level 0 has a coordinate that isn't a number from -1e+60 to 1e+60"
   expect refusal([0.0, 1.0, -0.0].map(height => Level { height, loops: [] }))
     == "levels 0 and 2 are at the same height"
   expect refusal(stacked([[square(1), polygon([(5, 5), (6, 6)])]]))

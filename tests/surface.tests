@@ -1,6 +1,6 @@
 // The rules that the whole surface keeps, checked through the package's public names alone.
 import random
-import vectors { Vec3 }
+import vectors { Vec3, vec2 }
 import ../geometry/grid
 import ../geometry/shapes { polygon, rectangle, restarted, square }
 import ../skinning { Level, Loop, LoopId, Mesh, Side, Triangle, skin }
@@ -122,10 +122,12 @@ test "reversing or restarting loops moves no triangle, and changes no area" (see
   expect before.bands.map(band => band.area) == after.bands.map(band => band.area)
 }
 
-test "a tangle that's repeated makes a prism" (seed: u32) {
+// Once a tangle is turned, corners that were in line miss it by a rounding error.
+test "a tangle that's repeated makes a prism, at any angle" (seed: u32) {
   var rng = random.new(seed)
   tangle = grid.tangle(edit rng)
-  loops = tangle.map(cells => polygon(cells))
+  angle = each(0.0, 90.0, 45.0, 360.0 * rng.float()).to_radians()
+  loops = tangle.map(cells => polygon(cells).map(at => at.rotate(vec2(angle.cos(), angle.sin()))))
   var area = 0.0
   for i, points in loops {
     around = tangle.count(other => other != tangle[i] and grid.encloses(other, tangle[i][0]))
