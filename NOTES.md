@@ -20,3 +20,17 @@
 5. It doesn't matter where a loop starts, or which way round it runs.
 6. The surface has no gaps, and its triangles face out of the solid.
 7. Where one loop seems to become several, I'm told.
+
+## Other rules
+- Overlap is of all the area inside a loop, holes included, so a thin wall can lean by more than
+  its thickness. Loops that only touch, or share no more than a rounding error, don't overlap.
+- Pairs are joined from the likeliest down: the area that two loops share, over the area that they
+  cover. A tie goes to the loop that was given first.
+- A hole joins only a hole, and only if the loops round the two are joined. Otherwise it ends, and
+  that isn't flagged.
+- A loop is matched only with loops that are nested as deep as its likeliest one, so a pipe isn't
+  said to branch into a post that stands in it.
+- A loop that overlaps several is flagged even if each of them has a partner of its own.
+- A level with no loops is a gap, and the loops on both sides of it are capped.
+- A loop that joins nothing on either side becomes a flat sheet, with a cap on each face.
+- Of equal points in a row, all are in `vertices`, but triangles use only one.
