@@ -1,17 +1,5 @@
 # Notes
 
-## Open questions about the spec
-- **May a band pinch shut?** Between loops that barely overlap, the least area can belong to two
-  cones that meet along one edge, which four triangles would share. That isn't counted as a band,
-  so the cheapest one that stays open is returned.
-- **Does "any number of corners" include one or two?** Such a loop has no area to overlap with, so
-  it's refused. To end in a tip, give a small loop.
-- **Is a loop inside another a hole?** It's taken to be one, whichever way it runs, and a loop
-  inside a hole is solid again.
-- **May loops on one level touch?** A loop that crosses or touches itself or another is refused,
-  since no proper surface passes through such a point. Outlines that follow the edges of pixels can
-  touch at a corner, and have to be moved apart first.
-
 ## Rules that must always hold
 1. Every point that I give is in the mesh, exactly where I put it.
 2. A band has exactly as many triangles as its two loops have corners.
@@ -22,6 +10,13 @@
 7. Where one loop seems to become several, I'm told.
 
 ## Other rules
+- A band may not pinch shut. Between loops that barely overlap, the least area can belong to two
+  cones that meet along one edge, which four triangles would share. That isn't counted as a band,
+  so the cheapest one that stays open is returned.
+- A loop needs three corners, and one with fewer is refused. To end in a tip, give a small loop.
+- A loop inside another is a hole, whichever way it runs, and a loop inside a hole is solid again.
+- Loops on one level may not touch. One that crosses or touches itself or another is refused, so
+  outlines that follow the edges of pixels and meet at a corner have to be moved apart first.
 - Overlap is of all the area inside a loop, holes included, so a thin wall can lean by more than
   its thickness. Loops that only touch, or share no more than a rounding error, don't overlap.
 - Pairs are joined from the likeliest down: the area that two loops share, over the area that they
