@@ -1,6 +1,8 @@
 // Which pairs are joined when several are as likely, or nearly so.
+import random
 import vectors { vec2 }
-import ../geometry/shapes { polygon, square }
+import ../geometry/fractions { Fraction, fraction }
+import ../geometry/shapes { polygon, restarted, square }
 import ../skinning { Branch, Level, Loop, LoopId, Mesh, skin }
 
 fn skin_two(lower: List<Loop>, upper: List<Loop>) -> Mesh {
@@ -61,4 +63,94 @@ test "a limb that's a little likelier wins, though it was given second" {
 test "a tie doesn't depend on where loops start or which way they run" {
   limbs = [port_limb[1..] + port_limb[..1], starboard_limb.reversed()]
   expect joins(skin_two([trunk.reversed()], limbs)) == [(0, 0)]
+}
+
+test "the exact model agrees with the areas of a fork that were worked out by hand" {
+  limb = each(port_limb, starboard_limb)
+  expect fractions.likeness(trunk, limb).compare(fraction(4, 70)) == 0
+}
+
+// Whether one pair may be joined in preference to another, by README.md's rule.
+fn may_beat(winner: Fraction, loser: Fraction, is_given_first: Bool) -> Bool {
+  if winner.compare(loser) == 0 { return is_given_first }
+  winner.times(fraction(1_000_000_000_000_001, 1_000_000_000_000_000)).compare(loser) > 0
+}
+
+// Whenever two loops plainly overlap and aren't joined, one of them has a better partner.
+fn check_joins(lower: [Loop], upper: [Loop], joined: [(Size, Size)]) {
+  likeness = lower.map(a => upper.map(b => fractions.likeness(a, b)))
+  expect joined.all(((i, j)) => likeness[i][j].top.sign() > 0)
+  for i in 0..lower.size {
+    for j in 0..upper.size {
+      if joined.has((i, j)) or likeness[i][j].rounded() < 1e-9 { continue }
+      rivals = joined.filter(((k, l)) => k == i or l == j)
+      expect rivals.any(((k, l)) => may_beat(likeness[k][l], likeness[i][j], (k, l) < (i, j)))
+    }
+  }
+}
+
+// Each of these leaves areas exactly as they were.
+type Symmetry = mirror | diagonal | half_turn | quarter_turn
+
+fn Symmetry.image(self, points: Loop) -> Loop {
+  points.map(at => match self {
+    :mirror => vec2(-at.x, at.y)
+    :diagonal => vec2(at.y, at.x)
+    :half_turn => vec2(-at.x, -at.y)
+    :quarter_turn => vec2(-at.y, at.x)
+  })
+}
+
+// A loop and all of its images.
+fn Symmetry.copies(self, points: Loop) -> List<Loop> {
+  count = if self == :quarter_turn { 4 } else { 2 }
+  var loops = List<Loop>()
+  for i in 0..count {
+    loops.push(if i == 0 { points } else { @image(loops[i - 1]) })
+  }
+
+  loops
+}
+
+// Whether the loops make a level that's accepted, and none is inside another.
+fn are_apart(loops: List<Loop>) -> Bool {
+  mesh = skin([Level { height: 0.0, loops }]) catch _ { return false }
+  mesh.caps.size == 2 * loops.size
+}
+
+// Either one loop that has every symmetry, or the copies of a triangle.
+fn symmetric_level(edit rng: random.Rng, symmetry: Symmetry, scale: F64) -> List<Loop> {
+  if rng.chance(0.3) {
+    (near, far) = (rng.between(2, 6), rng.between(3, 9))
+    quarter = polygon([(far, 0), (near, near)])
+    points = Symmetry.quarter_turn.copies(quarter).flat_map(part => part)
+    return [points.map(at => at * scale)]
+  }
+
+  loop {
+    points = polygon(List.filled_by(3, _ => (rng.between(-9, 9), rng.between(-9, 9))))
+    if are_apart(symmetry.copies(points)) { return symmetry.copies(points.map(at => at * scale)) }
+  }
+}
+
+// Moves one corner by anything from a rounding error to a millionth, to make near ties.
+fn nudge(edit rng: random.Rng, edit loops: List<Loop>) {
+  edit at = loops[rng.below(loops.size)][rng.below(3)]
+  at = at * (1.0 + F64(1).ldexp(-rng.between(20, 52)))
+}
+
+test "in symmetric stacks, the likelier pair is joined, and the first of equals" (seed: u32) {
+  var rng = random.new(seed)
+  symmetry = each(Symmetry.all)
+  scale = rng.choice([1.0, 0.1, 1e-50, 1e50]) else panic("there are four")
+  var levels = List.filled_by(2, _ => symmetric_level(edit rng, symmetry, scale))
+  if rng.chance(0.4) { nudge(edit rng, edit levels[rng.below(2)]) }
+  for edit loops in levels { rng.shuffle(edit loops) }
+  joined = joins(skin_two(levels[0], levels[1]))
+  check_joins(levels[0], levels[1], joined)
+
+  // The same loops pair off in the same way as holes, from any start and either way round.
+  wall = square(20).map(at => at * scale)
+  holes = levels.map(loops => loops.map(points => restarted(edit rng, points)) + [wall])
+  expect joins(skin_two(holes[0], holes[1])) == joined + [(levels[0].size, levels[1].size)]
 }
