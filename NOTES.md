@@ -8,6 +8,8 @@
 5. It doesn't matter where a loop starts, or which way round it runs.
 6. The surface has no gaps, and its triangles face out of the solid.
 7. Where one loop seems to become several, I'm told.
+8. When two loops are equally likely partners, the one that I gave first is joined.
+9. Where a loop starts, and which way it runs, changes no pairing.
 
 ## Other rules
 - A band may not pinch shut. Between loops that barely overlap, the least area can belong to two
@@ -19,8 +21,6 @@
   outlines that follow the edges of pixels and meet at a corner have to be moved apart first.
 - Overlap is of all the area inside a loop, holes included, so a thin wall can lean by more than
   its thickness. Loops that only touch, or share no more than a rounding error, don't overlap.
-- Pairs are joined from the likeliest down: the area that two loops share, over the area that they
-  cover. A tie goes to the loop that was given first.
 - A hole joins only a hole, and only if the loops round the two are joined. Otherwise it ends, and
   that isn't flagged.
 - A loop is matched only with loops that are nested as deep as its likeliest one, so a pipe isn't

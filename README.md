@@ -57,6 +57,15 @@ A branch is flagged and not stitched: the trunk joins one limb at most, and a li
 nothing is capped. The surface can pass through itself there, or where neighboring outlines are very
 different, and nothing checks for that. More levels usually help.
 
+## Which loops are joined
+Pairs are joined from the likeliest down. A pair's likeness is the area that its loops share, over
+the area that they cover. Pairs that are exactly as likely, for the floats that you gave, always
+tie. A tie goes to the pair whose lower loop was given first, and then to the one whose upper loop
+was, so you can choose which side of a symmetric fork is joined.
+
+Where two likenesses differ by less than 1 part in 10^15 (or by less than 1e-300), either pair may
+win. Beyond that, the likelier one does.
+
 ## Speed
 A band between loops of m and n corners takes about m × n × log(min(m, n)) steps and m × n bytes.
 On one core that's about 2 ms for 200 corners each, 60 ms for 1,000 and 2 s for 5,000, so thin out
@@ -70,6 +79,7 @@ very dense outlines first. Two levels of 90,000 small loops take half a second.
 
 ## What's only tested
 - Good input is accepted and bad input refused, and the right loops are joined and flagged.
+- Ties and near ties go as described above. That's compared with areas in exact fractions.
 - A band's triangles use every corner of its two loops, and no other band has less area. That's
   compared with trying every band for small loops, and with a plain search for larger ones.
 - Reversing a loop or changing its start moves no triangle, and doesn't change an area at all.

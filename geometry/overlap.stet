@@ -8,30 +8,43 @@ import ./ring { Ring }
 import ./span { Span }
 
 // An edge that isn't upright. `direction` is 1 if it runs to the right, and otherwise -1.
-data Edge { across: Span, left_y: F64, right_y: F64, direction: F64 }
+pub data Edge { across: Span, left_y: F64, right_y: F64, direction: F64 }
 
 // The sum cancels to nearly zero for rings that don't overlap. Anything less than this fraction of
 // the most that its terms could add up to is put down to rounding.
 const noise = 1e-12
 
-// This is exactly 0 for rings that are apart or only touch.
-pub fn shared_area(a: Ring, b: Ring) -> F64 {
-  if not (a.across.overlaps(b.across) and a.up.overlaps(b.up)) { return 0.0 }
+// The true area is within `error` of `area`.
+pub data Overlap { area: F64, error: F64 }
+
+// This is none for rings that are apart or only touch.
+pub fn measure(a: Ring, b: Ring) -> Overlap? {
+  if not (a.across.overlaps(b.across) and a.up.overlaps(b.up)) { return none }
   up = a.up.hull(b.up)
   (firsts, seconds) = (edges_over(a, b.across, up.low), edges_over(b, a.across, up.low))
-  var area = 0.0, total_width = 0.0
+  var area = 0.0, total_width = 0.0, terms = 0
   span.each_overlap(firsts.map(edge => edge.across), seconds.map(edge => edge.across), (i, j) => {
     (first, second) = (firsts[i], seconds[j])
     across = first.across.common(second.across)
     area -= first.direction * second.direction * area_between(first, second, across) / 2.0
     total_width += across.length()
+    terms += 1
   })
 
-  if area > noise * total_width * up.length() { area } else { 0.0 }
+  if area <= noise * total_width * up.length() { return none }
+  Overlap { area, error: rounding_error(terms, total_width, up.length()) }
+}
+
+// A term is at most its width times the height. It's rounded fewer than 32 times as it's worked
+// out, and once more for each term that's added after it. Distances whose squares underflow, and
+// terms that do, may be wholly wrong. The margin also covers the few steps from here to a likeness.
+fn rounding_error(terms: Size, total_width: F64, height: F64) -> F64 {
+  tiny = F64.smallest_normal()
+  total_width * (F64(terms + 32) * F64.epsilon() * height + tiny.sqrt()) + tiny
 }
 
 // Each y is measured from `base`, so that rings far from the origin lose no precision.
-fn edges_over(ring: Ring, wanted: Span, base: F64) -> List<Edge> {
+pub fn edges_over(ring: Ring, wanted: Span, base: F64) -> List<Edge> {
   var edges = List<Edge>()
   for i, corner in ring.corners {
     (from, to) = (corner.at, ring.corner(i + 1).at)

@@ -5,7 +5,7 @@ import ./shapes { polygon, rectangle, rings_of, square, star }
 
 fn shared_by(a: List<Point>, b: List<Point>) -> F64 {
   rings = rings_of([a, b])
-  shared_area(rings[0], rings[1])
+  measure(rings[0], rings[1])?.area else 0.0
 }
 
 test "rectangles share the area that they should" {

@@ -1,14 +1,17 @@
 // Decides which rings of one level continue into which of the next.
+import ./exact { Judge }
 import ./nesting { Nesting }
 import ./overlap
 import ./ring { Ring }
-import ./span
+import ./span { Span }
 
 // The rings of one level, and the nesting of each.
 pub data Section { rings: List<Ring>, nestings: List<Nesting> }
 
-// Two rings that could join. `likeness` is the area that they share, over the area that they cover.
-pub data Link { lower: Size, upper: Size, likeness: F64 }
+// Two rings that could join. `likeness` is the area that they share, over the mean of their areas.
+// That ranks links just as dividing by the area that they cover would, and its error is easier to
+// bound. Its true value is within `bounds`.
+pub data Link { lower: Size, upper: Size, likeness: F64, bounds: Span }
 
 // `above` has the partner of each lower ring, and `below` that of each upper ring. `links` has
 // every pair that was considered, whether or not it was joined.
@@ -69,15 +72,54 @@ fn links_between(
     (i, j) => {
       if not may_join(lower.nestings[i], upper.nestings[j]) { return }
       (a, b) = (lower.rings[i], upper.rings[j])
-      shared = overlap.shared_area(a, b)
-      if shared > 0.0 {
-        links.push(Link { lower: i, upper: j, likeness: shared / (a.area + b.area - shared) })
-      }
+      shared = overlap.measure(a, b) else return
+      mean = (a.area + b.area) / 2.0
+      bounds =
+        Span.between((shared.area - shared.error) / mean, (shared.area + shared.error) / mean)
+      links.push(Link { lower: i, upper: j, likeness: shared.area / mean, bounds })
     },
   )
 
+  settle_close_calls(edit links, lower, upper)
   links.sort_by(link => (-link.likeness, link.lower, link.upper))
   links
+}
+
+// Links are rivals if they have a ring in common, and only the order of rivals decides anything.
+// Where rounding could have changed that order, both get their exact likeness, so that equals tie.
+fn settle_close_calls(edit links: [Link], lower: Section, upper: Section) {
+  if links.size < 2 { return }
+  links.sort_by(link => -link.bounds.high)
+  var is_close = List.filled(links.size, false)
+  mark_close_rivals(edit is_close, links, lower.rings.size, link => link.lower)
+  mark_close_rivals(edit is_close, links, upper.rings.size, link => link.upper)
+  if not is_close.has(true) { return }
+
+  var judge = Judge.new(lower.rings, upper.rings)
+  for i, edit link in links {
+    if is_close[i] { link.likeness = judge.likeness(link.lower, link.upper) }
+  }
+}
+
+// Marks each link whose bounds meet those of another with the same ring. The links have to be in
+// order of their high bounds, from the highest down.
+fn mark_close_rivals(
+  edit is_close: [Bool],
+  links: [Link],
+  ring_count: Size,
+  ring_of: fn(Link) -> Size,
+) {
+  // For each ring, the link so far whose bounds reach lowest.
+  var lowest: List<Size?> = List.filled(ring_count, none)
+  for i, link in links {
+    if lowest[ring_of(link)] is some(rival) and links[rival].bounds.low <= link.bounds.high {
+      is_close[i] = true
+      is_close[rival] = true
+      if links[rival].bounds.low <= link.bounds.low { continue }
+    }
+
+    lowest[ring_of(link)] = i
+  }
 }
 
 // Whatever overlaps a post in a pipe also lies within the pipe's outer loop, and that's no sign of

@@ -32,12 +32,13 @@ fn exact_turn(a: Point, b: Point, c: Point) -> Turn {
 }
 
 // Any x is a whole multiple of 2^last_bit(x).
-fn last_bit(x: F64) -> Int { x.frexp().1 - 53 }
+pub fn last_bit(x: F64) -> Int { x.frexp().1 - 53 }
 
 // Returns x - y, as a multiple of 2^unit.
 fn difference(x: F64, y: F64, unit: Int) -> Integer { multiple(x, unit).sub(multiple(y, unit)) }
 
-fn multiple(x: F64, unit: Int) -> Integer {
+// Returns x as a multiple of 2^unit, where unit is at most last_bit(x).
+pub fn multiple(x: F64, unit: Int) -> Integer {
   digits = x.ldexp(-last_bit(x)).to_int() else panic("a coordinate is finite")
   Integer.from_int(digits).shl(last_bit(x) - unit)
 }

@@ -1,0 +1,49 @@
+import random
+import vectors { vec2 }
+import ./fractions { Fraction }
+import ./grid
+import ./plane { Point }
+import ./shapes { polygon, rectangle, rings_of, star }
+
+// Checks the exact likeness to the last bit, and that the quick measure's error is as it says.
+fn check_likeness(a: List<Point>, b: List<Point>) {
+  covering = fractions.likeness(a, b)
+  expected = Fraction { top: covering.top.mul_int(2), bottom: covering.top.add(covering.bottom) }
+  (lower, upper) = (rings_of([a]), rings_of([b]))
+  var judge = Judge.new(lower, upper)
+  expect judge.likeness(0, 0) == expected.rounded()
+
+  shared = overlap.measure(lower[0], upper[0]) else return
+  mean = (lower[0].area + upper[0].area) / 2.0
+  expect (shared.area - expected.rounded() * mean).abs() <= shared.error
+}
+
+fn simple_scribble(edit rng: random.Rng) -> List<Point> {
+  loop {
+    cells = grid.scribble(edit rng, 6)
+    if not grid.meets_itself(cells) { return polygon(cells) }
+  }
+}
+
+test "loops on a grid have the model's likeness, however they're stretched" (seed: u32) {
+  var rng = random.new(seed)
+  (a, b) = (simple_scribble(edit rng), simple_scribble(edit rng))
+  stretch = each(vec2(1.0, 1.0), vec2(0.1, 0.7), vec2(1e59, 1e59), vec2(1e59, 1e-170))
+  stretched = [a, b].map(points => points.map(at => vec2(at.x * stretch.x, at.y * stretch.y)))
+  check_likeness(stretched[0], stretched[1])
+}
+
+test "jagged loops have the model's likeness, however far they are from the origin" (seed: u32) {
+  var rng = random.new(seed)
+  center = vec2(1.0, -3.0) * each(0.0, 1e9)
+  a = star(edit rng, rng.between(3, 6), center)
+  b = star(edit rng, rng.between(3, 6), center + vec2(rng.float(), rng.float()))
+  check_likeness(a, b)
+}
+
+// The areas' mean is 2^55, and the loops share an odd number that has 54 bits.
+test "a likeness that's just halfway between two floats is rounded to the even one" {
+  side = Int(2).pow(27)
+  left = side + each(3, 5)
+  check_likeness(rectangle(0, 0, 2 * side, side), rectangle(left, 1, left + 2 * side, side + 1))
+}
