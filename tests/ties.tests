@@ -154,3 +154,14 @@ test "in symmetric stacks, the likelier pair is joined, and the first of equals"
   holes = levels.map(loops => loops.map(points => restarted(edit rng, points)) + [wall])
   expect joins(skin_two(holes[0], holes[1])) == joined + [(levels[0].size, levels[1].size)]
 }
+
+// The area that one limb shares is small enough to be taken for a rounding error, and the other's
+// isn't, since that's judged by how wide the overlap is.
+test "limbs tie when only one of them seems to overlap the trunk" {
+  edge = 4.0 - F64(1).ldexp(-45)
+  top: Loop = [vec2(-1.0, edge), vec2(1.0, edge), vec2(1.0, 6.0), vec2(-1.0, 6.0)]
+  side = Symmetry.diagonal.image(top)
+  mesh = skin_two([square(4)], each([top, side], [side, top]))
+  expect joins(mesh) == [(0, 0)]
+  expect mesh.branches == [Branch { trunk: id(0, 0), limbs: [id(1, 0), id(1, 1)], side: :above }]
+}
