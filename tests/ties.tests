@@ -76,13 +76,15 @@ fn may_beat(winner: Fraction, loser: Fraction, is_given_first: Bool) -> Bool {
   winner.times(fraction(1_000_000_000_000_001, 1_000_000_000_000_000)).compare(loser) > 0
 }
 
-// Whenever two loops plainly overlap and aren't joined, one of them has a better partner.
+// Whenever two loops overlap and aren't joined, one of them has a better partner. They overlap if
+// they plainly share some area, or are just as likely as a pair that was joined.
 fn check_joins(lower: [Loop], upper: [Loop], joined: [(Size, Size)]) {
   likeness = lower.map(a => upper.map(b => fractions.likeness(a, b)))
   expect joined.all(((i, j)) => likeness[i][j].top.sign() > 0)
   for i in 0..lower.size {
     for j in 0..upper.size {
-      if joined.has((i, j)) or likeness[i][j].rounded() < 1e-9 { continue }
+      is_tied = joined.any(((k, l)) => likeness[k][l].compare(likeness[i][j]) == 0)
+      if joined.has((i, j)) or not (is_tied or likeness[i][j].rounded() > 1e-9) { continue }
       rivals = joined.filter(((k, l)) => k == i or l == j)
       expect rivals.any(((k, l)) => may_beat(likeness[k][l], likeness[i][j], (k, l) < (i, j)))
     }
@@ -164,4 +166,22 @@ test "limbs tie when only one of them seems to overlap the trunk" {
   mesh = skin_two([square(4)], each([top, side], [side, top]))
   expect joins(mesh) == [(0, 0)]
   expect mesh.branches == [Branch { trunk: id(0, 0), limbs: [id(1, 0), id(1, 1)], side: :above }]
+}
+
+test "limbs that reach into a trunk by any amount tie, from any side" (seed: u32) {
+  var rng = random.new(seed)
+  edge = 4.0 - F64(1).ldexp(-rng.between(2, 51))
+  (left, right) = (F64(rng.between(-3, 0)), F64(rng.between(1, 3)))
+  tip = vec2(F64(rng.between(-3, 3)), F64(rng.between(5, 9)))
+  limb: Loop = each(
+    [vec2(left, edge), vec2(right, edge), tip],
+    [vec2(0.5, edge), vec2(left, tip.y), vec2(right, tip.y)],
+  )
+
+  var levels: List<List<Loop>> = [[square(4)], Symmetry.quarter_turn.copies(limb)]
+  rng.shuffle(edit levels[1])
+  rng.shuffle(edit levels)
+  mesh = skin_two(levels[0], levels[1])
+  check_joins(levels[0], levels[1], joins(mesh))
+  expect mesh.branches.map(branch => branch.limbs.size) == mesh.bands.map(_ => 4)
 }
