@@ -20,7 +20,7 @@
 - Loops on one level may not touch. One that crosses or touches itself or another is refused, so
   outlines that follow the edges of pixels and meet at a corner have to be moved apart first.
 - Overlap is of all the area inside a loop, holes included, so a thin wall can lean by more than
-  its thickness. Loops that only touch, or share no more than a rounding error, don't overlap.
+  its thickness.
 - A hole joins only a hole, and only if the loops round the two are joined. Otherwise it ends, and
   that isn't flagged.
 - A loop is matched only with loops that are nested as deep as its likeliest one, so a pipe isn't

@@ -66,6 +66,10 @@ was, so you can choose which side of a symmetric fork is joined.
 Where two likenesses differ by less than 1 part in 10^15 (or by less than 1e-300), either pair may
 win. Beyond that, the likelier one does.
 
+Loops that only touch don't overlap, so they're neither joined nor flagged. Nor do loops whose
+shared area is as small as a rounding error (a few parts in 10^12 of the box round both, or more if
+they're very jagged), unless they tie with another pair of solids, or of holes, that does overlap.
+
 ## Speed
 A band between loops of m and n corners takes about m × n × log(min(m, n)) steps and m × n bytes.
 On one core that's about 2 ms for 200 corners each, 60 ms for 1,000 and 2 s for 5,000, so thin out

@@ -14,10 +14,11 @@ pub data Edge { across: Span, left_y: F64, right_y: F64, direction: F64 }
 // the most that its terms could add up to is put down to rounding.
 const noise = 1e-12
 
-// The true area is within `error` of `area`.
-pub data Overlap { area: F64, error: F64 }
+// The true area is within `error` of `area`. It's faint if it's put down to rounding, as it always
+// is for rings that are apart or only touch.
+pub data Overlap { area: F64, error: F64, is_faint: Bool }
 
-// This is none for rings that are apart or only touch.
+// This is none if not even the boxes round the rings overlap.
 pub fn measure(a: Ring, b: Ring) -> Overlap? {
   if not (a.across.overlaps(b.across) and a.up.overlaps(b.up)) { return none }
   up = a.up.hull(b.up)
@@ -31,8 +32,11 @@ pub fn measure(a: Ring, b: Ring) -> Overlap? {
     terms += 1
   })
 
-  if area <= noise * total_width * up.length() { return none }
-  Overlap { area, error: rounding_error(terms, total_width, up.length()) }
+  Overlap {
+    area,
+    error: rounding_error(terms, total_width, up.length()),
+    is_faint: area <= noise * total_width * up.length(),
+  }
 }
 
 // A term is at most its width times the height. It's rounded fewer than 32 times as it's worked

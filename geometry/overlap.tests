@@ -5,7 +5,11 @@ import ./shapes { polygon, rectangle, rings_of, square, star }
 
 fn shared_by(a: List<Point>, b: List<Point>) -> F64 {
   rings = rings_of([a, b])
-  measure(rings[0], rings[1])?.area else 0.0
+  if measure(rings[0], rings[1]) is some(shared) and not shared.is_faint {
+    shared.area
+  } else {
+    0.0
+  }
 }
 
 test "rectangles share the area that they should" {

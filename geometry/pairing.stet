@@ -10,8 +10,8 @@ pub data Section { rings: List<Ring>, nestings: List<Nesting> }
 
 // Two rings that could join. `likeness` is the area that they share, over the mean of their areas.
 // That ranks links just as dividing by the area that they cover would, and its error is easier to
-// bound. Its true value is within `bounds`.
-pub data Link { lower: Size, upper: Size, likeness: F64, bounds: Span }
+// bound. Its true value is within `bounds`. A faint link shares no more than a rounding error.
+pub data Link { lower: Size, upper: Size, likeness: F64, bounds: Span, is_faint: Bool }
 
 // `above` has the partner of each lower ring, and `below` that of each upper ring. `links` has
 // every pair that was considered, whether or not it was joined.
@@ -65,7 +65,43 @@ fn links_between(
   upper: Section,
   may_join: fn(Nesting, Nesting) -> Bool,
 ) -> List<Link> {
-  var links = List<Link>()
+  var links = List<Link>(), lowest = F64.infinity(), highest_faint = -F64.infinity()
+  each_link(lower, upper, may_join, link => {
+    if link.is_faint {
+      highest_faint = max(highest_faint, link.bounds.high)
+    } else {
+      lowest = min(lowest, link.bounds.low)
+      links.push(link)
+    }
+  })
+
+  settle_close_calls(edit links, lower, upper, highest_faint)
+
+  // A faint link counts only if it ties with one that isn't faint. There may be very many, so they
+  // aren't kept, and are found again in the rare case that one could.
+  if highest_faint >= lowest {
+    likenesses = Set.of(links.map(link => link.likeness.bits()))
+    var judge = Judge.new(lower.rings, upper.rings)
+    each_link(lower, upper, may_join, link => {
+      if not link.is_faint or link.bounds.high < lowest { return }
+      likeness = judge.likeness(link.lower, link.upper)
+      if likeness > 0.0 and likenesses.has(likeness.bits()) {
+        links.push(Link { ..link, likeness })
+      }
+    })
+  }
+
+  links.sort_by(link => (-link.likeness, link.lower, link.upper))
+  links
+}
+
+// Measures each pair of rings that passes the test, unless they're plainly apart.
+fn each_link(
+  lower: Section,
+  upper: Section,
+  may_join: fn(Nesting, Nesting) -> Bool,
+  visit: fn(Link),
+) {
   span.each_overlap(
     lower.rings.map(ring => ring.across),
     upper.rings.map(ring => ring.across),
@@ -76,21 +112,23 @@ fn links_between(
       mean = (a.area + b.area) / 2.0
       bounds =
         Span.between((shared.area - shared.error) / mean, (shared.area + shared.error) / mean)
-      links.push(Link { lower: i, upper: j, likeness: shared.area / mean, bounds })
+      visit(Link {
+        lower: i,
+        upper: j,
+        likeness: shared.area / mean,
+        bounds,
+        is_faint: shared.is_faint,
+      })
     },
   )
-
-  settle_close_calls(edit links, lower, upper)
-  links.sort_by(link => (-link.likeness, link.lower, link.upper))
-  links
 }
 
 // Links are rivals if they have a ring in common, and only the order of rivals decides anything.
 // Where rounding could have changed that order, both get their exact likeness, so that equals tie.
-fn settle_close_calls(edit links: [Link], lower: Section, upper: Section) {
-  if links.size < 2 { return }
+// So does a link that could tie with a faint one.
+fn settle_close_calls(edit links: [Link], lower: Section, upper: Section, highest_faint: F64) {
   links.sort_by(link => -link.bounds.high)
-  var is_close = List.filled(links.size, false)
+  var is_close = links.map(link => link.bounds.low <= highest_faint)
   mark_close_rivals(edit is_close, links, lower.rings.size, link => link.lower)
   mark_close_rivals(edit is_close, links, upper.rings.size, link => link.upper)
   if not is_close.has(true) { return }
