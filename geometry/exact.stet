@@ -1,7 +1,7 @@
 // Works out the likeness of two rings by the same sum as overlap.stet, but in whole numbers, and
 // rounds it just once. So pairs that are equally alike get the same float, whatever their shapes.
 import big { Integer }
-import ./overlap { Edge }
+import ./overlap { Edge, Kind }
 import ./plane
 import ./ring { Ring }
 import ./span
@@ -32,11 +32,16 @@ fn common_unit(rings: [Ring]) -> Int {
 }
 
 // The area that a lower and an upper ring share, over the mean of their areas.
-pub fn Judge.likeness(edit self, lower: Size, upper: Size) -> F64 {
+pub fn Judge.likeness(edit self, lower: Size, upper: Size, kind: Kind) -> F64 {
   (a, b, unit) = (@lower[lower], @upper[upper], @unit)
   first = @lower_areas.get_or_insert_by(lower, () => twice_area(a, unit))
   second = @upper_areas.get_or_insert_by(upper, () => twice_area(b, unit))
   areas = first.add(second)
+  if kind == :nested {
+    inner = if first.compare(second) < 0 { first } else { second }
+    return rounded(inner.mul_int(2), areas)
+  }
+
   quick_likeness(a, b, unit, areas) else full_likeness(a, b, unit, areas)
 }
 
@@ -84,7 +89,7 @@ fn rounded(top: Integer, bottom: Integer) -> F64 {
 
 // Calls visit with the top and bottom of some fractions that add up to four times the shared area.
 fn each_term(a: Ring, b: Ring, unit: Int, visit: fn(Integer, Integer)) {
-  (firsts, seconds) = (overlap.edges_over(a, b.across, 0.0), overlap.edges_over(b, a.across, 0.0))
+  (firsts, seconds) = (overlap.edges_over(a, b, 0.0).0, overlap.edges_over(b, a, 0.0).0)
   first_lines = firsts.map(edge => Line.of(edge, unit))
   second_lines = seconds.map(edge => Line.of(edge, unit))
   span.each_overlap(firsts.map(edge => edge.across), seconds.map(edge => edge.across), (i, j) => {

@@ -11,9 +11,10 @@ fn check_likeness(a: List<Point>, b: List<Point>) {
   expected = Fraction { top: covering.top.mul_int(2), bottom: covering.top.add(covering.bottom) }
   (lower, upper) = (rings_of([a]), rings_of([b]))
   var judge = Judge.new(lower, upper)
-  expect judge.likeness(0, 0) == expected.rounded()
+  expect judge.likeness(0, 0, :plain) == expected.rounded()
 
   shared = overlap.measure(lower[0], upper[0]) else return
+  expect judge.likeness(0, 0, shared.kind) == expected.rounded()
   mean = (lower[0].area + upper[0].area) / 2.0
   expect (shared.area - expected.rounded() * mean).abs() <= shared.error
 }
@@ -46,4 +47,12 @@ test "a likeness that's just halfway between two floats is rounded to the even o
   side = Int(2).pow(27)
   left = side + each(3, 5)
   check_likeness(rectangle(0, 0, 2 * side, side), rectangle(left, 1, left + 2 * side, side + 1))
+}
+
+test "a small loop has the model's likeness wherever it is in a notched one" {
+  notched = polygon([(0, 0), (9, 0), (9, 9), (7, 9), (7, 3), (3, 3), (3, 9), (0, 9)])
+  (x, y) = (each(-1..9), each(-1..9))
+  small = polygon([(x, y), (x + 2, y + 1), (x + 1, y + 2)])
+  check_likeness(notched, small)
+  check_likeness(small, notched)
 }

@@ -14,15 +14,19 @@ pub data Edge { across: Span, left_y: F64, right_y: F64, direction: F64 }
 // the most that its terms could add up to is put down to rounding.
 const noise = 1e-12
 
-// The true area is within `error` of `area`. It's faint if it's put down to rounding, as it always
-// is for rings that are apart or only touch.
-pub data Overlap { area: F64, error: F64, is_faint: Bool }
+// The true area is within `error` of `area`.
+pub data Overlap { area: F64, error: F64, kind: Kind }
+
+// A faint overlap is put down to rounding, as it is for rings that are apart or only touch. If it's
+// `nested`, one ring is known to lie wholly inside the other. A plain one may or may not be so.
+pub type Kind = faint | nested | plain
 
 // This is none if not even the boxes round the rings overlap.
 pub fn measure(a: Ring, b: Ring) -> Overlap? {
   if not (a.across.overlaps(b.across) and a.up.overlaps(b.up)) { return none }
   up = a.up.hull(b.up)
-  (firsts, seconds) = (edges_over(a, b.across, up.low), edges_over(b, a.across, up.low))
+  (firsts, a_enters_b) = edges_over(a, b, up.low)
+  (seconds, b_enters_a) = edges_over(b, a, up.low)
   var area = 0.0, total_width = 0.0, terms = 0
   span.each_overlap(firsts.map(edge => edge.across), seconds.map(edge => edge.across), (i, j) => {
     (first, second) = (firsts[i], seconds[j])
@@ -32,11 +36,12 @@ pub fn measure(a: Ring, b: Ring) -> Overlap? {
     terms += 1
   })
 
-  Overlap {
-    area,
-    error: rounding_error(terms, total_width, up.length()),
-    is_faint: area <= noise * total_width * up.length(),
-  }
+  error = rounding_error(terms, total_width, up.length())
+  if area <= noise * total_width * up.length() { return Overlap { area, error, kind: :faint } }
+
+  // A ring whose edges stay out of the other's box has all of that box inside it, or none.
+  is_nested = area > error and not (a_enters_b and b_enters_a)
+  Overlap { area, error, kind: if is_nested { :nested } else { :plain } }
 }
 
 // A term is at most its width times the height. It's rounded fewer than 32 times as it's worked
@@ -47,18 +52,21 @@ fn rounding_error(terms: Size, total_width: F64, height: F64) -> F64 {
   total_width * (F64(terms + 32) * F64.epsilon() * height + tiny.sqrt()) + tiny
 }
 
+// The edges that share some x with the other ring, and whether any edge may enter the box round it.
 // Each y is measured from `base`, so that rings far from the origin lose no precision.
-pub fn edges_over(ring: Ring, wanted: Span, base: F64) -> List<Edge> {
-  var edges = List<Edge>()
+pub fn edges_over(ring: Ring, other: Ring, base: F64) -> (List<Edge>, Bool) {
+  var edges = List<Edge>(), enters = false
   for i, corner in ring.corners {
     (from, to) = (corner.at, ring.corner(i + 1).at)
     across = Span.between(from.x, to.x)
-    if from.x == to.x or not across.overlaps(wanted) { continue }
+    if not across.overlaps(other.across) { continue }
+    if Span.between(from.y, to.y).overlaps(other.up) { enters = true }
+    if from.x == to.x { continue }
     (left, right, direction) = if from.x < to.x { (from, to, 1.0) } else { (to, from, -1.0) }
     edges.push(Edge { across, left_y: left.y - base, right_y: right.y - base, direction })
   }
 
-  edges
+  (edges, enters)
 }
 
 fn Edge.y_at(self, x: F64) -> F64 {

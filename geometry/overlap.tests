@@ -5,7 +5,7 @@ import ./shapes { polygon, rectangle, rings_of, square, star }
 
 fn shared_by(a: List<Point>, b: List<Point>) -> F64 {
   rings = rings_of([a, b])
-  if measure(rings[0], rings[1]) is some(shared) and not shared.is_faint {
+  if measure(rings[0], rings[1]) is some(shared) and shared.kind != :faint {
     shared.area
   } else {
     0.0
@@ -35,6 +35,11 @@ test "a speck is found inside a huge loop, and a small overlap far from the orig
     rectangle(far, far, far + 2, far + 2),
     rectangle(far + 1, far + 1, far + 3, far + 3),
   ) == 1.0
+}
+
+test "a loop that's well inside another is known to be nested" {
+  rings = rings_of(each([square(3), square(1)], [square(1), square(3)]))
+  expect measure(rings[0], rings[1])?.kind == :nested
 }
 
 // Keeps the part of a loop that's to the left of the line from a to b.

@@ -1,7 +1,7 @@
 // Decides which rings of one level continue into which of the next.
 import ./exact { Judge }
 import ./nesting { Nesting }
-import ./overlap
+import ./overlap { Kind }
 import ./ring { Ring }
 import ./span { Span }
 
@@ -10,8 +10,8 @@ pub data Section { rings: List<Ring>, nestings: List<Nesting> }
 
 // Two rings that could join. `likeness` is the area that they share, over the mean of their areas.
 // That ranks links just as dividing by the area that they cover would, and its error is easier to
-// bound. Its true value is within `bounds`. A faint link shares no more than a rounding error.
-pub data Link { lower: Size, upper: Size, likeness: F64, bounds: Span, is_faint: Bool }
+// bound. Its true value is within `bounds`.
+pub data Link { lower: Size, upper: Size, likeness: F64, bounds: Span, kind: Kind }
 
 // `above` has the partner of each lower ring, and `below` that of each upper ring. `links` has
 // every pair that was considered, whether or not it was joined.
@@ -67,7 +67,7 @@ fn links_between(
 ) -> List<Link> {
   var links = List<Link>(), lowest = F64.infinity(), highest_faint = -F64.infinity()
   each_link(lower, upper, may_join, link => {
-    if link.is_faint {
+    if link.kind == :faint {
       highest_faint = max(highest_faint, link.bounds.high)
     } else {
       lowest = min(lowest, link.bounds.low)
@@ -83,8 +83,8 @@ fn links_between(
     likenesses = Set.of(links.map(link => link.likeness.bits()))
     var judge = Judge.new(lower.rings, upper.rings)
     each_link(lower, upper, may_join, link => {
-      if not link.is_faint or link.bounds.high < lowest { return }
-      likeness = judge.likeness(link.lower, link.upper)
+      if link.kind != :faint or link.bounds.high < lowest { return }
+      likeness = judge.likeness(link.lower, link.upper, link.kind)
       if likeness > 0.0 and likenesses.has(likeness.bits()) {
         links.push(Link { ..link, likeness })
       }
@@ -112,13 +112,7 @@ fn each_link(
       mean = (a.area + b.area) / 2.0
       bounds =
         Span.between((shared.area - shared.error) / mean, (shared.area + shared.error) / mean)
-      visit(Link {
-        lower: i,
-        upper: j,
-        likeness: shared.area / mean,
-        bounds,
-        is_faint: shared.is_faint,
-      })
+      visit(Link { lower: i, upper: j, likeness: shared.area / mean, bounds, kind: shared.kind })
     },
   )
 }
@@ -135,7 +129,9 @@ fn settle_close_calls(edit links: [Link], lower: Section, upper: Section, highes
 
   var judge = Judge.new(lower.rings, upper.rings)
   for i, edit link in links {
-    if is_close[i] { link.likeness = judge.likeness(link.lower, link.upper) }
+    if is_close[i] {
+      link.likeness = judge.likeness(link.lower, link.upper, link.kind)
+    }
   }
 }
 

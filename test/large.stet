@@ -26,6 +26,12 @@ fn zigzag(teeth: Size) -> Loop {
     + [vec2(0.0, F64(2 * teeth)), vec2(0.0, 0.0)]
 }
 
+// Two loops that are mirror images, so that they tie as partners for a symmetric one.
+fn fork(corner_count: Size) -> List<Loop> {
+  limb = blob(corner_count, 0.0).map(at => at * 0.5 + vec2(60.0, 0.0))
+  [limb, limb.map(at => vec2(-at.x, at.y))]
+}
+
 fn stack(count: Size, loops_at: fn(F64) -> List<Loop>) -> List<Level> {
   List.filled_by(count, i => Level { height: F64(i), loops: loops_at(F64(i)) })
 }
@@ -53,5 +59,6 @@ fn main() {
   run("2 levels of 90,000 loops", stack(2, _ => specks(300)), pieces: 90_000)
   run("a plate with 90,000 holes", stack(2, _ => [blob(100, 0.0)] + specks(300)), handles: 90_000)
   run("one loop to 10,000", two([blob(10_000, 0.0)], specks(100)), pieces: 10_000)
+  run("a symmetric fork of 2,000 corners", two([blob(2_000, 0.0)], fork(2_000)), pieces: 2)
   run("a zigzag of 20,000 teeth", stack(1, _ => [zigzag(20_000)]))
 }
