@@ -4,7 +4,7 @@ import big { Integer }
 import ./overlap { Edge, Kind }
 import ./plane
 import ./ring { Ring }
-import ./span
+import ./span { Span }
 
 // Compares the rings of two levels, all of whose coordinates are multiples of 2^unit. It keeps
 // twice the area of each ring that it has seen, since one ring may be in thousands of pairs.
@@ -31,8 +31,9 @@ fn common_unit(rings: [Ring]) -> Int {
   unit
 }
 
-// The area that a lower and an upper ring share, over the mean of their areas.
-pub fn Judge.likeness(edit self, lower: Size, upper: Size, kind: Kind) -> F64 {
+// The area that a lower and an upper ring share, over the mean of their areas. One that's less
+// than `least` may come back as 0, which saves the long way round for rings that share nothing.
+pub fn Judge.likeness(edit self, lower: Size, upper: Size, kind: Kind, least: F64 = 0.0) -> F64 {
   (a, b, unit) = (@lower[lower], @upper[upper], @unit)
   first = @lower_areas.get_or_insert_by(lower, () => twice_area(a, unit))
   second = @upper_areas.get_or_insert_by(upper, () => twice_area(b, unit))
@@ -42,7 +43,9 @@ pub fn Judge.likeness(edit self, lower: Size, upper: Size, kind: Kind) -> F64 {
     return rounded(inner.mul_int(2), areas)
   }
 
-  quick_likeness(a, b, unit, areas) else full_likeness(a, b, unit, areas)
+  quick = likeness_bounds(a, b, unit, areas)
+  if quick.high < least { return 0.0 }
+  if quick.low == quick.high { quick.low } else { full_likeness(a, b, unit, areas) }
 }
 
 fn twice_area(ring: Ring, unit: Int) -> Integer {
@@ -58,8 +61,8 @@ fn twice_area(ring: Ring, unit: Int) -> Integer {
 
 const fraction_bits = 64
 
-// Rounds each term down. Returns none in the rare case that this could change the float.
-fn quick_likeness(a: Ring, b: Ring, unit: Int, areas: Integer) -> F64? {
+// Rounds each term down and up. Unless the rings share nothing, both nearly always give one float.
+fn likeness_bounds(a: Ring, b: Ring, unit: Int, areas: Integer) -> Span {
   var sum = Integer.from_int(0), terms = 0
   each_term(a, b, unit, (top, bottom) => {
     division = top.shl(fraction_bits).div_rem_floor(bottom) else panic("a bottom is positive")
@@ -68,8 +71,7 @@ fn quick_likeness(a: Ring, b: Ring, unit: Int, areas: Integer) -> F64? {
   })
 
   divisor = areas.shl(fraction_bits)
-  low = rounded(sum, divisor)
-  if low == rounded(sum.add_int(terms), divisor) { low } else { none }
+  Span { low: rounded(sum, divisor), high: rounded(sum.add_int(terms), divisor) }
 }
 
 // This fraction gets longer with each term, so it's slow for rings with many corners.

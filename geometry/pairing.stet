@@ -84,7 +84,7 @@ fn links_between(
     var judge = Judge.new(lower.rings, upper.rings)
     each_link(lower, upper, may_join, link => {
       if link.kind != :faint or link.bounds.high < lowest { return }
-      likeness = judge.likeness(link.lower, link.upper, link.kind)
+      likeness = judge.likeness(link.lower, link.upper, link.kind, least: lowest)
       if likeness > 0.0 and likenesses.has(likeness.bits()) {
         links.push(Link { ..link, likeness })
       }

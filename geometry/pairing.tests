@@ -1,4 +1,5 @@
 import random
+import vectors { vec2 }
 import ./grid
 import ./plane { Point }
 import ./shapes { polygon, rectangle, rings_of, square }
@@ -25,6 +26,13 @@ test "a loop joins the likeliest of several, and the first of equals" {
   expect paired([strip(0, 9)], [strip(0, 2), strip(3, 9)]).above == [1]
   expect paired([strip(0, 9)], [strip(5, 9), strip(0, 4)]).above == [0]
   expect paired([strip(5, 9), strip(0, 4)], [strip(0, 9)]).below == [0]
+}
+
+test "loops that touch or are apart don't join, though others overlap by next to nothing" {
+  below = polygon([(0, 0), (9, 0), (0, 9)])
+  above = polygon(each([(9, 0), (9, 9), (0, 9)], [(9, 1), (9, 9), (1, 9)]))
+  grazing = strip(21, 22).map(at => at - vec2(4e-15, 0.0))
+  expect paired([below, strip(20, 21)], [above, grazing]).above == [none, 1]
 }
 
 test "a loop whose likeliest partner is taken joins the next" {
