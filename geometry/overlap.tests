@@ -37,6 +37,13 @@ test "a speck is found inside a huge loop, and a small overlap far from the orig
   ) == 1.0
 }
 
+test "very flat loops whose edges cross share the area that they should" {
+  flatten = F64(1).ldexp(-560)
+  loops = [polygon([(0, 0), (4, 0), (0, 4)]), polygon([(0, 0), (4, 0), (4, 4)])]
+  flat = loops.map(points => points.map(at => vec2(at.x * 1e59, at.y * flatten)))
+  expect (shared_by(flat[0], flat[1]) / 1e59 / flatten).is_near(4.0, 1e-12)
+}
+
 test "a loop that's well inside another is known to be nested" {
   rings = rings_of(each([square(3), square(1)], [square(1), square(3)]))
   expect measure(rings[0], rings[1])?.kind == :nested
