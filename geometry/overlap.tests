@@ -75,3 +75,15 @@ test "jagged loops share as much as clipping one to each wedge of the other leav
 
   expect shared_by(a, b).is_near(expected, 1e-10)
 }
+
+test "stretching loops along either axis stretches the area that they share" (seed: u32) {
+  var rng = random.new(seed)
+  loops = List.filled_by(2, _ => star(edit rng, rng.between(3, 30), vec2(rng.float(), rng.float())))
+
+  // These span the sizes that a loop may have.
+  (long, short) = (F64(1).ldexp(195), F64(1).ldexp(rng.between(-585, 195)))
+  (across, up) = each((long, short), (short, long))
+  stretched = loops.map(points => points.map(at => vec2(at.x * across, at.y * up)))
+  expected = shared_by(loops[0], loops[1])
+  expect (shared_by(stretched[0], stretched[1]) / across / up).is_near(expected, 1e-10)
+}
