@@ -45,11 +45,10 @@ pub fn measure(a: Ring, b: Ring) -> Overlap? {
 }
 
 // A term is at most its width times the height. It's rounded fewer than 32 times as it's worked
-// out, and once more for each term that's added after it. Distances whose squares underflow, and
-// terms that do, may be wholly wrong. The margin also covers the few steps from here to a likeness.
+// out, and once more for each term that's added after it, and it may underflow. The margin also
+// covers the few steps from here to a likeness.
 fn rounding_error(terms: Size, total_width: F64, height: F64) -> F64 {
-  tiny = F64.smallest_normal()
-  total_width * (F64(terms + 32) * F64.epsilon() * height + tiny.sqrt()) + tiny
+  total_width * height * (F64(terms + 32) * F64.epsilon()) + F64.smallest_normal()
 }
 
 // The edges that share some x with the other ring, and whether any edge may enter the box round it.
@@ -73,11 +72,13 @@ fn Edge.y_at(self, x: F64) -> F64 {
   @left_y + (@right_y - @left_y) * ((x - @across.low) / @across.length())
 }
 
-// This is a trapezoid, or two triangles if the edges cross.
+// This is a trapezoid, or two triangles if the edges cross. It never multiplies one distance by
+// another, which would underflow for very flat rings.
 fn area_between(a: Edge, b: Edge, across: Span) -> F64 {
   left = a.y_at(across.low) - b.y_at(across.low)
   right = a.y_at(across.high) - b.y_at(across.high)
   ends = left.abs() + right.abs()
-  across.length() / 2.0
-    * if left * right >= 0.0 { ends } else { (left * left + right * right) / ends }
+  crosses = min(left, right) < 0.0 < max(left, right)
+  twice_mean = if crosses { left * (left / ends) + right * (right / ends) } else { ends }
+  across.length() * twice_mean / 2.0
 }
