@@ -70,3 +70,23 @@ test "a tangle joins each loop of a copy of itself" (seed: u32) {
   for i, partner in pairing.above { expect partner == loops.size - 1 - i }
   expect pairing.links.size == loops.size
 }
+
+test "just those links are measured exactly whose bounds meet a rival's or a faint one's" (
+  seed: u32,
+) {
+  var rng = random.new(seed)
+  section = section_of([strip(0, 1), strip(2, 3), strip(4, 5)])
+  var links = List.filled_by(9, i => {
+    low = F64(rng.below(30))
+    bounds = Span { low, high: low + F64(rng.below(12)) }
+    Link { lower: i / 3, upper: i % 3, likeness: -1.0, bounds, kind: :plain }
+  })
+
+  highest_faint = F64(rng.between(-5, 5))
+  settle_close_calls(edit links, section, section, highest_faint)
+  for link in links {
+    rivals = links.filter(other => (other.lower == link.lower) != (other.upper == link.upper))
+    meets_rival = rivals.any(other => other.bounds.common(link.bounds).length() >= 0.0)
+    expect (link.likeness != -1.0) == (meets_rival or link.bounds.low <= highest_faint)
+  }
+}

@@ -168,6 +168,14 @@ test "limbs tie when only one of them seems to overlap the trunk" {
   expect mesh.branches == [Branch { trunk: id(0, 0), limbs: [id(1, 0), id(1, 1)], side: :above }]
 }
 
+test "a limb that shares only a rounding error isn't flagged if it doesn't tie" {
+  edge = 4.0 - F64(1).ldexp(-45)
+  top: Loop = [vec2(-1.0, edge), vec2(1.0, edge), vec2(1.0, 6.0), vec2(-1.0, 6.0)]
+  side: Loop = [vec2(edge, -1.0), vec2(edge, 1.5), vec2(6.0, 1.5), vec2(6.0, -1.0)]
+  mesh = skin_two([square(4)], [top, side])
+  expect joins(mesh) == [(0, 1)] and mesh.branches.is_empty()
+}
+
 test "limbs that reach into a trunk by any amount tie, from any side" (seed: u32) {
   var rng = random.new(seed)
   edge = 4.0 - F64(1).ldexp(-rng.between(2, 51))
@@ -178,10 +186,11 @@ test "limbs that reach into a trunk by any amount tie, from any side" (seed: u32
     [vec2(0.5, edge), vec2(left, tip.y), vec2(right, tip.y)],
   )
 
-  var levels: List<List<Loop>> = [[square(4)], Symmetry.quarter_turn.copies(limb)]
+  limbs = each(Symmetry.quarter_turn, :diagonal).copies(limb)
+  var levels: List<List<Loop>> = [[square(4)], limbs]
   rng.shuffle(edit levels[1])
   rng.shuffle(edit levels)
   mesh = skin_two(levels[0], levels[1])
   check_joins(levels[0], levels[1], joins(mesh))
-  expect mesh.branches.map(branch => branch.limbs.size) == mesh.bands.map(_ => 4)
+  expect mesh.branches.map(branch => branch.limbs.size) == mesh.bands.map(_ => limbs.size)
 }
