@@ -1,5 +1,10 @@
 # Notes
 
+## Open questions about the spec
+- **Should a pair that shares only a rounding error beat a less likely one that counts?** The cutoff
+  depends on an overlap's shape, so of two slivers the likelier can fall under it. Unless they tie,
+  that one doesn't overlap, and the other is joined.
+
 ## Rules that must always hold
 1. Every point that I give is in the mesh, exactly where I put it.
 2. A band has exactly as many triangles as its two loops have corners.

@@ -75,8 +75,8 @@ A band between loops of m and n corners takes about m × n × log(min(m, n)) ste
 On one core that's about 2 ms for 200 corners each, 60 ms for 1,000 and 2 s for 5,000, so thin out
 very dense outlines first. Two levels of 90,000 small loops take half a second.
 
-Only pairs that compete for a loop, and are too close to call, are measured exactly. That adds about
-1 ms to a symmetric fork of 200 corners.
+Only pairs that are too close to call are measured exactly. That adds about 1 ms to a symmetric fork
+of 200 corners, and doubles the time for a lattice in which every loop ties four ways.
 
 ## What's proved
 `skin` never loops forever, and whenever it returns a mesh:

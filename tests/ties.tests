@@ -171,7 +171,8 @@ test "limbs tie when only one of them seems to overlap the trunk" {
 test "a limb that shares only a rounding error isn't flagged if it doesn't tie" {
   edge = 4.0 - F64(1).ldexp(-45)
   top: Loop = [vec2(-1.0, edge), vec2(1.0, edge), vec2(1.0, 6.0), vec2(-1.0, 6.0)]
-  side: Loop = [vec2(edge, -1.0), vec2(edge, 1.5), vec2(6.0, 1.5), vec2(6.0, -1.0)]
+  far = each(0.5, 1.5)
+  side: Loop = [vec2(edge, -1.0), vec2(edge, far), vec2(6.0, far), vec2(6.0, -1.0)]
   mesh = skin_two([square(4)], [top, side])
   expect joins(mesh) == [(0, 1)] and mesh.branches.is_empty()
 }
