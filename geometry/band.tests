@@ -1,6 +1,8 @@
+import math { tau }
 import random
 import vectors { Vec3, vec2 }
-import ./shapes { rectangle, rings_of, square, star }
+import ./grid
+import ./shapes { comb, polygon, rectangle, rings_of, spiral, square, star }
 
 type Place = Vec3<F64>
 
@@ -57,6 +59,48 @@ fn least_area_by_tables(lower: [Place], upper: [Place]) -> F64 {
   least
 }
 
+// A walk round a band is made of runs, in which it moves along one loop only. These are the least
+// areas of walks that have made 0, 1, 2, 3, and 4 or more runs. Two cones take three runs at most.
+type ByRuns = [F64; 5]
+
+const no_walks: ByRuns = [F64.infinity(); 5]
+
+// Adds a triangle to walks whose last move was along the same loop, or along the other.
+fn moved_on(same: ByRuns, other: ByRuns, area: F64) -> ByRuns {
+  var least = no_walks
+  for runs in 1..5 { least[runs] = min(same[runs], other[runs - 1]) + area }
+  least[4] = min(least[4], other[4] + area)
+  least
+}
+
+// A whole table for each start again, but it counts runs, so as to leave out two cones.
+fn least_open_area(lower: [Place], upper: [Place]) -> F64 {
+  var least = F64.infinity()
+  for start in 0..upper.size {
+    var along_lower = List.filled(upper.size + 1, no_walks)
+    along_lower[0][0] = 0.0
+    var along_upper = copy along_lower
+    for i in 0..=lower.size {
+      for j in 0..=upper.size {
+        (a, b) = (lower[i % lower.size], upper[(start + j) % upper.size])
+        if i > 0 {
+          along_lower[j] = moved_on(along_lower[j], along_upper[j], area_of(a, b, lower[i - 1]))
+          along_upper[j] = no_walks
+        }
+
+        if j > 0 {
+          area = area_of(a, b, upper[(start + j - 1) % upper.size])
+          along_upper[j] = moved_on(along_upper[j - 1], along_lower[j - 1], area)
+        }
+      }
+    }
+
+    least = min(least, min(along_lower[upper.size][4], along_upper[upper.size][4]))
+  }
+
+  least
+}
+
 // Stitches two counterclockwise loops, checks that the result is a tube, and returns its area.
 fn checked_area(lower: List<Point>, upper: List<Point>, gap: F64) -> F64 {
   rings = rings_of([lower, upper])
@@ -101,6 +145,7 @@ test "no other band has less area" (seed: u32) {
   gap = 0.01 + rng.float()
   least = least_area_of_all(raised(lower, 0.0), raised(upper, gap))
   expect checked_area(lower, upper, gap).is_near(least, 1e-11)
+  expect least_open_area(raised(lower, 0.0), raised(upper, gap)).is_near(least, 1e-11)
 }
 
 test "halving the starts finds as small a band as trying them all" (seed: u32) {
@@ -110,4 +155,54 @@ test "halving the starts finds as small a band as trying them all" (seed: u32) {
   gap = 0.01 + rng.float()
   least = least_area_by_tables(raised(lower, 0.0), raised(upper, gap))
   expect checked_area(lower, upper, gap).is_near(least, 1e-11)
+}
+
+fn check_least(lower: List<Point>, upper: List<Point>, gap: F64) {
+  least = least_open_area(raised(lower, 0.0), raised(upper, gap))
+  expect (checked_area(lower, upper, gap) / least).is_near(1.0, 1e-12)
+}
+
+// Round loops and those on a grid have many bands that tie.
+type Shape = jagged | spiral | comb | round | on_grid
+
+// A counterclockwise loop within about 1 of the origin, which may be squashed and turned.
+fn Shape.draw(self, edit rng: random.Rng) -> List<Point> {
+  count = rng.between(3, 24)
+  var points = match self {
+    :jagged => star(edit rng, count, vec2(0.0, 0.0))
+    :spiral => spiral(edit rng, rng.between(3, 14))
+    :comb => comb(edit rng, rng.between(2, 6))
+    :round => List.filled_by(count, i => heading(F64(i) / F64(count)))
+    :on_grid => {
+      cells = grid.tangle(edit rng).max_by(cells => cells.size) else panic("a tangle has a loop")
+      polygon(cells).map(at => at / 32.0)
+    }
+  }
+
+  if plane.signed_area(points) < 0.0 { points.reverse() }
+  if rng.chance(0.3) { return points }
+  (squash, turn) = (0.05 + rng.float(), heading(rng.float()))
+  points.map(at => vec2(at.x, at.y * squash).rotate(turn))
+}
+
+fn heading(turns: F64) -> Point { vec2((tau * turns).cos(), (tau * turns).sin()) }
+
+fn any_loop(edit rng: random.Rng) -> List<Point> {
+  Shape.all[rng.below(Shape.all.size)].draw(edit rng)
+}
+
+test "no open band has less area, whatever the loops' shapes, places and gap" (seed: u32) {
+  var rng = random.new(seed)
+  shift = heading(rng.float()) * each(0.0, 0.5, 2.0)
+  (lower, upper) = (any_loop(edit rng), any_loop(edit rng).map(at => at + shift))
+  check_least(lower, upper, F64(1).ldexp(rng.between(-12, 4)))
+}
+
+test "a comb and a spiral get the cheapest open band, though two cones would have less area" {
+  var rng = random.new(1)
+  lower = spiral(edit rng, 30)
+  upper = comb(edit rng, 10).reversed().map(at => at + vec2(3.0, 3.0))
+  pinched = least_area_by_tables(raised(lower, 0.0), raised(upper, 0.1))
+  expect checked_area(lower, upper, 0.1) > pinched + 1e-6
+  check_least(lower, upper, 0.1)
 }

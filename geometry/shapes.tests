@@ -22,6 +22,26 @@ pub fn star(edit rng: random.Rng, corner_count: Size, center: Point) -> List<Poi
   })
 }
 
+// A strip that winds out from the origin, so that no point can see all of it. It goes round once
+// for every six steps or so, and has two corners for each.
+pub fn spiral(edit rng: random.Rng, steps: Size) -> List<Point> {
+  angles = List.filled_by(steps, i => F64(i) + 0.2 * rng.float())
+  outer = angles.map(angle => vec2(angle.cos(), angle.sin()) * (0.1 * (angle - F64(steps))).exp())
+  outer + outer.reversed().map(at => at * 0.8)
+}
+
+// A comb within the unit square, with teeth of uneven lengths, and four corners for each.
+pub fn comb(edit rng: random.Rng, teeth: Size) -> List<Point> {
+  var cells: List<(Int, Int)> = [(2 * teeth - 1, 0), (0, 0)]
+  for i in 0..teeth {
+    tip = rng.between(2, 10)
+    if i > 0 { cells.extend([(2 * i - 1, 1), (2 * i, 1)]) }
+    cells.extend([(2 * i, tip), (2 * i + 1, tip)])
+  }
+
+  polygon(cells).map(at => vec2(at.x / F64(2 * teeth), at.y / 10.0))
+}
+
 // The same loop from another corner, and half of the time the other way round.
 pub fn restarted(edit rng: random.Rng, points: [Point]) -> List<Point> {
   start = rng.below(points.size)
