@@ -55,7 +55,7 @@ pub fn scribble(edit rng: random.Rng, size: Int) -> List<Cell> {
 
 // Loops that neither cross nor touch, on a grid from 0 to 24. They start as a nest of squares and
 // some triangles, and then grow and move corners at random.
-pub fn tangle(edit rng: random.Rng) -> List<List<Cell>> {
+pub fn tangle(edit rng: random.Rng, moves: Size = 150) -> List<List<Cell>> {
   var loops = List<List<Cell>>()
   for low in [0, 3, 6, 9] {
     high = 24 - low
@@ -70,7 +70,7 @@ pub fn tangle(edit rng: random.Rng) -> List<List<Cell>> {
     if not loops.any(other => loops_meet(other, triangle)) { loops.push(copy triangle[..]) }
   }
 
-  for _ in 0..150 {
+  for _ in 0..moves {
     index = rng.below(loops.size)
     var changed = loops.swap_remove(index)
     before = copy changed

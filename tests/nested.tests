@@ -1,0 +1,219 @@
+// Compares the joins, flags and caps of nested loops with a plain model of the rules in README.md
+// and NOTES.md. The model works in whole numbers, and shares no code with the package.
+import random
+import ../geometry/fractions { Fraction }
+import ../geometry/grid { Cell }
+import ../geometry/shapes { polygon, restarted }
+import ../skinning { Branch, Level, LoopId, Mesh, Side, skin }
+
+type Outline = List<Cell>
+
+// The loops of two levels. Level 0 is the lower.
+data Model { levels: List<List<Outline>> }
+
+data Pair { lower: LoopId, upper: LoopId, likeness: Fraction }
+
+fn Pair.has(self, id: LoopId) -> Bool { @lower == id or @upper == id }
+
+fn Pair.other(self, id: LoopId) -> LoopId {
+  if @lower == id { @upper } else { @lower }
+}
+
+fn Model.outline(self, id: LoopId) -> Outline { @levels[id.level][id.index] }
+
+fn Model.ids(self, level: Size) -> List<LoopId> {
+  List.filled_by(@levels[level].size, index => LoopId { level, index })
+}
+
+fn Model.around(self, id: LoopId) -> List<LoopId> {
+  @ids(id.level).filter(other => other != id and grid.encloses(@outline(other), @outline(id)[0]))
+}
+
+fn Model.depth(self, id: LoopId) -> Size { @around(id).size }
+fn Model.is_hole(self, id: LoopId) -> Bool { @depth(id) % 2 == 1 }
+fn Model.parent(self, id: LoopId) -> LoopId? { @around(id).max_by(other => @depth(other)) }
+
+// The pairs that share any area: the likeliest first, and equals in the order given.
+fn Model.overlapping(self) -> List<Pair> {
+  var pairs = List<Pair>()
+  for lower in @ids(0) {
+    for upper in @ids(1) {
+      likeness = fractions.likeness(polygon(@outline(lower)), polygon(@outline(upper)))
+      if likeness.top.sign() > 0 { pairs.push(Pair { lower, upper, likeness }) }
+    }
+  }
+
+  pairs.sort_with((a, b) => a.likeness.compare(b.likeness) > 0)
+  pairs
+}
+
+// The pairs that may be joined, and that count toward a flag.
+fn Model.matched(self) -> List<Pair> {
+  overlapping = @overlapping()
+  solids = overlapping.filter(pair => not @is_hole(pair.lower) and not @is_hole(pair.upper))
+
+  // "A loop is matched only with loops that are nested as deep as its likeliest one."
+  matched_solids = solids.filter(pair => [pair.lower, pair.upper].all(id => {
+    likeliest = solids.first_where(rival => rival.has(id)) else panic("this pair has it")
+    @depth(pair.other(id)) == @depth(likeliest.other(id))
+  }))
+
+  // "A hole joins only a hole, and only if the loops round the two are joined."
+  walls = joined(matched_solids)
+  matched_solids + overlapping.filter(pair => {
+    walls.any(wall => @parent(pair.lower) == wall.lower and @parent(pair.upper) == wall.upper)
+  })
+}
+
+fn joined(matched: [Pair]) -> List<Pair> {
+  var chosen = List<Pair>()
+  for pair in matched {
+    if not chosen.any(other => other.has(pair.lower) or other.has(pair.upper)) { chosen.push(pair) }
+  }
+
+  chosen
+}
+
+fn Model.flags(self, matched: [Pair]) -> List<Branch> {
+  (@ids(0) + @ids(1)).filter_map(trunk => {
+    limbs =
+      @ids(1 - trunk.level).filter(id => matched.any(pair => pair.has(trunk) and pair.has(id)))
+    side: Side = if trunk.level == 0 { :above } else { :below }
+    if limbs.size > 1 { Branch { trunk, limbs, side } } else { none }
+  })
+}
+
+// Of the loops that end on one side, each has a cap unless it's an opening in its parent's.
+fn Model.is_rim(self, id: LoopId, ending: [LoopId]) -> Bool {
+  ending.has(id) and not (@parent(id) is some(parent) and @is_rim(parent, ending))
+}
+
+fn Model.caps(self, joins: [Pair]) -> Set<(LoopId, List<LoopId>, Side)> {
+  var caps = Set<(LoopId, List<LoopId>, Side)>()
+  for side in Side.all {
+    going_on = joins.map(pair => if side == :above { pair.lower } else { pair.upper })
+    ending = (@ids(0) + @ids(1)).filter(id => not going_on.has(id))
+    for rim in ending.filter(id => @is_rim(id, ending)) {
+      caps.add((rim, ending.filter(id => @parent(id) == rim), side))
+    }
+  }
+
+  caps
+}
+
+// Skins the two levels, with each loop from any start, and checks the mesh against the model.
+fn checked_mesh(lower: List<Outline>, upper: List<Outline>, seed: u32 = 0) -> Mesh {
+  var rng = random.new(seed)
+  model = Model { levels: [lower, upper] }
+  mesh = skin(List.filled_by(2, level => Level {
+    height: F64(level),
+    loops: model.levels[level].map(cells => restarted(edit rng, polygon(cells))),
+  }))
+
+  matched = model.matched()
+  joins = joined(matched).sorted_by(pair => pair.lower.index)
+  expect joins_of(mesh) == joins.map(pair => (pair.lower.index, pair.upper.index))
+  expect mesh.branches == model.flags(matched)
+  expect Set.of(mesh.caps.map(cap => (cap.rim, cap.openings, cap.side))) == model.caps(joins)
+
+  // A solid's cap faces away from its wall, and a hole's faces back into the hole.
+  for cap in mesh.caps {
+    faces_up = if model.is_hole(cap.rim) { cap.side == :below } else { cap.side == :above }
+    for [a, b, c] in cap.triangles {
+      rise = (mesh.vertices[b] - mesh.vertices[a]).cross(mesh.vertices[c] - mesh.vertices[a]).z
+      expect if faces_up { rise > 0.0 } else { rise < 0.0 }
+    }
+  }
+
+  mesh
+}
+
+fn joins_of(mesh: Mesh) -> List<(Size, Size)> {
+  mesh.bands.map(band => (band.lower.index, band.upper.index))
+}
+
+fn block(left: Int, bottom: Int, right: Int, top: Int) -> Outline {
+  [(left, bottom), (right, bottom), (right, top), (left, top)]
+}
+
+fn squares(radii: [Int]) -> List<Outline> { radii.map(r => block(-r, -r, r, r)) }
+
+test "a pipe goes on into the inner of two pipes, and its hole goes with it" {
+  mesh = checked_mesh(squares([4, 3]), squares([9, 8, 4, 3]))
+  expect joins_of(mesh) == [(0, 2), (1, 3)] and mesh.branches.is_empty()
+}
+
+test "a solid that's most like the posts in a pipe branches into them, and not into the pipe" {
+  posts = [block(-3, -3, -1, 3), block(0, -3, 3, 3)]
+  mesh = checked_mesh(squares([3]), squares([9, 8]) + posts)
+  expect joins_of(mesh) == [(0, 3)]
+  expect mesh.branches.map(branch => branch.limbs.map(limb => limb.index)) == [[2, 3]]
+}
+
+test "a solid that's as like a pipe as the post in it joins the one that was given first" {
+  mesh = checked_mesh(squares([4]), squares(each([8, 6, 2], [2, 6, 8])))
+  expect joins_of(mesh) == [(0, 0)] and mesh.branches.is_empty()
+}
+
+test "any two nests of squares go by the rules" {
+  radii = [1, 8, 2, 6, 4]
+  nests = [each(0..32), each(0..32)].map(chosen => {
+    List.filled_by(5, i => i).filter(i => ((chosen >> i) & 1) == 1).map(i => radii[i])
+  })
+
+  _ = checked_mesh(squares(nests[0]), squares(nests[1]))
+}
+
+// Blocks inside and beside each other, all strictly within this box. Some have a corner cut off.
+fn nest_within(
+  edit rng: random.Rng,
+  left: Int,
+  bottom: Int,
+  right: Int,
+  top: Int,
+) -> List<Outline> {
+  room = min(right - left, top - bottom) - 2
+  if room < 1 or rng.chance(0.05) { return [] }
+  if rng.chance(0.3) {
+    // The axes are swapped, so that the next cut runs the other way.
+    cut = rng.between(bottom + 1, top - 1)
+    halves =
+      nest_within(edit rng, bottom, left, cut, right) + nest_within(edit rng, cut, left, top, right)
+
+    return halves.map(cells => cells.map(((x, y)) => (y, x)))
+  }
+
+  var wall = block(left + 1, bottom + 1, right - 1, top - 1)
+  if room > 1 and rng.chance(0.3) {
+    wall = [(left + 1, bottom + 2), (left + 2, bottom + 1)] + wall[1..]
+  }
+
+  [wall] + nest_within(edit rng, left + 1, bottom + 1, right - 1, top - 1)
+}
+
+// Leaving out a loop turns the solids inside it into holes, and the holes into solids.
+fn some_of(edit rng: random.Rng, loops: [Outline]) -> List<Outline> {
+  var kept = loops.filter(_ => rng.chance(0.75))
+  rng.shuffle(edit kept)
+  kept
+}
+
+fn shifted(edit rng: random.Rng, loops: [Outline]) -> List<Outline> {
+  (across, up) = (rng.between(-2, 2), rng.between(-2, 2))
+  loops.map(cells => cells.map(((x, y)) => (x + across, y + up)))
+}
+
+test "blocks that nest differently on each level go by the rules" (seed: u32) {
+  var rng = random.new(seed)
+  nests = List.filled_by(2, _ => nest_within(edit rng, 0, 0, 18, 18))
+  lower = some_of(edit rng, nests[0])
+  upper = some_of(edit rng, nests[each(0, 1)])
+  _ = checked_mesh(lower, shifted(edit rng, upper), seed)
+}
+
+test "tangles that nest differently on each level go by the rules" (seed: u32) {
+  var rng = random.new(seed)
+  tangle = grid.tangle(edit rng, moves: 30)
+  (lower, upper) = (some_of(edit rng, tangle), some_of(edit rng, tangle))
+  _ = checked_mesh(lower, shifted(edit rng, upper), seed)
+}
