@@ -109,6 +109,12 @@ test "any stack is closed, and each loop has one band or cap on each side" (seed
   expect uses_of.all((_, count) => count == 1)
 }
 
+fn check_same_surface(before: Mesh, after: Mesh) {
+  expect places(before, before.triangles()) == places(after, after.triangles())
+  expect before.bands.map(band => band.area) == after.bands.map(band => band.area)
+  expect before.branches == after.branches
+}
+
 test "reversing or restarting loops moves no triangle, and changes no area" (seed: u32) {
   var rng = random.new(seed)
   levels = tangled_levels(edit rng)
@@ -117,9 +123,23 @@ test "reversing or restarting loops moves no triangle, and changes no area" (see
     level.loops = level.loops.map(points => restarted(edit rng, points))
   }
 
+  check_same_surface(skin(levels), skin(changed))
+}
+
+test "repeating points moves no triangle, and only one of each run is used" (seed: u32) {
+  var rng = random.new(seed)
+  levels = tangled_levels(edit rng)
+  var changed = copy levels
+  for edit level in changed {
+    for edit points in level.loops {
+      repeated = points.flat_map(at => List.filled(rng.between(1, 3), at))
+      points = restarted(edit rng, repeated)
+    }
+  }
+
   (before, after) = (skin(levels), skin(changed))
-  expect places(before, before.triangles()) == places(after, after.triangles())
-  expect before.bands.map(band => band.area) == after.bands.map(band => band.area)
+  check_same_surface(before, after)
+  expect Set.of(after.triangles().flat_map(triangle => triangle)).size == before.vertices.size
 }
 
 // Once a tangle is turned, corners that were in line miss it by a rounding error.
@@ -137,4 +157,30 @@ test "a tangle that's repeated makes a prism, at any angle" (seed: u32) {
   }
 
   expect closed_volume([loops, loops]).is_near(area, 1e-9)
+}
+
+// From the least that a float can hold to the most that's allowed, with some a rounding apart.
+const odd_sizes = [0.0, 5e-324, 3e-308, 1e-170, 1e-59, 0.1, 0.1 + 0.2, 0.3, 1.0, 1e16, 9e59, 1e60]
+
+// Draws loops from a few such numbers, and keeps each one that the level is still accepted with.
+fn odd_loops(edit rng: random.Rng, numbers: [F64]) -> List<Loop> {
+  var loops = List<Loop>()
+  for _ in 0..12 {
+    points = List.filled_by(rng.between(3, 6), _ => {
+      vec2(numbers[rng.below(numbers.size)], numbers[rng.below(numbers.size)])
+    })
+
+    _ = skin(stacked([loops + [points]])) catch _ { continue }
+    loops.push(points)
+  }
+
+  loops
+}
+
+test "loops that mix the largest and smallest numbers never panic, and close up" (seed: u32) {
+  var rng = random.new(seed)
+  numbers = List.filled_by(4, _ => odd_sizes[rng.below(odd_sizes.size)]).flat_map(x => [x, -x])
+  mesh = skin(stacked(List.filled_by(3, _ => odd_loops(edit rng, numbers))))
+  check_closed(mesh)
+  expect mesh.bands.all(band => band.area.is_finite() and band.area > 0.0)
 }
