@@ -40,6 +40,12 @@ test "the largest and smallest loops have the right area" {
   expect (mesh.bands[0].area / (size * size)).is_near(16.0, 1e-12)
 }
 
+test "a band between levels that are next to no distance apart has the right area" {
+  (loops, gap) = ([square(1)], each(1e-150, 1e-160, 1e-170, 1e-300))
+  mesh = skin([Level { height: 0.0, loops }, Level { height: gap, loops }])
+  expect (mesh.bands[0].area / gap).is_near(8.0, 1e-12)
+}
+
 test "a number that's out of range is refused" {
   bad = each(F64.nan(), F64.infinity(), -1e61)
   expect skin([Level { height: bad, loops: [] }]) fails :bad_height(0)

@@ -12,7 +12,7 @@ import ./triangle { Triangle }
 pub data Stitching { triangles: List<Triangle>, area: F64 }
 
 // `upright` is the square of the side's length times the gap between the levels.
-data Side { from: Point, along: Point, upright: F64 }
+data Side { from: Point, along: Point, gap: F64, upright: F64 }
 
 // `short` goes round twice and one side further, so that a path can start anywhere without
 // wrapping.
@@ -60,14 +60,18 @@ fn sides_of(ring: Ring, count: Size, gap: F64) -> List<Side> {
   List.filled_by(count, i => {
     from = ring.corner(i).at
     along = ring.corner(i + 1).at - from
-    Side { from, along, upright: (along * gap).length_squared() }
+    Side { from, along, gap, upright: (along * gap).length_squared() }
   })
 }
 
 fn Side.twice_area(self, apex: Point) -> F64 {
   flat = @along.cross(apex - @from)
-  (@upright + flat * flat).sqrt()
+  square = @upright + flat * flat
+  if square < F64.smallest_normal() { @tiny_twice_area(flat) } else { square.sqrt() }
 }
+
+// This is slower, but squares nothing, so it doesn't underflow.
+fn Side.tiny_twice_area(self, flat: F64) -> F64 { (@along.x.hypot(@along.y) * @gap).hypot(flat) }
 
 fn cheapest_path(sides: Sides) -> Path {
   count = sides.long.size + 1
