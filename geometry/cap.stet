@@ -1,5 +1,8 @@
 // Fills a ring with triangles, leaving out any rings that are cut from it. It takes one sweep, and
 // adds no corners.
+
+must only panic explicitly
+
 import ./plane { Point, Turn }
 import ./ring { Corner, Ring }
 import ./sweep { Stop }
@@ -7,7 +10,7 @@ import ./triangle { Triangle }
 
 // The corners behind the line that still need triangles, from the left end of an edge that the line
 // crosses to the latest corner. `edge_end` is that edge's right end.
-data Chain { corners: List<Corner>, edge_end: Point }
+data Chain { corners: List<Corner>, edge_end: Point } where corners.size > 0
 
 // A stretch of the line that's inside the cap. Its chains end at the same corner.
 data Region { floor: Chain, ceiling: Chain }
@@ -15,6 +18,8 @@ data Region { floor: Chain, ceiling: Chain }
 // `chosen` has the index of a ring, and of any that are directly inside it and to be left open.
 // None may cross or touch. The triangles face up.
 pub fn fill(rings: [Ring], chosen: [Size]) -> List<Triangle> {
+  require chosen.all(index => index < rings.size)
+
   var triangles = List<Triangle>()
   var regions = List<Region>()  // From the bottom up.
   for stop in sweep.stops(rings, chosen) {
@@ -22,12 +27,20 @@ pub fn fill(rings: [Ring], chosen: [Size]) -> List<Triangle> {
     slot = regions.partition_point(region => region.ceiling.turn_to(corner) == :left)
     match stop.ahead() {
       :two(lower, upper) => open(edit regions, slot, corner, lower, upper, edit triangles)
-      :one(end) => regions[slot].extend(corner, end, edit triangles)
+      :one(end) => regions[occupied(slot, regions)].extend(corner, end, edit triangles)
       :nothing => close(edit regions, slot, corner, edit triangles)
     }
   }
 
   triangles
+}
+
+// The slot of a corner at which an edge ends. It's only tested that there's always a region there.
+fn occupied(slot: Size, regions: [Region]) -> Size {
+  claim result == slot and result < regions.size
+
+  if slot >= regions.size { panic("an edge that ends bounds a region") }
+  slot
 }
 
 // Two edges start at the corner. They either begin a region, or split one.
@@ -39,6 +52,8 @@ fn open(
   upper: Point,
   edit triangles: List<Triangle>,
 ) {
+  require slot <= regions.size
+
   (lower_chain, upper_chain) = (chain_from(corner, lower), chain_from(corner, upper))
   if slot == regions.size or regions[slot].floor.turn_to(corner) == :right {
     regions.insert(slot, Region { floor: lower_chain, ceiling: upper_chain })
@@ -56,18 +71,17 @@ fn open(
 fn Region.extend(edit self, corner: Corner, end: Point, edit triangles: List<Triangle>) {
   @add(corner, edit triangles)
   edit chain = if @floor.edge_end == corner.at { @floor } else { @ceiling }
-  chain.corners.clear()
-  chain.corners.push(corner)
-  chain.edge_end = end
+  chain.restart(corner, end)
 }
 
 // Two edges end at the corner. They either finish a region, or let two merge.
 fn close(edit regions: List<Region>, slot: Size, corner: Corner, edit triangles: List<Triangle>) {
-  var region = regions.remove(slot)
+  var region = regions.remove(occupied(slot, regions))
   region.add(corner, edit triangles)
   if region.floor.edge_end == corner.at { return }
-  regions[slot].add(corner, edit triangles)
-  regions[slot].floor = take region.floor
+  edit above = regions[occupied(slot, regions)]
+  above.add(corner, edit triangles)
+  above.floor = take region.floor
 }
 
 fn Region.add(edit self, corner: Corner, edit triangles: List<Triangle>) {
@@ -76,6 +90,12 @@ fn Region.add(edit self, corner: Corner, edit triangles: List<Triangle>) {
 }
 
 fn chain_from(corner: Corner, edge_end: Point) -> Chain { Chain { corners: [corner], edge_end } }
+
+fn Chain.restart(edit self, corner: Corner, edge_end: Point) {
+  @corners.clear()
+  @corners.push(corner)
+  @edge_end = edge_end
+}
 
 // Whether a corner is to the left of the chain's edge, which is above it.
 fn Chain.turn_to(self, corner: Corner) -> Turn { plane.turn(@corners[0].at, @edge_end, corner.at) }

@@ -1,8 +1,11 @@
 // Works out the likeness of two rings by the same sum as overlap.stet, but in whole numbers, and
 // rounds it just once. So pairs that are equally alike get the same float, whatever their shapes.
+
+must only panic explicitly
+
 import big { Integer }
 import ./overlap { Edge, Kind }
-import ./plane
+import ./plane { Exponent }
 import ./ring { Ring }
 import ./span { Span }
 
@@ -11,7 +14,7 @@ import ./span { Span }
 pub type Judge {
   lower: [Ring],
   upper: [Ring],
-  unit: Int,
+  unit: Exponent,
   lower_areas: Map<Size, Integer> = Map(),
   upper_areas: Map<Size, Integer> = Map(),
 }
@@ -20,8 +23,8 @@ pub fn Judge.new(lower: [Ring], upper: [Ring]) -> Judge {
   Judge { lower, upper, unit: min(common_unit(lower), common_unit(upper)) }
 }
 
-fn common_unit(rings: [Ring]) -> Int {
-  var unit = 0
+fn common_unit(rings: [Ring]) -> Exponent {
+  var unit: Exponent = 0
   for ring in rings {
     for corner in ring.corners {
       unit = min(unit, min(plane.last_bit(corner.at.x), plane.last_bit(corner.at.y)))
@@ -34,6 +37,8 @@ fn common_unit(rings: [Ring]) -> Int {
 // The area that a lower and an upper ring share, over the mean of their areas. One that's less
 // than `least` may come back as 0, which saves the long way round for rings that share nothing.
 pub fn Judge.likeness(edit self, lower: Size, upper: Size, kind: Kind, least: F64 = 0.0) -> F64 {
+  require lower < @lower.size, upper < @upper.size
+
   (a, b, unit) = (@lower[lower], @upper[upper], @unit)
   first = @lower_areas.get_or_insert_by(lower, () => twice_area(a, unit))
   second = @upper_areas.get_or_insert_by(upper, () => twice_area(b, unit))
@@ -48,7 +53,7 @@ pub fn Judge.likeness(edit self, lower: Size, upper: Size, kind: Kind, least: F6
   if quick.low == quick.high { quick.low } else { full_likeness(a, b, unit, areas) }
 }
 
-fn twice_area(ring: Ring, unit: Int) -> Integer {
+fn twice_area(ring: Ring, unit: Exponent) -> Integer {
   var sum = Integer.from_int(0)
   for i, corner in ring.corners {
     (from, to) = (corner.at, ring.corner(i + 1).at)
@@ -62,7 +67,7 @@ fn twice_area(ring: Ring, unit: Int) -> Integer {
 const fraction_bits = 64
 
 // Rounds each term down and up. Unless the rings share nothing, both nearly always give one float.
-fn likeness_bounds(a: Ring, b: Ring, unit: Int, areas: Integer) -> Span {
+fn likeness_bounds(a: Ring, b: Ring, unit: Exponent, areas: Integer) -> Span {
   var sum = Integer.from_int(0), terms = 0
   each_term(a, b, unit, (top, bottom) => {
     division = top.shl(fraction_bits).div_rem_floor(bottom) else panic("a bottom is positive")
@@ -75,7 +80,7 @@ fn likeness_bounds(a: Ring, b: Ring, unit: Int, areas: Integer) -> Span {
 }
 
 // This fraction gets longer with each term, so it's slow for rings with many corners.
-fn full_likeness(a: Ring, b: Ring, unit: Int, areas: Integer) -> F64 {
+fn full_likeness(a: Ring, b: Ring, unit: Exponent, areas: Integer) -> F64 {
   var sum = Integer.from_int(0), divisor = Integer.from_int(1)
   each_term(a, b, unit, (top, bottom) => {
     sum = sum.mul(bottom).add(top.mul(divisor))
@@ -90,7 +95,7 @@ fn rounded(top: Integer, bottom: Integer) -> F64 {
 }
 
 // Calls visit with the top and bottom of some fractions that add up to four times the shared area.
-fn each_term(a: Ring, b: Ring, unit: Int, visit: fn(Integer, Integer)) {
+fn each_term(a: Ring, b: Ring, unit: Exponent, visit: fn(Integer, Integer)) {
   (firsts, seconds) = (overlap.edges_over(a, b, 0.0).0, overlap.edges_over(b, a, 0.0).0)
   first_lines = firsts.map(edge => Line.of(edge, unit))
   second_lines = seconds.map(edge => Line.of(edge, unit))
@@ -103,7 +108,7 @@ fn each_term(a: Ring, b: Ring, unit: Int, visit: fn(Integer, Integer)) {
 // An edge in whole numbers. From left to right, its y is (offset + rise * x) / run.
 data Line { left: Integer, right: Integer, offset: Integer, rise: Integer, run: Integer }
 
-fn Line.of(edge: Edge, unit: Int) -> Line {
+fn Line.of(edge: Edge, unit: Exponent) -> Line {
   (left, right) = (plane.multiple(edge.across.low, unit), plane.multiple(edge.across.high, unit))
   (left_y, right_y) = (plane.multiple(edge.left_y, unit), plane.multiple(edge.right_y, unit))
   Line {

@@ -1,5 +1,8 @@
 // Finds which rings of a level lie inside which, and checks in the same sweep that none cross or
 // touch. As in Shamos and Hoey's method, only edges that are neighbors on the line are compared.
+
+must only panic explicitly
+
 import ./plane { Point }
 import ./ring { Ring }
 import ./sweep { Stop }
@@ -9,6 +12,11 @@ pub data Nesting { parent: Size?, depth: Size }
 
 pub fn Nesting.is_hole(self) -> Bool { @depth % 2 == 1 }
 
+// Whether its parent, if it has one, is one of this many rings.
+pub fn Nesting.is_among(self, ring_count: Size) -> Bool {
+  if @parent is some(parent) { parent < ring_count } else { true }
+}
+
 // Two rings that cross or touch. They're the same if a ring meets itself.
 pub data Collision { first: Size, second: Size }
 
@@ -17,10 +25,16 @@ fn collision(a: Size, b: Size) -> Collision { Collision { first: min(a, b), seco
 data Edge { left: Point, right: Point, ring: Size, has_inside_above: Bool }
 
 pub fn nest(rings: [Ring]) -> List<Nesting> fails Collision {
+  claim if succeeds { result.size == rings.size }
+  claim if succeeds { result.all(nesting => nesting.is_among(rings.size)) }
+
   var nestings = List.filled(rings.size, Nesting { parent: none, depth: 0 })
   var edges = List<Edge>()  // Those that the line crosses, from the bottom up.
   stops = sweep.stops(rings, List.filled_by(rings.size, i => i))
   for i, stop in stops {
+    invariant edges.all(edge => edge.ring < rings.size)
+    invariant nestings.all(nesting => nesting.is_among(rings.size) and nesting.depth <= i)
+
     at = stop.corner.at
     if stops.get(i + 1) is some(next) and next.corner.at == at {
       fail collision(stop.ring, next.ring)
@@ -38,13 +52,15 @@ pub fn nest(rings: [Ring]) -> List<Nesting> fails Collision {
 }
 
 // The nesting of a ring that begins just above this edge.
-fn nesting_above(edge: Edge, nestings: [Nesting]) -> Nesting {
+inline fn nesting_above(edge: Edge, nestings: [Nesting]) -> Nesting {
   if not edge.has_inside_above { return nestings[edge.ring] }
   Nesting { parent: edge.ring, depth: nestings[edge.ring].depth + 1 }
 }
 
 // Replaces the edges that end at a stop with those that start there. `slot` edges lie below it.
-fn pass(edit edges: List<Edge>, slot: Size, stop: Stop) fails Collision {
+inline fn pass(edit edges: List<Edge>, slot: Size, stop: Stop) fails Collision {
+  require slot <= edges.size
+
   at = stop.corner.at
   var end = slot
   while edges.get(end) is some(edge) and plane.turn(edge.left, edge.right, at) == :straight {
@@ -54,7 +70,10 @@ fn pass(edit edges: List<Edge>, slot: Size, stop: Stop) fails Collision {
 
   match stop.ahead() {
     :nothing => edges.remove_range(slot, end)
-    :one(right) => edges[slot] = edge_from(stop, right)
+    :one(right) => {
+      edit edge = edges.get(slot) else panic("the line crosses an edge until it ends")
+      edge = edge_from(stop, right)
+    }
     :two(lower, upper) => {
       edges.insert(slot, edge_from(stop, lower))
       edges.insert(slot + 1, edge_from(stop, upper))

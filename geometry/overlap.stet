@@ -4,6 +4,9 @@
 // of the distances from each crossing of one ring to each of the other, where a distance is added
 // if the two edges run opposite ways and subtracted if not. So the area is a sum over pairs of
 // edges, and needs no special cases for edges that touch or lie along each other.
+
+must only panic explicitly
+
 import ./ring { Ring }
 import ./span { Span }
 
@@ -47,8 +50,8 @@ pub fn measure(a: Ring, b: Ring) -> Overlap? {
 // A term is at most its width times the height. It's rounded fewer than 32 times as it's worked
 // out, and once more for each term that's added after it, and it may underflow. The margin also
 // covers the few steps from here to a likeness.
-fn rounding_error(terms: Size, total_width: F64, height: F64) -> F64 {
-  total_width * height * (F64(terms + 32) * F64.epsilon()) + F64.smallest_normal()
+fn rounding_error(terms: Int, total_width: F64, height: F64) -> F64 {
+  total_width * height * ((F64(terms) + 32.0) * F64.epsilon()) + F64.smallest_normal()
 }
 
 // The edges that share some x with the other ring, and whether any edge may enter the box round it.

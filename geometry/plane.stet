@@ -1,5 +1,8 @@
 // Exact tests on points in a plane. The sweeps rely on these never contradicting each other, which
 // rounded arithmetic would for points that are nearly in line.
+
+must only panic explicitly
+
 import big { Integer }
 import math
 import vectors { Vec2 }
@@ -31,16 +34,24 @@ fn exact_turn(a: Point, b: Point, c: Point) -> Turn {
   if order > 0 { :left } else if order < 0 { :right } else { :straight }
 }
 
+// This has room for the power of two that any bit of any float stands for.
+pub type Exponent = Int where -1200 <= it <= 1200
+
 // Any x is a whole multiple of 2^last_bit(x).
-pub fn last_bit(x: F64) -> Int { x.frexp().1 - 53 }
+pub fn last_bit(x: F64) -> Exponent { x.frexp().1 - 53 }
 
 // Returns x - y, as a multiple of 2^unit.
-fn difference(x: F64, y: F64, unit: Int) -> Integer { multiple(x, unit).sub(multiple(y, unit)) }
+fn difference(x: F64, y: F64, unit: Exponent) -> Integer {
+  multiple(x, unit).sub(multiple(y, unit))
+}
 
 // Returns x as a multiple of 2^unit, where unit is at most last_bit(x).
-pub fn multiple(x: F64, unit: Int) -> Integer {
-  digits = x.ldexp(-last_bit(x)).to_int() else panic("a coordinate is finite")
-  Integer.from_int(digits).shl(last_bit(x) - unit)
+pub fn multiple(x: F64, unit: Exponent) -> Integer {
+  (some(digits), some(shift)) = (x.ldexp(-last_bit(x)).to_int(), Size.of(last_bit(x) - unit)) else {
+    panic("a coordinate is a whole multiple of the unit")
+  }
+
+  Integer.from_int(digits).shl(shift)
 }
 
 // The area inside a loop, rounded just once. It's negative if the loop runs clockwise.

@@ -1,6 +1,9 @@
 // A ring is a loop in a standard form: it runs counterclockwise from its leftmost corner, and has
 // no point twice in a row. Every later step works on rings, so none of them can depend on where a
 // loop started or which way it ran, even to break a tie.
+
+must only panic explicitly
+
 import ./plane { Point }
 import ./span { Span }
 
@@ -13,8 +16,7 @@ pub type Ring {
   pub readonly area: F64,
   pub readonly across: Span,
   pub readonly up: Span,
-}
-  claim @corners.size >= 3
+} where corners.size >= 3
 
 // How many corners a loop has: one for each point that differs from the next one round.
 pub spec fn corner_count(points: [Point]) -> Int { corners_before(points, points.size) }
@@ -27,6 +29,7 @@ spec fn corners_before(points: [Point], end: Int) -> Int {
 
 // Returns none if there are fewer than three corners. The points are numbered from first_vertex.
 pub fn Ring.of(points: [Point], first_vertex: Size) -> Ring? {
+  require first_vertex + points.size <= Size.largest()
   claim (result is none) == (corner_count(points) < 3)
   claim if result is some(ring) { ring.corners.size == corner_count(points) }
 
@@ -59,9 +62,15 @@ fn extent(corners: [Corner], axis: fn(Point) -> F64) -> Span {
 }
 
 // Of several equal points in a row, the last is the corner.
-fn is_corner(points: [Point], i: Size) -> Bool { points[i] != points[(i + 1) % points.size] }
+fn is_corner(points: [Point], i: Size) -> Bool {
+  require i < points.size
+
+  points[i] != points[(i + 1) % points.size]
+}
 
 fn leftmost(corners: [Corner]) -> Size {
+  claim result == 0 or result < corners.size
+
   var best = 0
   for i, corner in corners {
     if plane.is_before(corner.at, corners[best].at) { best = i }

@@ -1,3 +1,5 @@
+must only panic explicitly
+
 // A stretch of one axis.
 pub data Span { low: F64, high: F64 }
 
@@ -18,21 +20,22 @@ pub fn Span.hull(self, other: Span) -> Span {
 
 // Calls visit with the indexes of each pair that overlaps, one from each list, without looking at
 // the other pairs. No span may be empty.
-pub fn each_overlap(firsts: [Span], seconds: [Span], visit: fn(Size, Size)) {
+pub inline fn each_overlap(firsts: [Span], seconds: [Span], visit: fn(Size, Size)) {
   (a, b) = (in_order(firsts), in_order(seconds))
   var i = 0, j = 0
   while i < a.size and j < b.size {
-    if a[i].span.low <= b[j].span.low {
+    (first, second) = (a[i], b[j])
+    if firsts[first].low <= seconds[second].low {
       for other in b[j..] {
-        if other.span.low >= a[i].span.high { break }
-        visit(a[i].index, other.index)
+        if seconds[other].low >= firsts[first].high { break }
+        visit(first, other)
       }
 
       i += 1
     } else {
       for other in a[i..] {
-        if other.span.low >= b[j].span.high { break }
-        visit(other.index, b[j].index)
+        if firsts[other].low >= seconds[second].high { break }
+        visit(other, second)
       }
 
       j += 1
@@ -40,10 +43,11 @@ pub fn each_overlap(firsts: [Span], seconds: [Span], visit: fn(Size, Size)) {
   }
 }
 
-data Numbered { span: Span, index: Size }
+// The spans' indexes, in order of their low ends.
+fn in_order(spans: [Span]) -> List<Size> {
+  claim result.all(index => index < spans.size)
 
-fn in_order(spans: [Span]) -> List<Numbered> {
-  var numbered = List.filled_by(spans.size, index => Numbered { span: spans[index], index })
-  numbered.sort_by(item => item.span.low)
-  numbered
+  var numbered: List<(F64, Size)> = List.filled_by(spans.size, index => (spans[index].low, index))
+  numbered.sort_by(((low, _)) => low)
+  numbered.map(((_, index)) => index)
 }
