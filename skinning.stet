@@ -8,7 +8,6 @@ part terms
 import vectors { Vec2, Vec3 }
 import ./geometry/band
 import ./geometry/cap
-import ./geometry/nesting
 import ./geometry/pairing { Link, Pairing, Section }
 import ./geometry/ring { Ring }
 import ./geometry/triangle
@@ -201,18 +200,18 @@ fn layer_of(level: Level, position: Size, first_vertex: Size) -> Layer fails Pro
     vertex += points.size
   }
 
-  nestings = nesting.nest(rings) catch collision {
+  section = Section.of(rings) catch collision {
     first = LoopId { level: position, index: collision.first }
     second = LoopId { level: position, index: collision.second }
     fail if first == second { :meets_itself(first) } else { :loops_meet(first, second) }
   }
 
   // This comes last, since a loop that crosses itself can seem to have no area.
-  if rings.find_where(ring => ring.area < min_loop_area) is some(index) {
+  if section.rings.find_where(ring => ring.area < min_loop_area) is some(index) {
     fail :too_small(LoopId { level: position, index })
   }
 
-  Layer { level: position, height: level.height, section: Section { rings, nestings } }
+  Layer { level: position, height: level.height, section }
 }
 
 fn is_in_range(number: F64) -> Bool { number.abs() <= max_coordinate }

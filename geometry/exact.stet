@@ -12,14 +12,16 @@ import ./span { Span }
 // Compares the rings of two levels, all of whose coordinates are multiples of 2^unit. It keeps
 // twice the area of each ring that it has seen, since one ring may be in thousands of pairs.
 pub type Judge {
-  lower: [Ring],
-  upper: [Ring],
+  pub readonly lower: [Ring],
+  pub readonly upper: [Ring],
   unit: Exponent,
   lower_areas: Map<Size, Integer> = Map(),
   upper_areas: Map<Size, Integer> = Map(),
 }
 
 pub fn Judge.new(lower: [Ring], upper: [Ring]) -> Judge {
+  claim result.lower.size == lower.size and result.upper.size == upper.size
+
   Judge { lower, upper, unit: min(common_unit(lower), common_unit(upper)) }
 }
 

@@ -12,11 +12,6 @@ pub data Nesting { parent: Size?, depth: Size }
 
 pub fn Nesting.is_hole(self) -> Bool { @depth % 2 == 1 }
 
-// Whether its parent, if it has one, is one of this many rings.
-pub fn Nesting.is_among(self, ring_count: Size) -> Bool {
-  if @parent is some(parent) { parent < ring_count } else { true }
-}
-
 // Two rings that cross or touch. They're the same if a ring meets itself.
 pub data Collision { first: Size, second: Size }
 
@@ -26,14 +21,13 @@ data Edge { left: Point, right: Point, ring: Size, has_inside_above: Bool }
 
 pub fn nest(rings: [Ring]) -> List<Nesting> fails Collision {
   claim if succeeds { result.size == rings.size }
-  claim if succeeds { result.all(nesting => nesting.is_among(rings.size)) }
 
   var nestings = List.filled(rings.size, Nesting { parent: none, depth: 0 })
   var edges = List<Edge>()  // Those that the line crosses, from the bottom up.
   stops = sweep.stops(rings, List.filled_by(rings.size, i => i))
   for i, stop in stops {
     invariant edges.all(edge => edge.ring < rings.size)
-    invariant nestings.all(nesting => nesting.is_among(rings.size) and nesting.depth <= i)
+    invariant nestings.all(nesting => nesting.depth <= i)
 
     at = stop.corner.at
     if stops.get(i + 1) is some(next) and next.corner.at == at {

@@ -1,17 +1,32 @@
 // Decides which rings of one level continue into which of the next.
+
+must only panic explicitly
+
 import ./exact { Judge }
-import ./nesting { Nesting }
+import ./nesting { Collision, Nesting }
 import ./overlap { Kind }
 import ./ring { Ring }
 import ./span { Span }
 
 // The rings of one level, and the nesting of each.
-pub data Section { rings: List<Ring>, nestings: List<Nesting> }
+pub type Section { pub readonly rings: List<Ring>, pub readonly nestings: List<Nesting> }
+  where nestings.size == rings.size
+
+pub fn Section.of(take rings: List<Ring>) -> Section fails Collision {
+  claim if succeeds { identical(result.rings, rings) }
+
+  Section { nestings: nesting.nest(rings), rings }
+}
 
 // Two rings that could join. `likeness` is the area that they share, over the mean of their areas.
 // That ranks links just as dividing by the area that they cover would, and its error is easier to
 // bound. Its true value is within `bounds`.
 pub data Link { lower: Size, upper: Size, likeness: F64, bounds: Span, kind: Kind }
+
+// Whether each link names rings that exist, on levels that have this many.
+pub spec fn are_within(links: [Link], lower_count: Int, upper_count: Int) -> Bool {
+  every link in links { link.lower < lower_count and link.upper < upper_count }
+}
 
 // `above` has the partner of each lower ring, and `below` that of each upper ring. `links` has
 // every pair that was considered, whether or not it was joined.
@@ -20,6 +35,8 @@ pub type Pairing {
   pub readonly below: List<Size?>,
   pub readonly links: List<Link>,
 }
+  claim are_within(@links, @above.size, @below.size)
+
   // Partners name each other, so no two rings have the same one.
   claim every i, partner in @above {
     if partner is some(j) { j < @below.size and @below[j] == i }
@@ -29,6 +46,8 @@ pub type Pairing {
   }
 
 pub fn pair(lower: Section, upper: Section) -> Pairing {
+  claim result.above.size == lower.rings.size and result.below.size == upper.rings.size
+
   var pairing = Pairing {
     above: List.filled(lower.rings.size, none),
     below: List.filled(upper.rings.size, none),
@@ -40,15 +59,21 @@ pub fn pair(lower: Section, upper: Section) -> Pairing {
 
   // A hole that went on without the loop round it would run through that loop's cap.
   holes = links_between(lower, upper, (a, b) => {
-    a.is_hole() and b.is_hole() and a.parent is some(parent) and pairing.above[parent] == b.parent
+    a.is_hole() and b.is_hole() and pairing.joins(a.parent, b.parent)
   })
 
   pairing.join_free(holes)
   pairing
 }
 
+fn Pairing.joins(self, lower: Size?, upper: Size?) -> Bool {
+  lower is some(i) and @above.get(i) is some(some(partner)) and upper == partner
+}
+
 // Joins each link in turn, unless one of its rings already has a partner.
 fn Pairing.join_free(edit self, links: [Link]) {
+  proved require are_within(links, @above.size, @below.size)
+
   for link in links {
     if @above[link.lower] is none and @below[link.upper] is none {
       @above[link.lower] = link.upper
@@ -65,8 +90,12 @@ fn links_between(
   upper: Section,
   may_join: fn(Nesting, Nesting) -> Bool,
 ) -> List<Link> {
+  claim are_within(result, lower.rings.size, upper.rings.size)
+
   var links = List<Link>(), lowest = F64.infinity(), highest_faint = -F64.infinity()
   each_link(lower, upper, may_join, link => {
+    invariant are_within(links, lower.rings.size, upper.rings.size)
+
     if link.kind == :faint {
       highest_faint = max(highest_faint, link.bounds.high)
     } else {
@@ -83,6 +112,8 @@ fn links_between(
     likenesses = Set.of(links.map(link => link.likeness.bits()))
     var judge = Judge.new(lower.rings, upper.rings)
     each_link(lower, upper, may_join, link => {
+      invariant are_within(links, lower.rings.size, upper.rings.size)
+
       if link.kind != :faint or link.bounds.high < lowest { return }
       likeness = judge.likeness(link.lower, link.upper, link.kind, least: lowest)
       if likeness > 0.0 and likenesses.has(likeness.bits()) {
@@ -96,7 +127,7 @@ fn links_between(
 }
 
 // Measures each pair of rings that passes the test, unless they're plainly apart.
-fn each_link(
+inline fn each_link(
   lower: Section,
   upper: Section,
   may_join: fn(Nesting, Nesting) -> Bool,
@@ -121,6 +152,9 @@ fn each_link(
 // Where rounding could have changed that order, both get their exact likeness, so that equals tie.
 // So does a link that could tie with a faint one.
 fn settle_close_calls(edit links: [Link], lower: Section, upper: Section, highest_faint: F64) {
+  proved require are_within(links, lower.rings.size, upper.rings.size)
+  claim are_within(links, lower.rings.size, upper.rings.size)
+
   links.sort_by(link => -link.bounds.high)
   var is_close = links.map(link => link.bounds.low <= highest_faint)
   mark_close_rivals(edit is_close, links, lower.rings.size, link => link.lower)
@@ -143,9 +177,16 @@ fn mark_close_rivals(
   ring_count: Size,
   ring_of: fn(Link) -> Size,
 ) {
+  proved require is_close.size == links.size
+  proved require every link in links { ring_of(link) < ring_count }
+
   // For each ring, the link so far whose bounds reach lowest.
   var lowest: List<Size?> = List.filled(ring_count, none)
   for i, link in links {
+    invariant every seen in lowest {
+      if seen is some(rival) { rival < i }
+    }
+
     if lowest[ring_of(link)] is some(rival) and links[rival].bounds.low <= link.bounds.high {
       is_close[i] = true
       is_close[rival] = true
@@ -159,6 +200,9 @@ fn mark_close_rivals(
 // Whatever overlaps a post in a pipe also lies within the pipe's outer loop, and that's no sign of
 // a branch. So a ring keeps only its links to rings that are nested as deep as its likeliest one.
 fn at_likeliest_depths(links: [Link], lower: Section, upper: Section) -> List<Link> {
+  proved require are_within(links, lower.rings.size, upper.rings.size)
+  claim are_within(result, lower.rings.size, upper.rings.size)
+
   var depth_above = List.filled(lower.rings.size, 0), depth_below = List.filled(upper.rings.size, 0)
   for link in reverse links {
     depth_above[link.lower] = upper.nestings[link.upper].depth

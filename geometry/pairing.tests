@@ -5,8 +5,7 @@ import ./plane { Point }
 import ./shapes { polygon, rectangle, rings_of, square }
 
 fn section_of(loops: [List<Point>]) -> Section {
-  rings = rings_of(loops)
-  Section { nestings: nesting.nest(rings) catch _ { panic("a test's loops are apart") }, rings }
+  Section.of(rings_of(loops)) catch _ { panic("a test's loops are apart") }
 }
 
 fn paired(lower: [List<Point>], upper: [List<Point>]) -> Pairing {
