@@ -5,6 +5,9 @@
 // long side in turn, and then of the first again, one lap later. For a given first apex, dynamic
 // programming finds the cheapest path. Cheapest paths never need to cross, so each new one is
 // looked for between two that are known, and all the starts take long * short * log(short) steps.
+
+must only panic explicitly
+
 import ./plane { Point }
 import ./ring { Ring }
 import ./triangle { Triangle }
@@ -17,6 +20,7 @@ data Side { from: Point, along: Point, gap: F64, upright: F64 }
 // `short` goes round twice and one side further, so that a path can start anywhere without
 // wrapping.
 data Sides { long: List<Side>, short: List<Side>, lap: Size }
+  where long.size > 0 and short.size == 2 * lap + 1
 
 data Path { apexes: List<Int>, twice_area: F64 }
 
@@ -24,8 +28,29 @@ data Path { apexes: List<Int>, twice_area: F64 }
 spec fn is_one_lap(apexes: [Int], side_count: Int, lap: Int) -> Bool {
   apexes.size == side_count + 1
     and apexes.size > 0
+    and apexes[0] <= lap
     and apexes[side_count] == apexes[0] + lap
-    and every i in 0..side_count { apexes[i] <= apexes[i + 1] }
+    and never_goes_back(apexes)
+}
+
+spec fn never_goes_back(apexes: [Int]) -> Bool {
+  every i in 0..apexes.size {
+    every j in 0..=i { 0 <= apexes[j] <= apexes[i] }
+  }
+}
+
+spec fn stays_behind(low: [Int], high: [Int]) -> Bool {
+  low.size == high.size and every i in 0..low.size { low[i] <= high[i] }
+}
+
+// Whether a path from this start can go a whole lap between low and high.
+spec fn Sides.has_room(self, start: Int, low: [Int], high: [Int]) -> Bool {
+  low.size == @long.size + 1
+    and stays_behind(low, high)
+    and never_goes_back(low)
+    and never_goes_back(high)
+    and low[0] <= start <= high[0] <= @lap
+    and low[@long.size] <= start + @lap <= high[@long.size]
 }
 
 // Each cell of the search has a mark, from which its path is traced back. One bit says that this is
@@ -74,6 +99,8 @@ fn Side.twice_area(self, apex: Point) -> F64 {
 fn Side.tiny_twice_area(self, flat: F64) -> F64 { (@along.x.hypot(@along.y) * @gap).hypot(flat) }
 
 fn cheapest_path(sides: Sides) -> Path {
+  claim is_one_lap(result.apexes, sides.long.size, sides.lap)
+
   count = sides.long.size + 1
   first = cheapest_from(sides, 0, List.filled(count, 0), List.filled(count, sides.lap))
   var best = copy first
@@ -83,6 +110,9 @@ fn cheapest_path(sides: Sides) -> Path {
 
 // Tries every start that's strictly between those of the paths low and high.
 fn improve(edit best: Path, sides: Sides, low: [Int], high: [Int]) {
+  proved require is_one_lap(low, sides.long.size, sides.lap)
+  proved require is_one_lap(high, sides.long.size, sides.lap)
+  proved require stays_behind(low, high)
   decreases max(high[0] - low[0], 0)
   claim if is_one_lap((old best).apexes, sides.long.size, sides.lap) {
     is_one_lap(best.apexes, sides.long.size, sides.lap)
@@ -97,8 +127,9 @@ fn improve(edit best: Path, sides: Sides, low: [Int], high: [Int]) {
 
 // The cheapest path from this start that stays between the paths low and high.
 fn cheapest_from(sides: Sides, start: Size, low: [Int], high: [Int]) -> Path {
-  claim result.apexes.size > 0 and result.apexes[0] == start
-  claim if sides.long.size > 0 { is_one_lap(result.apexes, sides.long.size, sides.lap) }
+  proved require sides.has_room(start, low, high)
+  claim is_one_lap(result.apexes, sides.long.size, sides.lap) and result.apexes[0] == start
+  claim stays_behind(low, result.apexes) and stays_behind(result.apexes, high)
 
   short = sides.short[start..start + sides.lap + 1]
   rows = List.filled_by(sides.long.size, i => Row {
@@ -106,10 +137,12 @@ fn cheapest_from(sides: Sides, start: Size, low: [Int], high: [Int]) -> Path {
     last: min(high[i + 1] - start, sides.lap),
   })
 
-  var marks = List.filled(rows.sum(row => row.size()), u8(0)), done = 0
+  var marks = List.filled(cell_count(rows), u8(0)), done = 0
   var costs = List.filled(short.size, F64.infinity())
   costs[0] = 0.0
   for i, row in rows {
+    invariant done == cells_in(rows[..i])
+
     side = sides.long[(i + 1) % sides.long.size]
     advance(edit costs, edit marks[done..done + row.size()], row, short, side)
     done += row.size()
@@ -119,9 +152,27 @@ fn cheapest_from(sides: Sides, start: Size, low: [Int], high: [Int]) -> Path {
 }
 
 // The apexes, counted from the start, that a path may pass between one long side and the next.
-data Row { first: Size, last: Size }
+data Row { first: Size, last: Size } where first <= last
 
 fn Row.size(self) -> Int { @last - @first + 1 }
+
+spec fn Row.allows(self, from: Int, to: Int) -> Bool { @first <= from and to <= @last }
+
+spec fn cells_in(rows: [Row]) -> Int { rows.sum(row => row.last - row.first + 1) }
+
+// No list can be as long as the cap, so a count that reaches it runs out of memory.
+fn cell_count(rows: [Row]) -> Size {
+  claim result == min(cells_in(rows), Size.largest())
+
+  var count: Size = 0
+  for i, row in rows {
+    invariant count == min(cells_in(rows[..i]), Size.largest())
+
+    count = min(count + row.size(), Size.largest())
+  }
+
+  count
+}
 
 // costs holds twice the area of the cheapest path so far, for each apex that the last long side
 // could have. This moves it on to the next long side.
@@ -129,6 +180,8 @@ fn Row.size(self) -> Int { @last - @first + 1 }
 // A path mustn't go the whole lap between two long sides, since the band would then pinch shut into
 // two cones. So the fan from the start is costed apart from the rest, and can't reach the end.
 fn advance(edit costs: [F64], edit marks: [u8], row: Row, short: [Side], side: Side) {
+  require marks.size == row.size(), row.last < short.size, costs.size == short.size
+
   var fan = if row.first == 0 { costs[0] } else { F64.infinity() }, rest = F64.infinity()
   for i, edit mark in marks {
     apex = row.first + i
@@ -145,10 +198,11 @@ fn advance(edit costs: [F64], edit marks: [u8], row: Row, short: [Side], side: S
 }
 
 fn trace_back(rows: [Row], marks: [u8], start: Size, lap: Size) -> List<Int> {
-  claim result.size == rows.size + 1 and result[0] == start
-  claim if rows.size > 0 { is_one_lap(result, rows.size, lap) }
+  proved require rows.size > 0, rows[0].first == 0, marks.size == cells_in(rows), start <= lap
+  claim is_one_lap(result, rows.size, lap) and result[0] == start
+  claim every i, row in rows { row.allows(result[i] - start, result[i + 1] - start) }
 
-  var apexes = List.filled(rows.size + 1, start), apex = lap, end = marks.size
+  var apexes = List.filled(rows.size + 1, Int(start)), apex = lap, end = marks.size
   for i, row in reverse rows {
     invariant if i == rows.size {
       apex == lap
@@ -156,21 +210,35 @@ fn trace_back(rows: [Row], marks: [u8], start: Size, lap: Size) -> List<Int> {
       start + apex <= apexes[i + 1] and apexes[rows.size] == start + lap
     }
 
+    invariant end == cells_in(rows[..i])
+    invariant 0 <= apex <= lap
+    invariant every k in i + 1..apexes.size {
+      every j in i + 1..=k { start + apex <= apexes[j] <= apexes[k] }
+    }
+
+    invariant every k in i..rows.size {
+      rows[k].allows(if k == i { apex } else { apexes[k] - start }, apexes[k + 1] - start)
+    }
+
     apexes[i + 1] = start + apex
-    apex = apex_before(apex, row, marks[end - row.size()..end])
+    apex = apex_before(apex, row, marks[end - row.size()..end]) else {
+      panic("the cheapest path has a finite area, so its marks lead back to the start")
+    }
+
     end -= row.size()
   }
 
   apexes
 }
 
-fn apex_before(apex: Size, row: Row, marks: [u8]) -> Size {
-  claim result <= apex
+fn apex_before(apex: Size, row: Row, marks: [u8]) -> Size? {
+  require marks.size == row.size()
+  claim if result is some(before) { row.first <= before <= apex <= row.last }
 
-  if (marks[apex - row.first] & fans_from_start) != 0 { return 0 }
-  var before = apex
-  while (marks[before - row.first] & enters_here) == 0 { before -= 1 }
-  before
+  if not row.first <= apex <= row.last { return none }
+  cell = apex - row.first
+  if row.first == 0 and (marks[cell] & fans_from_start) != 0 { return 0 }
+  row.first + try marks[..cell + 1].find_last_where(mark => (mark & enters_here) != 0)
 }
 
 fn triangles_along(apexes: [Int], long: Ring, short: Ring) -> List<Triangle> {
