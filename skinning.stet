@@ -3,6 +3,9 @@
 
 pub module
 
+// This covers geometry/ too, so a release has to prove every index and sum in the package.
+must only panic explicitly
+
 part terms
 
 import vectors { Vec2, Vec3 }
@@ -101,8 +104,8 @@ pub fn skin(levels: [Level]) -> Mesh fails Problem {
   claim if succeeds { joins_no_loop_twice(result.bands) }
   claim terminates
 
-  layers = stack(levels)
   var mesh = Mesh { vertices: vertices_of(levels), bands: [], caps: [], branches: [] }
+  layers = stack(levels)
   if layers.first() is some(bottom) { mesh.caps.append(caps_of(bottom, :below, _ => true)) }
   for i in 1..layers.size {
     invariant identical(mesh.vertices, given_points(levels))
@@ -132,6 +135,7 @@ pub fn skin(levels: [Level]) -> Mesh fails Problem {
 
 fn vertices_of(levels: [Level]) -> List<Vec3<F64>> {
   claim identical(result, given_points(levels))
+  claim result.size == points_on(levels)
 
   var vertices = List<Vec3<F64>>()
   for level in levels {
@@ -150,6 +154,7 @@ fn Layer.id(self, index: Size) -> LoopId { LoopId { level: @level, index } }
 
 // Checks the levels, and puts them in order from the bottom up.
 fn stack(levels: [Level]) -> List<Layer> fails Problem {
+  proved require points_on(levels) <= Size.largest()
   claim if succeeds {
     every level in levels {
       any layer in result { layer.height == level.height }
@@ -168,7 +173,7 @@ fn stack(levels: [Level]) -> List<Layer> fails Problem {
 
   var layers = List<Layer>(), first_vertex = 0
   for position, level in levels {
-    invariant layers.size == position
+    invariant layers.size == position and first_vertex == points_on(levels[..position])
     invariant every i, layer in layers { layer.level == i and layer.is_from(levels) }
 
     layers.push(layer_of(level, position, first_vertex))
@@ -185,6 +190,7 @@ fn stack(levels: [Level]) -> List<Layer> fails Problem {
 }
 
 fn layer_of(level: Level, position: Size, first_vertex: Size) -> Layer fails Problem {
+  proved require first_vertex + points_in(level.loops) <= Size.largest()
   claim if succeeds {
     result.level == position
       and result.height == level.height
@@ -194,6 +200,8 @@ fn layer_of(level: Level, position: Size, first_vertex: Size) -> Layer fails Pro
   if not is_in_range(level.height) { fail :bad_height(position) }
   var rings = List<Ring>(), vertex = first_vertex
   for index, points in level.loops {
+    invariant vertex == first_vertex + points_in(level.loops[..index])
+
     id = LoopId { level: position, index }
     if not points.all(at => is_in_range(at.x) and is_in_range(at.y)) { fail :bad_coordinate(id) }
     rings.push(Ring.of(points, vertex) else fail :too_few_corners(id))
@@ -217,6 +225,7 @@ fn layer_of(level: Level, position: Size, first_vertex: Size) -> Layer fails Pro
 fn is_in_range(number: F64) -> Bool { number.abs() <= max_coordinate }
 
 fn bands_between(lower: Layer, upper: Layer, pairs: Pairing) -> List<Band> {
+  proved require pairs.is_between(lower.section, upper.section)
   claim joins_no_loop_twice(result)
   claim every band in result { band.is_between(lower, upper) }
 
@@ -235,6 +244,7 @@ fn bands_between(lower: Layer, upper: Layer, pairs: Pairing) -> List<Band> {
 }
 
 fn band_between(lower: Layer, lower_index: Size, upper: Layer, upper_index: Size) -> Band {
+  proved require lower.has(lower_index), upper.has(upper_index)
   claim result.lower.index == lower_index and result.upper.index == upper_index
   claim result.is_between(lower, upper)
 
@@ -254,6 +264,10 @@ fn caps_of(layer: Layer, side: Side, ends: fn(Size) -> Bool) -> List<Cap> {
   nestings = layer.section.nestings
   var openings = Map<Size, List<Size>>()  // By rim.
   for index in List.filled_by(nestings.size, i => i).sorted_by(i => nestings[i].depth) {
+    invariant every rim, inner in openings {
+      layer.has(rim) and every opening in inner { layer.has(opening) }
+    }
+
     if not ends(index) { continue }
     if nestings[index].parent is some(parent) and edit openings.get(parent) is some(inner) {
       inner.push(index)
@@ -266,6 +280,8 @@ fn caps_of(layer: Layer, side: Side, ends: fn(Size) -> Bool) -> List<Cap> {
 }
 
 fn cap_of(layer: Layer, side: Side, rim: Size, openings: [Size]) -> Cap {
+  proved require layer.has(rim), every opening in openings { layer.has(opening) }
+
   var triangles = cap.fill(layer.section.rings, [rim] + openings)
 
   // Where a hole ends there's solid beyond it, so its cap faces back into the hole.
@@ -276,6 +292,10 @@ fn cap_of(layer: Layer, side: Side, rim: Size, openings: [Size]) -> Cap {
 
 // `next` is the layer on that side of this one.
 fn branches_of(layer: Layer, side: Side, next: Layer, links: [Link]) -> List<Branch> {
+  proved require every link in links {
+    layer.has(if side == :above { link.lower } else { link.upper })
+  }
+
   var linked = List.filled(layer.section.rings.size, List<Size>())
   for link in links {
     match side {

@@ -7,6 +7,9 @@ pub spec fn given_points(levels: [Level]) -> [Vec3<F64>] {
   })
 }
 
+spec fn points_in(loops: [Loop]) -> Int { loops.sum(points => points.size) }
+spec fn points_on(levels: [Level]) -> Int { levels.sum(level => points_in(level.loops)) }
+
 pub spec fn has_a_triangle_per_corner(band: Band, levels: [Level]) -> Bool {
   is_given(band.lower, levels)
     and is_given(band.upper, levels)
@@ -31,6 +34,8 @@ spec fn has_the_corners_of(rings: [Ring], loops: [Loop]) -> Bool {
   rings.size == loops.size
     and every i, points in loops { rings[i].corners.size == ring.corner_count(points) }
 }
+
+spec fn Layer.has(self, index: Int) -> Bool { 0 <= index < @section.rings.size }
 
 spec fn Layer.is_from(self, levels: [Level]) -> Bool {
   @level < levels.size

@@ -5,9 +5,6 @@
 // long side in turn, and then of the first again, one lap later. For a given first apex, dynamic
 // programming finds the cheapest path. Cheapest paths never need to cross, so each new one is
 // looked for between two that are known, and all the starts take long * short * log(short) steps.
-
-must only panic explicitly
-
 import ./plane { Point }
 import ./ring { Ring }
 import ./triangle { Triangle }

@@ -1,8 +1,5 @@
 // Fills a ring with triangles, leaving out any rings that are cut from it. It takes one sweep, and
 // adds no corners.
-
-must only panic explicitly
-
 import ./plane { Point, Turn }
 import ./ring { Corner, Ring }
 import ./sweep { Stop }
@@ -18,7 +15,7 @@ data Region { floor: Chain, ceiling: Chain }
 // `chosen` has the index of a ring, and of any that are directly inside it and to be left open.
 // None may cross or touch. The triangles face up.
 pub fn fill(rings: [Ring], chosen: [Size]) -> List<Triangle> {
-  require chosen.all(index => index < rings.size)
+  proved require chosen.all(index => index < rings.size)
 
   var triangles = List<Triangle>()
   var regions = List<Region>()  // From the bottom up.

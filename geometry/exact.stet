@@ -1,8 +1,5 @@
 // Works out the likeness of two rings by the same sum as overlap.stet, but in whole numbers, and
 // rounds it just once. So pairs that are equally alike get the same float, whatever their shapes.
-
-must only panic explicitly
-
 import big { Integer }
 import ./overlap { Edge, Kind }
 import ./plane { Exponent }
@@ -70,15 +67,15 @@ const fraction_bits = 64
 
 // Rounds each term down and up. Unless the rings share nothing, both nearly always give one float.
 fn likeness_bounds(a: Ring, b: Ring, unit: Exponent, areas: Integer) -> Span {
-  var sum = Integer.from_int(0), terms = 0
+  var sum = Integer.from_int(0), terms = Integer.from_int(0)
   each_term(a, b, unit, (top, bottom) => {
     division = top.shl(fraction_bits).div_rem_floor(bottom) else panic("a bottom is positive")
     sum = sum.add(division.quotient)
-    terms += 1
+    terms = terms.add_int(1)
   })
 
   divisor = areas.shl(fraction_bits)
-  Span { low: rounded(sum, divisor), high: rounded(sum.add_int(terms), divisor) }
+  Span { low: rounded(sum, divisor), high: rounded(sum.add(terms), divisor) }
 }
 
 // This fraction gets longer with each term, so it's slow for rings with many corners.

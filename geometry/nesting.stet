@@ -1,8 +1,5 @@
 // Finds which rings of a level lie inside which, and checks in the same sweep that none cross or
 // touch. As in Shamos and Hoey's method, only edges that are neighbors on the line are compared.
-
-must only panic explicitly
-
 import ./plane { Point }
 import ./ring { Ring }
 import ./sweep { Stop }

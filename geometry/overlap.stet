@@ -4,9 +4,6 @@
 // of the distances from each crossing of one ring to each of the other, where a distance is added
 // if the two edges run opposite ways and subtracted if not. So the area is a sum over pairs of
 // edges, and needs no special cases for edges that touch or lie along each other.
-
-must only panic explicitly
-
 import ./ring { Ring }
 import ./span { Span }
 
@@ -30,13 +27,13 @@ pub fn measure(a: Ring, b: Ring) -> Overlap? {
   up = a.up.hull(b.up)
   (firsts, a_enters_b) = edges_over(a, b, up.low)
   (seconds, b_enters_a) = edges_over(b, a, up.low)
-  var area = 0.0, total_width = 0.0, terms = 0
+  var area = 0.0, total_width = 0.0, terms = 0.0
   span.each_overlap(firsts.map(edge => edge.across), seconds.map(edge => edge.across), (i, j) => {
     (first, second) = (firsts[i], seconds[j])
     across = first.across.common(second.across)
     area -= first.direction * second.direction * area_between(first, second, across) / 2.0
     total_width += across.length()
-    terms += 1
+    terms += 1.0
   })
 
   error = rounding_error(terms, total_width, up.length())
@@ -50,8 +47,8 @@ pub fn measure(a: Ring, b: Ring) -> Overlap? {
 // A term is at most its width times the height. It's rounded fewer than 32 times as it's worked
 // out, and once more for each term that's added after it, and it may underflow. The margin also
 // covers the few steps from here to a likeness.
-fn rounding_error(terms: Int, total_width: F64, height: F64) -> F64 {
-  total_width * height * ((F64(terms) + 32.0) * F64.epsilon()) + F64.smallest_normal()
+fn rounding_error(terms: F64, total_width: F64, height: F64) -> F64 {
+  total_width * height * ((terms + 32.0) * F64.epsilon()) + F64.smallest_normal()
 }
 
 // The edges that share some x with the other ring, and whether any edge may enter the box round it.

@@ -1,7 +1,4 @@
 // Decides which rings of one level continue into which of the next.
-
-must only panic explicitly
-
 import ./exact { Judge }
 import ./nesting { Collision, Nesting }
 import ./overlap { Kind }
@@ -45,8 +42,12 @@ pub type Pairing {
     if partner is some(i) { i < @above.size and @above[i] == j }
   }
 
+pub spec fn Pairing.is_between(self, lower: Section, upper: Section) -> Bool {
+  @above.size == lower.rings.size and @below.size == upper.rings.size
+}
+
 pub fn pair(lower: Section, upper: Section) -> Pairing {
-  claim result.above.size == lower.rings.size and result.below.size == upper.rings.size
+  claim result.is_between(lower, upper)
 
   var pairing = Pairing {
     above: List.filled(lower.rings.size, none),

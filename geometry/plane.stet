@@ -1,8 +1,5 @@
 // Exact tests on points in a plane. The sweeps rely on these never contradicting each other, which
 // rounded arithmetic would for points that are nearly in line.
-
-must only panic explicitly
-
 import big { Integer }
 import math
 import vectors { Vec2 }

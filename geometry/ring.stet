@@ -1,9 +1,6 @@
 // A ring is a loop in a standard form: it runs counterclockwise from its leftmost corner, and has
 // no point twice in a row. Every later step works on rings, so none of them can depend on where a
 // loop started or which way it ran, even to break a tie.
-
-must only panic explicitly
-
 import ./plane { Point }
 import ./span { Span }
 

@@ -1,5 +1,3 @@
-must only panic explicitly
-
 // A stretch of one axis.
 pub data Span { low: F64, high: F64 }
 

@@ -1,8 +1,5 @@
 // The stops that a line makes as it sweeps over some rings from left to right. It leans a little,
 // so that it meets the bottom of an upright edge before the top.
-
-must only panic explicitly
-
 import ./plane { Point }
 import ./ring { Corner, Ring }
 
@@ -11,7 +8,7 @@ pub data Stop { corner: Corner, ring: Size, next: Point, previous: Point }
 
 // The stops for the rings that have these indexes, in the order that the line meets them.
 pub fn stops(rings: [Ring], chosen: [Size]) -> List<Stop> {
-  require chosen.all(index => index < rings.size)
+  proved require chosen.all(index => index < rings.size)
   claim result.all(stop => stop.ring < rings.size)
 
   var found = List<Stop>()
