@@ -276,7 +276,9 @@ fn caps_of(layer: Layer, side: Side, ends: fn(Size) -> Bool) -> List<Cap> {
     }
   }
 
-  openings.map((rim, inner) => cap_of(layer, side, rim, inner))
+  var caps = List<Cap>()
+  for rim, inner in openings { caps.push(cap_of(layer, side, rim, inner)) }
+  caps
 }
 
 fn cap_of(layer: Layer, side: Side, rim: Size, openings: [Size]) -> Cap {

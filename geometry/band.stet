@@ -105,12 +105,14 @@ fn cheapest_path(sides: Sides) -> Path {
   best
 }
 
-// Tries every start that's strictly between those of the paths low and high.
-fn improve(edit best: Path, sides: Sides, low: [Int], high: [Int]) {
+// Tries every start that's strictly between those of the paths low and high. `halvings` is only
+// there to prove that the calls fit on the stack.
+fn improve(edit best: Path, sides: Sides, low: [Int], high: [Int], halvings: u8 = 56) {
   proved require is_one_lap(low, sides.long.size, sides.lap)
   proved require is_one_lap(high, sides.long.size, sides.lap)
   proved require stays_behind(low, high)
-  decreases max(high[0] - low[0], 0)
+  proved require high[0] - low[0] <= 1 << Int(halvings)
+  decreases halvings
   claim if is_one_lap((old best).apexes, sides.long.size, sides.lap) {
     is_one_lap(best.apexes, sides.long.size, sides.lap)
   }
@@ -118,8 +120,8 @@ fn improve(edit best: Path, sides: Sides, low: [Int], high: [Int]) {
   if high[0] - low[0] < 2 { return }
   middle = cheapest_from(sides, (low[0] + high[0]) / 2, low, high)
   if middle.twice_area < best.twice_area { best = middle }
-  improve(edit best, sides, low, middle.apexes)
-  improve(edit best, sides, middle.apexes, high)
+  improve(edit best, sides, low, middle.apexes, halvings - 1)
+  improve(edit best, sides, middle.apexes, high, halvings - 1)
 }
 
 // The cheapest path from this start that stays between the paths low and high.
