@@ -6,7 +6,7 @@ pub module
 // This covers geometry/ too, so a release has to prove every index and sum in the package.
 must only panic explicitly
 
-part terms
+part lemmas, terms
 
 import vectors { Vec2, Vec3 }
 import ./geometry/band
@@ -101,6 +101,12 @@ pub fn skin(levels: [Level]) -> Mesh fails Problem {
     every band in result.bands { rises_one_level(band, levels) }
   }
 
+  claim if succeeds {
+    every band in result.bands {
+      uses_just_its_corners(band, levels) and spans_its_loops(band, levels)
+    }
+  }
+
   claim if succeeds { joins_no_loop_twice(result.bands) }
   claim terminates
 
@@ -111,6 +117,8 @@ pub fn skin(levels: [Level]) -> Mesh fails Problem {
     invariant identical(mesh.vertices, given_points(levels))
     invariant every band in mesh.bands { has_a_triangle_per_corner(band, levels) }
     invariant every band in mesh.bands { rises_one_level(band, levels) }
+    invariant every band in mesh.bands { uses_just_its_corners(band, levels) }
+    invariant every band in mesh.bands { spans_its_loops(band, levels) }
     invariant joins_no_loop_twice(mesh.bands)
     invariant every band in mesh.bands {
       every k in i - 1..layers.size { band.lower.level != layers[k].level }
@@ -194,7 +202,7 @@ fn layer_of(level: Level, position: Size, first_vertex: Size) -> Layer fails Pro
   claim if succeeds {
     result.level == position
       and result.height == level.height
-      and has_the_corners_of(result.section.rings, level.loops)
+      and has_the_corners_of(result.section.rings, level.loops, first_vertex)
   }
 
   if not is_in_range(level.height) { fail :bad_height(position) }

@@ -2,13 +2,46 @@
 part of skinning
 
 pub spec fn given_points(levels: [Level]) -> [Vec3<F64>] {
-  levels.flat_map(level => {
-    level.loops.flat_map(points => points.map(at => Vec3 { x: at.x, y: at.y, z: level.height }))
-  })
+  levels.flat_map(level => raised(level.loops, level.height))
+}
+
+spec fn raised(loops: [Loop], height: F64) -> [Vec3<F64>] {
+  loops.flat_map(points => points.map(at => Vec3 { x: at.x, y: at.y, z: height }))
 }
 
 spec fn points_in(loops: [Loop]) -> Int { loops.sum(points => points.size) }
 spec fn points_on(levels: [Level]) -> Int { levels.sum(level => points_in(level.loops)) }
+
+// How many points were given before a loop's first, which is that point's index in the mesh.
+pub spec fn first_vertex_of(id: LoopId, levels: [Level]) -> Int {
+  if not is_given(id, levels) { return 0 }
+  points_on(levels[..id.level]) + points_in(levels[id.level].loops[..id.index])
+}
+
+// Whether the vertex with this index is one of a loop's corners.
+pub spec fn is_corner_of(vertex: Int, id: LoopId, levels: [Level]) -> Bool {
+  is_given(id, levels)
+    and ring.has_corner_at(levels[id.level].loops[id.index], vertex - first_vertex_of(id, levels))
+}
+
+pub spec fn uses_just_its_corners(band: Band, levels: [Level]) -> Bool {
+  every vertex: Int {
+    triangle.is_used(vertex, band.triangles)
+      == (is_corner_of(vertex, band.lower, levels) or is_corner_of(vertex, band.upper, levels))
+  }
+}
+
+pub spec fn spans_its_loops(band: Band, levels: [Level]) -> Bool {
+  every face in band.triangles {
+    touches(face, band.lower, levels) and touches(face, band.upper, levels)
+  }
+}
+
+spec fn touches(face: Triangle, id: LoopId, levels: [Level]) -> Bool {
+  is_corner_of(face[0], id, levels)
+    or is_corner_of(face[1], id, levels)
+    or is_corner_of(face[2], id, levels)
+}
 
 pub spec fn has_a_triangle_per_corner(band: Band, levels: [Level]) -> Bool {
   is_given(band.lower, levels)
@@ -30,9 +63,10 @@ pub spec fn joins_no_loop_twice(bands: [Band]) -> Bool {
   }
 }
 
-spec fn has_the_corners_of(rings: [Ring], loops: [Loop]) -> Bool {
-  rings.size == loops.size
-    and every i, points in loops { rings[i].corners.size == ring.corner_count(points) }
+spec fn has_the_corners_of(rings: [Ring], loops: [Loop], first_vertex: Int) -> Bool {
+  rings.size == loops.size and every i, points in loops {
+    rings[i].is_from(points, first_vertex + points_in(loops[..i]))
+  }
 }
 
 spec fn Layer.has(self, index: Int) -> Bool { 0 <= index < @section.rings.size }
@@ -40,7 +74,7 @@ spec fn Layer.has(self, index: Int) -> Bool { 0 <= index < @section.rings.size }
 spec fn Layer.is_from(self, levels: [Level]) -> Bool {
   @level < levels.size
     and @height == levels[@level].height
-    and has_the_corners_of(@section.rings, levels[@level].loops)
+    and has_the_corners_of(@section.rings, levels[@level].loops, points_on(levels[..@level]))
 }
 
 spec fn Band.is_between(self, lower: Layer, upper: Layer) -> Bool {
@@ -51,6 +85,11 @@ spec fn Band.is_between(self, lower: Layer, upper: Layer) -> Bool {
     and @triangles.size
       == lower.section.rings[@lower.index].corners.size
         + upper.section.rings[@upper.index].corners.size
+    and band.connects(
+      @triangles,
+      lower.section.rings[@lower.index],
+      upper.section.rings[@upper.index],
+    )
 }
 
 // Whether a band goes from one level up to the next, with no other level between them.

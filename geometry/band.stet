@@ -55,9 +55,22 @@ spec fn Sides.has_room(self, start: Int, low: [Int], high: [Int]) -> Bool {
 const enters_here: u8 = 1
 const fans_from_start: u8 = 2
 
+// Whether the triangles use every corner of the two rings and no other vertex, and each of them
+// reaches from one ring to the other.
+pub spec fn connects(triangles: [Triangle], a: Ring, b: Ring) -> Bool {
+  (every vertex: Int {
+    triangle.is_used(vertex, triangles) == (a.has(vertex) or b.has(vertex))
+  }) and every face in triangles { touches(face, a) and touches(face, b) }
+}
+
+spec fn touches(face: Triangle, ring: Ring) -> Bool {
+  ring.has(face[0]) or ring.has(face[1]) or ring.has(face[2])
+}
+
 // The triangles face away from the rings' insides.
 pub fn stitch(lower: Ring, upper: Ring, gap: F64) -> Stitching {
   claim result.triangles.size == lower.corners.size + upper.corners.size
+  claim connects(result.triangles, lower, upper)
 
   if lower.corners.size >= upper.corners.size { return stitch_long_below(lower, upper, gap) }
 
@@ -240,17 +253,38 @@ fn apex_before(apex: Size, row: Row, marks: [u8]) -> Size? {
   row.first + try marks[..cell + 1].find_last_where(mark => (mark & enters_here) != 0)
 }
 
+spec fn spans(face: Triangle, a: Ring, b: Ring) -> Bool {
+  touches(face, a) and touches(face, b) and every vertex in face { a.has(vertex) or b.has(vertex) }
+}
+
+// Whether the triangles use each corner from one position up to another, within two laps of a ring.
+spec fn passes(triangles: [Triangle], ring: Ring, from: Int, to: Int) -> Bool {
+  every k, corner in ring.corners {
+    if from <= k < to or from <= k + ring.corners.size < to {
+      triangle.is_used(corner.vertex, triangles)
+    }
+  }
+}
+
 fn triangles_along(apexes: [Int], long: Ring, short: Ring) -> List<Triangle> {
   proved require is_one_lap(apexes, long.corners.size, short.corners.size)
   claim result.size == long.corners.size + short.corners.size
+  claim connects(result, long, short)
 
   var triangles = List<Triangle>()
   for i in 0..long.corners.size {
     invariant triangles.size == i + apexes[i] - apexes[0]
+    invariant every face in triangles { spans(face, long, short) }
+    invariant every k in 0..i { triangle.is_used(long.corners[k].vertex, triangles) }
+    invariant passes(triangles, short, apexes[0], apexes[i])
 
     next = long.corner(i + 1).vertex
     triangles.push([long.corner(i).vertex, next, short.corner(apexes[i]).vertex])
     for j in apexes[i]..apexes[i + 1] {
+      invariant every face in triangles { spans(face, long, short) }
+      invariant every k in 0..=i { triangle.is_used(long.corners[k].vertex, triangles) }
+      invariant passes(triangles, short, apexes[0], j)
+
       triangles.push([short.corner(j + 1).vertex, short.corner(j).vertex, next])
     }
   }

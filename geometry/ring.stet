@@ -20,19 +20,38 @@ pub spec fn corner_count(points: [Point]) -> Int { corners_before(points, points
 
 spec fn corners_before(points: [Point], end: Int) -> Int {
   if not 0 < end <= points.size { return 0 }
-  next = if end == points.size { points[0] } else { points[end] }
-  corners_before(points, end - 1) + if points[end - 1] == next { 0 } else { 1 }
+  corners_before(points, end - 1) + Int(has_corner_at(points, end - 1))
+}
+
+pub spec fn has_corner_at(points: [Point], i: Int) -> Bool {
+  0 <= i < points.size and points[i] != points[if i + 1 == points.size { 0 } else { i + 1 }]
+}
+
+pub spec fn is_among(vertex: Int, corners: [Corner]) -> Bool {
+  any corner in corners { corner.vertex == vertex }
+}
+
+pub spec fn Ring.has(self, vertex: Int) -> Bool { is_among(vertex, @corners) }
+
+// Whether the ring has just the corners of a loop whose points are numbered from first_vertex.
+pub spec fn Ring.is_from(self, points: [Point], first_vertex: Int) -> Bool {
+  @corners.size == corner_count(points)
+    and every vertex: Int { @has(vertex) == has_corner_at(points, vertex - first_vertex) }
 }
 
 // Returns none if there are fewer than three corners. The points are numbered from first_vertex.
 pub fn Ring.of(points: [Point], first_vertex: Size) -> Ring? {
   require first_vertex + points.size <= Size.largest()
   claim (result is none) == (corner_count(points) < 3)
-  claim if result is some(ring) { ring.corners.size == corner_count(points) }
+  claim if result is some(ring) { ring.is_from(points, first_vertex) }
 
   var corners = List<Corner>()
   for i, at in points {
     invariant corners.size == corners_before(points, i)
+    invariant every vertex: Int {
+      is_among(vertex, corners)
+        == (vertex < first_vertex + i and has_corner_at(points, vertex - first_vertex))
+    }
 
     if is_corner(points, i) { corners.push(Corner { at, vertex: first_vertex + i }) }
   }

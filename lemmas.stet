@@ -1,0 +1,48 @@
+// Facts about how the given points are numbered. None of this is ever compiled.
+part of skinning
+
+// The vertices from first_vertex_of on really are that loop's points.
+pub proof fn points_are_in_place(id: LoopId, levels: [Level]) {
+  require is_given(id, levels)
+  claim every i, at in levels[id.level].loops[id.index] {
+    first_vertex_of(id, levels) + i < given_points(levels).size
+      and identical(given_points(levels)[first_vertex_of(id, levels) + i], Vec3 {
+        x: at.x,
+        y: at.y,
+        z: levels[id.level].height,
+      })
+  }
+
+  level = levels[id.level]
+  points = level.loops[id.index]
+  (earlier, later) = (level.loops[..id.index], level.loops[id.index + 1..])
+  prove identical(levels, levels[..id.level] + [level] + levels[id.level + 1..])
+  prove identical(
+    given_points(levels),
+    given_points(levels[..id.level])
+      + raised(level.loops, level.height)
+      + given_points(levels[id.level + 1..]),
+  )
+  prove identical(level.loops, earlier + [points] + later)
+  prove identical(
+    raised(level.loops, level.height),
+    raised(earlier, level.height) + raised([points], level.height) + raised(later, level.height),
+  )
+  count_given_points(levels[..id.level])
+  count_raised(earlier, level.height)
+}
+
+proof fn count_given_points(levels: [Level]) {
+  claim given_points(levels).size == points_on(levels)
+
+  if levels.last() is some(level) {
+    count_given_points(levels[..levels.size - 1])
+    count_raised(level.loops, level.height)
+  }
+}
+
+proof fn count_raised(loops: [Loop], height: F64) {
+  claim raised(loops, height).size == points_in(loops)
+
+  if loops.size > 0 { count_raised(loops[..loops.size - 1], height) }
+}
