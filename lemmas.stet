@@ -32,6 +32,30 @@ pub proof fn points_are_in_place(id: LoopId, levels: [Level]) {
   count_raised(earlier, level.height)
 }
 
+proof fn indexes_are_in_range(mesh: Mesh, levels: [Level]) {
+  require mesh.vertices.size == given_points(levels).size
+  require every band in mesh.bands { uses_just_its_corners(band, levels) }
+  require every cap in mesh.caps { stays_on_its_loops(cap, levels) }
+  claim mesh.has_parts_in_range()
+
+  corners_are_in_range(levels)
+  prove every band in mesh.bands {
+    every face in band.triangles {
+      every vertex in face { triangle.is_used(vertex, band.triangles) }
+    }
+  }
+}
+
+proof fn corners_are_in_range(levels: [Level]) {
+  claim every vertex: Int {
+    every id: LoopId {
+      if is_corner_of(vertex, id, levels) { vertex < given_points(levels).size }
+    }
+  } by {
+    points_are_in_place(id, levels)
+  }
+}
+
 proof fn count_given_points(levels: [Level]) {
   claim given_points(levels).size == points_on(levels)
 

@@ -62,6 +62,8 @@ pub data Mesh {
 
 // The whole surface: the bands' triangles, and then the caps'.
 pub fn Mesh.triangles(self) -> List<Triangle> {
+  claim if @has_parts_in_range() { are_below(result, @vertices.size) }
+
   @bands.flat_map(band => band.triangles) + @caps.flat_map(cap => cap.triangles)
 }
 
@@ -107,6 +109,12 @@ pub fn skin(levels: [Level]) -> Mesh fails Problem {
     }
   }
 
+  claim if succeeds {
+    every cap in result.caps { stays_on_its_loops(cap, levels) }
+  }
+
+  claim if succeeds { are_below(result.triangles(), result.vertices.size) }
+
   claim if succeeds { joins_no_loop_twice(result.bands) }
   claim terminates
 
@@ -119,6 +127,7 @@ pub fn skin(levels: [Level]) -> Mesh fails Problem {
     invariant every band in mesh.bands { rises_one_level(band, levels) }
     invariant every band in mesh.bands { uses_just_its_corners(band, levels) }
     invariant every band in mesh.bands { spans_its_loops(band, levels) }
+    invariant every cap in mesh.caps { stays_on_its_loops(cap, levels) }
     invariant joins_no_loop_twice(mesh.bands)
     invariant every band in mesh.bands {
       every k in i - 1..layers.size { band.lower.level != layers[k].level }
@@ -138,6 +147,7 @@ pub fn skin(levels: [Level]) -> Mesh fails Problem {
   }
 
   if layers.last() is some(top) { mesh.caps.append(caps_of(top, :above, _ => true)) }
+  proof indexes_are_in_range(mesh, levels)
   mesh
 }
 
@@ -269,6 +279,8 @@ fn band_between(lower: Layer, lower_index: Size, upper: Layer, upper_index: Size
 
 // Each loop that ends is the rim of a cap, unless it's directly inside such a rim.
 fn caps_of(layer: Layer, side: Side, ends: fn(Size) -> Bool) -> List<Cap> {
+  claim every cap in result { cap.is_on(layer) }
+
   nestings = layer.section.nestings
   var openings = Map<Size, List<Size>>()  // By rim.
   for index in List.filled_by(nestings.size, i => i).sorted_by(i => nestings[i].depth) {
@@ -291,6 +303,7 @@ fn caps_of(layer: Layer, side: Side, ends: fn(Size) -> Bool) -> List<Cap> {
 
 fn cap_of(layer: Layer, side: Side, rim: Size, openings: [Size]) -> Cap {
   proved require layer.has(rim), every opening in openings { layer.has(opening) }
+  claim result.is_on(layer)
 
   var triangles = cap.fill(layer.section.rings, [rim] + openings)
 

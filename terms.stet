@@ -37,6 +37,26 @@ pub spec fn spans_its_loops(band: Band, levels: [Level]) -> Bool {
   }
 }
 
+pub spec fn stays_on_its_loops(cap: Cap, levels: [Level]) -> Bool {
+  every face in cap.triangles {
+    every vertex in face {
+      is_corner_of(vertex, cap.rim, levels)
+        or any opening in cap.openings { is_corner_of(vertex, opening, levels) }
+    }
+  }
+}
+
+pub spec fn are_below(triangles: [Triangle], vertex_count: Int) -> Bool {
+  every face in triangles {
+    every vertex in face { vertex < vertex_count }
+  }
+}
+
+pub spec fn Mesh.has_parts_in_range(self) -> Bool {
+  (every band in @bands { are_below(band.triangles, @vertices.size) })
+    and every cap in @caps { are_below(cap.triangles, @vertices.size) }
+}
+
 spec fn touches(face: Triangle, id: LoopId, levels: [Level]) -> Bool {
   is_corner_of(face[0], id, levels)
     or is_corner_of(face[1], id, levels)
@@ -90,6 +110,19 @@ spec fn Band.is_between(self, lower: Layer, upper: Layer) -> Bool {
       lower.section.rings[@lower.index],
       upper.section.rings[@upper.index],
     )
+}
+
+spec fn Cap.is_on(self, layer: Layer) -> Bool {
+  every face in @triangles {
+    every vertex in face {
+      layer.has_corner(vertex, @rim)
+        or any opening in @openings { layer.has_corner(vertex, opening) }
+    }
+  }
+}
+
+spec fn Layer.has_corner(self, vertex: Int, id: LoopId) -> Bool {
+  id.level == @level and @has(id.index) and @section.rings[id.index].has(vertex)
 }
 
 // Whether a band goes from one level up to the next, with no other level between them.

@@ -33,6 +33,11 @@ pub spec fn is_among(vertex: Int, corners: [Corner]) -> Bool {
 
 pub spec fn Ring.has(self, vertex: Int) -> Bool { is_among(vertex, @corners) }
 
+// Whether a vertex is a corner of one of the rings that have these indexes.
+pub spec fn is_on_any(vertex: Int, rings: [Ring], chosen: [Size]) -> Bool {
+  any index in chosen { index < rings.size and rings[index].has(vertex) }
+}
+
 // Whether the ring has just the corners of a loop whose points are numbered from first_vertex.
 pub spec fn Ring.is_from(self, points: [Point], first_vertex: Int) -> Bool {
   @corners.size == corner_count(points)

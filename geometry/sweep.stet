@@ -1,7 +1,7 @@
 // The stops that a line makes as it sweeps over some rings from left to right. It leans a little,
 // so that it meets the bottom of an upright edge before the top.
 import ./plane { Point }
-import ./ring { Corner, Ring }
+import ./ring { Corner, Ring, is_on_any }
 
 // `next` and `previous` are the corner's neighbors in its ring.
 pub data Stop { corner: Corner, ring: Size, next: Point, previous: Point }
@@ -10,6 +10,7 @@ pub data Stop { corner: Corner, ring: Size, next: Point, previous: Point }
 pub fn stops(rings: [Ring], chosen: [Size]) -> List<Stop> {
   proved require chosen.all(index => index < rings.size)
   claim result.all(stop => stop.ring < rings.size)
+  claim every stop in result { is_on_any(stop.corner.vertex, rings, chosen) }
 
   var found = List<Stop>()
   for index in chosen {
