@@ -11,6 +11,7 @@ part lemmas, terms
 import vectors { Vec2, Vec3 }
 import ./geometry/band
 import ./geometry/cap
+import ./geometry/nesting { Nesting }
 import ./geometry/pairing { Link, Pairing, Section }
 import ./geometry/ring { Ring }
 import ./geometry/triangle
@@ -116,11 +117,22 @@ pub fn skin(levels: [Level]) -> Mesh fails Problem {
   claim if succeeds { are_below(result.triangles(), result.vertices.size) }
 
   claim if succeeds { joins_no_loop_twice(result.bands) }
+  claim if succeeds {
+    every id: LoopId {
+      every side: Side {
+        result.bands_and_caps_on(id, side) == Int(is_given(id, levels))
+      }
+    }
+  }
+
   claim terminates
 
   var mesh = Mesh { vertices: vertices_of(levels), bands: [], caps: [], branches: [] }
   layers = stack(levels)
-  if layers.first() is some(bottom) { mesh.caps.append(caps_of(bottom, :below, _ => true)) }
+  if layers.is_empty() { return mesh }
+
+  (bottom, top) = (layers[0], layers[layers.size - 1])
+  mesh.caps.append(caps_of(bottom, :below, bottom.no_partners()))
   for i in 1..layers.size {
     invariant identical(mesh.vertices, given_points(levels))
     invariant every band in mesh.bands { has_a_triangle_per_corner(band, levels) }
@@ -137,16 +149,21 @@ pub fn skin(levels: [Level]) -> Mesh fails Problem {
       every k in i..layers.size { band.upper.level != layers[k].level }
     }
 
+    invariant every id: LoopId {
+      mesh.bands_and_caps_on(id, :below) == layers[..i].count(layer => layer.holds(id))
+        and mesh.bands_and_caps_on(id, :above) == layers[..i - 1].count(layer => layer.holds(id))
+    }
+
     (lower, upper) = (layers[i - 1], layers[i])
     pairs = pairing.pair(lower.section, upper.section)
     mesh.bands.append(bands_between(lower, upper, pairs))
-    mesh.caps.append(caps_of(lower, :above, index => pairs.above[index] is none))
-    mesh.caps.append(caps_of(upper, :below, index => pairs.below[index] is none))
+    mesh.caps.append(caps_of(lower, :above, pairs.above))
+    mesh.caps.append(caps_of(upper, :below, pairs.below))
     mesh.branches.append(branches_of(lower, :above, upper, pairs.links))
     mesh.branches.append(branches_of(upper, :below, lower, pairs.links))
   }
 
-  if layers.last() is some(top) { mesh.caps.append(caps_of(top, :above, _ => true)) }
+  mesh.caps.append(caps_of(top, :above, top.no_partners()))
   proof indexes_are_in_range(mesh, levels)
   mesh
 }
@@ -189,10 +206,19 @@ fn stack(levels: [Level]) -> List<Layer> fails Problem {
     }
   }
 
+  claim if succeeds {
+    every id: LoopId {
+      result.count(layer => layer.holds(id)) == Int(is_given(id, levels))
+    }
+  }
+
   var layers = List<Layer>(), first_vertex = 0
   for position, level in levels {
     invariant layers.size == position and first_vertex == points_on(levels[..position])
     invariant every i, layer in layers { layer.level == i and layer.is_from(levels) }
+    invariant every id: LoopId {
+      layers.count(layer => layer.holds(id)) == Int(id.level < position and is_given(id, levels))
+    }
 
     layers.push(layer_of(level, position, first_vertex))
     first_vertex += level.loops.sum(points => points.size)
@@ -246,6 +272,12 @@ fn bands_between(lower: Layer, upper: Layer, pairs: Pairing) -> List<Band> {
   proved require pairs.is_between(lower.section, upper.section)
   claim joins_no_loop_twice(result)
   claim every band in result { band.is_between(lower, upper) }
+  claim every id: LoopId {
+    band_count(result, id, :above)
+        == Int(id.level == lower.level and goes_on(id.index, pairs.above))
+      and band_count(result, id, :below)
+        == Int(id.level == upper.level and goes_on(id.index, pairs.below))
+  }
 
   var bands = List<Band>()
   for index, partner in pairs.above {
@@ -253,6 +285,16 @@ fn bands_between(lower: Layer, upper: Layer, pairs: Pairing) -> List<Band> {
       band.is_between(lower, upper)
         and band.lower.index < index
         and pairs.above[band.lower.index] == band.upper.index
+    }
+
+    invariant every id: LoopId {
+      band_count(bands, id, :above)
+        == Int(id.level == lower.level and id.index < index and goes_on(id.index, pairs.above))
+    }
+
+    invariant every id: LoopId {
+      band_count(bands, id, :below)
+        == Int(id.level == upper.level and pairs.below.get(id.index) is some(some(i)) and i < index)
     }
 
     if partner is some(upper_index) { bands.push(band_between(lower, index, upper, upper_index)) }
@@ -277,33 +319,81 @@ fn band_between(lower: Layer, lower_index: Size, upper: Layer, upper_index: Size
   }
 }
 
-// Each loop that ends is the rim of a cap, unless it's directly inside such a rim.
-fn caps_of(layer: Layer, side: Side, ends: fn(Size) -> Bool) -> List<Cap> {
+fn Layer.no_partners(self) -> List<Size?> { List.filled(@section.rings.size, none) }
+
+// Caps the loops that have no partner on this side.
+fn caps_of(layer: Layer, side: Side, partners: [Size?]) -> List<Cap> {
+  proved require partners.size == layer.section.rings.size
   claim every cap in result { cap.is_on(layer) }
-
-  nestings = layer.section.nestings
-  var openings = Map<Size, List<Size>>()  // By rim.
-  for index in List.filled_by(nestings.size, i => i).sorted_by(i => nestings[i].depth) {
-    invariant every rim, inner in openings {
-      layer.has(rim) and every opening in inner { layer.has(opening) }
-    }
-
-    if not ends(index) { continue }
-    if nestings[index].parent is some(parent) and edit openings.get(parent) is some(inner) {
-      inner.push(index)
-    } else {
-      openings[index] = []
+  claim every id: LoopId {
+    every on: Side {
+      cap_count(result, id, on)
+        == Int(on == side and id.level == layer.level and ends(id.index, partners))
     }
   }
 
+  rims = rims_of(layer.section.nestings, partners).entry_list()
   var caps = List<Cap>()
-  for rim, inner in openings { caps.push(cap_of(layer, side, rim, inner)) }
+  for i, rim in rims {
+    invariant every id: LoopId {
+      every on: Side {
+        cap_count(caps, id, on)
+          == if on == side and id.level == layer.level { rim_count(rims[..i], id.index) } else { 0 }
+      }
+    }
+
+    caps.push(cap_of(layer, side, rim.key, rim.value))
+  }
+
   caps
+}
+
+// Each loop that ends is the rim of a cap, unless it's directly inside such a rim. Then it's one of
+// the openings that are listed under that rim.
+fn rims_of(nestings: [Nesting], partners: [Size?]) -> Map<Size, List<Size>> {
+  require nestings.size == partners.size
+  claim every index: Size {
+    rim_count(result.entry_list(), index) == Int(ends(index, partners))
+  }
+
+  var rims = Map<Size, List<Size>>()
+  order = outermost_first(nestings)
+  for i, index in order {
+    invariant every other: Size {
+      rim_count(rims.entry_list(), other) == Int(order[..i].has(other) and ends(other, partners))
+    }
+
+    if partners[index] is not none { continue }
+    prove rim_count(rims.entry_list(), index) == 0
+    prove not rims.has(index)
+    if nestings[index].parent is some(parent) and edit rims.get(parent) is some(openings) {
+      openings.push(index)
+    } else {
+      rims[index] = []
+    }
+  }
+
+  rims
+}
+
+fn outermost_first(nestings: [Nesting]) -> List<Size> {
+  claim every index: Size { result.has(index) == (index < nestings.size) }
+  claim every i in 0..result.size {
+    every j in 0..i { result[j] != result[i] }
+  }
+
+  var order: List<Size> = List.filled_by(nestings.size, i => i)
+  prove every index in 0..nestings.size { order[index] == index and order.has(index) }
+  order.sort_by(i => nestings[i].depth)
+  order
 }
 
 fn cap_of(layer: Layer, side: Side, rim: Size, openings: [Size]) -> Cap {
   proved require layer.has(rim), every opening in openings { layer.has(opening) }
-  claim result.is_on(layer)
+  claim result.is_on(layer) and result.side == side
+  claim every id: LoopId {
+    result.closes(id) == (id.level == layer.level and (id.index == rim or openings.has(id.index)))
+  }
 
   var triangles = cap.fill(layer.section.rings, [rim] + openings)
 

@@ -91,6 +91,8 @@ spec fn has_the_corners_of(rings: [Ring], loops: [Loop], first_vertex: Int) -> B
 
 spec fn Layer.has(self, index: Int) -> Bool { 0 <= index < @section.rings.size }
 
+spec fn Layer.holds(self, id: LoopId) -> Bool { id.level == @level and @has(id.index) }
+
 spec fn Layer.is_from(self, levels: [Level]) -> Bool {
   @level < levels.size
     and @height == levels[@level].height
@@ -122,7 +124,7 @@ spec fn Cap.is_on(self, layer: Layer) -> Bool {
 }
 
 spec fn Layer.has_corner(self, vertex: Int, id: LoopId) -> Bool {
-  id.level == @level and @has(id.index) and @section.rings[id.index].has(vertex)
+  @holds(id) and @section.rings[id.index].has(vertex)
 }
 
 // Whether a band goes from one level up to the next, with no other level between them.
@@ -130,4 +132,30 @@ pub spec fn rises_one_level(band: Band, levels: [Level]) -> Bool {
   if not (is_given(band.lower, levels) and is_given(band.upper, levels)) { return false }
   (low, high) = (levels[band.lower.level].height, levels[band.upper.level].height)
   low < high and every level in levels { level.height <= low or high <= level.height }
+}
+
+pub spec fn Mesh.bands_and_caps_on(self, id: LoopId, side: Side) -> Int {
+  band_count(@bands, id, side) + cap_count(@caps, id, side)
+}
+
+spec fn band_count(bands: [Band], id: LoopId, side: Side) -> Int {
+  bands.count(band => id == if side == :above { band.lower } else { band.upper })
+}
+
+spec fn cap_count(caps: [Cap], id: LoopId, side: Side) -> Int {
+  caps.count(cap => cap.side == side and cap.closes(id))
+}
+
+spec fn Cap.closes(self, id: LoopId) -> Bool { @rim == id or @openings.has(id) }
+
+spec fn rim_count(rims: [MapEntry<Size, List<Size>>], index: Size) -> Int {
+  rims.count(rim => rim.key == index or rim.value.has(index))
+}
+
+spec fn ends(index: Size, partners: [Size?]) -> Bool {
+  index < partners.size and partners[index] is none
+}
+
+spec fn goes_on(index: Size, partners: [Size?]) -> Bool {
+  index < partners.size and partners[index] is not none
 }
