@@ -405,12 +405,16 @@ fn cap_of(layer: Layer, side: Side, rim: Size, openings: [Size]) -> Cap {
 
 // `next` is the layer on that side of this one.
 fn branches_of(layer: Layer, side: Side, next: Layer, links: [Link]) -> List<Branch> {
-  proved require every link in links {
-    layer.has(if side == :above { link.lower } else { link.upper })
+  proved require every link in links { layer.has(near_end(link, side)) }
+  claim every index in 0..layer.section.rings.size {
+    (any branch in result { branch.trunk == layer.id(index) and branch.side == side })
+      == (link_count(links, index, side) >= 2)
   }
 
   var linked = List.filled(layer.section.rings.size, List<Size>())
-  for link in links {
+  for i, link in links {
+    invariant every index, others in linked { others.size == link_count(links[..i], index, side) }
+
     match side {
       :above => linked[link.lower].push(link.upper)
       :below => linked[link.upper].push(link.lower)

@@ -159,3 +159,12 @@ spec fn ends(index: Size, partners: [Size?]) -> Bool {
 spec fn goes_on(index: Size, partners: [Size?]) -> Bool {
   index < partners.size and partners[index] is not none
 }
+
+// Of a link's two loops, the one that has the link on this side.
+spec fn near_end(link: Link, side: Side) -> Size {
+  if side == :above { link.lower } else { link.upper }
+}
+
+spec fn link_count(links: [Link], index: Int, side: Side) -> Int {
+  links.count(link => near_end(link, side) == index)
+}

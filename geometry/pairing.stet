@@ -42,6 +42,16 @@ pub type Pairing {
     if partner is some(i) { i < @above.size and @above[i] == j }
   }
 
+  // Only linked rings are joined, and no two linked rings are both left without a partner.
+  claim every i, partner in @above {
+    if partner is some(j) {
+      any link in @links { link.lower == i and link.upper == j }
+    }
+  }
+  claim every link in @links {
+    @above[link.lower] is not none or @below[link.upper] is not none
+  }
+
 pub spec fn Pairing.is_between(self, lower: Section, upper: Section) -> Bool {
   @above.size == lower.rings.size and @below.size == upper.rings.size
 }
@@ -74,15 +84,15 @@ fn Pairing.joins(self, lower: Size?, upper: Size?) -> Bool {
 // Joins each link in turn, unless one of its rings already has a partner.
 fn Pairing.join_free(edit self, links: [Link]) {
   proved require are_within(links, @above.size, @below.size)
+  claim identical(@links, old @links + links)
 
   for link in links {
+    @links.push(link)
     if @above[link.lower] is none and @below[link.upper] is none {
       @above[link.lower] = link.upper
       @below[link.upper] = link.lower
     }
   }
-
-  @links.extend(links)
 }
 
 // The pairs of rings that overlap and pass the test, likeliest first.
