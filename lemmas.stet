@@ -16,7 +16,6 @@ pub proof fn points_are_in_place(id: LoopId, levels: [Level]) {
   level = levels[id.level]
   points = level.loops[id.index]
   (earlier, later) = (level.loops[..id.index], level.loops[id.index + 1..])
-  prove identical(levels, levels[..id.level] + [level] + levels[id.level + 1..])
   prove identical(
     given_points(levels),
     given_points(levels[..id.level])
@@ -24,10 +23,6 @@ pub proof fn points_are_in_place(id: LoopId, levels: [Level]) {
       + given_points(levels[id.level + 1..]),
   )
   prove identical(level.loops, earlier + [points] + later)
-  prove identical(
-    raised(level.loops, level.height),
-    raised(earlier, level.height) + raised([points], level.height) + raised(later, level.height),
-  )
   count_given_points(levels[..id.level])
   count_raised(earlier, level.height)
 }

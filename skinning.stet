@@ -244,8 +244,6 @@ fn layer_of(level: Level, position: Size, first_vertex: Size) -> Layer fails Pro
   if not is_in_range(level.height) { fail :bad_height(position) }
   var rings = List<Ring>(), vertex = first_vertex
   for index, points in level.loops {
-    invariant vertex == first_vertex + points_in(level.loops[..index])
-
     id = LoopId { level: position, index }
     if not points.all(at => is_in_range(at.x) and is_in_range(at.y)) { fail :bad_coordinate(id) }
     rings.push(Ring.of(points, vertex) else fail :too_few_corners(id))
@@ -285,11 +283,6 @@ fn bands_between(lower: Layer, upper: Layer, pairs: Pairing) -> List<Band> {
       band.is_between(lower, upper)
         and band.lower.index < index
         and pairs.above[band.lower.index] == band.upper.index
-    }
-
-    invariant every id: LoopId {
-      band_count(bands, id, :above)
-        == Int(id.level == lower.level and id.index < index and goes_on(id.index, pairs.above))
     }
 
     invariant every id: LoopId {
@@ -383,7 +376,6 @@ fn outermost_first(nestings: [Nesting]) -> List<Size> {
   }
 
   var order: List<Size> = List.filled_by(nestings.size, i => i)
-  prove every index in 0..nestings.size { order[index] == index and order.has(index) }
   order.sort_by(i => nestings[i].depth)
   order
 }

@@ -177,12 +177,7 @@ fn cell_count(rows: [Row]) -> Size {
   claim result == min(cells_in(rows), Size.largest())
 
   var count: Size = 0
-  for i, row in rows {
-    invariant count == min(cells_in(rows[..i]), Size.largest())
-
-    count = min(count + row.size(), Size.largest())
-  }
-
+  for row in rows { count = min(count + row.size(), Size.largest()) }
   count
 }
 
@@ -282,7 +277,6 @@ fn triangles_along(apexes: [Int], long: Ring, short: Ring) -> List<Triangle> {
     triangles.push([long.corner(i).vertex, next, short.corner(apexes[i]).vertex])
     for j in apexes[i]..apexes[i + 1] {
       invariant every face in triangles { spans(face, long, short) }
-      invariant every k in 0..=i { triangle.is_used(long.corners[k].vertex, triangles) }
       invariant passes(triangles, short, apexes[0], j)
 
       triangles.push([short.corner(j + 1).vertex, short.corner(j).vertex, next])

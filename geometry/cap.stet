@@ -135,12 +135,6 @@ fn Chain.add(edit self, corner: Corner, open_side: Turn, edit triangles: List<Tr
   }
 
   while @corners.size >= 2 {
-    invariant every vertex: Int {
-      if vertex != corner.vertex and (@has(vertex) or is_used(vertex, triangles)) {
-        (old self).has(vertex) or is_used(vertex, old triangles)
-      }
-    }
-
     (a, b) = (@corners[@corners.size - 2], @corners[@corners.size - 1])
     if plane.turn(a.at, b.at, corner.at) != open_side { break }
     (first, second) = if open_side == :left { (a, b) } else { (b, a) }

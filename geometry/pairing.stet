@@ -105,8 +105,6 @@ fn links_between(
 
   var links = List<Link>(), lowest = F64.infinity(), highest_faint = -F64.infinity()
   each_link(lower, upper, may_join, link => {
-    invariant are_within(links, lower.rings.size, upper.rings.size)
-
     if link.kind == :faint {
       highest_faint = max(highest_faint, link.bounds.high)
     } else {
