@@ -125,6 +125,7 @@ pub fn skin(levels: [Level]) -> Mesh fails Problem {
     }
   }
 
+  claim if fails problem { problem.is_true_of(levels) }
   claim terminates
 
   var mesh = Mesh { vertices: vertices_of(levels), bands: [], caps: [], branches: [] }
@@ -211,6 +212,8 @@ fn stack(levels: [Level]) -> List<Layer> fails Problem {
       result.count(layer => layer.holds(id)) == Int(is_given(id, levels))
     }
   }
+
+  claim if fails problem { problem.is_true_of(levels) }
 
   var layers = List<Layer>(), first_vertex = 0
   for position, level in levels {

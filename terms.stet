@@ -168,3 +168,21 @@ spec fn near_end(link: Link, side: Side) -> Size {
 spec fn link_count(links: [Link], index: Int, side: Side) -> Int {
   links.count(link => near_end(link, side) == index)
 }
+
+// The last three problems are only said to name loops that exist.
+pub spec fn Problem.is_true_of(self, levels: [Level]) -> Bool {
+  match self {
+    :bad_height(i) => i < levels.size and not is_allowed(levels[i].height)
+    :same_height(i, j) =>
+      i != j and max(i, j) < levels.size and levels[i].height == levels[j].height
+    :bad_coordinate(id) => is_given(id, levels)
+      and any at in levels[id.level].loops[id.index] { not (is_allowed(at.x) and is_allowed(at.y)) }
+    :too_few_corners(id) =>
+      is_given(id, levels) and ring.corner_count(levels[id.level].loops[id.index]) < 3
+    :too_small(id) | :meets_itself(id) => is_given(id, levels)
+    :loops_meet(a, b) =>
+      is_given(a, levels) and is_given(b, levels) and a.level == b.level and a != b
+  }
+}
+
+spec fn is_allowed(number: F64) -> Bool { -1e60 <= number <= 1e60 }

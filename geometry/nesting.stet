@@ -18,6 +18,7 @@ data Edge { left: Point, right: Point, ring: Size, has_inside_above: Bool }
 
 pub fn nest(rings: [Ring]) -> List<Nesting> fails Collision {
   claim if succeeds { result.size == rings.size }
+  claim if fails found { found.first < rings.size and found.second < rings.size }
 
   var nestings = List.filled(rings.size, Nesting { parent: none, depth: 0 })
   var edges = List<Edge>()  // Those that the line crosses, from the bottom up.
