@@ -1,5 +1,71 @@
-// Facts about how the given points are numbered. None of this is ever compiled.
+// The terms and lemmas that only the proofs in skinning.stet need. What `skin` promises can be read
+// without them. None of this is ever compiled.
 part of skinning
+
+spec fn has_the_corners_of(rings: [Ring], loops: [Loop], first_vertex: Int) -> Bool {
+  rings.size == loops.size and every i, points in loops {
+    rings[i].is_from(points, first_vertex + points_in(loops[..i]))
+  }
+}
+
+spec fn Layer.has(self, index: Int) -> Bool { 0 <= index < @section.rings.size }
+
+spec fn Layer.holds(self, id: LoopId) -> Bool { id.level == @level and @has(id.index) }
+
+spec fn Layer.is_from(self, levels: [Level]) -> Bool {
+  @level < levels.size
+    and @height == levels[@level].height
+    and has_the_corners_of(@section.rings, levels[@level].loops, points_on(levels[..@level]))
+}
+
+spec fn Band.is_between(self, lower: Layer, upper: Layer) -> Bool {
+  @lower.level == lower.level
+    and @upper.level == upper.level
+    and @lower.index < lower.section.rings.size
+    and @upper.index < upper.section.rings.size
+    and @triangles.size
+      == lower.section.rings[@lower.index].corners.size
+        + upper.section.rings[@upper.index].corners.size
+    and band.connects(
+      @triangles,
+      lower.section.rings[@lower.index],
+      upper.section.rings[@upper.index],
+    )
+}
+
+spec fn Cap.is_on(self, layer: Layer) -> Bool {
+  every face in @triangles {
+    every vertex in face {
+      layer.has_corner(vertex, @rim)
+        or any opening in @openings { layer.has_corner(vertex, opening) }
+    }
+  }
+}
+
+spec fn Layer.has_corner(self, vertex: Int, id: LoopId) -> Bool {
+  @holds(id) and @section.rings[id.index].has(vertex)
+}
+
+spec fn rim_count(rims: [MapEntry<Size, List<Size>>], index: Size) -> Int {
+  rims.count(rim => rim.key == index or rim.value.has(index))
+}
+
+spec fn ends(index: Size, partners: [Size?]) -> Bool {
+  index < partners.size and partners[index] is none
+}
+
+spec fn goes_on(index: Size, partners: [Size?]) -> Bool {
+  index < partners.size and partners[index] is not none
+}
+
+// Of a link's two loops, the one that has the link on this side.
+spec fn near_end(link: Link, side: Side) -> Size {
+  if side == :above { link.lower } else { link.upper }
+}
+
+spec fn link_count(links: [Link], index: Int, side: Side) -> Int {
+  links.count(link => near_end(link, side) == index)
+}
 
 // The vertices from first_vertex_of on really are that loop's points.
 pub proof fn points_are_in_place(id: LoopId, levels: [Level]) {

@@ -1,4 +1,4 @@
-// The terms that the claims in skinning.stet are written in. None of them is ever compiled.
+// The terms that the claims of `skin` are written in. None of them is ever compiled.
 part of skinning
 
 pub spec fn given_points(levels: [Level]) -> [Vec3<F64>] {
@@ -83,50 +83,6 @@ pub spec fn joins_no_loop_twice(bands: [Band]) -> Bool {
   }
 }
 
-spec fn has_the_corners_of(rings: [Ring], loops: [Loop], first_vertex: Int) -> Bool {
-  rings.size == loops.size and every i, points in loops {
-    rings[i].is_from(points, first_vertex + points_in(loops[..i]))
-  }
-}
-
-spec fn Layer.has(self, index: Int) -> Bool { 0 <= index < @section.rings.size }
-
-spec fn Layer.holds(self, id: LoopId) -> Bool { id.level == @level and @has(id.index) }
-
-spec fn Layer.is_from(self, levels: [Level]) -> Bool {
-  @level < levels.size
-    and @height == levels[@level].height
-    and has_the_corners_of(@section.rings, levels[@level].loops, points_on(levels[..@level]))
-}
-
-spec fn Band.is_between(self, lower: Layer, upper: Layer) -> Bool {
-  @lower.level == lower.level
-    and @upper.level == upper.level
-    and @lower.index < lower.section.rings.size
-    and @upper.index < upper.section.rings.size
-    and @triangles.size
-      == lower.section.rings[@lower.index].corners.size
-        + upper.section.rings[@upper.index].corners.size
-    and band.connects(
-      @triangles,
-      lower.section.rings[@lower.index],
-      upper.section.rings[@upper.index],
-    )
-}
-
-spec fn Cap.is_on(self, layer: Layer) -> Bool {
-  every face in @triangles {
-    every vertex in face {
-      layer.has_corner(vertex, @rim)
-        or any opening in @openings { layer.has_corner(vertex, opening) }
-    }
-  }
-}
-
-spec fn Layer.has_corner(self, vertex: Int, id: LoopId) -> Bool {
-  @holds(id) and @section.rings[id.index].has(vertex)
-}
-
 // Whether a band goes from one level up to the next, with no other level between them.
 pub spec fn rises_one_level(band: Band, levels: [Level]) -> Bool {
   if not (is_given(band.lower, levels) and is_given(band.upper, levels)) { return false }
@@ -147,27 +103,6 @@ spec fn cap_count(caps: [Cap], id: LoopId, side: Side) -> Int {
 }
 
 spec fn Cap.closes(self, id: LoopId) -> Bool { @rim == id or @openings.has(id) }
-
-spec fn rim_count(rims: [MapEntry<Size, List<Size>>], index: Size) -> Int {
-  rims.count(rim => rim.key == index or rim.value.has(index))
-}
-
-spec fn ends(index: Size, partners: [Size?]) -> Bool {
-  index < partners.size and partners[index] is none
-}
-
-spec fn goes_on(index: Size, partners: [Size?]) -> Bool {
-  index < partners.size and partners[index] is not none
-}
-
-// Of a link's two loops, the one that has the link on this side.
-spec fn near_end(link: Link, side: Side) -> Size {
-  if side == :above { link.lower } else { link.upper }
-}
-
-spec fn link_count(links: [Link], index: Int, side: Side) -> Int {
-  links.count(link => near_end(link, side) == index)
-}
 
 // The last three problems are only said to name loops that exist.
 pub spec fn Problem.is_true_of(self, levels: [Level]) -> Bool {
