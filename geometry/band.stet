@@ -12,11 +12,11 @@ import ./triangle { Triangle }
 pub data Stitching { triangles: List<Triangle>, area: F64 }
 
 // `upright` is the square of the side's length times the gap between the levels.
-data Side { from: Point, along: Point, gap: F64, upright: F64 }
+data Side { from: Point, along: Point, upright: F64 }
 
 // `short` goes round twice and one side further, so that a path can start anywhere without
-// wrapping.
-data Sides { long: List<Side>, short: List<Side>, lap: Size }
+// wrapping. `is_tiny` says that some triangle's area may be too small to square.
+data Sides { long: List<Side>, short: List<Side>, lap: Size, gap: F64, is_tiny: Bool }
   where long.size > 0 and short.size == 2 * lap + 1
 
 data Path { apexes: List<Int>, twice_area: F64 }
@@ -82,12 +82,10 @@ pub fn stitch(lower: Ring, upper: Ring, gap: F64) -> Stitching {
 
 fn stitch_long_below(long: Ring, short: Ring, gap: F64) -> Stitching {
   lap = short.corners.size
-  path = cheapest_path(Sides {
-    long: sides_of(long, long.corners.size, gap),
-    short: sides_of(short, 2 * lap + 1, gap),
-    lap,
-  })
-
+  (long_sides, short_sides) =
+    (sides_of(long, long.corners.size, gap), sides_of(short, 2 * lap + 1, gap))
+  is_tiny = long_sides.any(side => side.underflows()) or short_sides.any(side => side.underflows())
+  path = cheapest_path(Sides { long: long_sides, short: short_sides, lap, gap, is_tiny })
   Stitching { triangles: triangles_along(path.apexes, long, short), area: path.twice_area / 2.0 }
 }
 
@@ -95,18 +93,21 @@ fn sides_of(ring: Ring, count: Size, gap: F64) -> List<Side> {
   List.filled_by(count, i => {
     from = ring.corner(i).at
     along = ring.corner(i + 1).at - from
-    Side { from, along, gap, upright: (along * gap).length_squared() }
+    Side { from, along, upright: (along * gap).length_squared() }
   })
 }
 
 fn Side.twice_area(self, apex: Point) -> F64 {
   flat = @along.cross(apex - @from)
-  square = @upright + flat * flat
-  if square < F64.smallest_normal() { @tiny_twice_area(flat) } else { square.sqrt() }
+  (@upright + flat * flat).sqrt()
 }
 
 // This is slower, but squares nothing, so it doesn't underflow.
-fn Side.tiny_twice_area(self, flat: F64) -> F64 { (@along.x.hypot(@along.y) * @gap).hypot(flat) }
+fn Side.tiny_twice_area(self, apex: Point, gap: F64) -> F64 {
+  (@along.x.hypot(@along.y) * gap).hypot(@along.cross(apex - @from))
+}
+
+fn Side.underflows(self) -> Bool { @upright < F64.smallest_normal() }
 
 fn cheapest_path(sides: Sides) -> Path {
   claim is_one_lap(result.apexes, sides.long.size, sides.lap)
@@ -156,7 +157,22 @@ fn cheapest_from(sides: Sides, start: Size, low: [Int], high: [Int]) -> Path {
     invariant done == cells_in(rows[..i])
 
     side = sides.long[(i + 1) % sides.long.size]
-    advance(edit costs, edit marks[done..done + row.size()], row, short, side)
+    edit row_marks = marks[done..done + row.size()]
+
+    // Choosing here, and not for each triangle, saves about a tenth of the time.
+    if sides.is_tiny {
+      advance(
+        edit costs,
+        edit row_marks,
+        row,
+        short,
+        side,
+        (base, apex) => base.tiny_twice_area(apex, sides.gap),
+      )
+    } else {
+      advance(edit costs, edit row_marks, row, short, side, (base, apex) => base.twice_area(apex))
+    }
+
     done += row.size()
   }
 
@@ -186,7 +202,14 @@ fn cell_count(rows: [Row]) -> Size {
 //
 // A path mustn't go the whole lap between two long sides, since the band would then pinch shut into
 // two cones. So the fan from the start is costed apart from the rest, and can't reach the end.
-fn advance(edit costs: [F64], edit marks: [u8], row: Row, short: [Side], side: Side) {
+fn advance(
+  edit costs: [F64],
+  edit marks: [u8],
+  row: Row,
+  short: [Side],
+  side: Side,
+  twice_area: fn(Side, Point) -> F64,
+) {
   require marks.size == row.size(), row.last < short.size, costs.size == short.size
 
   var fan = if row.first == 0 { costs[0] } else { F64.infinity() }, rest = F64.infinity()
@@ -196,9 +219,9 @@ fn advance(edit costs: [F64], edit marks: [u8], row: Row, short: [Side], side: S
     if enters { rest = costs[apex] }
     fans = apex < short.size - 1 and fan <= rest
     mark = u8(enters) * enters_here + u8(fans) * fans_from_start
-    costs[apex] = (if fans { fan } else { rest }) + side.twice_area(short[apex].from)
+    costs[apex] = (if fans { fan } else { rest }) + twice_area(side, short[apex].from)
 
-    step = short[apex].twice_area(side.from)
+    step = twice_area(short[apex], side.from)
     fan += step
     rest += step
   }

@@ -206,3 +206,8 @@ test "a comb and a spiral get the cheapest open band, though two cones would hav
   expect checked_area(lower, upper, 0.1) > pinched + 1e-6
   check_least(lower, upper, 0.1)
 }
+
+test "the least band is found when the gap is too small to square" (seed: u32) {
+  var rng = random.new(seed)
+  check_least(any_loop(edit rng), any_loop(edit rng).map(at => at + vec2(0.5, 0.0)), 1e-200)
+}
