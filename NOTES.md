@@ -4,6 +4,9 @@
 - **Should a pair that shares only a rounding error beat a less likely one that counts?** The cutoff
   depends on an overlap's shape, so of two slivers the likelier can fall under it. Unless they tie,
   that one doesn't overlap, and the other is joined.
+- **Should a loop be flagged if it overlaps separate solids at different depths?** One that covers a
+  post in a pipe, and also a block outside that pipe, isn't flagged if the post is its likeliest.
+  That follows the rule on depths below, but rule 7 could be read as asking for a flag.
 
 ## Rules that must always hold
 1. Every point that I give is in the mesh, exactly where I put it.

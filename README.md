@@ -81,15 +81,44 @@ of 200 corners, and doubles the time for a lattice in which every loop ties four
 ## What's proved
 `skin` never loops forever, and whenever it returns a mesh:
 - Its vertices are exactly the given points, unmoved and in order.
-- Each band has as many triangles as its two loops have corners.
-- Each band goes from one level to the next one up, and no loop has two bands above it or two below.
+- Every triangle's indexes are within the vertices.
+- Each loop has exactly one band or cap above it, and exactly one below.
+- Each band goes from one level to the next one up.
+- Each band has as many triangles as its two loops have corners. They use every one of those corners
+  and no other vertex, and each triangle reaches from one loop to the other.
+- A cap's triangles use only the corners of its rim and openings. That they fill it is only tested.
+
+Of the pairs that it finds could be joined, it never leaves both loops free, and it joins no other
+pair. A loop is flagged just if it's in several such pairs on one side. Those two are proved of the
+steps that pair and flag. Finding the pairs, and passing them between the steps, is only tested.
+
+If it refuses a height, a coordinate or a loop with too few corners, then the input has that fault.
+Its other refusals are only proved to name loops that exist.
+
+## Where it could panic
+Every index and sum in the package's own code is proved to be in range. It has six calls of `panic`,
+for things that it assumes and checks as it runs. No input is known to reach one.
+
+| In geometry/ | It assumes that |
+|-|-|
+| band.stet | The cheapest band has a finite area, so it can be traced back |
+| cap.stet | An edge that ends bounds a region that's being filled |
+| nesting.stet | An edge that ends is one that the sweep is crossing |
+| plane.stet | A coordinate is a whole multiple of the unit that was chosen for exact sums |
+| exact.stet | An edge that isn't upright has some width |
+| exact.stet | Loops have some area, and share no more than they have |
+
+`stet add` checks the proofs of those indexes and sums, which takes some seconds the first time.
 
 ## What's only tested
-- Good input is accepted and bad input refused, and the right loops are joined and flagged.
+- Good input is accepted and bad input refused.
+- The right loops are joined, flagged and capped. That's compared with a plain model of the rules,
+  on loops that nest differently on each level.
 - Ties and near ties go as described above. That's compared with areas in exact fractions.
-- A band's triangles use every corner of its two loops, and no other band has less area. That's
-  compared with trying every band for small loops, and with a plain search for larger ones.
-- Reversing a loop or changing its start moves no triangle, and doesn't change an area at all.
+- A band is an open tube, and no other has less area. That's compared with trying every band for
+  loops of up to five corners, and with a plain search that allows no pinch for stars, spirals, combs
+  and other loops of a few dozen.
+- Reversing a loop, changing its start or repeating a point moves no triangle, and changes no flag
+  and no area at all.
 - The surface is closed and faces out, and each cap covers its area exactly once.
-
-Indexes and sums are checked as it runs, so a bug there would panic.
+- Loops that mix the largest and smallest numbers reach none of the panics.

@@ -155,6 +155,12 @@ test "a solid that's as like a pipe as the post in it joins the one that was giv
   expect joins_of(mesh) == [(0, 0)] and mesh.branches.is_empty()
 }
 
+// NOTES.md asks whether this should be flagged.
+test "a solid that overlaps a post and a block outside the post's pipe isn't flagged" {
+  mesh = checked_mesh([block(-2, -2, 12, 2)], squares([9, 8, 2]) + [block(10, -2, 12, 2)])
+  expect joins_of(mesh) == [(0, 2)] and mesh.branches.is_empty()
+}
+
 test "any two nests of squares go by the rules" {
   radii = [1, 8, 2, 6, 4]
   nests = [each(0..32), each(0..32)].map(chosen => {
