@@ -108,7 +108,7 @@ for things that it assumes and checks as it runs. No input is known to reach one
 | exact.stet | An edge that isn't upright has some width |
 | exact.stet | Loops have some area, and share no more than they have |
 
-`stet add` checks the proofs of those indexes and sums, which takes some seconds the first time.
+`stet add` checks the proofs of those indexes and sums, which can take half a minute at first.
 
 ## What's only tested
 - Good input is accepted and bad input refused.
@@ -116,8 +116,8 @@ for things that it assumes and checks as it runs. No input is known to reach one
   on loops that nest differently on each level.
 - Ties and near ties go as described above. That's compared with areas in exact fractions.
 - A band is an open tube, and no other has less area. That's compared with trying every band for
-  loops of up to five corners, and with a plain search that allows no pinch for stars, spirals, combs
-  and other loops of a few dozen.
+  loops of up to five corners, and with a plain search that allows no pinch for stars, spirals,
+  combs and other loops of a few dozen.
 - Reversing a loop, changing its start or repeating a point moves no triangle, and changes no flag
   and no area at all.
 - The surface is closed and faces out, and each cap covers its area exactly once.
