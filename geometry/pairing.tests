@@ -2,7 +2,7 @@ import random
 import vectors { vec2 }
 import ./grid
 import ./plane { Point }
-import ./shapes { polygon, rectangle, rings_of, square }
+import ./shapes { meshed_combs, polygon, rectangle, rings_of, square }
 
 fn section_of(loops: [List<Point>]) -> Section {
   Section.of(rings_of(loops)) catch _ { panic("a test's loops are apart") }
@@ -32,6 +32,12 @@ test "loops that touch or are apart don't join, though others overlap by next to
   above = polygon(each([(9, 0), (9, 9), (0, 9)], [(9, 1), (9, 9), (1, 9)]))
   grazing = strip(21, 22).map(at => at - vec2(4e-15, 0.0))
   expect paired([below, strip(20, 21)], [above, grazing]).above == [none, 1]
+}
+
+test "combs that are apart don't join, however many teeth they have" {
+  set_time_limit(120s)
+  (left, right) = meshed_combs(2_000, 50.0)
+  expect paired([left], [right]).links.is_empty()
 }
 
 test "a loop whose likeliest partner is taken joins the next" {

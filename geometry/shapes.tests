@@ -42,6 +42,23 @@ pub fn comb(edit rng: random.Rng, teeth: Size) -> List<Point> {
   polygon(cells).map(at => vec2(at.x / F64(2 * teeth), at.y / 10.0))
 }
 
+// Two combs that face each other, with each one's teeth between the other's. The teeth are 1 wide,
+// and have a gap of 1 on each side. `length` has to be more than 4.
+pub fn meshed_combs(teeth: Size, length: F64) -> (List<Point>, List<Point>) {
+  var left = List<Point>(), right = List<Point>()
+  for i in 0..teeth {
+    y = 4.0 * F64(i)
+    left.extend([vec2(1.0, y), vec2(length, y), vec2(length, y + 1.0), vec2(3.0, y + 1.0)])
+    right.extend([vec2(length + 1.0, y + 2.0), vec2(2.9, y + 2.0)])
+    right.extend([vec2(4.0, y + 3.0), vec2(length + 1.0, y + 3.0)])
+  }
+
+  top = 4.0 * F64(teeth) - 1.0
+  left.extend([vec2(0.0, top - 2.0), vec2(0.0, 0.0)])
+  right.extend([vec2(length + 2.0, top), vec2(length + 2.0, 2.0)])
+  (left, right)
+}
+
 // The same loop from another corner, and half of the time the other way round.
 pub fn restarted(edit rng: random.Rng, points: [Point]) -> List<Point> {
   start = rng.below(points.size)
