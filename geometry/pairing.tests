@@ -40,6 +40,14 @@ test "combs that are apart don't join, however many teeth they have" {
   expect paired([left], [right]).links.is_empty()
 }
 
+// This takes milliseconds. It runs out of time if the other two are measured in one long fraction.
+test "combs that overlap by a sliver don't slow down two that are apart" {
+  (left, right) = meshed_combs(200, 50.0)
+  lower = [left, left.map(at => at + vec2(100.0, 0.0))]
+  upper = [right, right.map(at => at + vec2(100.0, 1.000001))]
+  expect paired(lower, upper).above == [none, 1]
+}
+
 test "a loop whose likeliest partner is taken joins the next" {
   expect paired([strip(0, 6), strip(7, 12)], [strip(0, 10), strip(11, 20)]).above == [0, 1]
 }
