@@ -23,6 +23,9 @@ pub type Kind = faint | nested | plain
 
 // This is none if not even the boxes round the rings overlap.
 pub fn measure(a: Ring, b: Ring) -> Overlap? {
+  // An overlap never counts if rounding could account for all of it.
+  claim if result is some(shared) and shared.kind != :faint { shared.error < shared.area }
+
   if not (a.across.overlaps(b.across) and a.up.overlaps(b.up)) { return none }
   up = a.up.hull(b.up)
   (firsts, a_enters_b) = edges_over(a, b, up.low)

@@ -1,7 +1,7 @@
 import random
 import vectors { vec2 }
 import ./plane { Point }
-import ./shapes { polygon, rectangle, rings_of, square, star }
+import ./shapes { meshed_combs, polygon, rectangle, rings_of, square, star }
 
 fn shared_by(a: List<Point>, b: List<Point>) -> F64 {
   rings = rings_of([a, b])
@@ -86,4 +86,19 @@ test "stretching loops along either axis stretches the area that they share" (se
   stretched = loops.map(points => points.map(at => vec2(at.x * across, at.y * up)))
   expected = shared_by(loops[0], loops[1])
   expect (shared_by(stretched[0], stretched[1]) / across / up).is_near(expected, 1e-10)
+}
+
+test "a sliver between jagged loops is measured to within 1%, or else is faint" (seed: u32) {
+  var rng = random.new(seed)
+  (teeth, length) = (rng.between(2, 60), F64(rng.between(5, 100)))
+  (left, right) = meshed_combs(teeth, length)
+
+  // Each tooth but the last is pushed this far into the one above it.
+  depth = F64(1).ldexp(-rng.between(10, 40))
+  rings = rings_of([left, right.map(at => vec2(at.x, at.y + 1.0 + depth))])
+  expected = F64(teeth - 1) * depth * (length - 4.0 + 0.55 * depth)
+
+  shared = measure(rings[0], rings[1]) else panic("their boxes overlap")
+  expect (shared.area - expected).abs() <= shared.error
+  expect if shared.kind == :faint { depth < 1e-6 } else { shared.error <= expected / 100.0 }
 }
