@@ -4,6 +4,7 @@
 // of the distances from each crossing of one ring to each of the other, where a distance is added
 // if the two edges run opposite ways and subtracted if not. So the area is a sum over pairs of
 // edges, and needs no special cases for edges that touch or lie along each other.
+import math
 import ./ring { Ring }
 import ./span { Span }
 
@@ -30,28 +31,29 @@ pub fn measure(a: Ring, b: Ring) -> Overlap? {
   up = a.up.hull(b.up)
   (firsts, a_enters_b) = edges_over(a, b, up.low)
   (seconds, b_enters_a) = edges_over(b, a, up.low)
-  var area = 0.0, total_width = 0.0, terms = 0.0
+
+  // There may be millions of terms. In a plain sum, their rounding would pass for an overlap.
+  var sum = math.ExactSum.new(), total_width = 0.0
   span.each_overlap(firsts.map(edge => edge.across), seconds.map(edge => edge.across), (i, j) => {
     (first, second) = (firsts[i], seconds[j])
     across = first.across.common(second.across)
-    area -= first.direction * second.direction * area_between(first, second, across) / 2.0
+    sum.add(-first.direction * second.direction * area_between(first, second, across) / 2.0)
     total_width += across.length()
-    terms += 1.0
   })
 
-  error = rounding_error(terms, total_width, up.length())
-  if area <= noise * total_width * up.length() { return Overlap { area, error, kind: :faint } }
+  (area, error) = (sum.value(), rounding_error(total_width, up.length()))
+  counts = area > noise * total_width * up.length() and area > error
+  if not counts { return Overlap { area, error, kind: :faint } }
 
   // A ring whose edges stay out of the other's box has all of that box inside it, or none.
-  is_nested = area > error and not (a_enters_b and b_enters_a)
-  Overlap { area, error, kind: if is_nested { :nested } else { :plain } }
+  Overlap { area, error, kind: if a_enters_b and b_enters_a { :plain } else { :nested } }
 }
 
 // A term is at most its width times the height. It's rounded fewer than 32 times as it's worked
-// out, and once more for each term that's added after it, and it may underflow. The margin also
-// covers the few steps from here to a likeness.
-fn rounding_error(terms: F64, total_width: F64, height: F64) -> F64 {
-  total_width * height * ((terms + 32.0) * F64.epsilon()) + F64.smallest_normal()
+// out, and it may underflow. The margin also covers the sum's one rounding, and the few steps from
+// here to a likeness.
+fn rounding_error(total_width: F64, height: F64) -> F64 {
+  total_width * height * (34.0 * F64.epsilon()) + F64.smallest_normal()
 }
 
 // The edges that share some x with the other ring, and whether any edge may enter the box round it.
