@@ -1,5 +1,5 @@
 import random
-import ../geometry/shapes { rectangle, square }
+import ../geometry/shapes { polygon, rectangle, square }
 import ../skinning { Branch, Level, Loop, LoopId, Mesh, Side, skin }
 
 fn skin_two(lower: List<Loop>, upper: List<Loop>) -> Mesh {
@@ -25,6 +25,14 @@ test "a hole can branch, but a hole that opens isn't a branch" {
   expect skin_two([square(5), square(3)], [square(5)] + holes).branches
     == [Branch { trunk: id(0, 1), limbs: [id(1, 1), id(1, 2)], side: :above }]
   expect skin_two([square(5)], [square(5)] + holes).branches.is_empty()
+}
+
+test "a post whose arm breaks off is flagged, though a pipe stands between the two parts" {
+  arm = polygon([(4, -1), (20, -1), (20, 1), (4, 1)])
+  trunk = polygon([(4, 4), (-4, 4), (-4, -4), (4, -4)]) + arm
+  mesh = skin_two([trunk], [square(4), rectangle(16, -1, 20, 1), square(12), square(10)])
+  expect mesh.branches == [Branch { trunk: id(0, 0), limbs: [id(1, 0), id(1, 1)], side: :above }]
+  expect mesh.bands.map(band => band.upper) == [id(1, 0)]
 }
 
 type Block { left: Int, bottom: Int, right: Int, top: Int }
