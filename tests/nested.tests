@@ -223,3 +223,18 @@ test "tangles that nest differently on each level go by the rules" (seed: u32) {
   (lower, upper) = (some_of(edit rng, tangle), some_of(edit rng, tangle))
   _ = checked_mesh(lower, shifted(edit rng, upper), seed)
 }
+
+// This doesn't use the rules for matching, so that it can't share a mistake in them.
+test "a lone loop that overlaps two outermost loops is flagged, whatever is in them" (seed: u32) {
+  var rng = random.new(seed)
+  nests = nest_within(edit rng, 0, 0, 12, 12) + nest_within(edit rng, 11, 0, 23, 12)
+  (left, bottom) = (rng.between(2, 10), rng.between(2, 5))
+  lone = block(left, bottom, rng.between(12, 16), bottom + rng.between(1, 6))
+  level = each(0, 1)
+  model = Model { levels: if level == 0 { [[lone], nests] } else { [nests, [lone]] } }
+  mesh = checked_mesh(model.levels[0], model.levels[1], seed)
+
+  trunk = LoopId { level, index: 0 }
+  outermost = model.overlapping().count(pair => model.depth(pair.other(trunk)) == 0)
+  expect outermost < 2 or mesh.branches.any(branch => branch.trunk == trunk)
+}
