@@ -4,9 +4,6 @@
 - **Should a pair that shares only a rounding error beat a less likely one that counts?** The cutoff
   depends on an overlap's shape, so of two slivers the likelier can fall under it. Unless they tie,
   that one doesn't overlap, and the other is joined.
-- **Should a loop be flagged if it overlaps separate solids at different depths?** One that covers a
-  post in a pipe, and also a block outside that pipe, isn't flagged if the post is its likeliest.
-  That follows the rule on depths below, but rule 7 could be read as asking for a flag.
 
 ## Rules that must always hold
 1. Every point that I give is in the mesh, exactly where I put it.
@@ -31,8 +28,8 @@
   its thickness.
 - A hole joins only a hole, and only if the loops round the two are joined. Otherwise it ends, and
   that isn't flagged.
-- A loop is matched only with loops that are nested as deep as its likeliest one, so a pipe isn't
-  said to branch into a post that stands in it.
+- A loop isn't matched with those that lie inside or round its likeliest one, so a pipe isn't said
+  to branch into a post that stands in it.
 - A loop that overlaps several is flagged even if each of them has a partner of its own.
 - A level with no loops is a gap, and the loops on both sides of it are capped.
 - A loop that joins nothing on either side becomes a flat sheet, with a cap on each face.

@@ -353,7 +353,7 @@ fn rims_of(nestings: [Nesting], partners: [Size?]) -> Map<Size, List<Size>> {
   }
 
   var rims = Map<Size, List<Size>>()
-  order = outermost_first(nestings)
+  order = nesting.outermost_first(nestings)
   for i, index in order {
     invariant every other: Size {
       rim_count(rims.entry_list(), other) == Int(order[..i].has(other) and ends(other, partners))
@@ -370,17 +370,6 @@ fn rims_of(nestings: [Nesting], partners: [Size?]) -> Map<Size, List<Size>> {
   }
 
   rims
-}
-
-fn outermost_first(nestings: [Nesting]) -> List<Size> {
-  claim every index: Size { result.has(index) == (index < nestings.size) }
-  claim every i in 0..result.size {
-    every j in 0..i { result[j] != result[i] }
-  }
-
-  var order: List<Size> = List.filled_by(nestings.size, i => i)
-  order.sort_by(i => nestings[i].depth)
-  order
 }
 
 fn cap_of(layer: Layer, side: Side, rim: Size, openings: [Size]) -> Cap {

@@ -2,12 +2,19 @@
 // touch. As in Shamos and Hoey's method, only edges that are neighbors on the line are compared.
 import ./plane { Point }
 import ./ring { Ring }
+import ./span { Span }
 import ./sweep { Stop }
 
 // `parent` is the innermost ring round this one, and `depth` is how many there are in all.
 pub data Nesting { parent: Size?, depth: Size }
 
 pub fn Nesting.is_hole(self) -> Bool { @depth % 2 == 1 }
+
+pub spec fn has_parents_within(nestings: [Nesting]) -> Bool {
+  every nesting in nestings {
+    if nesting.parent is some(parent) { parent < nestings.size }
+  }
+}
 
 // Two rings that cross or touch. They're the same if a ring meets itself.
 pub data Collision { first: Size, second: Size }
@@ -17,7 +24,7 @@ fn collision(a: Size, b: Size) -> Collision { Collision { first: min(a, b), seco
 data Edge { left: Point, right: Point, ring: Size, has_inside_above: Bool }
 
 pub fn nest(rings: [Ring]) -> List<Nesting> fails Collision {
-  claim if succeeds { result.size == rings.size }
+  claim if succeeds { result.size == rings.size and has_parents_within(result) }
   claim if fails found { found.first < rings.size and found.second < rings.size }
 
   var nestings = List.filled(rings.size, Nesting { parent: none, depth: 0 })
@@ -26,6 +33,7 @@ pub fn nest(rings: [Ring]) -> List<Nesting> fails Collision {
   for i, stop in stops {
     invariant edges.all(edge => edge.ring < rings.size)
     invariant nestings.all(nesting => nesting.depth <= i)
+    invariant has_parents_within(nestings)
 
     at = stop.corner.at
     if stops.get(i + 1) is some(next) and next.corner.at == at {
@@ -85,4 +93,42 @@ fn edge_from(stop: Stop, right: Point) -> Edge {
 fn Edge.separates_ends_of(self, other: Edge) -> Bool {
   sides = (plane.turn(@left, @right, other.left), plane.turn(@left, @right, other.right))
   sides is (:left, :right) | (:right, :left)
+}
+
+pub fn outermost_first(nestings: [Nesting]) -> List<Size> {
+  claim every index: Size { result.has(index) == (index < nestings.size) }
+  claim every i in 0..result.size {
+    every j in 0..i { result[j] != result[i] }
+  }
+
+  var order: List<Size> = List.filled_by(nestings.size, i => i)
+  order.sort_by(i => nestings[i].depth)
+  order
+}
+
+// Lays the rings out along a line, so that two spans overlap just if one ring is inside the other.
+// That can then be asked of any pair without going through the rings between them.
+pub fn lay_out(nestings: [Nesting]) -> List<Span> {
+  proved require has_parents_within(nestings)
+  claim result.size == nestings.size
+
+  // From the inside out, each ring is put beside the others that have the same parent.
+  order = outermost_first(nestings)
+  var spans = List.filled(nestings.size, Span { low: 0.0, high: 0.0 })
+  var filled = List.filled(nestings.size, 0.0), filled_outside = 0.0
+  for index in reverse order {
+    length = filled[index] + 1.0
+    edit end = if nestings[index].parent is some(parent) { filled[parent] } else { filled_outside }
+    spans[index] = Span { low: end, high: end + length }
+    end += length
+  }
+
+  // Then each is moved to where its parent is.
+  for index in order {
+    parent = nestings[index].parent else continue
+    start = spans[parent].low
+    spans[index] = Span { low: start + spans[index].low, high: start + spans[index].high }
+  }
+
+  spans
 }

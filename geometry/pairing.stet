@@ -5,14 +5,18 @@ import ./overlap { Kind }
 import ./ring { Ring }
 import ./span { Span }
 
-// The rings of one level, and the nesting of each.
-pub type Section { pub readonly rings: List<Ring>, pub readonly nestings: List<Nesting> }
-  where nestings.size == rings.size
+// The rings of one level, the nesting of each, and its place as given by `nesting.lay_out`.
+pub type Section {
+  pub readonly rings: List<Ring>,
+  pub readonly nestings: List<Nesting>,
+  places: List<Span>,
+} where nestings.size == rings.size and places.size == rings.size
 
 pub fn Section.of(take rings: List<Ring>) -> Section fails Collision {
   claim if succeeds { identical(result.rings, rings) }
 
-  Section { nestings: nesting.nest(rings), rings }
+  nestings = nesting.nest(rings)
+  Section { places: nesting.lay_out(nestings), nestings, rings }
 }
 
 // Two rings that could join. `likeness` is the area that they share, over the mean of their areas.
@@ -66,7 +70,7 @@ pub fn pair(lower: Section, upper: Section) -> Pairing {
   }
 
   solids = links_between(lower, upper, (a, b) => not a.is_hole() and not b.is_hole())
-  pairing.join_free(at_likeliest_depths(solids, lower, upper))
+  pairing.join_free(without_nested_rivals(solids, lower, upper))
 
   // A hole that went on without the loop round it would run through that loop's cap.
   holes = links_between(lower, upper, (a, b) => {
@@ -207,19 +211,22 @@ fn mark_close_rivals(
 }
 
 // Whatever overlaps a post in a pipe also lies within the pipe's outer loop, and that's no sign of
-// a branch. So a ring keeps only its links to rings that are nested as deep as its likeliest one.
-fn at_likeliest_depths(links: [Link], lower: Section, upper: Section) -> List<Link> {
+// a branch. So a ring loses its links to any rings that are inside or round its likeliest one.
+fn without_nested_rivals(links: [Link], lower: Section, upper: Section) -> List<Link> {
   proved require are_within(links, lower.rings.size, upper.rings.size)
   claim are_within(result, lower.rings.size, upper.rings.size)
 
-  var depth_above = List.filled(lower.rings.size, 0), depth_below = List.filled(upper.rings.size, 0)
+  var likeliest_above = List.filled(lower.rings.size, Span { low: 0.0, high: 0.0 })
+  var likeliest_below = List.filled(upper.rings.size, Span { low: 0.0, high: 0.0 })
   for link in reverse links {
-    depth_above[link.lower] = upper.nestings[link.upper].depth
-    depth_below[link.upper] = lower.nestings[link.lower].depth
+    likeliest_above[link.lower] = upper.places[link.upper]
+    likeliest_below[link.upper] = lower.places[link.lower]
   }
 
   links.filter(link => {
-    depth_above[link.lower] == upper.nestings[link.upper].depth
-      and depth_below[link.upper] == lower.nestings[link.lower].depth
+    not are_nested(likeliest_above[link.lower], upper.places[link.upper])
+      and not are_nested(likeliest_below[link.upper], lower.places[link.lower])
   })
 }
+
+fn are_nested(place: Span, other: Span) -> Bool { place != other and place.overlaps(other) }

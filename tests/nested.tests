@@ -52,10 +52,11 @@ fn Model.matched(self) -> List<Pair> {
   overlapping = @overlapping()
   solids = overlapping.filter(pair => not @is_hole(pair.lower) and not @is_hole(pair.upper))
 
-  // "A loop is matched only with loops that are nested as deep as its likeliest one."
+  // "A loop isn't matched with those that lie inside or round its likeliest one."
   matched_solids = solids.filter(pair => [pair.lower, pair.upper].all(id => {
     likeliest = solids.first_where(rival => rival.has(id)) else panic("this pair has it")
-    @depth(pair.other(id)) == @depth(likeliest.other(id))
+    (other, best) = (pair.other(id), likeliest.other(id))
+    not @around(other).has(best) and not @around(best).has(other)
   }))
 
   // "A hole joins only a hole, and only if the loops round the two are joined."
@@ -155,10 +156,16 @@ test "a solid that's as like a pipe as the post in it joins the one that was giv
   expect joins_of(mesh) == [(0, 0)] and mesh.branches.is_empty()
 }
 
-// NOTES.md asks whether this should be flagged.
-test "a solid that overlaps a post and a block outside the post's pipe isn't flagged" {
+test "a solid that overlaps a post and a block outside the post's pipe is flagged" {
   mesh = checked_mesh([block(-2, -2, 12, 2)], squares([9, 8, 2]) + [block(10, -2, 12, 2)])
-  expect joins_of(mesh) == [(0, 2)] and mesh.branches.is_empty()
+  expect joins_of(mesh) == [(0, 2)]
+  expect mesh.branches.map(branch => branch.limbs.map(limb => limb.index)) == [[2, 3]]
+}
+
+test "a solid whose likeliest post is taken goes on into a block outside the post's pipe" {
+  (post, outside) = (block(-7, -2, 7, 2), block(10, -2, 11, 2))
+  mesh = checked_mesh([block(-7, -2, 1, 2), block(2, -2, 11, 2)], squares([9, 8]) + [post, outside])
+  expect joins_of(mesh) == [(0, 2), (1, 3)]
 }
 
 test "any two nests of squares go by the rules" {
