@@ -1,9 +1,14 @@
 # Notes
 
 ## Open questions about the spec
+- **Should a band that turns the solid inside out be flagged, or give way to one with more area?**
+  Rules 4 and 6 can't both hold for thin loops that cross. From (1,-3) (2,-3) (-3,2) up 1 to (-3,-3)
+  (3,3) (2,3), the least band passes through itself and the volume is -6.33. SPEC.md asks for least
+  area, so that band is returned, and nothing says so.
 - **Should a pair that shares only a rounding error beat a less likely one that counts?** The cutoff
   depends on an overlap's shape, so of two slivers the likelier can fall under it. Unless they tie,
-  that one doesn't overlap, and the other is joined.
+  that one doesn't overlap, and the other is joined. A tie with any pair on those levels will do, so
+  a loop far away can decide whether a sliver is joined.
 
 ## Rules that must always hold
 1. Every point that I give is in the mesh, exactly where I put it.
@@ -11,7 +16,7 @@
 3. No loop joins more than one loop above it, or more than one below.
 4. No other band between the same two loops has less area.
 5. It doesn't matter where a loop starts, or which way round it runs.
-6. The surface has no gaps, and its triangles face out of the solid.
+6. The surface has no gaps, and its triangles face out of the solid (but see the first question).
 7. Where one loop seems to become several, I'm told.
 8. When two loops are equally likely partners, the one that I gave first is joined.
 9. Where a loop starts, and which way it runs, changes no pairing.
@@ -24,8 +29,8 @@
 - A loop inside another is a hole, whichever way it runs, and a loop inside a hole is solid again.
 - Loops on one level may not touch. One that crosses or touches itself or another is refused, so
   outlines that follow the edges of pixels and meet at a corner have to be moved apart first.
-- Overlap is of all the area inside a loop, holes included, so a thin wall can lean by more than
-  its thickness.
+- Overlap is of all the area inside a loop, holes included, so a pipe can lean by more than its
+  wall's thickness. An open wall, shaped like a C or a U, ends if it moves clear of itself.
 - A hole joins only a hole, and only if the loops round the two are joined. Otherwise it ends, and
   that isn't flagged.
 - A loop isn't matched with those that lie inside or round its likeliest one, so a pipe isn't said

@@ -55,7 +55,8 @@ under 1e-120.
 
 A branch is flagged and not stitched: the trunk joins one limb at most, and a limb that joins
 nothing is capped. The surface can pass through itself there, or where neighboring outlines are very
-different, and nothing checks for that. More levels usually help.
+different, and nothing checks for that. Between thin loops that cross like an X, the band of least
+area can even turn the solid inside out, so that its volume is negative. More levels usually help.
 
 ## Which loops are joined
 Pairs are joined from the likeliest down. A pair's likeness is the area that its loops share, over
@@ -120,5 +121,6 @@ for things that it assumes and checks as it runs. No input is known to reach one
   combs and other loops of a few dozen.
 - Reversing a loop, changing its start or repeating a point moves no triangle, and changes no flag
   and no area at all.
-- The surface is closed and faces out, and each cap covers its area exactly once.
+- The surface is closed, and each cap covers its area exactly once.
+- Caps face out, and so do the walls of some plain solids. Not every band does, as said above.
 - Loops that mix the largest and smallest numbers reach none of the panics.

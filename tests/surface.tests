@@ -65,6 +65,12 @@ test "a loop that joins nothing is capped on both sides" {
   expect skin(stacked([[square(1)]])).triangles().size == 4
 }
 
+// NOTES.md asks whether this should be flagged, or get a band that has more area.
+test "the least band between thin loops that cross can turn the solid inside out" {
+  (lower, upper) = (polygon([(1, -3), (2, -3), (-3, 2)]), polygon([(-3, -3), (3, 3), (2, 3)]))
+  expect closed_volume([[lower], [upper]]).is_near(-19.0 / 3.0, 1e-12)
+}
+
 test "no levels give an empty mesh" {
   mesh = skin([])
   expect mesh.vertices.is_empty() and mesh.triangles().is_empty()
