@@ -74,7 +74,11 @@ they're very jagged), unless they tie with another pair of solids, or of holes, 
 ## Speed
 A band between loops of m and n corners takes about m × n × log(min(m, n)) steps and m × n bytes.
 On one core that's about 2 ms for 200 corners each, 60 ms for 1,000 and 2 s for 5,000, so thin out
-very dense outlines first. Two levels of 90,000 small loops take half a second.
+very dense outlines first.
+
+Two levels of 90,000 small loops take half a second in a grid, or in a row along x. But the time
+grows with the square of how many loops share an x, so a column along y takes half a second for
+10,000 and 40 s for 90,000. Swap x and y for such a stack.
 
 Only pairs that are too close to call are measured exactly. That adds about 1 ms to a symmetric fork
 of 200 corners, and doubles the time for a lattice in which every loop ties four ways.
@@ -91,7 +95,8 @@ of 200 corners, and doubles the time for a lattice in which every loop ties four
 
 Of the pairs that it finds could be joined, it never leaves both loops free, and it joins no other
 pair. A loop is flagged just if it's in several such pairs on one side. Those two are proved of the
-steps that pair and flag. Finding the pairs, and passing them between the steps, is only tested.
+steps that pair and flag. Finding the pairs, passing them between the steps, and listing a flag's
+limbs are only tested.
 
 If it refuses a height, a coordinate or a loop with too few corners, then the input has that fault.
 Its other refusals are only proved to name loops that exist.
@@ -115,10 +120,11 @@ for things that it assumes and checks as it runs. No input is known to reach one
 - Good input is accepted and bad input refused.
 - The right loops are joined, flagged and capped. That's compared with a plain model of the rules,
   on loops that nest differently on each level.
+- Loops that are apart aren't joined, even combs with thousands of teeth.
 - Ties and near ties go as described above. That's compared with areas in exact fractions.
-- A band is an open tube, and no other has less area. That's compared with trying every band for
-  loops of up to five corners, and with a plain search that allows no pinch for stars, spirals,
-  combs and other loops of a few dozen.
+- A band is an open tube, its `area` is right, and no other has less. That's compared with trying
+  every band for loops of up to five corners, and with a plain search that allows no pinch for
+  stars, spirals, combs and other loops of a few dozen.
 - Reversing a loop, changing its start or repeating a point moves no triangle, and changes no flag
   and no area at all.
 - The surface is closed, and each cap covers its area exactly once.
