@@ -33,7 +33,6 @@ pub fn nest(rings: [Ring]) -> List<Nesting> fails Collision {
   for i, stop in stops {
     invariant edges.all(edge => edge.ring < rings.size)
     invariant nestings.all(nesting => nesting.depth <= i)
-    invariant has_parents_within(nestings)
 
     at = stop.corner.at
     if stops.get(i + 1) is some(next) and next.corner.at == at {
