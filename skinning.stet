@@ -38,8 +38,15 @@ LoopId is Shown {
 // Three indexes into the mesh's vertices, counterclockwise as seen from outside the solid.
 pub type Triangle = triangle.Triangle
 
-// The wall between two loops on neighboring levels.
-pub data Band { lower: LoopId, upper: LoopId, triangles: List<Triangle>, area: F64 }
+// The wall between two loops on neighboring levels. It's tangled if it crosses or touches itself
+// anywhere strictly between them, and then it may face in. Other bands play no part in that.
+pub data Band {
+  lower: LoopId,
+  upper: LoopId,
+  triangles: List<Triangle>,
+  area: F64,
+  is_tangled: Bool,
+}
 
 // One of the two sides of a level.
 pub type Side = below | above
@@ -311,6 +318,7 @@ fn band_between(lower: Layer, lower_index: Size, upper: Layer, upper_index: Size
     lower: lower.id(lower_index),
     upper: upper.id(upper_index),
     area: wall.area,
+    is_tangled: false,
     triangles: take wall.triangles,
   }
 }

@@ -5,12 +5,12 @@ import ../geometry/grid
 import ../geometry/shapes { polygon, rectangle, restarted, square }
 import ../skinning { Level, Loop, LoopId, Mesh, Side, Triangle, skin }
 
-fn stacked(loops: [List<Loop>]) -> List<Level> {
+pub fn stacked(loops: [List<Loop>]) -> List<Level> {
   List.filled_by(loops.size, i => Level { height: F64(i), loops: loops[i] })
 }
 
 // This is only the solid's volume if the surface is closed and faces out.
-fn volume(mesh: Mesh) -> F64 {
+pub fn volume(mesh: Mesh) -> F64 {
   at = mesh.vertices
   mesh.triangles().sum(([a, b, c]) => at[a].dot(at[b].cross(at[c]))) / 6.0
 }
@@ -65,7 +65,6 @@ test "a loop that joins nothing is capped on both sides" {
   expect skin(stacked([[square(1)]])).triangles().size == 4
 }
 
-// NOTES.md asks whether this should be flagged, or get a band that has more area.
 test "the least band between thin loops that cross can turn the solid inside out" {
   (lower, upper) = (polygon([(1, -3), (2, -3), (-3, 2)]), polygon([(-3, -3), (3, 3), (2, 3)]))
   expect closed_volume([[lower], [upper]]).is_near(-19.0 / 3.0, 1e-12)
