@@ -11,7 +11,8 @@ fn is_on(point: Cell, a: Cell, b: Cell) -> Bool {
 }
 
 fn edges_meet(a: Cell, b: Cell, c: Cell, d: Cell) -> Bool {
-  crosses = cross(a, b, c) * cross(a, b, d) < 0 and cross(c, d, a) * cross(c, d, b) < 0
+  crosses =
+    cross(a, b, c).sign() * cross(a, b, d) < 0 and cross(c, d, a).sign() * cross(c, d, b) < 0
   crosses or is_on(a, c, d) or is_on(b, c, d) or is_on(c, a, b) or is_on(d, a, b)
 }
 
@@ -45,11 +46,23 @@ pub fn encloses(cells: [Cell], point: Cell) -> Bool {
   crossings % 2 == 1
 }
 
+pub fn runs_counterclockwise(cells: [Cell]) -> Bool {
+  edges_of(cells).sum(((a, b)) => cross((0, 0), a, b)) > 0
+}
+
 // A loop on a grid from 0 to size, which may well cross itself. No two corners in a row are equal.
 pub fn scribble(edit rng: random.Rng, size: Int) -> List<Cell> {
   loop {
     cells = List.filled_by(rng.between(3, 5), _ => (rng.between(0, size), rng.between(0, size)))
     if edges_of(cells).all(((a, b)) => a != b) { return cells }
+  }
+}
+
+// A scribble that doesn't meet itself.
+pub fn simple_loop(edit rng: random.Rng, size: Int) -> List<Cell> {
+  loop {
+    cells = scribble(edit rng, size)
+    if not meets_itself(cells) { return cells }
   }
 }
 

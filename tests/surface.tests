@@ -117,6 +117,7 @@ test "any stack is closed, and each loop has one band or cap on each side" (seed
 fn check_same_surface(before: Mesh, after: Mesh) {
   expect places(before, before.triangles()) == places(after, after.triangles())
   expect before.bands.map(band => band.area) == after.bands.map(band => band.area)
+  expect before.bands.map(band => band.is_tangled) == after.bands.map(band => band.is_tangled)
   expect before.branches == after.branches
 }
 

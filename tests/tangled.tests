@@ -1,7 +1,10 @@
 // Which bands are said to be tangled.
+import random
 import vectors { vec2 }
-import ../geometry/shapes { polygon, rectangle, square }
+import ../geometry/grid { Cell }
+import ../geometry/shapes { polygon, rectangle, restarted, square }
 import ../skinning { Level, Loop, Mesh, skin }
+import ./cuts { Height }
 import ./surface { stacked, volume }
 
 // Two thin triangles that cross like an X.
@@ -53,7 +56,12 @@ test "a band can be tangled though the volume is positive" {
 test "a band that only crosses itself near one level is tangled" {
   lower = polygon([(2, 1), (-4, -3), (2, 2)])
   upper = polygon([(-3, 3), (0, -3), (2, -4), (-1, 4)])
-  check_bands(skin(stacked([[lower], [upper]])), [("52.4310", true)])
+  mesh = skin(stacked([[lower], [upper]]))
+  struts = cuts.struts_of(mesh.bands[0].triangles, mesh.vertices)
+  percent = each(10, 25, 50, 75)
+  outline = cuts.cut(struts, Height { below: percent, above: 100 - percent })
+  expect grid.meets_itself(outline) == (percent == 10)
+  check_bands(mesh, [("52.4310", true)])
 }
 
 // With its notch at y = 0, this band touches itself at just one point, halfway up.
@@ -94,4 +102,49 @@ test "a branch makes no difference to whether a band is tangled" {
   (upper, is_tangled) = each((rising, true), (polygon([(0, -1), (-3, 2), (0, -2)]), false))
   mesh = skin(stacked([[falling], [upper, speck]]))
   expect mesh.branches.size == 1 and flags(mesh) == [is_tangled]
+}
+
+// Checks that just the bands that meet themselves are tangled, that the rest face out at every
+// height, and that it doesn't matter where the loops start or which way they run.
+fn check_by_cutting(edit rng: random.Rng, levels: [List<List<Cell>>]) {
+  loops = levels.map(level => level.map(cells => polygon(cells)))
+  mesh = skin(stacked(loops))
+  for band in mesh.bands {
+    struts = cuts.struts_of(band.triangles, mesh.vertices)
+    expect band.is_tangled == cuts.is_tangled(struts)
+    if band.is_tangled { continue }
+
+    level = levels[band.lower.level]
+    lower = level[band.lower.index]
+    is_solid = level.count(other => other != lower and grid.encloses(other, lower[0])) % 2 == 0
+    for height in cuts.heights_to_try(struts) {
+      expect grid.runs_counterclockwise(cuts.cut(struts, height)) == is_solid
+    }
+  }
+
+  changed = loops.map(level => level.map(points => restarted(edit rng, points)))
+  expect flags(skin(stacked(changed))) == flags(mesh)
+}
+
+// On the smallest grids, many bands only touch themselves, or fold flat.
+test "a band between small loops is tangled just if a cut meets itself" (seed: u32) {
+  var rng = random.new(seed)
+  for size in 2..=12 {
+    levels: List<List<List<Cell>>> = List.filled_by(4, _ => [grid.simple_loop(edit rng, size)])
+    check_by_cutting(edit rng, levels)
+  }
+}
+
+test "among holes and branches, a band is tangled just if a cut meets itself" (seed: u32) {
+  var rng = random.new(seed)
+  levels = List.filled_by(2, _ => grid.tangle(edit rng, moves: 60))
+  check_by_cutting(edit rng, levels)
+}
+
+test "a solid with no tangled band has a positive volume" (seed: u32) {
+  var rng = random.new(seed)
+  for size in 2..=30 {
+    mesh = skin(stacked(List.filled_by(2, _ => [polygon(grid.simple_loop(edit rng, size))])))
+    if flags(mesh) == [false] { expect volume(mesh) > 0.0 }
+  }
 }
