@@ -12,21 +12,42 @@ pub fn is_before(a: Point, b: Point) -> Bool { a.x < b.x or (a.x == b.x and a.y 
 
 // Which way a walk from a to b has to turn to reach c. Coordinates have to be finite.
 pub fn turn(a: Point, b: Point, c: Point) -> Turn {
-  leftward = (b.x - a.x) * (c.y - a.y)
-  rightward = (b.y - a.y) * (c.x - a.x)
+  Arrow { from: a, to: b }.turn_to(Arrow { from: a, to: c })
+}
+
+// A direction. It's kept as two points, since their difference would be rounded.
+pub data Arrow { from: Point, to: Point }
+
+// The shorter way to turn this arrow so that it points as the other does. It's straight if they're
+// parallel or opposite, or if either has no length.
+pub fn Arrow.turn_to(self, other: Arrow) -> Turn {
+  (u, v) = (@to - @from, other.to - other.from)
+  (leftward, rightward) = (u.x * v.y, u.y * v.x)
   rounding = 4.0 * F64.epsilon() * (leftward.abs() + rightward.abs()) + F64.smallest_normal()
   if leftward - rightward > rounding { return :left }
   if rightward - leftward > rounding { return :right }
 
-  // Sweeps meet these cases all the time, and they don't need the slow test.
-  if c == b or c == a or a.x == b.x == c.x or a.y == b.y == c.y { return :straight }
-  exact_turn(a, b, c)
+  // These cases come up all the time, and they don't need the slow test.
+  if self == other or ((u.x == 0.0 or v.y == 0.0) and (u.y == 0.0 or v.x == 0.0)) {
+    return :straight
+  }
+
+  exact_turn(@from, @to, other.from, other.to)
 }
 
-fn exact_turn(a: Point, b: Point, c: Point) -> Turn {
-  unit = [a.x, a.y, b.x, b.y, c.x, c.y].map(last_bit).min() else panic("there are six numbers")
-  leftward = difference(b.x, a.x, unit).mul(difference(c.y, a.y, unit))
-  rightward = difference(b.y, a.y, unit).mul(difference(c.x, a.x, unit))
+// Whether two arrows point in just the same direction. One that has no length points in none.
+pub fn Arrow.points_along(self, other: Arrow) -> Bool {
+  go_forward = is_before(@from, @to) and is_before(other.from, other.to)
+  go_back = is_before(@to, @from) and is_before(other.to, other.from)
+  (go_forward or go_back) and @turn_to(other) == :straight
+}
+
+// The turn from b - a to d - c.
+fn exact_turn(a: Point, b: Point, c: Point, d: Point) -> Turn {
+  numbers = [a.x, a.y, b.x, b.y, c.x, c.y, d.x, d.y]
+  unit = numbers.map(last_bit).min() else panic("there are eight numbers")
+  leftward = difference(b.x, a.x, unit).mul(difference(d.y, c.y, unit))
+  rightward = difference(b.y, a.y, unit).mul(difference(d.x, c.x, unit))
   order = leftward.compare(rightward)
   if order > 0 { :left } else if order < 0 { :right } else { :straight }
 }
