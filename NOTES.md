@@ -1,10 +1,6 @@
 # Notes
 
 ## Open questions about the spec
-- **Should a band that turns the solid inside out be flagged, or give way to one with more area?**
-  Rules 4 and 6 can't both hold for thin loops that cross. From (1,-3) (2,-3) (-3,2) up 1 to (-3,-3)
-  (3,3) (2,3), the least band passes through itself and the volume is -6.33. SPEC.md asks for least
-  area, so that band is returned, and nothing says so.
 - **Should a pair that shares only a rounding error beat a less likely one that counts?** The cutoff
   depends on an overlap's shape, so of two slivers the likelier can fall under it. Unless they tie,
   that one doesn't overlap, and the other is joined. A tie with any pair on those levels will do, so
@@ -16,10 +12,13 @@
 3. No loop joins more than one loop above it, or more than one below.
 4. No other band between the same two loops has less area.
 5. It doesn't matter where a loop starts, or which way round it runs.
-6. The surface has no gaps, and its triangles face out of the solid (but see the first question).
+6. The surface has no gaps, caps face out, and so does every band that isn't tangled: away from the
+   inside of its loops, or towards it for a hole.
 7. Where one loop seems to become several, I'm told.
 8. When two loops are equally likely partners, the one that I gave first is joined.
 9. Where a loop starts, and which way it runs, changes no pairing.
+10. A band is called tangled just if it crosses or touches itself between its levels.
+11. Where a loop starts, and which way it runs, doesn't change which bands are tangled.
 
 ## Other rules
 - A band may not pinch shut. Between loops that barely overlap, the least area can belong to two

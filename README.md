@@ -49,14 +49,26 @@ under 1e-120.
 |-|-|
 | `vertices` | Every point in the order that you gave it, with its level's height as z |
 | `triangles()` | The whole surface, as three indexes each, counterclockwise as seen from outside |
-| `bands` | Each joined pair: its `lower` and `upper` loops, `triangles` and `area` |
+| `bands` | Each joined pair: its `lower` and `upper` loops, `triangles`, `area` and `is_tangled` |
 | `caps` | Each flat lid: its `rim`, `openings`, `side` and `triangles`. Leave some out for an open hull |
 | `branches` | Each `trunk` that overlaps several `limbs` on the level to one `side`, `:above` or `:below` |
 
 A branch is flagged and not stitched: the trunk joins one limb at most, and a limb that joins
-nothing is capped. The surface can pass through itself there, or where neighboring outlines are very
-different, and nothing checks for that. Between thin loops that cross like an X, the band of least
-area can even turn the solid inside out, so that its volume is negative. More levels usually help.
+nothing is capped.
+
+## Tangled bands
+Where neighboring outlines are very different, the band of least area can pass through itself. It
+can even turn the solid inside out, though the volume is usually still positive. Such a band is
+returned all the same, with `is_tangled` set, so look at that before you print a part or take its
+volume. Another level there usually helps. A band that isn't tangled faces out.
+
+A band is tangled just if a cut through it, at some height strictly between its levels, is an
+outline that crosses or touches itself. One point at one height is enough. Sides that follow each
+other and share only their corner don't count, and nor do triangles that meet only at a given
+corner. It's judged exactly for the floats that you gave, and in the same way for holes and branches.
+
+Each band is judged alone. **One that passes through another band isn't detected,** so a surface
+with no tangled band can still cross itself, as where a hole's band comes out through the wall.
 
 ## Which loops are joined
 Pairs are joined from the likeliest down. A pair's likeness is the area that its loops share, over

@@ -318,7 +318,7 @@ fn band_between(lower: Layer, lower_index: Size, upper: Layer, upper_index: Size
     lower: lower.id(lower_index),
     upper: upper.id(upper_index),
     area: wall.area,
-    is_tangled: false,
+    is_tangled: wall.is_tangled,
     triangles: take wall.triangles,
   }
 }

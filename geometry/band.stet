@@ -7,9 +7,10 @@
 // looked for between two that are known, and all the starts take long * short * log(short) steps.
 import ./plane { Point }
 import ./ring { Ring }
+import ./tangle { Rung }
 import ./triangle { Triangle }
 
-pub data Stitching { triangles: List<Triangle>, area: F64 }
+pub data Stitching { triangles: List<Triangle>, area: F64, is_tangled: Bool }
 
 // `upright` is the square of the side's length times the gap between the levels.
 data Side { from: Point, along: Point, upright: F64 }
@@ -74,7 +75,7 @@ pub fn stitch(lower: Ring, upper: Ring, gap: F64) -> Stitching {
 
   if lower.corners.size >= upper.corners.size { return stitch_long_below(lower, upper, gap) }
 
-  // A band that's mirrored top to bottom has the same area, and faces the other way.
+  // A band that's mirrored top to bottom has the same area and tangles, and faces the other way.
   var mirrored = stitch_long_below(upper, lower, gap)
   triangle.flip_all(edit mirrored.triangles)
   mirrored
@@ -86,7 +87,11 @@ fn stitch_long_below(long: Ring, short: Ring, gap: F64) -> Stitching {
     (sides_of(long, long.corners.size, gap), sides_of(short, 2 * lap + 1, gap))
   is_tiny = long_sides.any(side => side.underflows()) or short_sides.any(side => side.underflows())
   path = cheapest_path(Sides { long: long_sides, short: short_sides, lap, gap, is_tiny })
-  Stitching { triangles: triangles_along(path.apexes, long, short), area: path.twice_area / 2.0 }
+  Stitching {
+    triangles: triangles_along(path.apexes, long, short),
+    area: path.twice_area / 2.0,
+    is_tangled: tangle.is_tangled(rungs_along(path.apexes, long, short)),
+  }
 }
 
 fn sides_of(ring: Ring, count: Size, gap: F64) -> List<Side> {
@@ -307,4 +312,17 @@ fn triangles_along(apexes: [Int], long: Ring, short: Ring) -> List<Triangle> {
   }
 
   triangles
+}
+
+// The edges that each triangle of a path shares with the next.
+fn rungs_along(apexes: [Int], long: Ring, short: Ring) -> List<Rung> {
+  proved require is_one_lap(apexes, long.corners.size, short.corners.size)
+
+  var rungs = List<Rung>()
+  for i in 0..long.corners.size {
+    lower = long.corner(i + 1).at
+    for j in apexes[i]..=apexes[i + 1] { rungs.push(Rung { lower, upper: short.corner(j).at }) }
+  }
+
+  rungs
 }
