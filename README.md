@@ -88,6 +88,18 @@ A band between loops of m and n corners takes about m × n × log(min(m, n)) ste
 On one core that's about 2 ms for 200 corners each, 60 ms for 1,000 and 2 s for 5,000, so thin out
 very dense outlines first.
 
+Looking for tangles adds next to nothing for smooth loops of hundreds of corners, so 300 slices of
+800 take about 11 s. It adds about a fifth for loops of a dozen, and needs 160 bytes for each
+triangle of the band that's being judged. But it grows with the square of the number of long, thin
+teeth or spikes that lie close together and aslant of the axes:
+
+| Two levels | Without that search | With it |
+|-|-|-|
+| Combs of 1,000 slanted teeth | 0.3 s | 0.6 to 1.1 s |
+| A comb of 5,000 slanted teeth, and 4 corners | 0.04 s | 0.9 s |
+| A sunburst of 10,000 corners, and 8 corners | 0.02 s | 0.2 s |
+| A sunburst of 150,000 corners, and 8 corners | 7 s | 60 s |
+
 Two levels of 90,000 small loops take half a second in a grid, or in a row along x. But the time
 grows with the square of how many loops share an x, so a column along y takes half a second for
 10,000 and 40 s for 90,000. Swap x and y for such a stack.

@@ -28,10 +28,8 @@ pub fn Arrow.turn_to(self, other: Arrow) -> Turn {
   if rightward - leftward > rounding { return :right }
 
   // These cases come up all the time, and they don't need the slow test.
-  if self == other or ((u.x == 0.0 or v.y == 0.0) and (u.y == 0.0 or v.x == 0.0)) {
-    return :straight
-  }
-
+  if self == other or (@from == other.to and @to == other.from) { return :straight }
+  if (u.x == 0.0 or v.y == 0.0) and (u.y == 0.0 or v.x == 0.0) { return :straight }
   exact_turn(@from, @to, other.from, other.to)
 }
 

@@ -1,4 +1,4 @@
-// Skins large stacks of several shapes, checks each mesh's size, and prints how long it took.
+// Skins large stacks of several shapes, checks each mesh, and prints how long it took.
 import math { tau }
 import vectors { vec2 }
 import ../skinning { Level, Loop }
@@ -26,6 +26,15 @@ fn zigzag(teeth: Size) -> Loop {
     + [vec2(0.0, F64(2 * teeth)), vec2(0.0, 0.0)]
 }
 
+// The box round each of these spikes overlaps a great many others, which slows the search for
+// tangles.
+fn sunburst(corner_count: Size) -> Loop {
+  List.filled_by(corner_count, i => {
+    angle = tau * F64(i) / F64(corner_count)
+    vec2(angle.cos(), angle.sin()) * F64(1_000 + i % 2 * 9_000)
+  })
+}
+
 // Two loops that are mirror images, so that they tie as partners for a symmetric one.
 fn fork(corner_count: Size) -> List<Loop> {
   limb = blob(corner_count, 0.0).map(at => at * 0.5 + vec2(60.0, 0.0))
@@ -44,6 +53,8 @@ fn run(title: Str, levels: [Level], pieces: Int = 1, handles: Int = 0) {
   if mesh.triangles().size != 2 * mesh.vertices.size + 4 * (handles - pieces) {
     panic("the mesh has the wrong number of triangles")
   }
+
+  if mesh.bands.any(band => band.is_tangled) { panic("a band is called tangled") }
 }
 
 fn two(lower: List<Loop>, upper: List<Loop>) -> List<Level> {
@@ -61,4 +72,7 @@ fn main() {
   run("one loop to 10,000", two([blob(10_000, 0.0)], specks(100)), pieces: 10_000)
   run("a symmetric fork of 2,000 corners", two([blob(2_000, 0.0)], fork(2_000)), pieces: 2)
   run("a zigzag of 20,000 teeth", stack(1, _ => [zigzag(20_000)]))
+  run("a sunburst of 10,000 corners to 8", two([sunburst(10_000)], [blob(8, 0.0)]))
+  slanted = zigzag(1_000).map(at => vec2(at.x, at.y + 20.0 * at.x))
+  run("2 levels of 1,000 slanted teeth", two([slanted], [slanted]))
 }
