@@ -1,11 +1,5 @@
 # Notes
 
-## Open questions about the spec
-- **Should a pair that shares only a rounding error beat a less likely one that counts?** The cutoff
-  depends on an overlap's shape, so of two slivers the likelier can fall under it. Unless they tie,
-  that one doesn't overlap, and the other is joined. A tie with any pair on those levels will do, so
-  a loop far away can decide whether a sliver is joined.
-
 ## Rules that must always hold
 1. Every point that I give is in the mesh, exactly where I put it.
 2. A band has exactly as many triangles as its two loops have corners.
@@ -30,6 +24,8 @@
   outlines that follow the edges of pixels and meet at a corner have to be moved apart first.
 - Overlap is of all the area inside a loop, holes included, so a pipe can lean by more than its
   wall's thickness. An open wall, shaped like a C or a U, ends if it moves clear of itself.
+- An overlap under the rounding cutoff doesn't count unless it ties, however likely it is. A tie
+  counts wherever the other pair lies, so a loop far away can decide whether a sliver is joined.
 - A hole joins only a hole, and only if the loops round the two are joined. Otherwise it ends, and
   that isn't flagged.
 - A loop isn't matched with those that lie inside or round its likeliest one, so a pipe isn't said

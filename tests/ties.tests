@@ -177,6 +177,16 @@ test "a limb that shares only a rounding error isn't flagged if it doesn't tie" 
   expect joins(mesh) == [(0, 1)] and mesh.branches.is_empty()
 }
 
+test "a sliver under the cutoff is joined just if it ties, even with a pair that's far away" {
+  edge = 4.0 - F64(1).ldexp(-45)
+  top: Loop = [vec2(-1.0, edge), vec2(1.0, edge), vec2(1.0, 6.0), vec2(-1.0, 6.0)]
+  expect joins(skin_two([square(4)], [top])).is_empty()
+
+  far_square = square(4).map(at => at + vec2(0.0, 100.0))
+  far_side = Symmetry.diagonal.image(top).map(at => at + vec2(0.0, 100.0))
+  expect joins(skin_two([square(4), far_square], [top, far_side])) == [(0, 0), (1, 1)]
+}
+
 test "limbs that reach into a trunk by any amount tie, from any side" (seed: u32) {
   var rng = random.new(seed)
   edge = 4.0 - F64(1).ldexp(-rng.between(2, 51))
