@@ -24,6 +24,10 @@ fn main() {
   for branch in mesh.branches {
     Console.print("{branch.trunk} seems to branch into {branch.limbs.size}")
   }
+
+  for band in mesh.bands {
+    if band.is_tangled { Console.print("the band above {band.lower} passes through itself") }
+  }
 }
 ```
 ```
@@ -65,7 +69,7 @@ volume. Another level there usually helps. A band that isn't tangled faces out.
 A band is tangled just if a cut through it, at some height strictly between its levels, is an
 outline that crosses or touches itself. One point at one height is enough. Sides that follow each
 other and share only their corner don't count, and nor do triangles that meet only at a given
-corner. It's judged exactly for the floats that you gave, and in the same way for holes and branches.
+corner. It's judged exactly for the floats that you gave, and holes and branches are no different.
 
 Each band is judged alone. **One that passes through another band isn't detected,** so a surface
 with no tangled band can still cross itself, as where a hole's band comes out through the wall.
@@ -149,8 +153,10 @@ for things that it assumes and checks as it runs. No input is known to reach one
 - A band is an open tube, its `area` is right, and no other has less. That's compared with trying
   every band for loops of up to five corners, and with a plain search that allows no pinch for
   stars, spirals, combs and other loops of a few dozen.
-- Reversing a loop, changing its start or repeating a point moves no triangle, and changes no flag
-  and no area at all.
+- Reversing a loop, changing its start or repeating a point moves no triangle, and changes no area,
+  no branch and no band's `is_tangled`.
 - The surface is closed, and each cap covers its area exactly once.
-- Caps face out, and so do the walls of some plain solids. Not every band does, as said above.
+- A band is called tangled just if it meets itself. That's compared with cutting it at every height
+  that could matter, for small loops on a grid, which are also stretched to extreme sizes.
+- Caps face out, and so does every band that isn't tangled.
 - Loops that mix the largest and smallest numbers reach none of the panics.

@@ -47,5 +47,11 @@ fn main() {
     Log.line("{branch.trunk} seems to branch into {branch.limbs.size} loops {branch.side.name} it")
   }
 
+  for band in mesh.bands {
+    if band.is_tangled {
+      Log.line("the band above {band.lower} passes through itself")
+    }
+  }
+
   print_obj(mesh)
 }
