@@ -3,16 +3,23 @@
 ## Rules that must always hold
 1. Every point that I give is in the mesh, exactly where I put it.
 2. A band has exactly as many triangles as its two loops have corners.
-3. No loop joins more than one loop above it, or more than one below.
+3. Each loop has exactly one band, cap or fork above it, and exactly one below. So unless I ask for
+   stitching, no loop joins more than one loop above it, or more than one below.
 4. No other band between the same two loops has less area.
 5. It doesn't matter where a loop starts, or which way round it runs.
-6. The surface has no gaps, caps face out, and so does every band that isn't tangled: away from the
-   inside of its loops, or towards it for a hole.
-7. Where one loop seems to become several, I'm told.
+6. The surface has no gaps, caps face out, and so does every band or fork that isn't tangled: away
+   from the inside of its loops, or towards it for a hole.
+7. Where one loop seems to become several, I'm told, and I'm told whether it was stitched.
 8. When two loops are equally likely partners, the one that I gave first is joined.
 9. Where a loop starts, and which way it runs, changes no pairing.
-10. A band is called tangled just if it crosses or touches itself between its levels.
+10. A band or a fork is called tangled just if it crosses or touches itself between its levels.
 11. Where a loop starts, and which way it runs, doesn't change which bands are tangled.
+12. A fork uses every corner of its loops and no other vertex. It has exactly as many triangles as
+    its loops have corners, plus two for each seam.
+13. Where a loop starts, and which way it runs, changes no seam and moves no fork's triangle.
+14. Except at its own two ends, a seam touches no loop and no other seam on its level.
+15. No edge belongs to more than two of a fork's triangles, and no other such wall between its trunk
+    and its tied limbs has less area.
 
 ## Other rules
 - A band may not pinch shut. Between loops that barely overlap, the least area can belong to two
@@ -26,11 +33,16 @@
   wall's thickness. An open wall, shaped like a C or a U, ends if it moves clear of itself.
 - An overlap under the rounding cutoff doesn't count unless it ties, however likely it is. A tie
   counts wherever the other pair lies, so a loop far away can decide whether a sliver is joined.
-- A hole joins only a hole, and only if the loops round the two are joined. Otherwise it ends, and
-  that isn't flagged.
+- A hole joins only a hole, and only if the loops round the two are joined, by a band or as a fork's
+  trunk and limb. Otherwise it ends, and that isn't flagged.
 - A loop isn't matched with those that lie inside or round its likeliest one, so a pipe isn't said
   to branch into a post that stands in it.
 - A loop that overlaps several is flagged even if each of them has a partner of its own.
+- A branch is stitched only if I ask, none of its limbs is itself flagged towards the trunk's level,
+  and it has seams and a wall. Otherwise it leaves no seams, and its trunk joins one limb at most.
+- Seams are taken from the shortest up, and equals go by their lesser end and then the other. They
+  aren't chosen again if every wall round them pinches, though other seams might have allowed one.
+- Branches take their seams from the bottom of the stack up, and on one level in the order given.
 - A level with no loops is a gap, and the loops on both sides of it are capped.
 - A loop that joins nothing on either side becomes a flat sheet, with a cap on each face.
 - Of equal points in a row, all are in `vertices`, but triangles use only one.
