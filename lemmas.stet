@@ -28,8 +28,8 @@ spec fn Band.is_between(self, lower: Layer, upper: Layer) -> Bool {
         + upper.section.rings[@upper.index].corners.size
     and band.connects(
       @triangles,
-      lower.section.rings[@lower.index],
-      upper.section.rings[@upper.index],
+      lower.section.rings[@lower.index].corners,
+      upper.section.rings[@upper.index].corners,
     )
 }
 

@@ -6,7 +6,7 @@
 // programming finds the cheapest path. Cheapest paths never need to cross, so each new one is
 // looked for between two that are known, and all the starts take long * short * log(short) steps.
 import ./plane { Point }
-import ./ring { Ring }
+import ./ring { Corner, Ring, corner_at, is_among }
 import ./tangle { Rung }
 import ./triangle { Triangle }
 
@@ -56,35 +56,38 @@ spec fn Sides.has_room(self, start: Int, low: [Int], high: [Int]) -> Bool {
 const enters_here: u8 = 1
 const fans_from_start: u8 = 2
 
-// Whether the triangles use every corner of the two rings and no other vertex, and each of them
-// reaches from one ring to the other.
-pub spec fn connects(triangles: [Triangle], a: Ring, b: Ring) -> Bool {
+// Whether the triangles use every corner of the two lists and no other vertex, and each of them
+// reaches from one list to the other.
+pub spec fn connects(triangles: [Triangle], a: [Corner], b: [Corner]) -> Bool {
   (every vertex: Int {
-    triangle.is_used(vertex, triangles) == (a.has(vertex) or b.has(vertex))
+    triangle.is_used(vertex, triangles) == (is_among(vertex, a) or is_among(vertex, b))
   }) and every face in triangles { touches(face, a) and touches(face, b) }
 }
 
-spec fn touches(face: Triangle, ring: Ring) -> Bool {
-  ring.has(face[0]) or ring.has(face[1]) or ring.has(face[2])
+spec fn touches(face: Triangle, corners: [Corner]) -> Bool {
+  is_among(face[0], corners) or is_among(face[1], corners) or is_among(face[2], corners)
 }
 
 // The triangles face away from the rings' insides.
 pub fn stitch(lower: Ring, upper: Ring, gap: F64) -> Stitching {
   claim result.triangles.size == lower.corners.size + upper.corners.size
-  claim connects(result.triangles, lower, upper)
+  claim connects(result.triangles, lower.corners, upper.corners)
 
-  if lower.corners.size >= upper.corners.size { return stitch_long_below(lower, upper, gap) }
+  if lower.corners.size >= upper.corners.size {
+    return stitch_long_below(lower.corners, upper.corners, gap)
+  }
 
   // A band that's mirrored top to bottom has the same area and tangles, and faces the other way.
-  var mirrored = stitch_long_below(upper, lower, gap)
+  var mirrored = stitch_long_below(upper.corners, lower.corners, gap)
   triangle.flip_all(edit mirrored.triangles)
   mirrored
 }
 
-fn stitch_long_below(long: Ring, short: Ring, gap: F64) -> Stitching {
-  lap = short.corners.size
-  (long_sides, short_sides) =
-    (sides_of(long, long.corners.size, gap), sides_of(short, 2 * lap + 1, gap))
+fn stitch_long_below(long: [Corner], short: [Corner], gap: F64) -> Stitching {
+  require long.size > 0, short.size > 0
+
+  lap = short.size
+  (long_sides, short_sides) = (sides_of(long, long.size, gap), sides_of(short, 2 * lap + 1, gap))
   is_tiny = long_sides.any(side => side.underflows()) or short_sides.any(side => side.underflows())
   path = cheapest_path(Sides { long: long_sides, short: short_sides, lap, gap, is_tiny })
   Stitching {
@@ -94,10 +97,12 @@ fn stitch_long_below(long: Ring, short: Ring, gap: F64) -> Stitching {
   }
 }
 
-fn sides_of(ring: Ring, count: Size, gap: F64) -> List<Side> {
+fn sides_of(corners: [Corner], count: Size, gap: F64) -> List<Side> {
+  require corners.size > 0
+
   List.filled_by(count, i => {
-    from = ring.corner(i).at
-    along = ring.corner(i + 1).at - from
+    from = corner_at(corners, i).at
+    along = corner_at(corners, i + 1).at - from
     Side { from, along, upright: (along * gap).length_squared() }
   })
 }
@@ -276,38 +281,40 @@ fn apex_before(apex: Size, row: Row, marks: [u8]) -> Size? {
   row.first + try marks[..cell + 1].find_last_where(mark => (mark & enters_here) != 0)
 }
 
-spec fn spans(face: Triangle, a: Ring, b: Ring) -> Bool {
-  touches(face, a) and touches(face, b) and every vertex in face { a.has(vertex) or b.has(vertex) }
+spec fn spans(face: Triangle, a: [Corner], b: [Corner]) -> Bool {
+  touches(face, a)
+    and touches(face, b)
+    and every vertex in face { is_among(vertex, a) or is_among(vertex, b) }
 }
 
-// Whether the triangles use each corner from one position up to another, within two laps of a ring.
-spec fn passes(triangles: [Triangle], ring: Ring, from: Int, to: Int) -> Bool {
-  every k, corner in ring.corners {
-    if from <= k < to or from <= k + ring.corners.size < to {
+// Whether the triangles use each corner from one position up to another, within two laps.
+spec fn passes(triangles: [Triangle], corners: [Corner], from: Int, to: Int) -> Bool {
+  every k, corner in corners {
+    if from <= k < to or from <= k + corners.size < to {
       triangle.is_used(corner.vertex, triangles)
     }
   }
 }
 
-fn triangles_along(apexes: [Int], long: Ring, short: Ring) -> List<Triangle> {
-  proved require is_one_lap(apexes, long.corners.size, short.corners.size)
-  claim result.size == long.corners.size + short.corners.size
+fn triangles_along(apexes: [Int], long: [Corner], short: [Corner]) -> List<Triangle> {
+  proved require is_one_lap(apexes, long.size, short.size)
+  claim result.size == long.size + short.size
   claim connects(result, long, short)
 
   var triangles = List<Triangle>()
-  for i in 0..long.corners.size {
+  for i in 0..long.size {
     invariant triangles.size == i + apexes[i] - apexes[0]
     invariant every face in triangles { spans(face, long, short) }
-    invariant every k in 0..i { triangle.is_used(long.corners[k].vertex, triangles) }
+    invariant every k in 0..i { triangle.is_used(long[k].vertex, triangles) }
     invariant passes(triangles, short, apexes[0], apexes[i])
 
-    next = long.corner(i + 1).vertex
-    triangles.push([long.corner(i).vertex, next, short.corner(apexes[i]).vertex])
+    next = corner_at(long, i + 1).vertex
+    triangles.push([corner_at(long, i).vertex, next, corner_at(short, apexes[i]).vertex])
     for j in apexes[i]..apexes[i + 1] {
       invariant every face in triangles { spans(face, long, short) }
       invariant passes(triangles, short, apexes[0], j)
 
-      triangles.push([short.corner(j + 1).vertex, short.corner(j).vertex, next])
+      triangles.push([corner_at(short, j + 1).vertex, corner_at(short, j).vertex, next])
     }
   }
 
@@ -315,13 +322,13 @@ fn triangles_along(apexes: [Int], long: Ring, short: Ring) -> List<Triangle> {
 }
 
 // The edges that each triangle of a path shares with the next.
-fn rungs_along(apexes: [Int], long: Ring, short: Ring) -> List<Rung> {
-  proved require is_one_lap(apexes, long.corners.size, short.corners.size)
+fn rungs_along(apexes: [Int], long: [Corner], short: [Corner]) -> List<Rung> {
+  proved require is_one_lap(apexes, long.size, short.size)
 
   var rungs = List<Rung>()
-  for i in 0..long.corners.size {
-    lower = long.corner(i + 1).at
-    for j in apexes[i]..=apexes[i + 1] { rungs.push(Rung { lower, upper: short.corner(j).at }) }
+  for i in 0..long.size {
+    lower = corner_at(long, i + 1).at
+    for j in apexes[i]..=apexes[i + 1] { rungs.push(Rung { lower, upper: corner_at(short, j).at }) }
   }
 
   rungs

@@ -100,5 +100,11 @@ fn leftmost(corners: [Corner]) -> Size {
   best
 }
 
-// Counts round the ring as many times as it takes.
-pub fn Ring.corner(self, i: Size) -> Corner { @corners[i % @corners.size] }
+pub fn Ring.corner(self, i: Size) -> Corner { corner_at(@corners, i) }
+
+// Counts round the corners as many times as it takes.
+pub fn corner_at(corners: [Corner], i: Size) -> Corner {
+  require corners.size > 0
+
+  corners[i % corners.size]
+}
