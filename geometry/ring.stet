@@ -38,6 +38,11 @@ pub spec fn is_on_any(vertex: Int, rings: [Ring], chosen: [Size]) -> Bool {
   any index in chosen { index < rings.size and rings[index].has(vertex) }
 }
 
+// How many corners the rings that have these indexes have in all.
+pub spec fn corners_on(rings: [Ring], chosen: [Size]) -> Int {
+  chosen.sum(index => if index < rings.size { rings[index].corners.size } else { 0 })
+}
+
 // Whether the ring has just the corners of a loop whose points are numbered from first_vertex.
 pub spec fn Ring.is_from(self, points: [Point], first_vertex: Int) -> Bool {
   @corners.size == corner_count(points)
