@@ -5,6 +5,9 @@
 // long side in turn, and then of the first again, one lap later. For a given first apex, dynamic
 // programming finds the cheapest path. Cheapest paths never need to cross, so each new one is
 // looked for between two that are known, and all the starts take long * short * log(short) steps.
+part wall
+
+import ./outline { Outline, Role }
 import ./plane { Point }
 import ./ring { Corner, Ring, corner_at, is_among }
 import ./tangle { Rung }
@@ -12,13 +15,20 @@ import ./triangle { Triangle }
 
 pub data Stitching { triangles: List<Triangle>, area: F64, is_tangled: Bool }
 
-// `upright` is the square of the side's length times the gap between the levels.
-data Side { from: Point, along: Point, upright: F64 }
+// `upright` is the square of the side's length times the gap between the levels. Only the sides of
+// an outline have a role.
+data Side { from: Point, along: Point, upright: F64, role: Role? }
 
 // `short` goes round twice and one side further, so that a path can start anywhere without
 // wrapping. `is_tiny` says that some triangle's area may be too small to square.
-data Sides { long: List<Side>, short: List<Side>, lap: Size, gap: F64, is_tiny: Bool }
-  where long.size > 0 and short.size == 2 * lap + 1
+data Sides {
+  long: List<Side>,
+  short: List<Side>,
+  lap: Size,
+  gap: F64,
+  is_tiny: Bool,
+  is_fork: Bool,
+} where long.size > 0 and short.size == 2 * lap + 1
 
 data Path { apexes: List<Int>, twice_area: F64 }
 
@@ -73,37 +83,44 @@ pub fn stitch(lower: Ring, upper: Ring, gap: F64) -> Stitching {
   claim result.triangles.size == lower.corners.size + upper.corners.size
   claim connects(result.triangles, lower.corners, upper.corners)
 
-  if lower.corners.size >= upper.corners.size {
-    return stitch_long_below(lower.corners, upper.corners, gap)
-  }
+  stitch_rims(Rim { corners: lower.corners }, Rim { corners: upper.corners }, gap)
+}
+
+// One edge of a band: a ring, which has no roles, or the outline of a fork's limbs.
+data Rim { corners: [Corner], roles: [Role] = [] } where corners.size > 0
+
+fn stitch_rims(lower: Rim, upper: Rim, gap: F64) -> Stitching {
+  claim result.triangles.size == lower.corners.size + upper.corners.size
+  claim connects(result.triangles, lower.corners, upper.corners)
+
+  if lower.corners.size >= upper.corners.size { return stitch_long_below(lower, upper, gap) }
 
   // A band that's mirrored top to bottom has the same area and tangles, and faces the other way.
-  var mirrored = stitch_long_below(upper.corners, lower.corners, gap)
+  var mirrored = stitch_long_below(upper, lower, gap)
   triangle.flip_all(edit mirrored.triangles)
   mirrored
 }
 
-fn stitch_long_below(long: [Corner], short: [Corner], gap: F64) -> Stitching {
-  require long.size > 0, short.size > 0
-
-  lap = short.size
-  (long_sides, short_sides) = (sides_of(long, long.size, gap), sides_of(short, 2 * lap + 1, gap))
+fn stitch_long_below(long: Rim, short: Rim, gap: F64) -> Stitching {
+  lap = short.corners.size
+  (long_sides, short_sides) =
+    (sides_of(long, long.corners.size, gap), sides_of(short, 2 * lap + 1, gap))
   is_tiny = long_sides.any(side => side.underflows()) or short_sides.any(side => side.underflows())
-  path = cheapest_path(Sides { long: long_sides, short: short_sides, lap, gap, is_tiny })
+  is_fork = not (long.roles.is_empty() and short.roles.is_empty())
+  path = cheapest_path(Sides { long: long_sides, short: short_sides, lap, gap, is_tiny, is_fork })
   Stitching {
-    triangles: triangles_along(path.apexes, long, short),
+    triangles: triangles_along(path.apexes, long.corners, short.corners),
     area: path.twice_area / 2.0,
-    is_tangled: tangle.is_tangled(rungs_along(path.apexes, long, short)),
+    is_tangled: tangle.is_tangled(rungs_along(path.apexes, long.corners, short.corners)),
   }
 }
 
-fn sides_of(corners: [Corner], count: Size, gap: F64) -> List<Side> {
-  require corners.size > 0
-
+fn sides_of(rim: Rim, count: Size, gap: F64) -> List<Side> {
   List.filled_by(count, i => {
-    from = corner_at(corners, i).at
-    along = corner_at(corners, i + 1).at - from
-    Side { from, along, upright: (along * gap).length_squared() }
+    from = corner_at(rim.corners, i).at
+    along = corner_at(rim.corners, i + 1).at - from
+    role = rim.roles.get(i % rim.corners.size)
+    Side { from, along, upright: (along * gap).length_squared(), role }
   })
 }
 
@@ -163,6 +180,7 @@ fn cheapest_from(sides: Sides, start: Size, low: [Int], high: [Int]) -> Path {
   var marks = List.filled(cell_count(rows), u8(0)), done = 0
   var costs = List.filled(short.size, F64.infinity())
   costs[0] = 0.0
+  var held: List<F64> = if sides.is_fork { copy costs } else { [] }
   for i, row in rows {
     invariant done == cells_in(rows[..i])
 
@@ -170,7 +188,11 @@ fn cheapest_from(sides: Sides, start: Size, low: [Int], high: [Int]) -> Path {
     edit row_marks = marks[done..done + row.size()]
 
     // Choosing here, and not for each triangle, saves about a tenth of the time.
-    if sides.is_tiny {
+    if sides.is_fork {
+      advance_fork(edit costs, edit held, edit row_marks, row, short, side, (base, apex) => {
+        if sides.is_tiny { base.tiny_twice_area(apex, sides.gap) } else { base.twice_area(apex) }
+      })
+    } else if sides.is_tiny {
       advance(
         edit costs,
         edit row_marks,
@@ -186,7 +208,14 @@ fn cheapest_from(sides: Sides, start: Size, low: [Int], high: [Int]) -> Path {
     done += row.size()
   }
 
-  Path { apexes: trace_back(rows, marks, start, sides.lap), twice_area: costs[sides.lap] }
+  var must_hold = false
+  apexes = trace_back(rows, marks, start, sides.lap, (i, apex, row_marks) => {
+    if not sides.is_fork { return apex_before(apex, rows[i], row_marks) }
+    side = sides.long[(i + 1) % sides.long.size]
+    fork_apex_before(apex, rows[i], row_marks, short, side, edit must_hold)
+  })
+
+  Path { apexes, twice_area: costs[sides.lap] }
 }
 
 // The apexes, counted from the start, that a path may pass between one long side and the next.
@@ -237,7 +266,14 @@ fn advance(
   }
 }
 
-fn trace_back(rows: [Row], marks: [u8], start: Size, lap: Size) -> List<Int> {
+// `entry_to` is given a row's index, the apex at which the path leaves it, and its marks.
+fn trace_back(
+  rows: [Row],
+  marks: [u8],
+  start: Size,
+  lap: Size,
+  entry_to: fn(Size, Size, [u8]) -> Size?,
+) -> List<Int> {
   proved require rows.size > 0, rows[0].first == 0, marks.size == cells_in(rows), start <= lap
   claim is_one_lap(result, rows.size, lap) and result[0] == start
   claim every i, row in rows { row.allows(result[i] - start, result[i + 1] - start) }
@@ -261,7 +297,7 @@ fn trace_back(rows: [Row], marks: [u8], start: Size, lap: Size) -> List<Int> {
     }
 
     apexes[i + 1] = start + apex
-    apex = apex_before(apex, row, marks[end - row.size()..end]) else {
+    apex = entry_to(i, apex, marks[end - row.size()..end]) else {
       panic("the cheapest path has a finite area, so its marks lead back to the start")
     }
 

@@ -1,12 +1,10 @@
 import math { tau }
 import random
 import vectors { Vec3, vec2 }
+import ../tests/walls { Place, area_of }
 import ./grid
 import ./shapes { comb, polygon, rectangle, rings_of, spiral, square, star }
 
-type Place = Vec3<F64>
-
-fn area_of(a: Place, b: Place, c: Place) -> F64 { (b - a).cross(c - a).length() / 2.0 }
 fn raised(points: [Point], height: F64) -> List<Place> { points.map(at => Vec3.of(at, height)) }
 
 // Tries every order of the triangles, from every first span. Two cones don't count as a band.
@@ -210,4 +208,56 @@ test "a comb and a spiral get the cheapest open band, though two cones would hav
 test "the least band is found when the gap is too small to square" (seed: u32) {
   var rng = random.new(seed)
   check_least(any_loop(edit rng), any_loop(edit rng).map(at => at + vec2(0.5, 0.0)), 1e-200)
+}
+
+// Ties each loop to an earlier one, by seams that may cross anything, since that makes no
+// difference to the search. Half of the time, a loop's seams all end at one corner.
+fn tied_anyhow(edit rng: random.Rng, limbs: [Ring]) -> Outline {
+  has_one_end = limbs.map(_ => rng.chance(0.5))
+  var corners = copy limbs[0].corners
+  for i in 1..limbs.size {
+    earlier = rng.below(i)
+    from = limbs[earlier].corner(if has_one_end[earlier] { 1 } else { rng.below(60) })
+    start = if has_one_end[i] { 1 } else { rng.below(60) }
+    lap = List.filled_by(limbs[i].corners.size + 1, k => limbs[i].corner(start + k))
+    cut = corners.find(from) else panic("the earlier loop is in the outline")
+    corners = [from] + lap + corners[cut..] + corners[..cut]
+  }
+
+  var roles = List.filled(corners.size, Role.plain)
+  for limb in limbs {
+    for i in 0..=corners.size - limb.corners.size {
+      end = i + limb.corners.size
+      if corners[i] == corner_at(corners, end)
+          and limb.corners.all(corner => corners[i..end].has(corner)) {
+        roles[i] = :opens_lobe
+        roles[end - 1] = :closes_lobe
+      }
+    }
+  }
+
+  Outline { corners, roles }
+}
+
+test "a fork's wall is the least that doesn't pinch, whichever edge is the longer" (seed: u32) {
+  var rng = random.new(seed)
+  trunk = star(edit rng, rng.between(3, each(5, 20)), vec2(0.0, 0.0))
+  spread = 3.0 * rng.float()
+  loops = List.filled_by(rng.between(2, each(2, 5)), _ => {
+    (center, size) = (heading(rng.float()) * spread * rng.float(), 0.01 + rng.float())
+    star(edit rng, rng.between(3, 4), vec2(0.0, 0.0)).map(at => center + at * size)
+  })
+
+  (rings, gap) = (rings_of([trunk] + loops), if rng.chance(0.1) { 1e-200 } else { rng.float() })
+  limbs = tied_anyhow(edit rng, rings[1..])
+  least = walls.least_area(raised(trunk, 0.0), raised(limbs.corners.map(corner => corner.at), gap))
+  found = stitch_fork(rings[0], limbs, gap)
+  expect (found is none) == (least is none)
+  (some(wall), some(area)) = (found, least) else return
+
+  at = raised(trunk, 0.0) + loops.flat_map(points => raised(points, gap))
+  expect wall.area.is_near(area, 1e-11)
+  expect wall.triangles.sum(([a, b, c]) => area_of(at[a], at[b], at[c])).is_near(area, 1e-11)
+  edges = wall.triangles.flat_map(([a, b, c]) => [(a, b), (b, c), (c, a)])
+  expect Set.of(edges).size == 3 * (at.size + 2 * (loops.size - 1))
 }

@@ -10,8 +10,7 @@ pub type Role = opens_lobe | closes_lobe | plain
 
 // It runs counterclockwise, and starts along a seam. A corner is in it once more for each seam that
 // ends there. `roles` has the role of the side that starts at each corner.
-pub type Outline { pub readonly corners: List<Corner>, pub readonly roles: List<Role> }
-  where roles.size == corners.size
+pub data Outline { corners: List<Corner>, roles: List<Role> } where roles.size == corners.size
 
 pub fn Outline.lobe_count(self) -> Size { @roles.count(role => role == :opens_lobe) }
 

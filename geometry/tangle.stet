@@ -4,12 +4,15 @@
 // from one level to the other. The rings don't meet themselves, so two sides can only come to cross
 // or touch if a corner of one lands on the other. So the band is tangled just if some rung meets a
 // triangle that it isn't an edge of. The levels' heights make no difference to that.
+//
+// The same goes for a fork's wall. Its outline does meet itself, at the seams, but two triangles
+// that met all the way from there to the trunk would have a rung in common, which is a pinch.
 import ./plane { Arrow, Point }
 
 pub data Rung { lower: Point, upper: Point }
 
 // The rungs are in order round the band, and each shares one end with the next. No two may be the
-// same, and neither ring may meet itself.
+// same, and neither edge of the band may meet itself, except at seams.
 pub fn is_tangled(rungs: [Rung]) -> Bool {
   // A run is some triangles in a row, and the runs make a binary tree. Run rungs.size + i is just
   // the triangle after rung i, and each earlier run k, down to 1, is made of runs 2k and 2k + 1.
