@@ -16,7 +16,17 @@ fn edges_meet(a: Cell, b: Cell, c: Cell, d: Cell) -> Bool {
   crosses or is_on(a, c, d) or is_on(b, c, d) or is_on(c, a, b) or is_on(d, a, b)
 }
 
-fn edges_of(cells: [Cell]) -> List<(Cell, Cell)> {
+// Whether an edge has a point in common with a seam, other than the seam's two ends.
+pub fn meets_between_ends(seam: (Cell, Cell), edge: (Cell, Cell)) -> Bool {
+  // Each end is cut short, by less than the least distance at which small edges could meet.
+  (a, b) = seam
+  edges_meet(nudged(a, b), nudged(b, a), nudged(edge.0, edge.0), nudged(edge.1, edge.1))
+}
+
+// A point that's moved a very small part of the way to another, on a grid that's as much finer.
+fn nudged(from: Cell, to: Cell) -> Cell { (99_999 * from.0 + to.0, 99_999 * from.1 + to.1) }
+
+pub fn edges_of(cells: [Cell]) -> List<(Cell, Cell)> {
   List.filled_by(cells.size, i => (cells[i], cells[(i + 1) % cells.size]))
 }
 

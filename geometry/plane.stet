@@ -18,6 +18,11 @@ pub fn turn(a: Point, b: Point, c: Point) -> Turn {
 // A direction. It's kept as two points, since their difference would be rounded.
 pub data Arrow { from: Point, to: Point }
 
+// The same two points, in the order that a sweep meets them.
+pub fn Arrow.forward(self) -> Arrow {
+  if is_before(@to, @from) { Arrow { from: @to, to: @from } } else { self }
+}
+
 // The shorter way to turn this arrow so that it points as the other does. It's straight if they're
 // parallel or opposite, or if either has no length.
 pub fn Arrow.turn_to(self, other: Arrow) -> Turn {

@@ -7,6 +7,7 @@
 //
 // The same goes for a fork's wall. Its outline does meet itself, at the seams, but two triangles
 // that met all the way from there to the trunk would have a rung in common, which is a pinch.
+import ./boxes { Bounds }
 import ./plane { Arrow, Point }
 
 pub data Rung { lower: Point, upper: Point }
@@ -76,17 +77,6 @@ fn ray_hits(start: Point, heading: Arrow, a: Point, b: Point) -> Bool {
 // The box round a run's corners on each level. Between the levels, the run stays within a box that
 // changes steadily from the one to the other.
 data Sleeve { lower: Bounds, upper: Bounds }
-data Bounds { low: Point, high: Point }
-
-fn Bounds.of(a: Point, b: Point) -> Bounds { Bounds { low: a.min(b), high: a.max(b) } }
-
-fn Bounds.hull(self, other: Bounds) -> Bounds {
-  Bounds { low: @low.min(other.low), high: @high.max(other.high) }
-}
-
-fn Bounds.is_same_point_as(self, other: Bounds) -> Bool {
-  @low == other.high and @high == other.low
-}
 
 fn Sleeve.of(a: Rung, b: Rung) -> Sleeve {
   Sleeve { lower: Bounds.of(a.lower, b.lower), upper: Bounds.of(a.upper, b.upper) }
