@@ -76,6 +76,8 @@ fn arrange<T: Plain>(
   arrange(edit entries, edit hulls, second, halvings - 1)
 }
 
+pub fn Tree.root(self) -> Node { Node { from: 0, to: @entries.size } }
+
 pub fn Tree.bounds(self, node: Node) -> Bounds {
   require node.to <= @entries.size
 
@@ -83,9 +85,7 @@ pub fn Tree.bounds(self, node: Node) -> Bounds {
 }
 
 // Goes down into each node that passes the test, and returns true as soon as one entry does.
-pub fn Tree.search(self, passes: fn(Node) -> Bool) -> Bool {
-  search_from(Node { from: 0, to: @entries.size }, passes)
-}
+pub fn Tree.search(self, passes: fn(Node) -> Bool) -> Bool { search_from(@root(), passes) }
 
 fn search_from(node: Node, passes: fn(Node) -> Bool, halvings: u8 = 56) -> Bool {
   proved require node.size() <= 1 << Int(halvings)

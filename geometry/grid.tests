@@ -109,3 +109,34 @@ pub fn tangle(edit rng: random.Rng, moves: Size = 150) -> List<List<Cell>> {
 
   loops
 }
+
+// Small loops that neither cross nor touch, on a grid from 0 to 14.
+pub fn scatter(edit rng: random.Rng, tries: Size) -> List<List<Cell>> {
+  var loops = List<List<Cell>>()
+  for _ in 0..tries {
+    size = rng.between(1, 6)
+    (x, y) = (rng.between(0, 14 - size), rng.between(0, 14 - size))
+    cells = simple_loop(edit rng, size).map(cell => (cell.0 + x, cell.1 + y))
+    if not loops.any(other => loops_meet(other, cells)) { loops.push(cells) }
+  }
+
+  loops
+}
+
+// The seams that tie some limbs, found by sorting every pair of their corners. `edges` has the
+// sides of all the level's loops, and its earlier seams.
+pub fn seams(limbs: [List<Cell>], edges: [(Cell, Cell)]) -> List<(Cell, Cell)>? {
+  corners = limbs.flat_map(cells => cells)
+  pairs = corners.flat_map(a => corners.filter(b => a < b).map(b => (a, b)))
+  var groups = copy limbs, taken = List<(Cell, Cell)>()
+  for (a, b) in pairs.sorted_by(((p, q)) => ((p.0 - q.0).pow(2) + (p.1 - q.1).pow(2), p, q)) {
+    tied = groups.filter(group => group.has(a) or group.has(b))
+    if tied.size == 1 or (taken + edges).any(edge => meets_between_ends((a, b), edge)) { continue }
+    groups.retain(group => not tied.has(group))
+    groups.push(tied[0] + tied[1])
+    taken.push((a, b))
+    if groups.size == 1 { return taken }
+  }
+
+  none
+}

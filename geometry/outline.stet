@@ -1,9 +1,11 @@
 // Goes round rings that are tied together by seams, along each seam once each way.
-import ./plane { Point }
+import ./plane { Arrow, Point }
 import ./ring { Corner, Ring, is_among, is_on_any }
 
 // A straight edge from a corner of one ring to a corner of another.
 pub data Seam { from: Corner, to: Corner }
+
+pub fn Seam.arrow(self) -> Arrow { Arrow { from: @from.at, to: @to.at } }
 
 // A lobe is a ring whose seams all end at one corner, so that the outline goes right round it.
 pub type Role = opens_lobe | closes_lobe | plain

@@ -55,6 +55,20 @@ fn exact_turn(a: Point, b: Point, c: Point, d: Point) -> Turn {
   if order > 0 { :left } else if order < 0 { :right } else { :straight }
 }
 
+// The exact squares of the arrows' lengths, all in one unit.
+pub fn squared_lengths(arrows: [Arrow]) -> List<Integer> {
+  var unit: Exponent = 0
+  for arrow in arrows {
+    for x in [arrow.from.x, arrow.from.y, arrow.to.x, arrow.to.y] { unit = min(unit, last_bit(x)) }
+  }
+
+  arrows.map(arrow => {
+    across = difference(arrow.to.x, arrow.from.x, unit)
+    up = difference(arrow.to.y, arrow.from.y, unit)
+    across.mul(across).add(up.mul(up))
+  })
+}
+
 // This has room for the power of two that any bit of any float stands for.
 pub type Exponent = Int where -1200 <= it <= 1200
 

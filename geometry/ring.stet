@@ -1,7 +1,7 @@
 // A ring is a loop in a standard form: it runs counterclockwise from its leftmost corner, and has
 // no point twice in a row. Every later step works on rings, so none of them can depend on where a
 // loop started or which way it ran, even to break a tie.
-import ./plane { Point }
+import ./plane { Arrow, Point }
 import ./span { Span }
 
 // `vertex` is the corner's index in the mesh.
@@ -106,6 +106,10 @@ fn leftmost(corners: [Corner]) -> Size {
 }
 
 pub fn Ring.corner(self, i: Size) -> Corner { corner_at(@corners, i) }
+
+pub fn Ring.sides(self) -> List<Arrow> {
+  List.filled_by(@corners.size, i => Arrow { from: @corners[i].at, to: @corner(i + 1).at })
+}
 
 // Counts round the corners as many times as it takes.
 pub fn corner_at(corners: [Corner], i: Size) -> Corner {
