@@ -50,9 +50,7 @@ spec fn rim_count(rims: [MapEntry<Size, List<Size>>], index: Size) -> Int {
   rims.count(rim => rim.key == index or rim.value.has(index))
 }
 
-spec fn ends(index: Size, partners: [Size?]) -> Bool {
-  index < partners.size and partners[index] is none
-}
+spec fn ends(index: Size, endings: [Bool]) -> Bool { index < endings.size and endings[index] }
 
 spec fn goes_on(index: Size, partners: [Size?]) -> Bool {
   index < partners.size and partners[index] is not none

@@ -6,14 +6,17 @@ pub module
 // This covers geometry/ too, so a release has to prove every index and sum in the package.
 must only panic explicitly
 
-part lemmas, terms
+part forks, lemmas, terms
 
 import vectors { Vec2, Vec3 }
 import ./geometry/band
 import ./geometry/cap
 import ./geometry/nesting { Nesting }
+import ./geometry/obstacles { Obstacles }
+import ./geometry/outline { Outline }
 import ./geometry/pairing { Link, Pairing, Section }
 import ./geometry/ring { Ring }
+import ./geometry/seams
 import ./geometry/triangle
 
 // Areas are squared along the way, so they would overflow or vanish not far beyond these.
@@ -55,9 +58,25 @@ pub type Side = below | above
 // the rim that end there too, and which the lid goes round.
 pub data Cap { rim: LoopId, openings: List<LoopId>, side: Side, triangles: List<Triangle> }
 
-// A loop that overlaps several on the level to this side of it. It's joined to one of them at most.
-// The limbs are in the order that they were given.
-pub data Branch { trunk: LoopId, limbs: List<LoopId>, side: Side }
+// A loop that overlaps several on the level to this side of it. The limbs are in the order that
+// they were given. If it's stitched it has a fork, and otherwise it's joined to one limb at most.
+pub data Branch { trunk: LoopId, limbs: List<LoopId>, side: Side, is_stitched: Bool = false }
+
+// An edge from a corner of one limb to a corner of another, as two indexes into the mesh's
+// vertices. The end with the lesser x, or else the lesser y, comes first.
+pub type Seam = [Size; 2]
+
+// The wall between a branch's trunk and all its limbs, which the seams tie together. They're listed
+// from the shortest up. It's tangled just as a band is, and other parts play no part in that.
+pub data Fork {
+  trunk: LoopId,
+  limbs: List<LoopId>,
+  side: Side,
+  seams: List<Seam>,
+  triangles: List<Triangle>,
+  area: F64,
+  is_tangled: Bool,
+}
 
 // `vertices` has every given point in the order that it was given, with its level's height as z.
 // The other lists run from the bottom of the stack to the top.
@@ -66,13 +85,16 @@ pub data Mesh {
   bands: List<Band>,
   caps: List<Cap>,
   branches: List<Branch>,
+  forks: List<Fork> = [],
 }
 
-// The whole surface: the bands' triangles, and then the caps'.
+// The whole surface: the bands' triangles, then the forks', and then the caps'.
 pub fn Mesh.triangles(self) -> List<Triangle> {
   claim if @has_parts_in_range() { are_below(result, @vertices.size) }
 
-  @bands.flat_map(band => band.triangles) + @caps.flat_map(cap => cap.triangles)
+  @bands.flat_map(band => band.triangles)
+    + @forks.flat_map(fork => fork.triangles)
+    + @caps.flat_map(cap => cap.triangles)
 }
 
 // A level is named by its position in the list that was given.
@@ -100,8 +122,9 @@ Problem is Shown {
   }
 }
 
-// Builds the surface. The levels may come in any order.
-pub fn skin(levels: [Level]) -> Mesh fails Problem {
+// Builds the surface. The levels may come in any order. With `stitch_branches`, each branch that
+// can be stitched gets a fork, in place of the band and caps between its trunk and limbs.
+pub fn skin(levels: [Level], stitch_branches: Bool = false) -> Mesh fails Problem {
   claim if succeeds { identical(result.vertices, given_points(levels)) }
   claim if succeeds {
     every band in result.bands { has_a_triangle_per_corner(band, levels) }
@@ -126,9 +149,7 @@ pub fn skin(levels: [Level]) -> Mesh fails Problem {
   claim if succeeds { joins_no_loop_twice(result.bands) }
   claim if succeeds {
     every id: LoopId {
-      every side: Side {
-        result.bands_and_caps_on(id, side) == Int(is_given(id, levels))
-      }
+      every side: Side { result.parts_on(id, side) == Int(is_given(id, levels)) }
     }
   }
 
@@ -140,7 +161,8 @@ pub fn skin(levels: [Level]) -> Mesh fails Problem {
   if layers.is_empty() { return mesh }
 
   (bottom, top) = (layers[0], layers[layers.size - 1])
-  mesh.caps.append(caps_of(bottom, :below, bottom.no_partners()))
+  mesh.caps.append(caps_of(bottom, :below, bottom.all_ending()))
+  var lower_edges = Obstacles.new()
   for i in 1..layers.size {
     invariant identical(mesh.vertices, given_points(levels))
     invariant every band in mesh.bands { has_a_triangle_per_corner(band, levels) }
@@ -158,20 +180,22 @@ pub fn skin(levels: [Level]) -> Mesh fails Problem {
     }
 
     invariant every id: LoopId {
-      mesh.bands_and_caps_on(id, :below) == layers[..i].count(layer => layer.holds(id))
-        and mesh.bands_and_caps_on(id, :above) == layers[..i - 1].count(layer => layer.holds(id))
+      mesh.parts_on(id, :below) == layers[..i].count(layer => layer.holds(id))
+        and mesh.parts_on(id, :above) == layers[..i - 1].count(layer => layer.holds(id))
     }
 
     (lower, upper) = (layers[i - 1], layers[i])
-    pairs = pairing.pair(lower.section, upper.section)
-    mesh.bands.append(bands_between(lower, upper, pairs))
-    mesh.caps.append(caps_of(lower, :above, pairs.above))
-    mesh.caps.append(caps_of(upper, :below, pairs.below))
-    mesh.branches.append(branches_of(lower, :above, upper, pairs.links))
-    mesh.branches.append(branches_of(upper, :below, lower, pairs.links))
+    var upper_edges = Obstacles.new()
+    joins = joins_between(lower, upper, stitch_branches, edit lower_edges, edit upper_edges)
+    mesh.bands.append(bands_between(lower, upper, joins.pairs))
+    mesh.caps.append(caps_of(lower, :above, joins.endings(lower, joins.pairs.above)))
+    mesh.caps.append(caps_of(upper, :below, joins.endings(upper, joins.pairs.below)))
+    mesh.branches.append(joins.branches(lower, upper))
+    mesh.forks.append(take joins.forks)
+    lower_edges = upper_edges
   }
 
-  mesh.caps.append(caps_of(top, :above, top.no_partners()))
+  mesh.caps.append(caps_of(top, :above, top.all_ending()))
   proof indexes_are_in_range(mesh, levels)
   mesh
 }
@@ -323,20 +347,20 @@ fn band_between(lower: Layer, lower_index: Size, upper: Layer, upper_index: Size
   }
 }
 
-fn Layer.no_partners(self) -> List<Size?> { List.filled(@section.rings.size, none) }
+fn Layer.all_ending(self) -> List<Bool> { List.filled(@section.rings.size, true) }
 
-// Caps the loops that have no partner on this side.
-fn caps_of(layer: Layer, side: Side, partners: [Size?]) -> List<Cap> {
-  proved require partners.size == layer.section.rings.size
+// `endings` says which loops join nothing on this side, and so are capped.
+fn caps_of(layer: Layer, side: Side, endings: [Bool]) -> List<Cap> {
+  proved require endings.size == layer.section.rings.size
   claim every cap in result { cap.is_on(layer) }
   claim every id: LoopId {
     every on: Side {
       cap_count(result, id, on)
-        == Int(on == side and id.level == layer.level and ends(id.index, partners))
+        == Int(on == side and id.level == layer.level and ends(id.index, endings))
     }
   }
 
-  rims = rims_of(layer.section.nestings, partners).entry_list()
+  rims = rims_of(layer.section.nestings, endings).entry_list()
   var caps = List<Cap>()
   for i, rim in rims {
     invariant every id: LoopId {
@@ -354,20 +378,20 @@ fn caps_of(layer: Layer, side: Side, partners: [Size?]) -> List<Cap> {
 
 // Each loop that ends is the rim of a cap, unless it's directly inside such a rim. Then it's one of
 // the openings that are listed under that rim.
-fn rims_of(nestings: [Nesting], partners: [Size?]) -> Map<Size, List<Size>> {
-  require nestings.size == partners.size
+fn rims_of(nestings: [Nesting], endings: [Bool]) -> Map<Size, List<Size>> {
+  require nestings.size == endings.size
   claim every index: Size {
-    rim_count(result.entry_list(), index) == Int(ends(index, partners))
+    rim_count(result.entry_list(), index) == Int(ends(index, endings))
   }
 
   var rims = Map<Size, List<Size>>()
   order = nesting.outermost_first(nestings)
   for i, index in order {
     invariant every other: Size {
-      rim_count(rims.entry_list(), other) == Int(order[..i].has(other) and ends(other, partners))
+      rim_count(rims.entry_list(), other) == Int(order[..i].has(other) and ends(other, endings))
     }
 
-    if partners[index] is not none { continue }
+    if not endings[index] { continue }
     prove rim_count(rims.entry_list(), index) == 0
     prove not rims.has(index)
     if nestings[index].parent is some(parent) and edit rims.get(parent) is some(openings) {

@@ -54,6 +54,7 @@ pub spec fn are_below(triangles: [Triangle], vertex_count: Int) -> Bool {
 
 pub spec fn Mesh.has_parts_in_range(self) -> Bool {
   (every band in @bands { are_below(band.triangles, @vertices.size) })
+    and (every fork in @forks { are_below(fork.triangles, @vertices.size) })
     and every cap in @caps { are_below(cap.triangles, @vertices.size) }
 }
 
@@ -90,8 +91,8 @@ pub spec fn rises_one_level(band: Band, levels: [Level]) -> Bool {
   low < high and every level in levels { level.height <= low or high <= level.height }
 }
 
-pub spec fn Mesh.bands_and_caps_on(self, id: LoopId, side: Side) -> Int {
-  band_count(@bands, id, side) + cap_count(@caps, id, side)
+pub spec fn Mesh.parts_on(self, id: LoopId, side: Side) -> Int {
+  band_count(@bands, id, side) + cap_count(@caps, id, side) + fork_count(@forks, id, side)
 }
 
 spec fn band_count(bands: [Band], id: LoopId, side: Side) -> Int {
@@ -103,6 +104,10 @@ spec fn cap_count(caps: [Cap], id: LoopId, side: Side) -> Int {
 }
 
 spec fn Cap.closes(self, id: LoopId) -> Bool { @rim == id or @openings.has(id) }
+
+spec fn fork_count(forks: [Fork], id: LoopId, side: Side) -> Int {
+  forks.count(fork => if fork.side == side { fork.trunk == id } else { fork.limbs.has(id) })
+}
 
 // The last three problems are only said to name loops that exist.
 pub spec fn Problem.is_true_of(self, levels: [Level]) -> Bool {

@@ -60,33 +60,43 @@ pub spec fn Pairing.is_between(self, lower: Section, upper: Section) -> Bool {
   @above.size == lower.rings.size and @below.size == upper.rings.size
 }
 
-pub fn pair(lower: Section, upper: Section) -> Pairing {
-  claim result.is_between(lower, upper)
-
-  var pairing = Pairing {
+// No ring has a partner yet.
+pub fn Pairing.new(lower: Section, upper: Section) -> Pairing {
+  Pairing {
     above: List.filled(lower.rings.size, none),
     below: List.filled(upper.rings.size, none),
     links: [],
   }
-
-  solids = links_between(lower, upper, (a, b) => not a.is_hole() and not b.is_hole())
-  pairing.join_free(without_nested_rivals(solids, lower, upper))
-
-  // A hole that went on without the loop round it would run through that loop's cap.
-  holes = links_between(lower, upper, (a, b) => {
-    a.is_hole() and b.is_hole() and pairing.joins(a.parent, b.parent)
-  })
-
-  pairing.join_free(holes)
-  pairing
 }
 
-fn Pairing.joins(self, lower: Size?, upper: Size?) -> Bool {
-  lower is some(i) and @above.get(i) is some(some(partner)) and upper == partner
+// The pairs of solids that could join, likeliest first.
+pub fn solid_links(lower: Section, upper: Section) -> List<Link> {
+  claim are_within(result, lower.rings.size, upper.rings.size)
+
+  links = links_between(lower, upper, (a, b) => not a.is_hole() and not b.is_hole())
+  without_nested_rivals(links, lower, upper)
+}
+
+// The same for holes. `are_joined` is asked of the lower and the upper ring round them, since a
+// hole that went on without the loop round it would run through that loop's cap.
+pub fn hole_links(
+  lower: Section,
+  upper: Section,
+  are_joined: fn(Size, Size) -> Bool,
+) -> List<Link> {
+  claim are_within(result, lower.rings.size, upper.rings.size)
+
+  links_between(lower, upper, (a, b) => {
+    a.is_hole() and b.is_hole() and (a.parent, b.parent) is (some(i), some(j)) and are_joined(i, j)
+  })
+}
+
+pub fn Pairing.joins(self, lower: Size, upper: Size) -> Bool {
+  @above.get(lower) is some(some(partner)) and upper == partner
 }
 
 // Joins each link in turn, unless one of its rings already has a partner.
-fn Pairing.join_free(edit self, links: [Link]) {
+pub fn Pairing.join_free(edit self, links: [Link]) {
   proved require are_within(links, @above.size, @below.size)
   claim identical(@links, old @links + links)
 

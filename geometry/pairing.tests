@@ -9,7 +9,11 @@ fn section_of(loops: [List<Point>]) -> Section {
 }
 
 fn paired(lower: [List<Point>], upper: [List<Point>]) -> Pairing {
-  pair(section_of(lower), section_of(upper))
+  (below, above) = (section_of(lower), section_of(upper))
+  var pairing = Pairing.new(below, above)
+  pairing.join_free(solid_links(below, above))
+  pairing.join_free(hole_links(below, above, (i, j) => pairing.joins(i, j)))
+  pairing
 }
 
 fn strip(left: Int, right: Int) -> List<Point> { rectangle(left, 0, right, 1) }

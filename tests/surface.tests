@@ -1,4 +1,5 @@
 // The rules that the whole surface keeps, checked through the package's public names alone.
+import graph
 import random
 import vectors { Vec3, vec2 }
 import ../geometry/grid
@@ -17,20 +18,29 @@ pub fn volume(mesh: Mesh) -> F64 {
 
 // Every edge is used once in each direction. A loop that joins nothing is a sheet with a cap on
 // each face, so the edges across it are used twice.
-fn check_closed(mesh: Mesh) {
+pub fn check_closed(mesh: Mesh) {
   var counts = Map<(Int, Int), Int>(), is_joined = Set<Int>()
   for [a, b, c] in mesh.triangles() {
     for edge in [(a, b), (b, c), (c, a)] { counts.increment(edge) }
   }
 
-  for band in mesh.bands {
-    is_joined.extend(band.triangles.flat_map(triangle => triangle))
-  }
+  walls = mesh.bands.flat_map(band => band.triangles) + mesh.forks.flat_map(fork => fork.triangles)
+  is_joined.extend(walls.flat_map(triangle => triangle))
 
   for (a, b), count in counts {
     expect counts.get((b, a)) == count
     expect count == 1 or (count == 2 and not is_joined.has(a) and not is_joined.has(b))
   }
+}
+
+pub fn piece_count(triangles: [Triangle]) -> Size {
+  var pieces = graph.UnionFind.new()
+  for [a, b, c] in triangles {
+    _ = pieces.union(a, b)
+    _ = pieces.union(a, c)
+  }
+
+  Set.of(triangles.map(triangle => pieces.find(triangle[0]))).size
 }
 
 fn closed_volume(loops: [List<Loop>]) -> F64 {

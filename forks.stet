@@ -1,0 +1,141 @@
+// Decides what joins two neighboring layers, and stitches their branches if that's asked for.
+part of skinning
+
+// `links` has every pair of loops that could join, and `pairs` those that no fork took. `trunks`
+// has each loop that's in a fork, with that fork's trunk.
+data Joins { links: List<Link>, pairs: Pairing, forks: List<Fork>, trunks: Map<LoopId, LoopId> }
+
+// The edges are those that a seam may not touch on each layer. They're empty until one is needed.
+fn joins_between(
+  lower: Layer,
+  upper: Layer,
+  stitch_branches: Bool,
+  edit lower_edges: Obstacles,
+  edit upper_edges: Obstacles,
+) -> Joins {
+  var joins = Joins {
+    links: [],
+    pairs: Pairing.new(lower.section, upper.section),
+    forks: [],
+    trunks: Map(),
+  }
+
+  // Holes have to wait for the solids round them. That changes no seam, since the seams of holes
+  // run through solid and those of solids don't.
+  for is_for_holes in [false, true] {
+    links = if is_for_holes {
+      pairing.hole_links(
+        lower.section,
+        upper.section,
+        (i, j) => joins.has(lower.id(i), upper.id(j)),
+      )
+    } else {
+      pairing.solid_links(lower.section, upper.section)
+    }
+
+    if stitch_branches {
+      joins.add_forks(forks_among(links, lower, upper, edit lower_edges, edit upper_edges))
+    }
+
+    joins.add_links(links, lower, upper)
+  }
+
+  joins.forks.sort_by(fork => (fork.side == :below, fork.trunk.index))
+  joins
+}
+
+fn Joins.add_forks(edit self, take forks: List<Fork>) {
+  for fork in forks {
+    @trunks[fork.trunk] = fork.trunk
+    for limb in fork.limbs { @trunks[limb] = fork.trunk }
+  }
+
+  @forks.append(forks)
+}
+
+fn Joins.add_links(edit self, take links: List<Link>, lower: Layer, upper: Layer) {
+  @pairs.join_free(links.filter(link => {
+    not @trunks.has(lower.id(link.lower)) and not @trunks.has(upper.id(link.upper))
+  }))
+
+  @links.append(links)
+}
+
+// Whether a band or a fork joins these two loops.
+fn Joins.has(self, lower: LoopId, upper: LoopId) -> Bool {
+  @pairs.joins(lower.index, upper.index)
+    or @trunks.get(lower) == upper
+    or @trunks.get(upper) == lower
+}
+
+// Which of a layer's loops have neither a partner nor a fork.
+fn Joins.endings(self, layer: Layer, partners: [Size?]) -> List<Bool> {
+  List.filled_by(
+    partners.size,
+    index => partners[index] is none and not @trunks.has(layer.id(index)),
+  )
+}
+
+fn Joins.branches(self, lower: Layer, upper: Layer) -> List<Branch> {
+  var branches = branches_between(lower, upper, @links)
+  for edit branch in branches { branch.is_stitched = @trunks.has(branch.trunk) }
+  branches
+}
+
+fn branches_between(lower: Layer, upper: Layer, links: [Link]) -> List<Branch> {
+  branches_of(lower, :above, upper, links) + branches_of(upper, :below, lower, links)
+}
+
+fn forks_among(
+  links: [Link],
+  lower: Layer,
+  upper: Layer,
+  edit lower_edges: Obstacles,
+  edit upper_edges: Obstacles,
+) -> List<Fork> {
+  branches = branches_between(lower, upper, links)
+  flagged = Set.of(branches.map(branch => branch.trunk))
+  var forks = List<Fork>()
+  for branch in branches {
+    if branch.limbs.any(limb => flagged.has(limb)) { continue }
+    found = match branch.side {
+      :above => fork_of(branch, lower, upper, edit upper_edges)
+      :below => fork_of(branch, upper, lower, edit lower_edges)
+    }
+
+    if found is some(fork) { forks.push(fork) }
+  }
+
+  forks
+}
+
+// `layer` has the trunk, and `next` has the limbs and the edges. A fork's seams are added to those.
+fn fork_of(branch: Branch, layer: Layer, next: Layer, edit edges: Obstacles) -> Fork? {
+  (rings, limbs) = (next.section.rings, branch.limbs.map(limb => limb.index))
+
+  // Limbs in different loops can't be tied, and the search would try every seam to find that out.
+  parents = limbs.map(limb => next.section.nestings[limb].parent)
+  if parents.any(parent => parent != parents[0]) { return none }
+
+  if edges.is_empty() { edges.add(rings.flat_map(other => other.sides())) }
+  tied = try seams.tie(rings, limbs, edges)
+  (trunk, gap) = (branch.trunk.index, (next.height - layer.height).abs())
+  var wall =
+    try band.stitch_fork(layer.section.rings[trunk], Outline.around(rings, limbs, tied), gap)
+  edges.add(tied.map(seam => seam.arrow()))
+
+  // The wall was made for a solid whose trunk is below its limbs.
+  if (branch.side == :below) != layer.section.nestings[trunk].is_hole() {
+    triangle.flip_all(edit wall.triangles)
+  }
+
+  Fork {
+    trunk: branch.trunk,
+    limbs: branch.limbs,
+    side: branch.side,
+    seams: tied.map(seam => [seam.from.vertex, seam.to.vertex]),
+    area: wall.area,
+    is_tangled: wall.is_tangled,
+    triangles: take wall.triangles,
+  }
+}
