@@ -100,6 +100,19 @@ test "a bore that splits together with its wall is flagged, and isn't stitched" 
   expect mesh.caps.any(cap => cap.rim == id(1, 3) and cap.side == :below)
 }
 
+test "a fork isn't tangled by meeting a cap along its seam" {
+  mesh = stitched([pipe, [pipe[0]] + bores])
+  check_forks(mesh, [("(3,1)-(6,1)", 14, "27.1892")])
+  expect mesh.caps[1].openings == mesh.forks[0].limbs
+}
+
+test "a hole can fork within one limb of a fork, and the two are listed in the order given" {
+  limbs = [rectangle(0, 0, 9, 4), rectangle(10, 0, 12, 4)]
+  levels: List<List<Loop>> = [[pipe[1], rectangle(0, 0, 12, 4)], limbs + bores]
+  mesh = stitched(each(levels, levels.reversed()))
+  expect mesh.forks.map(fork => seams_of(fork, mesh)) == ["(3,1)-(6,1)", "(9,0)-(10,0)"]
+}
+
 fn check_left_alone(loops: [List<Loop>], branch_count: Size) {
   mesh = stitched(loops)
   expect mesh == skin(stacked(loops)) and mesh.branches.size == branch_count

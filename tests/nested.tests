@@ -4,12 +4,14 @@ import random
 import ../geometry/fractions { Fraction }
 import ../geometry/grid { Cell }
 import ../geometry/shapes { polygon, restarted }
-import ../skinning { Branch, Level, LoopId, Mesh, Side, skin }
+import ../skinning { Branch, Fork, Level, LoopId, Mesh, Side, skin }
+import ./stitched
 
 type Outline = List<Cell>
 
-// The loops of two levels. Level 0 is the lower.
-data Model { levels: List<List<Outline>> }
+// The loops of two levels. Level 0 is the lower. Any forks are the mesh's, and stitched.tests
+// checks those.
+data Model { levels: List<List<Outline>>, forks: List<Fork> = [] }
 
 data Pair { lower: LoopId, upper: LoopId, likeness: Fraction }
 
@@ -32,6 +34,10 @@ fn Model.around(self, id: LoopId) -> List<LoopId> {
 fn Model.depth(self, id: LoopId) -> Size { @around(id).size }
 fn Model.is_hole(self, id: LoopId) -> Bool { @depth(id) % 2 == 1 }
 fn Model.parent(self, id: LoopId) -> LoopId? { @around(id).max_by(other => @depth(other)) }
+
+fn Model.is_in_fork(self, pair: Pair) -> Bool {
+  @forks.any(fork => pair.has(fork.trunk) and fork.limbs.has(pair.other(fork.trunk)))
+}
 
 // The pairs that share any area: the likeliest first, and equals in the order given.
 fn Model.overlapping(self) -> List<Pair> {
@@ -60,7 +66,7 @@ fn Model.matched(self) -> List<Pair> {
   }))
 
   // "A hole joins only a hole, and only if the loops round the two are joined."
-  walls = joined(matched_solids)
+  walls = joined(matched_solids) + matched_solids.filter(pair => @is_in_fork(pair))
   matched_solids + overlapping.filter(pair => {
     walls.any(wall => @parent(pair.lower) == wall.lower and @parent(pair.upper) == wall.upper)
   })
@@ -80,7 +86,8 @@ fn Model.flags(self, matched: [Pair]) -> List<Branch> {
     limbs =
       @ids(1 - trunk.level).filter(id => matched.any(pair => pair.has(trunk) and pair.has(id)))
     side: Side = if trunk.level == 0 { :above } else { :below }
-    if limbs.size > 1 { Branch { trunk, limbs, side } } else { none }
+    is_stitched = @forks.any(fork => fork.trunk == trunk)
+    if limbs.size > 1 { Branch { trunk, limbs, side, is_stitched } } else { none }
   })
 }
 
@@ -103,19 +110,33 @@ fn Model.caps(self, joins: [Pair]) -> Set<(LoopId, List<LoopId>, Side)> {
 }
 
 // Skins the two levels, with each loop from any start, and checks the mesh against the model.
-fn checked_mesh(lower: List<Outline>, upper: List<Outline>, seed: u32 = 0) -> Mesh {
+fn checked_mesh(
+  lower: List<Outline>,
+  upper: List<Outline>,
+  seed: u32 = 0,
+  stitch: Bool = false,
+) -> Mesh {
   var rng = random.new(seed)
-  model = Model { levels: [lower, upper] }
-  mesh = skin(List.filled_by(2, level => Level {
+  var model = Model { levels: [lower, upper] }
+  levels = List.filled_by(2, level => Level {
     height: F64(level),
     loops: model.levels[level].map(cells => restarted(edit rng, polygon(cells))),
-  }))
+  })
+
+  mesh = skin(levels, stitch)
+  if stitch {
+    stitched.check_stitching(model.levels, mesh)
+    model.forks = mesh.forks
+  }
 
   matched = model.matched()
-  joins = joined(matched).sorted_by(pair => pair.lower.index)
+  forked = matched.filter(pair => model.is_in_fork(pair))
+  joins =
+    joined(matched).filter(pair => not model.is_in_fork(pair)).sorted_by(pair => pair.lower.index)
   expect joins_of(mesh) == joins.map(pair => (pair.lower.index, pair.upper.index))
   expect mesh.branches == model.flags(matched)
-  expect Set.of(mesh.caps.map(cap => (cap.rim, cap.openings, cap.side))) == model.caps(joins)
+  expect Set.of(mesh.caps.map(cap => (cap.rim, cap.openings, cap.side)))
+    == model.caps(joins + forked)
 
   // A solid's cap faces away from its wall, and a hole's faces back into the hole.
   for cap in mesh.caps {
@@ -229,6 +250,16 @@ test "tangles that nest differently on each level go by the rules" (seed: u32) {
   tangle = grid.tangle(edit rng, moves: 30)
   (lower, upper) = (some_of(edit rng, tangle), some_of(edit rng, tangle))
   _ = checked_mesh(lower, shifted(edit rng, upper), seed)
+}
+
+test "nested blocks go by the rules when their branches are stitched" (seed: u32) {
+  var rng = random.new(seed)
+  cut = rng.between(6, 12)
+  whole = nest_within(edit rng, 0, 0, 18, 18)
+  halves = nest_within(edit rng, 0, 0, cut, 18) + nest_within(edit rng, cut, 0, 18, 18)
+  var levels = [whole, halves].map(loops => shifted(edit rng, some_of(edit rng, loops)))
+  rng.shuffle(edit levels)
+  _ = checked_mesh(levels[0], levels[1], seed, stitch: true)
 }
 
 // This doesn't use the rules for matching, so that it can't share a mistake in them.

@@ -17,7 +17,7 @@ pub fn volume(mesh: Mesh) -> F64 {
 }
 
 // Every edge is used once in each direction. A loop that joins nothing is a sheet with a cap on
-// each face, so the edges across it are used twice.
+// each face, so the edges across it are used twice. So is a seam that's also an edge of a cap.
 pub fn check_closed(mesh: Mesh) {
   var counts = Map<(Int, Int), Int>(), is_joined = Set<Int>()
   for [a, b, c] in mesh.triangles() {
@@ -27,8 +27,16 @@ pub fn check_closed(mesh: Mesh) {
   walls = mesh.bands.flat_map(band => band.triangles) + mesh.forks.flat_map(fork => fork.triangles)
   is_joined.extend(walls.flat_map(triangle => triangle))
 
+  seams = mesh.forks.flat_map(fork => fork.seams)
+  lids = mesh.caps.flat_map(cap => cap.triangles)
+  shared = seams.filter(([a, b]) => lids.any(face => face.has(a) and face.has(b)))
   for (a, b), count in counts {
     expect counts.get((b, a)) == count
+    if shared.has([a, b]) or shared.has([b, a]) {
+      expect count == 2
+      continue
+    }
+
     expect count == 1 or (count == 2 and not is_joined.has(a) and not is_joined.has(b))
   }
 }
@@ -124,11 +132,18 @@ test "any stack is closed, and each loop has one band or cap on each side" (seed
   expect uses_of.all((_, count) => count == 1)
 }
 
-fn check_same_surface(before: Mesh, after: Mesh) {
+fn seam_ends(mesh: Mesh) -> List<Vec3<F64>> {
+  mesh.forks.flat_map(fork => fork.seams).flat_map(seam => seam.map(end => mesh.vertices[end]))
+}
+
+pub fn check_same_surface(before: Mesh, after: Mesh) {
   expect places(before, before.triangles()) == places(after, after.triangles())
   expect before.bands.map(band => band.area) == after.bands.map(band => band.area)
   expect before.bands.map(band => band.is_tangled) == after.bands.map(band => band.is_tangled)
   expect before.branches == after.branches
+  expect seam_ends(before) == seam_ends(after)
+  expect before.forks.map(fork => (fork.area, fork.is_tangled))
+    == after.forks.map(fork => (fork.area, fork.is_tangled))
 }
 
 test "reversing or restarting loops moves no triangle, and changes no area" (seed: u32) {
@@ -196,7 +211,8 @@ fn odd_loops(edit rng: random.Rng, numbers: [F64]) -> List<Loop> {
 test "loops that mix the largest and smallest numbers never panic, and close up" (seed: u32) {
   var rng = random.new(seed)
   numbers = List.filled_by(4, _ => odd_sizes[rng.below(odd_sizes.size)]).flat_map(x => [x, -x])
-  mesh = skin(stacked(List.filled_by(3, _ => odd_loops(edit rng, numbers))))
+  mesh = skin(stacked(List.filled_by(3, _ => odd_loops(edit rng, numbers))), each(false, true))
   check_closed(mesh)
   expect mesh.bands.all(band => band.area.is_finite() and band.area > 0.0)
+  expect mesh.forks.all(fork => fork.area.is_finite() and fork.area > 0.0)
 }

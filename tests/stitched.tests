@@ -1,0 +1,132 @@
+// Compares the forks of drawn stacks with a plain model of the rules for stitching. It takes the
+// branches as they're listed, and nested.tests checks those.
+import math { tau }
+import random
+import vectors { vec3 }
+import ../geometry/grid { Cell }
+import ../geometry/shapes { polygon, restarted }
+import ../skinning { Fork, LoopId, Mesh, skin }
+import ./cuts
+import ./surface { check_closed, check_same_surface, stacked }
+import ./walls { Place }
+
+// The loops of each level, from the bottom up.
+type Stack = List<List<List<Cell>>>
+
+fn raised(cells: [Cell], level: Size) -> List<Place> {
+  cells.map(((x, y)) => vec3(F64(x), F64(y), F64(level)))
+}
+
+fn counterclockwise(cells: List<Cell>) -> List<Cell> {
+  if grid.runs_counterclockwise(cells) { cells } else { cells.reversed() }
+}
+
+fn bearing(from: Cell, to: Cell) -> F64 { F64(to.1 - from.1).atan2(F64(to.0 - from.0)) }
+
+fn outline_round(limbs: [List<Cell>], seams: List<(Cell, Cell)>) -> List<Cell> {
+  edges = limbs.flat_map(cells => grid.edges_of(cells)) + seams + seams.map(((a, b)) => (b, a))
+  var cells: List<Cell> = [edges[0].0, edges[0].1]
+  for i in 2..edges.size {
+    back = bearing(cells[i - 1], cells[i - 2])
+    ahead = edges.filter(edge => edge.0 == cells[i - 1])
+    next = ahead.min_by(((a, b)) => bearing(a, b) + if bearing(a, b) <= back { tau } else { 0.0 })
+    cells.push((next else panic("an edge leaves each corner")).1)
+  }
+
+  cells
+}
+
+pub fn check_stitching(stack: Stack, mesh: Mesh) {
+  var edges = stack.map(level => level.flat_map(cells => grid.edges_of(cells))), count = 0
+  for branch in mesh.branches {
+    branches_back =
+      mesh.branches.any(other => other.side != branch.side and branch.limbs.has(other.trunk))
+    level = branch.limbs[0].level
+    limbs = branch.limbs.map(id => counterclockwise(stack[level][id.index]))
+    seams = (if branches_back { none } else { grid.seams(limbs, edges[level]) }) else {
+      expect not branch.is_stitched
+      continue
+    }
+
+    trunk =
+      raised(counterclockwise(stack[branch.trunk.level][branch.trunk.index]), branch.trunk.level)
+    outline = raised(outline_round(limbs, seams), level)
+    least = walls.least_area(trunk, outline)
+    expect branch.is_stitched == (least is not none)
+    area = least else continue
+
+    (fork, at) = (mesh.forks[count], mesh.vertices)
+    expect fork.trunk == branch.trunk and fork.limbs == branch.limbs and fork.side == branch.side
+    expect fork.seams.map(seam => seam.map(end => at[end]))
+      == seams.map(((a, b)) => raised([a, b], level))
+    expect fork.area.is_near(area, 1e-9)
+    expect fork.triangles.sum(([a, b, c]) => walls.area_of(at[a], at[b], at[c])).is_near(area, 1e-9)
+    check_corners(fork, mesh, trunk + outline)
+    check_by_cutting(fork, mesh, is_solid(branch.trunk, stack))
+    edges[level].extend(seams)
+    count += 1
+  }
+
+  expect mesh.forks.size == count
+  check_closed(mesh)
+}
+
+fn is_solid(id: LoopId, stack: Stack) -> Bool {
+  cells = stack[id.level][id.index]
+  stack[id.level].count(other => other != cells and grid.encloses(other, cells[0])) % 2 == 0
+}
+
+// There's a triangle for each of these corners, they use just those, and no edge is used twice
+// over.
+fn check_corners(fork: Fork, mesh: Mesh, corners: [Place]) {
+  used = fork.triangles.flat_map(face => face.map(vertex => mesh.vertices[vertex]))
+  expect fork.triangles.size == corners.size
+  expect corners.all(corner => used.has(corner)) and used.all(corner => corners.has(corner))
+  expect Set.of(fork.triangles.flat_map(([a, b, c]) => [(a, b), (b, c), (c, a)])).size == used.size
+}
+
+// The fork is tangled just if a cut meets itself, and otherwise it faces out at every height.
+fn check_by_cutting(fork: Fork, mesh: Mesh, faces_away: Bool) {
+  struts = cuts.struts_of(fork.triangles, mesh.vertices)
+  expect fork.is_tangled == cuts.is_tangled(struts)
+  if fork.is_tangled { return }
+  for height in cuts.heights_to_try(struts) {
+    expect grid.runs_counterclockwise(cuts.cut(struts, height)) == faces_away
+  }
+}
+
+fn stitched(stack: Stack) -> Mesh {
+  skin(stacked(stack.map(level => level.map(cells => polygon(cells)))), stitch_branches: true)
+}
+
+// Small loops between two levels of larger ones, so that forks from both sides want the same seams.
+// Some of the time, there's a frame round them all that makes them holes.
+fn sandwich(edit rng: random.Rng) -> Stack {
+  var stack = List.filled_by(2, _ => {
+    if rng.chance(0.3) { grid.scatter(edit rng, 5) } else { [grid.simple_loop(edit rng, 14)] }
+  })
+
+  stack.insert(1, grid.scatter(edit rng, rng.between(3, 25)))
+  if rng.chance(0.3) {
+    for edit level in stack { level.push([(-1, -1), (15, -1), (15, 15), (-1, 15)]) }
+  }
+
+  stack
+}
+
+test "the right branches are stitched, by the right seams and the least open walls" (seed: u32) {
+  var rng = random.new(seed)
+  stack = sandwich(edit rng)
+  check_stitching(stack, stitched(stack))
+}
+
+test "reversing or restarting loops, or repeating points, moves no seam and no fork" (seed: u32) {
+  var rng = random.new(seed)
+  stack = sandwich(edit rng)
+  changed = stack.map(level => level.map(cells => {
+    repeated = polygon(cells).flat_map(at => List.filled(rng.between(1, 2), at))
+    restarted(edit rng, repeated)
+  }))
+
+  check_same_surface(stitched(stack), skin(stacked(changed), stitch_branches: true))
+}
