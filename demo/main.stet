@@ -42,14 +42,21 @@ fn print_obj(mesh: Mesh) {
 }
 
 fn main() {
-  mesh = skinning.skin(vase())
+  mesh = skinning.skin(vase(), stitch_branches: true)
   for branch in mesh.branches {
-    Log.line("{branch.trunk} seems to branch into {branch.limbs.size} loops {branch.side.name} it")
+    verb: LogLine = if branch.is_stitched { "is stitched to" } else { "seems to branch into" }
+    Log.line("{branch.trunk} {verb} {branch.limbs.size} loops {branch.side.name} it")
   }
 
   for band in mesh.bands {
     if band.is_tangled {
       Log.line("the band above {band.lower} passes through itself")
+    }
+  }
+
+  for fork in mesh.forks {
+    if fork.is_tangled {
+      Log.line("the fork {fork.side.name} {fork.trunk} passes through itself")
     }
   }
 

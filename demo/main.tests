@@ -1,14 +1,24 @@
 import system { FakeLog, FakeStdout }
+import ../tests/surface { piece_count }
 
-test "the vase forks once, and is two closed pieces" {
+fn index_in(word: Str) -> Size { word.to_int() else panic("a face has whole numbers") }
+
+test "the vase forks once, and is one closed piece" {
   var stdout = FakeStdout.new(), log = FakeLog.new()
   code = with Console = edit stdout, Log = edit log { main() }
   expect code == 0
-  expect log.lines == ["loop 0 of level 4 seems to branch into 2 loops above it"]
+  expect log.lines == ["loop 0 of level 4 is stitched to 2 loops above it"]
 
-  // By Euler's formula, the stem and the neck that it joins have 2 * vertices - 4 triangles. The
-  // other neck is a pipe, which has 2 * vertices.
+  // By Euler's formula, a closed piece with no handles has 2 * vertices - 4 triangles.
   obj = stdout.out.utf8_lossy()
   expect obj.count("v ") == 576
   expect obj.count("f ") == 2 * 576 - 4
+
+  var faces = List<skinning.Triangle>()
+  for line in obj.lines() {
+    ["f", a, b, c] = line.words().list() else continue
+    faces.push([index_in(a), index_in(b), index_in(c)])
+  }
+
+  expect piece_count(faces) == 1
 }

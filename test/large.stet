@@ -41,14 +41,28 @@ fn fork(corner_count: Size) -> List<Loop> {
   [limb, limb.map(at => vec2(-at.x, at.y))]
 }
 
+// A trunk shaped like a U, under two limbs that have a smooth bar between them.
+fn barred_fork(corner_count: Size) -> List<Level> {
+  half = [
+    vec2(0.0, -120.0),
+    vec2(120.0, -110.0),
+    vec2(120.0, 90.0),
+    vec2(3.0, 90.0),
+    vec2(3.0, -100.0),
+  ]
+  trunk = half + half[1..].reversed().map(at => vec2(-at.x, at.y))
+  bar = blob(corner_count, 0.0).map(at => vec2(at.x / 100.0, at.y * 0.8))
+  two([trunk], fork(corner_count) + [bar])
+}
+
 fn stack(count: Size, loops_at: fn(F64) -> List<Loop>) -> List<Level> {
   List.filled_by(count, i => Level { height: F64(i), loops: loops_at(F64(i)) })
 }
 
 // By Euler's formula, a closed piece has 2 * vertices - 4 triangles, and 4 more for each handle.
-fn run(title: Str, levels: [Level], pieces: Int = 1, handles: Int = 0) {
+fn run(title: Str, levels: [Level], pieces: Int = 1, handles: Int = 0, stitch: Bool = false) {
   start = Clock.monotonic()
-  mesh = skinning.skin(levels)
+  mesh = skinning.skin(levels, stitch_branches: stitch)
   Console.print("{title}: {(Clock.monotonic() - start).ms()} ms")
   if mesh.triangles().size != 2 * mesh.vertices.size + 4 * (handles - pieces) {
     panic("the mesh has the wrong number of triangles")
@@ -75,4 +89,22 @@ fn main() {
   run("a sunburst of 10,000 corners to 8", two([sunburst(10_000)], [blob(8, 0.0)]))
   slanted = zigzag(1_000).map(at => vec2(at.x, at.y + 20.0 * at.x))
   run("2 levels of 1,000 slanted teeth", two([slanted], [slanted]))
+
+  run("800 corners to 800", two([blob(800, 0.0)], [blob(800, 1.0)]))
+  run("800 stitched to two of 400", two([blob(800, 0.0)], fork(400)), stitch: true)
+  run("5,000 stitched to two of 2,500", two([blob(5_000, 0.0)], fork(2_500)), stitch: true)
+  run("200,000 stitched to two of 8", two([blob(200_000, 1.0)], fork(8)), stitch: true)
+  run("8 stitched to two of 100,000", two([blob(8, 1.0)], fork(100_000)), stitch: true)
+  run("1,000 stitched to 900 loops", two([blob(1_000, 0.0)], specks(30)), stitch: true)
+  run(
+    "8 that can't be stitched to 10,000 loops",
+    two([blob(8, 0.0)], specks(100)),
+    pieces: 10_000,
+    stitch: true,
+  )
+  run("two of 400 that can't be tied", barred_fork(400), pieces: 3, stitch: true)
+  trunks = specks(100).map(speck => speck.map(at => at + (at - speck[0]) * 0.5))
+  run("10,000 forks on a level", two(trunks, specks(200)), pieces: 10_000, stitch: true)
+  chain = stack(10_001, height => if height % 2.0 == 0.0 { [blob(8, 1.0)] } else { fork(8) })
+  run("a chain of 5,000 rings", chain, handles: 5_000, stitch: true)
 }
