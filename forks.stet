@@ -13,6 +13,10 @@ fn joins_between(
   edit lower_edges: Obstacles,
   edit upper_edges: Obstacles,
 ) -> Joins {
+  proved require lower.level != upper.level
+  claim result.are_between(lower, upper)
+  claim stitch_branches or result.forks.is_empty()
+
   var joins = Joins {
     links: [],
     pairs: Pairing.new(lower.section, upper.section),
@@ -22,43 +26,67 @@ fn joins_between(
 
   // Holes have to wait for the solids round them. That changes no seam, since the seams of holes
   // run through solid and those of solids don't.
-  for is_for_holes in [false, true] {
-    links = if is_for_holes {
-      pairing.hole_links(
-        lower.section,
-        upper.section,
-        (i, j) => joins.has(lower.id(i), upper.id(j)),
-      )
-    } else {
-      pairing.solid_links(lower.section, upper.section)
-    }
-
-    if stitch_branches {
-      joins.add_forks(forks_among(links, lower, upper, edit lower_edges, edit upper_edges))
-    }
-
-    joins.add_links(links, lower, upper)
-  }
+  solids = pairing.solid_links(lower.section, upper.section)
+  joins.add(solids, lower, upper, stitch_branches, edit lower_edges, edit upper_edges)
+  holes =
+    pairing.hole_links(lower.section, upper.section, (i, j) => joins.has(lower.id(i), upper.id(j)))
+  joins.add(holes, lower, upper, stitch_branches, edit lower_edges, edit upper_edges)
 
   joins.forks.sort_by(fork => (fork.side == :below, fork.trunk.index))
   joins
 }
 
+// Stitches the branches among these links, if that's asked for, and pairs the loops that are left.
+fn Joins.add(
+  edit self,
+  links: [Link],
+  lower: Layer,
+  upper: Layer,
+  stitch_branches: Bool,
+  edit lower_edges: Obstacles,
+  edit upper_edges: Obstacles,
+) {
+  proved require @are_between(lower, upper), run_between(links, lower, upper)
+  proved require every id: LoopId {
+    not (is_linked(id, links, lower, upper) and is_linked(id, @links, lower, upper))
+  }
+
+  claim @are_between(lower, upper) and identical(@links, old @links + links)
+  claim stitch_branches or identical(@forks, old @forks)
+
+  if stitch_branches {
+    @add_forks(forks_among(links, lower, upper, edit lower_edges, edit upper_edges))
+  }
+
+  @pairs.join_free(links.filter(link => {
+    not @trunks.has(lower.id(link.lower)) and not @trunks.has(upper.id(link.upper))
+  }))
+
+  @links.extend(links)
+}
+
 fn Joins.add_forks(edit self, take forks: List<Fork>) {
-  for fork in forks {
-    @trunks[fork.trunk] = fork.trunk
-    for limb in fork.limbs { @trunks[limb] = fork.trunk }
+  claim identical(@forks, old @forks + forks)
+  claim every id: LoopId {
+    @trunks.has(id) == ((old @trunks).has(id) or any fork in forks { fork.has(id) })
+  }
+
+  for i, fork in forks {
+    invariant every id: LoopId {
+      @trunks.has(id) == ((old @trunks).has(id) or any added in forks[..i] { added.has(id) })
+    }
+
+    note_loops(edit @trunks, fork)
   }
 
   @forks.append(forks)
 }
 
-fn Joins.add_links(edit self, take links: List<Link>, lower: Layer, upper: Layer) {
-  @pairs.join_free(links.filter(link => {
-    not @trunks.has(lower.id(link.lower)) and not @trunks.has(upper.id(link.upper))
-  }))
+fn note_loops(edit trunks: Map<LoopId, LoopId>, fork: Fork) {
+  claim every id: LoopId { trunks.has(id) == ((old trunks).has(id) or fork.has(id)) }
 
-  @links.append(links)
+  for limb in fork.limbs { trunks[limb] = fork.trunk }
+  trunks[fork.trunk] = fork.trunk
 }
 
 // Whether a band or a fork joins these two loops.
@@ -77,12 +105,26 @@ fn Joins.endings(self, layer: Layer, partners: [Size?]) -> List<Bool> {
 }
 
 fn Joins.branches(self, lower: Layer, upper: Layer) -> List<Branch> {
+  proved require run_between(@links, lower, upper)
+
   var branches = branches_between(lower, upper, @links)
   for edit branch in branches { branch.is_stitched = @trunks.has(branch.trunk) }
   branches
 }
 
 fn branches_between(lower: Layer, upper: Layer, links: [Link]) -> List<Branch> {
+  proved require run_between(links, lower, upper)
+  claim every branch in result { branch.is_between(lower, upper) }
+  claim every branch in result {
+    every id: LoopId {
+      if branch.has(id) { is_linked(id, links, lower, upper) }
+    }
+  }
+
+  claim have_different_trunks(result) and flag_their_shared_limbs(result)
+
+  proof two_ends_take_two_links(links, :above)
+  proof two_ends_take_two_links(links, :below)
   branches_of(lower, :above, upper, links) + branches_of(upper, :below, lower, links)
 }
 
@@ -93,10 +135,23 @@ fn forks_among(
   edit lower_edges: Obstacles,
   edit upper_edges: Obstacles,
 ) -> List<Fork> {
+  proved require run_between(links, lower, upper)
+  claim every fork in result { fork.is_between(lower, upper) }
+  claim every id: LoopId {
+    result.count(fork => fork.has(id)) <= Int(is_linked(id, links, lower, upper))
+  }
+
   branches = branches_between(lower, upper, links)
   flagged = Set.of(branches.map(branch => branch.trunk))
   var forks = List<Fork>()
-  for branch in branches {
+  for i, branch in branches {
+    invariant every fork in forks { fork.is_between(lower, upper) }
+    invariant every id: LoopId {
+      forks.count(fork => fork.has(id)) <= Int(any k in 0..i {
+        branches[k].has(id) and every limb in branches[k].limbs { not flagged.has(limb) }
+      })
+    }
+
     if branch.limbs.any(limb => flagged.has(limb)) { continue }
     found = match branch.side {
       :above => fork_of(branch, lower, upper, edit upper_edges)
@@ -111,6 +166,14 @@ fn forks_among(
 
 // `layer` has the trunk, and `next` has the limbs and the edges. A fork's seams are added to those.
 fn fork_of(branch: Branch, layer: Layer, next: Layer, edit edges: Obstacles) -> Fork? {
+  proved require branch.goes_from(layer, next)
+  claim if result is some(fork) {
+    fork.trunk == branch.trunk
+      and fork.limbs == branch.limbs
+      and fork.side == branch.side
+      and fork.goes_from(layer, next)
+  }
+
   (rings, limbs) = (next.section.rings, branch.limbs.map(limb => limb.index))
 
   // Limbs in different loops can't be tied, and the search would try every seam to find that out.

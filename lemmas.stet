@@ -33,6 +33,77 @@ spec fn Band.is_between(self, lower: Layer, upper: Layer) -> Bool {
     )
 }
 
+spec fn Branch.has(self, id: LoopId) -> Bool { @trunk == id or @limbs.has(id) }
+spec fn Fork.has(self, id: LoopId) -> Bool { @trunk == id or @limbs.has(id) }
+
+spec fn Branch.is_between(self, lower: Layer, upper: Layer) -> Bool {
+  if @side == :above { @goes_from(lower, upper) } else { @goes_from(upper, lower) }
+}
+
+spec fn Branch.goes_from(self, layer: Layer, next: Layer) -> Bool {
+  layer.holds(@trunk) and @limbs.size >= 2 and every limb in @limbs { next.holds(limb) }
+}
+
+spec fn Fork.is_between(self, lower: Layer, upper: Layer) -> Bool {
+  if @side == :above { @goes_from(lower, upper) } else { @goes_from(upper, lower) }
+}
+
+spec fn Fork.goes_from(self, layer: Layer, next: Layer) -> Bool {
+  layer.holds(@trunk)
+    and (every limb in @limbs { next.holds(limb) })
+    and @seams.size == @limbs.size - 1
+    and @triangles.size
+      == layer.corner_count(@trunk) + @limbs.sum(limb => next.corner_count(limb)) + 2 * @seams.size
+    and every vertex: Int {
+      triangle.is_used(vertex, @triangles)
+        == (layer.has_corner(vertex, @trunk)
+          or any limb in @limbs { next.has_corner(vertex, limb) })
+    }
+}
+
+spec fn Layer.corner_count(self, id: LoopId) -> Int {
+  if @has(id.index) { @section.rings[id.index].corners.size } else { 0 }
+}
+
+spec fn have_different_trunks(branches: [Branch]) -> Bool {
+  every i in 0..branches.size {
+    every j in 0..i { branches[i].trunk != branches[j].trunk }
+  }
+}
+
+spec fn flag_their_shared_limbs(branches: [Branch]) -> Bool {
+  every one in branches {
+    every other in branches {
+      every limb in one.limbs {
+        if one.trunk != other.trunk and other.limbs.has(limb) {
+          any branch in branches { branch.trunk == limb }
+        }
+      }
+    }
+  }
+}
+
+spec fn run_between(links: [Link], lower: Layer, upper: Layer) -> Bool {
+  lower.level != upper.level
+    and pairing.are_within(links, lower.section.rings.size, upper.section.rings.size)
+}
+
+spec fn is_linked(id: LoopId, links: [Link], lower: Layer, upper: Layer) -> Bool {
+  any link in links { id == lower.id(link.lower) or id == upper.id(link.upper) }
+}
+
+// No loop is in two forks, or in a fork and a pair.
+spec fn Joins.are_between(self, lower: Layer, upper: Layer) -> Bool {
+  @pairs.is_between(lower.section, upper.section)
+    and run_between(@links, lower, upper)
+    and (every fork in @forks { fork.is_between(lower, upper) })
+    and (every id: LoopId { @forks.count(fork => fork.has(id)) == Int(@trunks.has(id)) })
+    and every id: LoopId {
+      Int(@trunks.has(id)) + Int(is_linked(id, @pairs.links, lower, upper))
+        <= Int(is_linked(id, @links, lower, upper))
+    }
+}
+
 spec fn Cap.is_on(self, layer: Layer) -> Bool {
   every face in @triangles {
     every vertex in face {
@@ -59,6 +130,14 @@ spec fn goes_on(index: Size, partners: [Size?]) -> Bool {
 // Of a link's two loops, the one that has the link on this side.
 spec fn near_end(link: Link, side: Side) -> Size {
   if side == :above { link.lower } else { link.upper }
+}
+
+spec fn far_end(link: Link, side: Side) -> Size {
+  if side == :above { link.upper } else { link.lower }
+}
+
+spec fn has_link(links: [Link], side: Side, near: Int, far: Int) -> Bool {
+  any link in links { near_end(link, side) == near and far_end(link, side) == far }
 }
 
 spec fn link_count(links: [Link], index: Int, side: Side) -> Int {
@@ -91,9 +170,52 @@ pub proof fn points_are_in_place(id: LoopId, levels: [Level]) {
   count_raised(earlier, level.height)
 }
 
+proof fn two_ends_take_two_links(links: [Link], side: Side) {
+  claim every one in links {
+    every other in links {
+      if near_end(one, side) == near_end(other, side)
+          and far_end(one, side) != far_end(other, side) {
+        link_count(links, near_end(one, side), side) >= 2
+      }
+    }
+  }
+
+  if links.size > 0 { two_ends_take_two_links(links[..links.size - 1], side) }
+}
+
+proof fn forks_fit_their_loops(forks: [Fork], lower: Layer, upper: Layer, levels: [Level]) {
+  require lower.is_from(levels), upper.is_from(levels)
+  require every fork in forks { fork.is_between(lower, upper) }
+  claim every fork in forks {
+    fork.has_the_right_size(levels) and fork.uses_just_its_corners(levels)
+  } by {
+    if fork.side == :above {
+      fork_fits(fork, lower, upper, levels)
+    } else {
+      fork_fits(fork, upper, lower, levels)
+    }
+  }
+}
+
+proof fn fork_fits(fork: Fork, layer: Layer, next: Layer, levels: [Level]) {
+  require layer.is_from(levels), next.is_from(levels), fork.goes_from(layer, next)
+  claim fork.has_the_right_size(levels) and fork.uses_just_its_corners(levels)
+
+  sum_same(fork.limbs, limb => next.corner_count(limb), limb => corner_count_of(limb, levels))
+}
+
+proof fn forks_are_on_the_inner_sides(joins: Joins, lower: Layer, upper: Layer) {
+  require joins.are_between(lower, upper)
+  claim every id: LoopId {
+    fork_count(joins.forks, id, :above) == Int(lower.holds(id) and joins.trunks.has(id))
+      and fork_count(joins.forks, id, :below) == Int(upper.holds(id) and joins.trunks.has(id))
+  }
+}
+
 proof fn indexes_are_in_range(mesh: Mesh, levels: [Level]) {
   require mesh.vertices.size == given_points(levels).size
   require every band in mesh.bands { uses_just_its_corners(band, levels) }
+  require every fork in mesh.forks { fork.uses_just_its_corners(levels) }
   require every cap in mesh.caps { stays_on_its_loops(cap, levels) }
   claim mesh.has_parts_in_range()
 
@@ -101,6 +223,12 @@ proof fn indexes_are_in_range(mesh: Mesh, levels: [Level]) {
   prove every band in mesh.bands {
     every face in band.triangles {
       every vertex in face { triangle.is_used(vertex, band.triangles) }
+    }
+  }
+
+  prove every fork in mesh.forks {
+    every face in fork.triangles {
+      every vertex in face { triangle.is_used(vertex, fork.triangles) }
     }
   }
 }

@@ -144,6 +144,15 @@ pub fn skin(levels: [Level], stitch_branches: Bool = false) -> Mesh fails Proble
     every cap in result.caps { stays_on_its_loops(cap, levels) }
   }
 
+  claim if succeeds {
+    every fork in result.forks {
+      fork.has_the_right_size(levels)
+        and fork.uses_just_its_corners(levels)
+        and fork.spans_one_gap(levels)
+    }
+  }
+
+  claim if succeeds and not stitch_branches { result.forks.is_empty() }
   claim if succeeds { are_below(result.triangles(), result.vertices.size) }
 
   claim if succeeds { joins_no_loop_twice(result.bands) }
@@ -170,6 +179,10 @@ pub fn skin(levels: [Level], stitch_branches: Bool = false) -> Mesh fails Proble
     invariant every band in mesh.bands { uses_just_its_corners(band, levels) }
     invariant every band in mesh.bands { spans_its_loops(band, levels) }
     invariant every cap in mesh.caps { stays_on_its_loops(cap, levels) }
+    invariant every fork in mesh.forks { fork.has_the_right_size(levels) }
+    invariant every fork in mesh.forks { fork.uses_just_its_corners(levels) }
+    invariant every fork in mesh.forks { fork.spans_one_gap(levels) }
+    invariant stitch_branches or mesh.forks.is_empty()
     invariant joins_no_loop_twice(mesh.bands)
     invariant every band in mesh.bands {
       every k in i - 1..layers.size { band.lower.level != layers[k].level }
@@ -187,6 +200,8 @@ pub fn skin(levels: [Level], stitch_branches: Bool = false) -> Mesh fails Proble
     (lower, upper) = (layers[i - 1], layers[i])
     var upper_edges = Obstacles.new()
     joins = joins_between(lower, upper, stitch_branches, edit lower_edges, edit upper_edges)
+    proof forks_fit_their_loops(joins.forks, lower, upper, levels)
+    proof forks_are_on_the_inner_sides(joins, lower, upper)
     mesh.bands.append(bands_between(lower, upper, joins.pairs))
     mesh.caps.append(caps_of(lower, :above, joins.endings(lower, joins.pairs.above)))
     mesh.caps.append(caps_of(upper, :below, joins.endings(upper, joins.pairs.below)))
@@ -427,9 +442,22 @@ fn branches_of(layer: Layer, side: Side, next: Layer, links: [Link]) -> List<Bra
       == (link_count(links, index, side) >= 2)
   }
 
+  claim have_different_trunks(result)
+  claim every branch in result {
+    layer.holds(branch.trunk)
+      and branch.side == side
+      and branch.limbs.size >= 2
+      and every limb in branch.limbs {
+        limb.level == next.level and has_link(links, side, branch.trunk.index, limb.index)
+      }
+  }
+
   var linked = List.filled(layer.section.rings.size, List<Size>())
   for i, link in links {
     invariant every index, others in linked { others.size == link_count(links[..i], index, side) }
+    invariant every index, others in linked {
+      every other in others { has_link(links, side, index, other) }
+    }
 
     match side {
       :above => linked[link.lower].push(link.upper)
@@ -439,6 +467,9 @@ fn branches_of(layer: Layer, side: Side, next: Layer, links: [Link]) -> List<Bra
 
   var branches = List<Branch>()
   for index, others in linked {
+    invariant have_different_trunks(branches)
+      and every branch in branches { branch.trunk.index < index }
+
     if others.size < 2 { continue }
     limbs = others.sorted().map(other => next.id(other))
     branches.push(Branch { trunk: layer.id(index), limbs, side })

@@ -72,6 +72,24 @@ pub spec fn has_a_triangle_per_corner(band: Band, levels: [Level]) -> Bool {
         + ring.corner_count(levels[band.upper.level].loops[band.upper.index])
 }
 
+pub spec fn Fork.uses_just_its_corners(self, levels: [Level]) -> Bool {
+  every vertex: Int {
+    triangle.is_used(vertex, @triangles)
+      == (is_corner_of(vertex, @trunk, levels)
+        or any limb in @limbs { is_corner_of(vertex, limb, levels) })
+  }
+}
+
+// It has one seam fewer than limbs, a triangle for each corner, and two more for each seam.
+pub spec fn Fork.has_the_right_size(self, levels: [Level]) -> Bool {
+  corners = corner_count_of(@trunk, levels) + @limbs.sum(limb => corner_count_of(limb, levels))
+  @seams.size == @limbs.size - 1 and @triangles.size == corners + 2 * @seams.size
+}
+
+spec fn corner_count_of(id: LoopId, levels: [Level]) -> Int {
+  if is_given(id, levels) { ring.corner_count(levels[id.level].loops[id.index]) } else { 0 }
+}
+
 spec fn is_given(id: LoopId, levels: [Level]) -> Bool {
   id.level < levels.size and id.index < levels[id.level].loops.size
 }
@@ -86,8 +104,23 @@ pub spec fn joins_no_loop_twice(bands: [Band]) -> Bool {
 
 // Whether a band goes from one level up to the next, with no other level between them.
 pub spec fn rises_one_level(band: Band, levels: [Level]) -> Bool {
-  if not (is_given(band.lower, levels) and is_given(band.upper, levels)) { return false }
-  (low, high) = (levels[band.lower.level].height, levels[band.upper.level].height)
+  is_just_below(band.lower, band.upper, levels)
+}
+
+// Whether a fork's limbs are all on the next level to its side of the trunk.
+pub spec fn Fork.spans_one_gap(self, levels: [Level]) -> Bool {
+  every limb in @limbs {
+    if @side == :above {
+      is_just_below(@trunk, limb, levels)
+    } else {
+      is_just_below(limb, @trunk, levels)
+    }
+  }
+}
+
+spec fn is_just_below(lower: LoopId, upper: LoopId, levels: [Level]) -> Bool {
+  if not (is_given(lower, levels) and is_given(upper, levels)) { return false }
+  (low, high) = (levels[lower.level].height, levels[upper.level].height)
   low < high and every level in levels { level.height <= low or high <= level.height }
 }
 

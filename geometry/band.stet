@@ -209,10 +209,10 @@ fn cheapest_from(sides: Sides, start: Size, low: [Int], high: [Int]) -> Path {
   }
 
   var must_hold = false
-  apexes = trace_back(rows, marks, start, sides.lap, (i, apex, row_marks) => {
-    if not sides.is_fork { return apex_before(apex, rows[i], row_marks) }
+  apexes = trace_back(rows, marks, start, sides.lap, (i, row, apex, row_marks) => {
+    if not sides.is_fork { return apex_before(apex, row, row_marks) }
     side = sides.long[(i + 1) % sides.long.size]
-    fork_apex_before(apex, rows[i], row_marks, short, side, edit must_hold)
+    fork_apex_before(apex, row, row_marks, short, side, edit must_hold)
   })
 
   Path { apexes, twice_area: costs[sides.lap] }
@@ -266,13 +266,13 @@ fn advance(
   }
 }
 
-// `entry_to` is given a row's index, the apex at which the path leaves it, and its marks.
+// `entry_to` is given a row's index, the row, the apex at which the path leaves it, and its marks.
 fn trace_back(
   rows: [Row],
   marks: [u8],
   start: Size,
   lap: Size,
-  entry_to: fn(Size, Size, [u8]) -> Size?,
+  entry_to: fn(Size, Row, Size, [u8]) -> Size?,
 ) -> List<Int> {
   proved require rows.size > 0, rows[0].first == 0, marks.size == cells_in(rows), start <= lap
   claim is_one_lap(result, rows.size, lap) and result[0] == start
@@ -297,7 +297,7 @@ fn trace_back(
     }
 
     apexes[i + 1] = start + apex
-    apex = entry_to(i, apex, marks[end - row.size()..end]) else {
+    apex = entry_to(i, row, apex, marks[end - row.size()..end]) else {
       panic("the cheapest path has a finite area, so its marks lead back to the start")
     }
 
@@ -333,7 +333,7 @@ spec fn passes(triangles: [Triangle], corners: [Corner], from: Int, to: Int) -> 
 }
 
 fn triangles_along(apexes: [Int], long: [Corner], short: [Corner]) -> List<Triangle> {
-  proved require is_one_lap(apexes, long.size, short.size)
+  proved require short.size > 0, is_one_lap(apexes, long.size, short.size)
   claim result.size == long.size + short.size
   claim connects(result, long, short)
 
@@ -359,7 +359,7 @@ fn triangles_along(apexes: [Int], long: [Corner], short: [Corner]) -> List<Trian
 
 // The edges that each triangle of a path shares with the next.
 fn rungs_along(apexes: [Int], long: [Corner], short: [Corner]) -> List<Rung> {
-  proved require is_one_lap(apexes, long.size, short.size)
+  proved require short.size > 0, is_one_lap(apexes, long.size, short.size)
 
   var rungs = List<Rung>()
   for i in 0..long.size {

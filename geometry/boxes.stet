@@ -1,5 +1,4 @@
 // Boxes along the axes, and a tree of them for finding what lies near something else.
-import sorted
 import ./plane { Point }
 
 pub data Bounds { low: Point, high: Point }
@@ -38,9 +37,15 @@ pub data Entry<T: Plain> { bounds: Bounds, item: T }
 pub type Tree<T: Plain> { pub readonly entries: List<Entry<T>>, hulls: List<Bounds> }
   where entries.size > 0 and hulls.size == entries.size
 
+pub spec fn are_among<T: Plain>(entries: [Entry<T>], others: [Entry<T>]) -> Bool {
+  every entry in entries {
+    any other in others { identical(entry, other) }
+  }
+}
+
 // Returns none if there are no entries.
 pub fn Tree.of(take entries: List<Entry<T>>) -> Tree<T>? {
-  claim if result is some(tree) { is_permutation(tree.entries, entries) }
+  claim if result is some(tree) { are_among(tree.entries, entries) }
 
   if entries.is_empty() { return none }
   var hulls = entries.map(entry => entry.bounds), arranged = entries
@@ -48,8 +53,7 @@ pub fn Tree.of(take entries: List<Entry<T>>) -> Tree<T>? {
   Tree { entries: arranged, hulls }
 }
 
-// Splits a node across the longer side of its box. `halvings` is only there to prove that the calls
-// fit on the stack.
+// `halvings` is only there to prove that the calls fit on the stack.
 fn arrange<T: Plain>(
   edit entries: [Entry<T>],
   edit hulls: [Bounds],
@@ -59,21 +63,26 @@ fn arrange<T: Plain>(
   proved require node.to <= entries.size, hulls.size == entries.size
   proved require node.size() <= 1 << Int(halvings)
   decreases halvings
-  claim is_permutation(entries, old entries)
+  claim are_among(entries, old entries)
 
   if node.size() == 1 { return }
   var hull = entries[node.from].bounds
   for entry in entries[node.from..node.to] { hull = hull.hull(entry.bounds) }
   hulls[node.middle()] = hull
 
+  sort_along_longer_side(edit entries[node.from..node.to], hull)
   (first, second) = node.halves()
-  is_wide = hull.high.x - hull.low.x > hull.high.y - hull.low.y
-  sorted.select_nth(edit entries[node.from..node.to], first.size(), (a, b) => {
-    if is_wide { a.bounds.low.x < b.bounds.low.x } else { a.bounds.low.y < b.bounds.low.y }
-  })
-
   arrange(edit entries, edit hulls, first, halvings - 1)
   arrange(edit entries, edit hulls, second, halvings - 1)
+}
+
+fn sort_along_longer_side<T: Plain>(edit entries: [Entry<T>], hull: Bounds) {
+  claim are_among(entries, old entries)
+
+  is_wide = hull.high.x - hull.low.x > hull.high.y - hull.low.y
+  entries.sort_with((a, b) => {
+    if is_wide { a.bounds.low.x < b.bounds.low.x } else { a.bounds.low.y < b.bounds.low.y }
+  })
 }
 
 pub fn Tree.root(self) -> Node { Node { from: 0, to: @entries.size } }
@@ -84,15 +93,24 @@ pub fn Tree.bounds(self, node: Node) -> Bounds {
   if node.size() == 1 { @entries[node.from].bounds } else { @hulls[node.middle()] }
 }
 
-// Goes down into each node that passes the test, and returns true as soon as one entry does.
-pub fn Tree.search(self, passes: fn(Node) -> Bool) -> Bool { search_from(@root(), passes) }
+// Whether any item passes the test. Nothing is tried within a box that isn't near.
+pub fn Tree.has_any(self, is_near: fn(Bounds) -> Bool, passes: fn(T) -> Bool) -> Bool {
+  @has_any_in(@root(), is_near, passes)
+}
 
-fn search_from(node: Node, passes: fn(Node) -> Bool, halvings: u8 = 56) -> Bool {
-  proved require node.size() <= 1 << Int(halvings)
+fn Tree.has_any_in(
+  self,
+  node: Node,
+  is_near: fn(Bounds) -> Bool,
+  passes: fn(T) -> Bool,
+  halvings: u8 = 56,
+) -> Bool {
+  proved require node.to <= @entries.size, node.size() <= 1 << Int(halvings)
   decreases halvings
 
-  if not passes(node) { return false }
-  if node.size() == 1 { return true }
+  if not is_near(@bounds(node)) { return false }
+  if node.size() == 1 { return passes(@entries[node.from].item) }
   (first, second) = node.halves()
-  search_from(first, passes, halvings - 1) or search_from(second, passes, halvings - 1)
+  @has_any_in(first, is_near, passes, halvings - 1)
+    or @has_any_in(second, is_near, passes, halvings - 1)
 }

@@ -22,10 +22,7 @@ pub fn Obstacles.add(edit self, edges: [Arrow]) {
 
 // Whether any edge touches the seam other than at its two ends.
 pub fn Obstacles.block(self, seam: Arrow) -> Bool {
-  @trees.any(tree => tree.search(node => {
-    meets_box(seam, tree.bounds(node))
-      and (node.size() > 1 or blocks(tree.entries[node.from].item, seam))
-  }))
+  @trees.any(tree => tree.has_any(bounds => meets_box(seam, bounds), edge => blocks(edge, seam)))
 }
 
 fn meets_box(seam: Arrow, bounds: Bounds) -> Bool {

@@ -26,6 +26,14 @@ pub spec fn end_on(seams: [Seam], rings: [Ring], chosen: [Size]) -> Bool {
 // the seam, and `place` is where the step comes in the outline.
 data Step { from: Corner, to: Corner, is_seam: Bool, onward: Size, place: Size = 0 }
 
+spec fn leave(steps: [Step], vertex: Int) -> Bool {
+  any step in steps { step.from.vertex == vertex }
+}
+
+spec fn lead_to_each_other(steps: [Step]) -> Bool {
+  every step in steps { step.onward < steps.size }
+}
+
 // The seams have to tie all the chosen rings together, with none to spare, and may touch nothing
 // except at their ends.
 pub fn Outline.around(rings: [Ring], chosen: [Size], seams: [Seam]) -> Outline {
@@ -41,20 +49,43 @@ pub fn Outline.around(rings: [Ring], chosen: [Size], seams: [Seam]) -> Outline {
 }
 
 fn steps_along(rings: [Ring], chosen: [Size], seams: [Seam]) -> List<Step> {
-  proved require chosen.all(index => index < rings.size)
+  proved require chosen.all(index => index < rings.size), end_on(seams, rings, chosen)
+  claim result.size == ring.corners_on(rings, chosen) + 2 * seams.size
+    and lead_to_each_other(result)
+  claim every vertex: Int { leave(result, vertex) == is_on_any(vertex, rings, chosen) }
 
   var steps = List<Step>()
   for seam in seams {
+    invariant every step in steps { is_on_any(step.from.vertex, rings, chosen) }
+
     first = steps.size
     steps.push(Step { from: seam.from, to: seam.to, is_seam: true, onward: first + 1 })
     steps.push(Step { from: seam.to, to: seam.from, is_seam: true, onward: first })
   }
 
-  for index in chosen { add_sides(edit steps, rings[index]) }
+  for i, index in chosen {
+    invariant steps.size == ring.corners_on(rings, chosen[..i]) + 2 * seams.size
+    invariant every vertex: Int {
+      if leave(steps, vertex) { is_on_any(vertex, rings, chosen) }
+    }
+
+    invariant every vertex: Int {
+      if is_on_any(vertex, rings, chosen[..i]) { leave(steps, vertex) }
+    }
+
+    add_sides(edit steps, rings[index])
+  }
+
   steps
 }
 
 fn add_sides(edit steps: List<Step>, limb: Ring) {
+  claim steps.size == old steps.size + limb.corners.size
+  claim if lead_to_each_other(old steps) { lead_to_each_other(steps) }
+  claim every vertex: Int {
+    leave(steps, vertex) == (leave(old steps, vertex) or limb.has(vertex))
+  }
+
   first = steps.size
   for i, from in limb.corners {
     next = (i + 1) % limb.corners.size
@@ -64,17 +95,26 @@ fn add_sides(edit steps: List<Step>, limb: Ring) {
 
 // Walks on from the first step, and keeps to the right wherever there's a choice.
 fn put_in_order(edit steps: [Step]) {
-  proved require every step in steps { step.onward < steps.size }
+  proved require lead_to_each_other(steps)
+  claim every vertex: Int { leave(steps, vertex) == leave(old steps, vertex) }
 
   // The steps that leave each end of a seam. The seams come first in the list.
   var choices = Map<Size, List<Size>>()
   for i, step in steps {
+    invariant every _, others in choices {
+      every other in others { other < steps.size }
+    }
+
     vertex = step.from.vertex
     if step.is_seam or choices.has(vertex) { choices.get_or_insert(vertex, []).push(i) }
   }
 
   var next = 0
   for place in 0..steps.size {
+    invariant next < steps.size or steps.is_empty()
+    invariant lead_to_each_other(steps)
+    invariant every k in 0..steps.size { steps[k].from.vertex == (old steps)[k].from.vertex }
+
     steps[next].place = place
     step = steps[next]
     next = step.onward

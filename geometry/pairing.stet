@@ -29,6 +29,16 @@ pub spec fn are_within(links: [Link], lower_count: Int, upper_count: Int) -> Boo
   every link in links { link.lower < lower_count and link.upper < upper_count }
 }
 
+// Whether the links are all between holes, or all between solids.
+pub spec fn are_all(links: [Link], lower: Section, upper: Section, holes: Bool) -> Bool {
+  every link in links {
+    link.lower < lower.rings.size
+      and lower.nestings[link.lower].is_hole() == holes
+      and link.upper < upper.rings.size
+      and upper.nestings[link.upper].is_hole() == holes
+  }
+}
+
 // `above` has the partner of each lower ring, and `below` that of each upper ring. `links` has
 // every pair that was considered, whether or not it was joined.
 pub type Pairing {
@@ -72,8 +82,9 @@ pub fn Pairing.new(lower: Section, upper: Section) -> Pairing {
 // The pairs of solids that could join, likeliest first.
 pub fn solid_links(lower: Section, upper: Section) -> List<Link> {
   claim are_within(result, lower.rings.size, upper.rings.size)
+  claim are_all(result, lower, upper, holes: false)
 
-  links = links_between(lower, upper, (a, b) => not a.is_hole() and not b.is_hole())
+  links = links_between(lower, upper, holes: false, may_join: (_, _) => true)
   without_nested_rivals(links, lower, upper)
 }
 
@@ -85,9 +96,10 @@ pub fn hole_links(
   are_joined: fn(Size, Size) -> Bool,
 ) -> List<Link> {
   claim are_within(result, lower.rings.size, upper.rings.size)
+  claim are_all(result, lower, upper, holes: true)
 
-  links_between(lower, upper, (a, b) => {
-    a.is_hole() and b.is_hole() and (a.parent, b.parent) is (some(i), some(j)) and are_joined(i, j)
+  links_between(lower, upper, holes: true, may_join: (a, b) => {
+    (a.parent, b.parent) is (some(i), some(j)) and are_joined(i, j)
   })
 }
 
@@ -109,16 +121,20 @@ pub fn Pairing.join_free(edit self, links: [Link]) {
   }
 }
 
-// The pairs of rings that overlap and pass the test, likeliest first.
+// The pairs of holes, or of solids, that overlap and pass the test, likeliest first.
 fn links_between(
   lower: Section,
   upper: Section,
+  holes: Bool,
   may_join: fn(Nesting, Nesting) -> Bool,
 ) -> List<Link> {
   claim are_within(result, lower.rings.size, upper.rings.size)
+  claim are_all(result, lower, upper, holes)
 
   var links = List<Link>(), lowest = F64.infinity(), highest_faint = -F64.infinity()
-  each_link(lower, upper, may_join, link => {
+  each_link(lower, upper, holes, may_join, link => {
+    invariant are_all(links, lower, upper, holes)
+
     if link.kind == :faint {
       highest_faint = max(highest_faint, link.bounds.high)
     } else {
@@ -134,8 +150,9 @@ fn links_between(
   if highest_faint >= lowest {
     likenesses = Set.of(links.map(link => link.likeness.bits()))
     var judge = Judge.new(lower.rings, upper.rings)
-    each_link(lower, upper, may_join, link => {
+    each_link(lower, upper, holes, may_join, link => {
       invariant are_within(links, lower.rings.size, upper.rings.size)
+      invariant are_all(links, lower, upper, holes)
 
       if link.kind != :faint or link.bounds.high < lowest { return }
       likeness = judge.likeness(link.lower, link.upper, link.kind, least: lowest)
@@ -149,10 +166,11 @@ fn links_between(
   links
 }
 
-// Measures each pair of rings that passes the test, unless they're plainly apart.
+// Measures each pair of holes, or of solids, that passes the test, unless they're plainly apart.
 inline fn each_link(
   lower: Section,
   upper: Section,
+  holes: Bool,
   may_join: fn(Nesting, Nesting) -> Bool,
   visit: fn(Link),
 ) {
@@ -160,6 +178,7 @@ inline fn each_link(
     lower.rings.map(ring => ring.across),
     upper.rings.map(ring => ring.across),
     (i, j) => {
+      if lower.nestings[i].is_hole() != holes or upper.nestings[j].is_hole() != holes { return }
       if not may_join(lower.nestings[i], upper.nestings[j]) { return }
       (a, b) = (lower.rings[i], upper.rings[j])
       shared = overlap.measure(a, b) else return
@@ -177,6 +196,9 @@ inline fn each_link(
 fn settle_close_calls(edit links: [Link], lower: Section, upper: Section, highest_faint: F64) {
   proved require are_within(links, lower.rings.size, upper.rings.size)
   claim are_within(links, lower.rings.size, upper.rings.size)
+  claim every holes: Bool {
+    if are_all(old links, lower, upper, holes) { are_all(links, lower, upper, holes) }
+  }
 
   links.sort_by(link => -link.bounds.high)
   var is_close = links.map(link => link.bounds.low <= highest_faint)

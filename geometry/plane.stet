@@ -55,25 +55,21 @@ fn exact_turn(a: Point, b: Point, c: Point, d: Point) -> Turn {
   if order > 0 { :left } else if order < 0 { :right } else { :straight }
 }
 
-// The exact squares of the arrows' lengths, all in one unit.
-pub fn squared_lengths(arrows: [Arrow]) -> List<Integer> {
-  var unit: Exponent = 0
-  for arrow in arrows {
-    for x in [arrow.from.x, arrow.from.y, arrow.to.x, arrow.to.y] { unit = min(unit, last_bit(x)) }
-  }
-
-  arrows.map(arrow => {
-    across = difference(arrow.to.x, arrow.from.x, unit)
-    up = difference(arrow.to.y, arrow.from.y, unit)
-    across.mul(across).add(up.mul(up))
-  })
-}
-
 // This has room for the power of two that any bit of any float stands for.
 pub type Exponent = Int where -1200 <= it <= 1200
 
 // Any x is a whole multiple of 2^last_bit(x).
 pub fn last_bit(x: F64) -> Exponent { x.frexp().1 - 53 }
+
+pub fn Arrow.last_bit(self) -> Exponent {
+  min(min(last_bit(@from.x), last_bit(@from.y)), min(last_bit(@to.x), last_bit(@to.y)))
+}
+
+// The exact square of the length, where that's measured in 2^unit and unit is at most `last_bit`.
+pub fn Arrow.squared_length(self, unit: Exponent) -> Integer {
+  (across, up) = (difference(@to.x, @from.x, unit), difference(@to.y, @from.y, unit))
+  across.mul(across).add(up.mul(up))
+}
 
 // Returns x - y, as a multiple of 2^unit.
 fn difference(x: F64, y: F64, unit: Exponent) -> Integer {

@@ -11,8 +11,15 @@ import ./ring { Corner, Ring }
 // `limb` is a position in the list of limbs.
 data End { corner: Corner, limb: Size }
 
-// A seam that could be taken, and the limbs that it would tie.
-data Candidate { seam: Seam, limbs: (Size, Size) }
+// A seam that could be taken, from its lesser end.
+data Candidate { from: End, to: End }
+
+fn Candidate.of(a: End, b: End) -> Candidate {
+  (from, to) = if plane.is_before(a.corner.at, b.corner.at) { (a, b) } else { (b, a) }
+  Candidate { from, to }
+}
+
+fn Candidate.arrow(self) -> Arrow { Arrow { from: @from.corner.at, to: @to.corner.at } }
 
 // `least` is the square of the distance between the nodes' boxes, rounded.
 data Pair { a: Node, b: Node, least: F64 }
@@ -21,6 +28,23 @@ fn Pair.of(ends: Tree<End>, a: Node, b: Node) -> Pair {
   require a.to <= ends.entries.size, b.to <= ends.entries.size
 
   Pair { a, b, least: ends.bounds(a).gap_to(ends.bounds(b)).length_squared() }
+}
+
+spec fn Pair.is_within(self, count: Int) -> Bool { @a.to <= count and @b.to <= count }
+
+// This is more than the sum for the pairs that it's split into.
+spec fn Pair.weight(self) -> Int {
+  claim result > 0
+
+  2 * (@a.to - @a.from) * (@b.to - @b.from) - 1
+}
+
+spec fn End.is_on(self, rings: [Ring], limbs: [Size]) -> Bool {
+  @limb < limbs.size and ring.is_on_any(@corner.vertex, rings, limbs)
+}
+
+spec fn Candidate.is_on(self, rings: [Ring], limbs: [Size]) -> Bool {
+  @from.is_on(rings, limbs) and @to.is_on(rings, limbs)
 }
 
 fn is_nearer(one: Pair, other: Pair) -> Bool { one.least < other.least }
@@ -34,18 +58,25 @@ pub fn tie(rings: [Ring], limbs: [Size], level: Obstacles) -> List<Seam>? {
   }
 
   ends = try Tree.of(ends_of(rings, limbs))
+  prove every end in ends.entries { end.item.is_on(rings, limbs) }
   var ties = Ties.new(limbs.size, ends.entries.size), queue = Heap<Pair>()
   queue.push(Pair.of(ends, ends.root(), ends.root()), is_nearer)
 
   // Candidates wait here until all that's left is longer by more than rounding could account for.
   var waiting = List<Candidate>(), longest = 0.0
   while queue.pop(is_nearer) is some(pair) {
+    decreases queue.items().sum(queued => queued.weight())
+    invariant every queued in queue.items() { queued.is_within(ends.entries.size) }
+    invariant every candidate in waiting { candidate.is_on(rings, limbs) }
+    invariant ties.group_of.size == limbs.size and ties.run_ends.size == ends.entries.size
+    invariant outline.end_on(ties.seams, rings, limbs)
+
     if not ties.has_tied(ends.entries, pair) {
       if pair.a.size() > 1 or pair.b.size() > 1 {
         split(edit queue, ends, pair)
       } else {
         candidate = Candidate.of(ends.entries[pair.a.from].item, ends.entries[pair.b.from].item)
-        if not level.block(candidate.seam.arrow()) {
+        if not level.block(candidate.arrow()) {
           waiting.push(candidate)
           longest = pair.least * (1.0 + 8.0 * F64.epsilon()) + F64.smallest_normal()
         }
@@ -63,6 +94,7 @@ pub fn tie(rings: [Ring], limbs: [Size], level: Obstacles) -> List<Seam>? {
 
 fn ends_of(rings: [Ring], limbs: [Size]) -> List<Entry<End>> {
   proved require limbs.all(index => index < rings.size)
+  claim every end in result { end.item.is_on(rings, limbs) }
 
   var ends = List<Entry<End>>()
   for limb, index in limbs {
@@ -76,6 +108,12 @@ fn ends_of(rings: [Ring], limbs: [Size]) -> List<Entry<End>> {
 
 // Queues smaller pairs that have just the same pairs of corners between them.
 fn split(edit queue: Heap<Pair>, ends: Tree<End>, pair: Pair) {
+  proved require pair.is_within(ends.entries.size), pair.a.size() > 1 or pair.b.size() > 1
+  proved require every queued in queue.items() { queued.is_within(ends.entries.size) }
+  claim every queued in queue.items() { queued.is_within(ends.entries.size) }
+  claim queue.items().sum(queued => queued.weight())
+    < (old queue).items().sum(queued => queued.weight()) + pair.weight()
+
   (larger, other) = if pair.a.size() >= pair.b.size() { (pair.a, pair.b) } else { (pair.b, pair.a) }
   (first, second) = larger.halves()
   if larger == other {
@@ -88,17 +126,17 @@ fn split(edit queue: Heap<Pair>, ends: Tree<End>, pair: Pair) {
   }
 }
 
-fn Candidate.of(a: End, b: End) -> Candidate {
-  (from, to) = if plane.is_before(a.corner.at, b.corner.at) { (a, b) } else { (b, a) }
-  Candidate { seam: Seam { from: from.corner, to: to.corner }, limbs: (a.limb, b.limb) }
-}
-
 // Equals go by their lesser ends, and then by their other ends.
 fn shortest_first(candidates: [Candidate]) -> List<Candidate> {
-  lengths = plane.squared_lengths(candidates.map(candidate => candidate.seam.arrow()))
-  var measured = List.filled_by(candidates.size, i => (lengths[i], candidates[i]))
+  claim every candidate in result {
+    any given in candidates { identical(candidate, given) }
+  }
+
+  var unit: plane.Exponent = 0
+  for candidate in candidates { unit = min(unit, candidate.arrow().last_bit()) }
+  var measured = candidates.map(candidate => (candidate.arrow().squared_length(unit), candidate))
   measured.sort_with((a, b) => {
-    (order, one, other) = (a.0.compare(b.0), a.1.seam.arrow(), b.1.seam.arrow())
+    (order, one, other) = (a.0.compare(b.0), a.1.arrow(), b.1.arrow())
     if order != 0 { return order < 0 }
     if one.from != other.from { return plane.is_before(one.from, other.from) }
     plane.is_before(one.to, other.to)
@@ -117,6 +155,11 @@ type Ties {
   // The tree's entries from i up to run_ends[i] are known to be in one group.
   run_ends: List<Size>,
 }
+  claim @members.size == @group_of.size and every group in @group_of { group < @members.size }
+  claim every limbs in @members {
+    every limb in limbs { limb < @group_of.size }
+  }
+  claim every i, end in @run_ends { i < end }
 
 fn Ties.new(limb_count: Size, corner_count: Size) -> Ties {
   Ties {
@@ -130,10 +173,12 @@ fn Ties.new(limb_count: Size, corner_count: Size) -> Ties {
 
 // Takes the seam, unless its limbs are tied already or it touches one that was taken.
 fn Ties.offer(edit self, candidate: Candidate) {
-  (a, b) = (@group_of[candidate.limbs.0], @group_of[candidate.limbs.1])
-  if a == b or @taken.block(candidate.seam.arrow()) { return }
-  @seams.push(candidate.seam)
-  @taken.add([candidate.seam.arrow()])
+  proved require candidate.from.limb < @group_of.size, candidate.to.limb < @group_of.size
+
+  (a, b) = (@group_of[candidate.from.limb], @group_of[candidate.to.limb])
+  if a == b or @taken.block(candidate.arrow()) { return }
+  @seams.push(Seam { from: candidate.from.corner, to: candidate.to.corner })
+  @taken.add([candidate.arrow()])
 
   (smaller, larger) = if @members[a].size < @members[b].size { (a, b) } else { (b, a) }
   moved = replace(edit @members[smaller], [])
@@ -143,13 +188,24 @@ fn Ties.offer(edit self, candidate: Candidate) {
 
 // Whether all the corners of both nodes are in one group.
 fn Ties.has_tied(edit self, ends: [Entry<End>], pair: Pair) -> Bool {
+  proved require pair.is_within(ends.size), ends.size == @run_ends.size
+  proved require every entry in ends { entry.item.limb < @group_of.size }
+
   @sole_group(ends, pair.a) is some(group) and @sole_group(ends, pair.b) == group
 }
 
 fn Ties.sole_group(edit self, ends: [Entry<End>], node: Node) -> Size? {
+  proved require node.to <= ends.size, ends.size == @run_ends.size
+  proved require every entry in ends { entry.item.limb < @group_of.size }
+
   group = @group_of[ends[node.from].item.limb]
   var end = @run_ends[node.from]
-  while end < node.to and @group_of[ends[end].item.limb] == group { end = @run_ends[end] }
+  while end < node.to and @group_of[ends[end].item.limb] == group {
+    decreases node.to - end
+
+    end = @run_ends[end]
+  }
+
   @run_ends[node.from] = end
   if end < node.to { none } else { group }
 }
