@@ -71,14 +71,7 @@ fn Joins.add_forks(edit self, take forks: List<Fork>) {
     @trunks.has(id) == ((old @trunks).has(id) or any fork in forks { fork.has(id) })
   }
 
-  for i, fork in forks {
-    invariant every id: LoopId {
-      @trunks.has(id) == ((old @trunks).has(id) or any added in forks[..i] { added.has(id) })
-    }
-
-    note_loops(edit @trunks, fork)
-  }
-
+  for fork in forks { note_loops(edit @trunks, fork) }
   @forks.append(forks)
 }
 

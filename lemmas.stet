@@ -189,6 +189,7 @@ proof fn forks_fit_their_loops(forks: [Fork], lower: Layer, upper: Layer, levels
   claim every fork in forks {
     fork.has_the_right_size(levels) and fork.uses_just_its_corners(levels)
   } by {
+    // The trunk's layer goes first, whichever of the two it is.
     if fork.side == :above {
       fork_fits(fork, lower, upper, levels)
     } else {

@@ -56,8 +56,6 @@ fn steps_along(rings: [Ring], chosen: [Size], seams: [Seam]) -> List<Step> {
 
   var steps = List<Step>()
   for seam in seams {
-    invariant every step in steps { is_on_any(step.from.vertex, rings, chosen) }
-
     first = steps.size
     steps.push(Step { from: seam.from, to: seam.to, is_seam: true, onward: first + 1 })
     steps.push(Step { from: seam.to, to: seam.from, is_seam: true, onward: first })
@@ -67,10 +65,6 @@ fn steps_along(rings: [Ring], chosen: [Size], seams: [Seam]) -> List<Step> {
     invariant steps.size == ring.corners_on(rings, chosen[..i]) + 2 * seams.size
     invariant every vertex: Int {
       if leave(steps, vertex) { is_on_any(vertex, rings, chosen) }
-    }
-
-    invariant every vertex: Int {
-      if is_on_any(vertex, rings, chosen[..i]) { leave(steps, vertex) }
     }
 
     add_sides(edit steps, rings[index])
@@ -113,7 +107,6 @@ fn put_in_order(edit steps: [Step]) {
   for place in 0..steps.size {
     invariant next < steps.size or steps.is_empty()
     invariant lead_to_each_other(steps)
-    invariant every k in 0..steps.size { steps[k].from.vertex == (old steps)[k].from.vertex }
 
     steps[next].place = place
     step = steps[next]

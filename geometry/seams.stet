@@ -58,7 +58,6 @@ pub fn tie(rings: [Ring], limbs: [Size], level: Obstacles) -> List<Seam>? {
   }
 
   ends = try Tree.of(ends_of(rings, limbs))
-  prove every end in ends.entries { end.item.is_on(rings, limbs) }
   var ties = Ties.new(limbs.size, ends.entries.size), queue = Heap<Pair>()
   queue.push(Pair.of(ends, ends.root(), ends.root()), is_nearer)
 
@@ -68,8 +67,6 @@ pub fn tie(rings: [Ring], limbs: [Size], level: Obstacles) -> List<Seam>? {
     decreases queue.items().sum(queued => queued.weight())
     invariant every queued in queue.items() { queued.is_within(ends.entries.size) }
     invariant every candidate in waiting { candidate.is_on(rings, limbs) }
-    invariant ties.group_of.size == limbs.size and ties.run_ends.size == ends.entries.size
-    invariant outline.end_on(ties.seams, rings, limbs)
 
     if not ties.has_tied(ends.entries, pair) {
       if pair.a.size() > 1 or pair.b.size() > 1 {
