@@ -2,7 +2,7 @@
 Builds a closed surface through a stack of cross-section outlines, such as a hull's sections or the
 traced slices of an object. It pairs the loops on neighboring levels by overlap, joins each pair
 with the band of triangles that has the least area, caps the loops that end, and flags those that
-seem to branch.
+seem to branch. If you ask, it stitches those into one solid.
 
 Add it to a Stet project with `stet add PATH_TO_THIS_FOLDER local/skinning`, and then:
 
@@ -35,7 +35,8 @@ fn main() {
 loop 0 of level 0 seems to branch into 2
 ```
 
-demo/main.stet skins a forked, hollow vase, and prints it as an OBJ file for any 3D viewer:
+demo/main.stet skins a forked, hollow vase in one piece, and prints it as an OBJ file for any 3D
+viewer:
 
     stet build demo/main.stet -o tmp/demo && tmp/demo > tmp/vase.obj
 
@@ -55,12 +56,39 @@ under 1e-120.
 | `triangles()` | The whole surface, as three indexes each, counterclockwise as seen from outside |
 | `bands` | Each joined pair: its `lower` and `upper` loops, `triangles`, `area` and `is_tangled` |
 | `caps` | Each flat lid: its `rim`, `openings`, `side` and `triangles`. Leave some out for an open hull |
-| `branches` | Each `trunk` that overlaps several `limbs` on the level to one `side`, `:above` or `:below` |
+| `branches` | Each `trunk` that overlaps several `limbs` on the level to one `side`, `:above` or `:below`, and whether it `is_stitched` |
+| `forks` | Each stitched branch: its `trunk`, `limbs`, `side`, `seams`, `triangles`, `area` and `is_tangled` |
 
-A branch is flagged and not stitched: the trunk joins one limb at most, and a limb that joins
-nothing is capped.
+Unless you ask, a branch is flagged and not stitched: the trunk joins one limb at most, and a limb
+that joins nothing is capped.
 
-## Tangled bands
+## Stitching branches
+With `skinning.skin(levels, stitch_branches: true)`, a branch gets one **fork** in place of the band
+and caps between its trunk and limbs. No vertex is added or moved.
+
+The limbs are tied together by **seams**. A seam is a straight edge from a corner of one limb to a
+corner of another, and is listed as two indexes into `vertices`, with the lesser end first. Except
+at its ends, it touches no loop on its level, and no earlier seam there, even another fork's. Seams
+are taken from the shortest up, by their exact lengths, skipping any whose limbs are already tied.
+Equals go by their lesser ends, by x and then y, and then by their other ends. Branches take their
+turns from the bottom of the stack up, and trunks on one level in the order given.
+
+Going round the tied limbs, along each seam once each way, makes one outline. The fork is the wall
+of least area between that and the trunk, of those that don't pinch: no edge is in more than two of
+its triangles. It has a triangle for each corner of its loops, and two for each seam.
+
+A hole is stitched in the same way, and its fork faces into the hole. Holes go on through a fork
+into any of its limbs.
+
+**Look at each branch's `is_stitched`,** since it's still only flagged if:
+- One of its limbs is itself flagged as branching towards the trunk's level.
+- Other loops or earlier seams are in the way, so that the limbs can't all be tied. Where a pipe's
+  wall and bore both split between the same two levels, no seam can tie the bores. The wall is
+  stitched and the bore isn't. To cure that, add a level where only the bore has split.
+- Every wall pinches. That's when the limbs whose seams all end at one corner outnumber the trunk's
+  corners, so more corners along the trunk's sides cure it.
+
+## Tangled bands and forks
 Where neighboring outlines are very different, the band of least area can pass through itself. It
 can even turn the solid inside out, though the volume is usually still positive. Such a band is
 returned all the same, with `is_tangled` set, so look at that before you print a part or take its
@@ -73,6 +101,10 @@ corner. It's judged exactly for the floats that you gave, and holes and branches
 
 Each band is judged alone. **One that passes through another band isn't detected,** so a surface
 with no tangled band can still cross itself, as where a hole's band comes out through the wall.
+
+A fork is tangled by the same rule, and is returned all the same. One that isn't tangled faces out.
+It's judged alone too, so **one that meets another part isn't detected,** even a cap along its seam.
+That happens where a bore splits on the last level of its solid.
 
 ## Which loops are joined
 Pairs are joined from the likeliest down. A pair's likeness is the area that its loops share, over
@@ -111,20 +143,37 @@ grows with the square of how many loops share an x, so a column along y takes ha
 Only pairs that are too close to call are measured exactly. That adds about 1 ms to a symmetric fork
 of 200 corners, and doubles the time for a lattice in which every loop ties four ways.
 
+A fork of smooth loops costs one or two bands of its size, so 800 corners to two limbs of 400 take
+about 60 ms. Two kinds of branch cost much more. If another loop hides the limbs from each other,
+every pair of their corners is tried. And with thousands of limbs there are as many seams to find,
+and the wall takes as long as a band to all their corners.
+
+| Two levels | Without asking | Asking |
+|-|-|-|
+| 9 corners to two limbs of 400, with a loop that hides one from the other | 1 ms | 0.15 s |
+| The same with limbs of 2,000 | 4 ms | 7 s |
+| The same with limbs of 10,000 | 0.03 s | 180 s |
+| 8 corners to a grid of 90,000 squares, where every wall pinches | 0.4 s | 3 s |
+| 10,000 corners to a grid of 10,000 squares | 0.2 s | 70 s |
+
 ## What's proved
 `skin` never loops forever, and whenever it returns a mesh:
 - Its vertices are exactly the given points, unmoved and in order.
 - Every triangle's indexes are within the vertices.
-- Each loop has exactly one band or cap above it, and exactly one below.
+- Each loop has exactly one band, cap or fork above it, and exactly one below.
 - Each band goes from one level to the next one up.
 - Each band has as many triangles as its two loops have corners. They use every one of those corners
   and no other vertex, and each triangle reaches from one loop to the other.
+- Each fork's limbs are on the next level to its side of the trunk.
+- Each fork has one seam fewer than limbs, and as many triangles as its loops have corners, plus two
+  for each seam. They use every one of those corners and no other vertex.
+- There are no forks unless you ask. That you then get the right ones is only tested.
 - A cap's triangles use only the corners of its rim and openings. That they fill it is only tested.
 
-Of the pairs that it finds could be joined, it never leaves both loops free, and it joins no other
-pair. A loop is flagged just if it's in several such pairs on one side. Those two are proved of the
-steps that pair and flag. Finding the pairs, passing them between the steps, and listing a flag's
-limbs are only tested.
+Of the pairs that it finds could be joined, and that no fork takes, it never leaves both loops free,
+and it puts a band between no other pair. A loop is flagged just if it's in several pairs that could
+be joined on one side. Those two are proved of the steps that pair and flag. Finding the pairs,
+passing them between the steps, and listing a flag's limbs are only tested.
 
 If it refuses a height, a coordinate or a loop with too few corners, then the input has that fault.
 Its other refusals are only proved to name loops that exist.
@@ -135,7 +184,7 @@ for things that it assumes and checks as it runs. No input is known to reach one
 
 | In geometry/ | It assumes that |
 |-|-|
-| band.stet | The cheapest band has a finite area, so it can be traced back |
+| band.stet | The cheapest band or fork has a finite area, so it can be traced back |
 | cap.stet | An edge that ends bounds a region that's being filled |
 | nesting.stet | An edge that ends is one that the sweep is crossing |
 | plane.stet | A coordinate is a whole multiple of the unit that was chosen for exact sums |
@@ -158,5 +207,10 @@ for things that it assumes and checks as it runs. No input is known to reach one
 - The surface is closed, and each cap covers its area exactly once.
 - A band is called tangled just if it meets itself. That's compared with cutting it at every height
   that could matter, for small loops on a grid, which are also stretched to extreme sizes.
-- Caps face out, and so does every band that isn't tangled.
+- The right branches are stitched and say so, by the right seams. That's compared with sorting every
+  pair of corners, for small loops on a grid, which are also scaled to extreme sizes.
+- A fork doesn't pinch, its `area` is right, no other has less, and it's called tangled just if it
+  meets itself. That's compared with a plain search of every wall, and with cutting it.
+- Reversing a loop, changing its start or repeating a point changes no seam and no fork.
+- Caps face out, and so does every band or fork that isn't tangled.
 - Loops that mix the largest and smallest numbers reach none of the panics.
