@@ -24,20 +24,16 @@ fn Candidate.arrow(self) -> Arrow { Arrow { from: @from.corner.at, to: @to.corne
 // `least` is the square of the distance between the nodes' boxes, rounded.
 data Pair { a: Node, b: Node, least: F64 }
 
-fn Pair.of(ends: Tree<End>, a: Node, b: Node) -> Pair {
-  require a.to <= ends.entries.size, b.to <= ends.entries.size
-
-  Pair { a, b, least: ends.bounds(a).gap_to(ends.bounds(b)).length_squared() }
-}
-
 spec fn Pair.is_within(self, count: Int) -> Bool { @a.to <= count and @b.to <= count }
 
-// This is more than the sum for the pairs that it's split into.
-spec fn Pair.weight(self) -> Int {
+// A pair weighs more than all the pairs that it's split into.
+spec fn weight(a: Node, b: Node) -> Int {
   claim result > 0
 
-  2 * (@a.to - @a.from) * (@b.to - @b.from) - 1
+  2 * (a.to - a.from) * (b.to - b.from) - 1
 }
+
+spec fn weight_of(queue: Heap<Pair>) -> Int { queue.items().sum(pair => weight(pair.a, pair.b)) }
 
 spec fn End.is_on(self, rings: [Ring], limbs: [Size]) -> Bool {
   @limb < limbs.size and ring.is_on_any(@corner.vertex, rings, limbs)
@@ -49,6 +45,16 @@ spec fn Candidate.is_on(self, rings: [Ring], limbs: [Size]) -> Bool {
 
 fn is_nearer(one: Pair, other: Pair) -> Bool { one.least < other.least }
 
+fn enqueue(edit queue: Heap<Pair>, ends: Tree<End>, a: Node, b: Node) {
+  proved require a.to <= ends.entries.size, b.to <= ends.entries.size
+  proved require every pair in queue.items() { pair.is_within(ends.entries.size) }
+  claim every pair in queue.items() { pair.is_within(ends.entries.size) }
+  claim weight_of(queue) == weight_of(old queue) + weight(a, b)
+
+  least = ends.bounds(a).gap_to(ends.bounds(b)).length_squared()
+  queue.push(Pair { a, b, least }, is_nearer)
+}
+
 // `limbs` has the indexes of the rings to tie. The seams are in the order that they were taken, and
 // each starts at its lesser end. Returns none if they don't tie all the limbs.
 pub fn tie(rings: [Ring], limbs: [Size], level: Obstacles) -> List<Seam>? {
@@ -59,12 +65,12 @@ pub fn tie(rings: [Ring], limbs: [Size], level: Obstacles) -> List<Seam>? {
 
   ends = try Tree.of(ends_of(rings, limbs))
   var ties = Ties.new(limbs.size, ends.entries.size), queue = Heap<Pair>()
-  queue.push(Pair.of(ends, ends.root(), ends.root()), is_nearer)
+  enqueue(edit queue, ends, ends.root(), ends.root())
 
   // Candidates wait here until all that's left is longer by more than rounding could account for.
   var waiting = List<Candidate>(), longest = 0.0
   while queue.pop(is_nearer) is some(pair) {
-    decreases queue.items().sum(queued => queued.weight())
+    decreases weight_of(queue)
     invariant every queued in queue.items() { queued.is_within(ends.entries.size) }
     invariant every candidate in waiting { candidate.is_on(rings, limbs) }
 
@@ -108,18 +114,17 @@ fn split(edit queue: Heap<Pair>, ends: Tree<End>, pair: Pair) {
   proved require pair.is_within(ends.entries.size), pair.a.size() > 1 or pair.b.size() > 1
   proved require every queued in queue.items() { queued.is_within(ends.entries.size) }
   claim every queued in queue.items() { queued.is_within(ends.entries.size) }
-  claim queue.items().sum(queued => queued.weight())
-    < (old queue).items().sum(queued => queued.weight()) + pair.weight()
+  claim weight_of(queue) < weight_of(old queue) + weight(pair.a, pair.b)
 
   (larger, other) = if pair.a.size() >= pair.b.size() { (pair.a, pair.b) } else { (pair.b, pair.a) }
   (first, second) = larger.halves()
   if larger == other {
-    queue.push(Pair.of(ends, first, first), is_nearer)
-    queue.push(Pair.of(ends, second, second), is_nearer)
-    queue.push(Pair.of(ends, first, second), is_nearer)
+    enqueue(edit queue, ends, first, first)
+    enqueue(edit queue, ends, second, second)
+    enqueue(edit queue, ends, first, second)
   } else {
-    queue.push(Pair.of(ends, first, other), is_nearer)
-    queue.push(Pair.of(ends, second, other), is_nearer)
+    enqueue(edit queue, ends, first, other)
+    enqueue(edit queue, ends, second, other)
   }
 }
 
