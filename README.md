@@ -191,7 +191,7 @@ for things that it assumes and checks as it runs. No input is known to reach one
 | exact.stet | An edge that isn't upright has some width |
 | exact.stet | Loops have some area, and share no more than they have |
 
-`stet add` checks the proofs of those indexes and sums, which can take up to a minute at first. It
+`stet add` checks the proofs of those indexes and sums, which can take a minute or so at first. It
 also mentions two loops that may not terminate. The proof that `skin` ends covers both.
 
 ## What's only tested

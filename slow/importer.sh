@@ -1,6 +1,7 @@
 #!/bin/sh
 # Adds the package to a new program, and then proves and runs the example in README.md. A program
 # proves the package's `proved require` lines for itself, and can fail where the package passes.
+# It takes over a minute when no proofs are cached. Run it from the top: sh slow/importer.sh
 set -eu
 package=$(pwd)
 program=$(mktemp -d)
