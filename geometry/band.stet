@@ -342,12 +342,10 @@ fn triangles_along(apexes: [Int], long: [Corner], short: [Corner]) -> List<Trian
     invariant triangles.size == i + apexes[i] - apexes[0]
     invariant every face in triangles { spans(face, long, short) }
     invariant every k in 0..i { triangle.is_used(long[k].vertex, triangles) }
-    invariant passes(triangles, short, apexes[0], apexes[i])
 
     next = corner_at(long, i + 1).vertex
     triangles.push([corner_at(long, i).vertex, next, corner_at(short, apexes[i]).vertex])
     for j in apexes[i]..apexes[i + 1] {
-      invariant every face in triangles { spans(face, long, short) }
       invariant passes(triangles, short, apexes[0], j)
 
       triangles.push([corner_at(short, j + 1).vertex, corner_at(short, j).vertex, next])

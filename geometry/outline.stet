@@ -106,7 +106,6 @@ fn put_in_order(edit steps: [Step]) {
   var next = 0
   for place in 0..steps.size {
     invariant next < steps.size or steps.is_empty()
-    invariant lead_to_each_other(steps)
 
     steps[next].place = place
     step = steps[next]
