@@ -1,5 +1,10 @@
 # Notes
 
+## Open questions
+- Should I be able to name two holes when the loops round them aren't joined? The ticket doesn't
+  say. Their band would run out through a cap or a wall, so for now that pair is refused, and I have
+  to name the loops round them too.
+
 ## Rules that must always hold
 1. Every point that I give is in the mesh, exactly where I put it.
 2. A band has exactly as many triangles as its two loops have corners.
@@ -10,7 +15,7 @@
 6. The surface has no gaps, caps face out, and so does every band or fork that isn't tangled: away
    from the inside of its loops, or towards it for a hole.
 7. Where one loop seems to become several, I'm told, and I'm told whether it was stitched.
-8. When two loops are equally likely partners, the one that I gave first is joined.
+8. When two free loops are equally likely partners, the one that I gave first is joined.
 9. Where a loop starts, and which way it runs, changes no pairing.
 10. A band or a fork is called tangled just if it crosses or touches itself between its levels.
 11. Where a loop starts, and which way it runs, doesn't change which bands are tangled.
@@ -20,6 +25,8 @@
 14. Except at its own two ends, a seam touches no loop and no other seam on its level.
 15. No edge belongs to more than two of a fork's triangles, and no other such wall between its trunk
     and its tied limbs has less area.
+16. Whenever I get a mesh, every pair that I named has a band in it.
+17. The order of my pairs, and of the two loops in a pair, changes nothing in the mesh.
 
 ## Other rules
 - A band may not pinch shut. Between loops that barely overlap, the least area can belong to two
@@ -30,7 +37,8 @@
 - Loops on one level may not touch. One that crosses or touches itself or another is refused, so
   outlines that follow the edges of pixels and meet at a corner have to be moved apart first.
 - Overlap is of all the area inside a loop, holes included, so a pipe can lean by more than its
-  wall's thickness. An open wall, shaped like a C or a U, ends if it moves clear of itself.
+  wall's thickness. An open wall, shaped like a C or a U, ends if it moves clear of itself, unless I
+  name it in a pair.
 - An overlap under the rounding cutoff doesn't count unless it ties, however likely it is. A tie
   counts wherever the other pair lies, so a loop far away can decide whether a sliver is joined.
 - A hole joins only a hole, and only if the loops round the two are joined, by a band or as a fork's
@@ -39,10 +47,18 @@
   to branch into a post that stands in it.
 - A loop that overlaps several is flagged even if each of them has a partner of its own.
 - A branch is stitched only if I ask, none of its limbs is itself flagged towards the trunk's level,
-  and it has seams and a wall. Otherwise it leaves no seams, and its trunk joins one limb at most.
+  none of its loops is in a pair that I named between those two levels, and it has seams and a wall.
+  Otherwise it leaves no seams, and its trunk joins one limb at most.
 - Seams are taken from the shortest up, and equals go by their lesser end and then the other. They
   aren't chosen again if every wall round them pinches, though other seams might have allowed one.
 - Branches take their seams from the bottom of the stack up, and on one level in the order given.
+- Named pairs are joined first, and don't count as overlap. A loop's likeliest one is still the same
+  if a pair takes it, so the loop isn't then matched with those inside or round it.
+- A pair is refused if a loop doesn't exist, their levels aren't neighbors by height, one is a hole
+  and the other isn't, an earlier pair gives either another partner on that side, or they're holes
+  and the loops round them aren't joined. The first of those reasons that applies is given.
+- Whether the loops round two named holes are joined is judged with all my good pairs, even later
+  ones, and with none of the bad ones.
 - A level with no loops is a gap, and the loops on both sides of it are capped.
 - A loop that joins nothing on either side becomes a flat sheet, with a cap on each face.
 - Of equal points in a row, all are in `vertices`, but triangles use only one.
