@@ -5,10 +5,12 @@ part of skinning
 // has each loop that's in a fork, with that fork's trunk.
 data Joins { links: List<Link>, pairs: Pairing, forks: List<Fork>, trunks: Map<LoopId, LoopId> }
 
-// The edges are those that a seam may not touch on each layer. They're empty until one is needed.
+// `named` has the caller's pairs. The edges are those that a seam may not touch on each layer.
+// They're empty until one is needed.
 fn joins_between(
   lower: Layer,
   upper: Layer,
+  named: Pairing,
   stitch_branches: Bool,
   edit lower_edges: Obstacles,
   edit upper_edges: Obstacles,
@@ -17,12 +19,7 @@ fn joins_between(
   claim result.are_between(lower, upper)
   claim stitch_branches or result.forks.is_empty()
 
-  var joins = Joins {
-    links: [],
-    pairs: Pairing.new(lower.section, upper.section),
-    forks: [],
-    trunks: Map(),
-  }
+  var joins = Joins { links: [], pairs: named, forks: [], trunks: Map() }
 
   // Holes have to wait for the solids round them. That changes no seam, since the seams of holes
   // run through solid and those of solids don't.

@@ -6,7 +6,7 @@ pub module
 // This covers geometry/ too, so a release has to prove every index and sum in the package.
 must only panic explicitly
 
-part forks, lemmas, terms
+part forks, lemmas, pairs, terms
 
 import vectors { Vec2, Vec3 }
 import ./geometry/band
@@ -37,6 +37,9 @@ pub data LoopId { level: Size, index: Size }
 LoopId is Shown {
   fn text(self) -> LogLine { "loop {@index} of level {@level}" }
 }
+
+// Two loops that are to be joined, in either order.
+pub type Pair = (LoopId, LoopId)
 
 // Three indexes into the mesh's vertices, counterclockwise as seen from outside the solid.
 pub type Triangle = triangle.Triangle
@@ -97,7 +100,8 @@ pub fn Mesh.triangles(self) -> List<Triangle> {
     + @caps.flat_map(cap => cap.triangles)
 }
 
-// A level is named by its position in the list that was given.
+// A level is named by its position in the list that was given, and a pair's loops are in the order
+// that they were given.
 pub type Problem =
   | bad_height(Size)
   | same_height(Size, Size)
@@ -106,6 +110,7 @@ pub type Problem =
   | too_small(LoopId)
   | meets_itself(LoopId)
   | loops_meet(LoopId, LoopId)
+  | cannot_join(LoopId, LoopId, Reason)
 
 Problem is Shown {
   fn text(self) -> LogLine {
@@ -118,13 +123,30 @@ Problem is Shown {
       :too_small(id) => "{id} has an area of less than {min_loop_area}"
       :meets_itself(id) => "{id} crosses or touches itself"
       :loops_meet(first, second) => "{first} crosses or touches {second}"
+      :cannot_join(first, second, reason) => "{first} can't be joined to {second}, since {reason}"
+    }
+  }
+}
+
+// Why a pair can't be joined.
+pub type Reason = no_such_loop(LoopId) | not_neighbors | hole_and_solid | already_paired(LoopId)
+
+Reason is Shown {
+  fn text(self) -> LogLine {
+    match self {
+      :no_such_loop(id) => "{id} doesn't exist"
+      :not_neighbors => "their levels aren't neighbors by height"
+      :hole_and_solid => "one is a hole and the other isn't"
+      :already_paired(id) => "an earlier pair gives {id} another partner on that side"
     }
   }
 }
 
 // Builds the surface. The levels may come in any order. With `stitch_branches`, each branch that
-// can be stitched gets a fork, in place of the band and caps between its trunk and limbs.
-pub fn skin(levels: [Level], stitch_branches: Bool = false) -> Mesh fails Problem {
+// can be stitched gets a fork, in place of the band and caps between its trunk and limbs. Each of
+// the `pairs` gets a band, and the loops that are still free are then joined by overlap.
+pub fn skin(levels: [Level], stitch_branches: Bool = false, pairs: [Pair] = []) -> Mesh
+    fails Problem {
   claim if succeeds { identical(result.vertices, given_points(levels)) }
   claim if succeeds {
     every band in result.bands { has_a_triangle_per_corner(band, levels) }
@@ -167,6 +189,7 @@ pub fn skin(levels: [Level], stitch_branches: Bool = false) -> Mesh fails Proble
 
   var mesh = Mesh { vertices: vertices_of(levels), bands: [], caps: [], branches: [] }
   layers = stack(levels)
+  named = Named.of(pairs, layers)
   if layers.is_empty() { return mesh }
 
   (bottom, top) = (layers[0], layers[layers.size - 1])
@@ -199,7 +222,14 @@ pub fn skin(levels: [Level], stitch_branches: Bool = false) -> Mesh fails Proble
 
     (lower, upper) = (layers[i - 1], layers[i])
     var upper_edges = Obstacles.new()
-    joins = joins_between(lower, upper, stitch_branches, edit lower_edges, edit upper_edges)
+    joins = joins_between(
+      lower,
+      upper,
+      named.pairings[i - 1],
+      stitch_branches,
+      edit lower_edges,
+      edit upper_edges,
+    )
     proof forks_fit_their_loops(joins.forks, lower, upper, levels)
     proof forks_are_on_the_inner_sides(joins, lower, upper)
     mesh.bands.append(bands_between(lower, upper, joins.pairs))

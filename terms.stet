@@ -142,7 +142,7 @@ spec fn fork_count(forks: [Fork], id: LoopId, side: Side) -> Int {
   forks.count(fork => if fork.side == side { fork.trunk == id } else { fork.limbs.has(id) })
 }
 
-// The last three problems are only said to name loops that exist.
+// Where loops are too small or meet, they're only said to exist.
 pub spec fn Problem.is_true_of(self, levels: [Level]) -> Bool {
   match self {
     :bad_height(i) => i < levels.size and not is_allowed(levels[i].height)
@@ -155,6 +155,17 @@ pub spec fn Problem.is_true_of(self, levels: [Level]) -> Bool {
     :too_small(id) | :meets_itself(id) => is_given(id, levels)
     :loops_meet(a, b) =>
       is_given(a, levels) and is_given(b, levels) and a.level == b.level and a != b
+    :cannot_join(a, b, reason) => reason.is_true_of(a, b, levels)
+  }
+}
+
+// The last reasons are only said to be given for loops on neighboring levels.
+spec fn Reason.is_true_of(self, a: LoopId, b: LoopId, levels: [Level]) -> Bool {
+  are_neighbors = is_just_below(a, b, levels) or is_just_below(b, a, levels)
+  match self {
+    :no_such_loop(id) => (id == a or id == b) and not is_given(id, levels)
+    :not_neighbors => is_given(a, levels) and is_given(b, levels) and not are_neighbors
+    :already_paired(_) | :hole_and_solid => are_neighbors
   }
 }
 

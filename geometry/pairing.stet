@@ -40,11 +40,13 @@ pub spec fn are_all(links: [Link], lower: Section, upper: Section, holes: Bool) 
 }
 
 // `above` has the partner of each lower ring, and `below` that of each upper ring. `links` has
-// every pair that was considered, whether or not it was joined.
+// every pair that was considered, whether or not it was joined, and `named` those that were joined
+// by name.
 pub type Pairing {
   pub readonly above: List<Size?>,
   pub readonly below: List<Size?>,
   pub readonly links: List<Link>,
+  named: ProofOnly<List<(Size, Size)>> = proof_only([]),
 }
   claim are_within(@links, @above.size, @below.size)
 
@@ -56,10 +58,10 @@ pub type Pairing {
     if partner is some(i) { i < @above.size and @above[i] == j }
   }
 
-  // Only linked rings are joined, and no two linked rings are both left without a partner.
+  // Only named or linked rings are joined, and no two linked rings are both left without a partner.
   claim every i, partner in @above {
     if partner is some(j) {
-      any link in @links { link.lower == i and link.upper == j }
+      @named.has((i, j)) or any link in @links { link.lower == i and link.upper == j }
     }
   }
   claim every link in @links {
@@ -105,6 +107,16 @@ pub fn hole_links(
 
 pub fn Pairing.joins(self, lower: Size, upper: Size) -> Bool {
   @above.get(lower) is some(some(partner)) and upper == partner
+}
+
+// Joins two free rings, whether or not they overlap.
+pub fn Pairing.join_named(edit self, lower: Size, upper: Size) {
+  proved require lower < @above.size, upper < @below.size
+  proved require @above[lower] is none, @below[upper] is none
+
+  @named = proof_only(@named + [(lower, upper)])
+  @above[lower] = upper
+  @below[upper] = lower
 }
 
 // Joins each link in turn, unless one of its rings already has a partner.
