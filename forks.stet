@@ -52,7 +52,7 @@ fn Joins.add(
   claim stitch_branches or identical(@forks, old @forks)
 
   if stitch_branches {
-    @add_forks(forks_among(links, lower, upper, edit lower_edges, edit upper_edges))
+    @add_forks(forks_among(links, @pairs, lower, upper, edit lower_edges, edit upper_edges))
   }
 
   @pairs.join_free(links.filter(link => {
@@ -118,8 +118,10 @@ fn branches_between(lower: Layer, upper: Layer, links: [Link]) -> List<Branch> {
   branches_of(lower, :above, upper, links) + branches_of(upper, :below, lower, links)
 }
 
+// These links haven't been paired yet, so any partner that one of their loops has was named.
 fn forks_among(
   links: [Link],
+  pairs: Pairing,
   lower: Layer,
   upper: Layer,
   edit lower_edges: Obstacles,
@@ -142,7 +144,7 @@ fn forks_among(
       })
     }
 
-    if branch.limbs.any(limb => flagged.has(limb)) { continue }
+    if branch.limbs.any(limb => flagged.has(limb)) or branch.has_a_partner_in(pairs) { continue }
     found = match branch.side {
       :above => fork_of(branch, lower, upper, edit upper_edges)
       :below => fork_of(branch, upper, lower, edit lower_edges)
@@ -152,6 +154,13 @@ fn forks_among(
   }
 
   forks
+}
+
+fn Branch.has_a_partner_in(self, pairs: Pairing) -> Bool {
+  near = if @side == :above { pairs.above[..] } else { pairs.below[..] }
+  far = if @side == :above { pairs.below[..] } else { pairs.above[..] }
+  near.get(@trunk.index) is some(some(_))
+    or @limbs.any(limb => far.get(limb.index) is some(some(_)))
 }
 
 // `layer` has the trunk, and `next` has the limbs and the edges. A fork's seams are added to those.

@@ -1,12 +1,12 @@
 // Examples of branches that are stitched, and of those that can't be.
 import ../geometry/shapes { polygon, rectangle }
-import ../skinning { Branch, Fork, Loop, LoopId, Mesh, skin }
+import ../skinning { Branch, Fork, Loop, LoopId, Mesh, Pair, skin }
 import ./surface { check_closed, piece_count, stacked, volume }
 
 fn id(level: Size, index: Size) -> LoopId { LoopId { level, index } }
 
-fn stitched(loops: [List<Loop>]) -> Mesh {
-  mesh = skin(stacked(loops), stitch_branches: true)
+fn stitched(loops: [List<Loop>], pairs: [Pair] = []) -> Mesh {
+  mesh = skin(stacked(loops), stitch_branches: true, pairs: pairs)
   check_closed(mesh)
   mesh
 }
@@ -139,4 +139,33 @@ test "a branch that isn't stitched leaves its seams for the next" {
   mesh = stitched([[wedge], five_posts, [rectangle(-4, -4, 4, 4)]])
   expect mesh.branches.map(branch => branch.is_stitched) == [false, true]
   expect seams_of(mesh.forks[0], mesh) == "(-2,-2)-(-1,-1) (-2,2)-(-1,1) (1,-1)-(2,-2) (1,1)-(2,2)"
+}
+
+const ring: List<List<Loop>> = [
+  [rectangle(0, 0, 5, 2)],
+  [rectangle(0, 0, 2, 2), rectangle(3, 0, 5, 2)],
+  [rectangle(0, 0, 5, 2)],
+]
+
+test "a branch with a named pair isn't stitched, and leaves its seam for the next" {
+  mesh = stitched(ring, [(id(0, 0), id(1, 1))])
+  expect mesh.bands.map(band => (band.lower, band.upper, band.area.to_fixed(4)))
+    == [(id(0, 0), id(1, 1), "15.3246")]
+  expect mesh.branches.map(branch => branch.is_stitched) == [false, true]
+  expect mesh.caps.any(cap => cap.rim == id(1, 0) and cap.side == :below)
+  check_forks(mesh, [("(2,0)-(3,0)", 14, "20.0164")])
+  check_solid(mesh, 1, "16.3333")
+}
+
+test "a branch isn't stitched if its trunk or a limb is paired with a loop outside it" {
+  (pair, are_stitched) = each(
+    ((id(0, 0), id(1, 2)), [false, true]),
+    ((id(0, 1), id(1, 1)), [false, true]),
+    ((id(1, 2), id(2, 0)), [true, false]),
+    ((id(1, 0), id(2, 1)), [true, false]),
+    ((id(0, 1), id(1, 2)), [true, true]),
+  )
+
+  mesh = stitched(ring.map(loops => loops + [rectangle(8, 0, 9, 2)]), [pair])
+  expect mesh.branches.map(branch => branch.is_stitched) == are_stitched
 }
