@@ -129,7 +129,12 @@ Problem is Shown {
 }
 
 // Why a pair can't be joined.
-pub type Reason = no_such_loop(LoopId) | not_neighbors | hole_and_solid | already_paired(LoopId)
+pub type Reason =
+  | no_such_loop(LoopId)
+  | not_neighbors
+  | hole_and_solid
+  | already_paired(LoopId)
+  | solids_not_joined
 
 Reason is Shown {
   fn text(self) -> LogLine {
@@ -138,6 +143,7 @@ Reason is Shown {
       :not_neighbors => "their levels aren't neighbors by height"
       :hole_and_solid => "one is a hole and the other isn't"
       :already_paired(id) => "an earlier pair gives {id} another partner on that side"
+      :solids_not_joined => "they're holes, and the loops round them aren't joined"
     }
   }
 }
@@ -241,6 +247,7 @@ pub fn skin(levels: [Level], stitch_branches: Bool = false, pairs: [Pair] = []) 
   }
 
   mesh.caps.append(caps_of(top, :above, top.all_ending()))
+  named.check(mesh)
   proof indexes_are_in_range(mesh, levels)
   mesh
 }

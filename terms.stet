@@ -165,7 +165,7 @@ spec fn Reason.is_true_of(self, a: LoopId, b: LoopId, levels: [Level]) -> Bool {
   match self {
     :no_such_loop(id) => (id == a or id == b) and not is_given(id, levels)
     :not_neighbors => is_given(a, levels) and is_given(b, levels) and not are_neighbors
-    :already_paired(_) | :hole_and_solid => are_neighbors
+    :already_paired(_) | :hole_and_solid | :solids_not_joined => are_neighbors
   }
 }
 

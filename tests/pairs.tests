@@ -133,3 +133,41 @@ test "a refusal names both loops of the pair, and says why" {
   problem = refusal(stacked([pipe, walls + bores]), [(id(0, 0), id(1, 0)), (id(0, 0), other)])
   expect "{problem}" == "loop 0 of level 0 can't be joined to {other}, since {reason}"
 }
+
+// The pipe goes on into the first wall, unless it's paired with the second.
+const split_pipe: List<Level> = stacked([pipe, walls + bores])
+const second_wall: Pair = (id(0, 0), id(1, 1))
+const second_bore: Pair = (id(1, 3), id(0, 1))
+
+test "two holes are refused unless the loops round them are joined" {
+  expect "{refusal(split_pipe, [second_bore])}"
+    == "loop 3 of level 1 can't be joined to loop 1 of level 0, "
+      + "since they're holes, and the loops round them aren't joined"
+  expect skin(split_pipe, pairs: [second_bore, second_wall])
+    == skin(split_pipe, pairs: [second_wall])
+}
+
+test "a hole can be named into any limb of a fork" {
+  (levels, pair) =
+    each((split_pipe, second_bore), (stacked([walls + bores, pipe]), (id(1, 1), id(0, 3))))
+
+  mesh = skin(levels, stitch_branches: true, pairs: [pair])
+  check_closed(mesh)
+  expect mesh.forks.size == 1 and mesh.bands.map(band => (band.upper, band.lower)) == [pair]
+}
+
+test "two holes are judged in their turn, by the good pairs before and after a bad one" {
+  bad = (id(1, 0), id(1, 1))
+  of_bad: Problem = :cannot_join(bad.0, bad.1, :not_neighbors)
+  expect refusal(split_pipe, [second_bore, bad])
+    == :cannot_join(id(1, 3), id(0, 1), :solids_not_joined)
+  expect refusal(split_pipe, [bad, second_bore]) == of_bad
+  expect refusal(split_pipe, [second_bore, bad, second_wall]) == of_bad
+}
+
+test "of two bad pairs of holes, the first in the list is reported, even if it's the higher" {
+  higher = (id(1, 3), id(2, 1))
+  (first, second) = each((second_bore, higher), (higher, second_bore))
+  expect refusal(stacked([pipe, walls + bores, pipe]), [first, second])
+    == :cannot_join(first.0, first.1, :solids_not_joined)
+}
