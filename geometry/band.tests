@@ -191,7 +191,7 @@ fn any_loop(edit rng: random.Rng) -> List<Point> {
 
 test "no open band has less area, whatever the loops' shapes, places and gap" (seed: u32) {
   var rng = random.new(seed)
-  shift = heading(rng.float()) * each(0.0, 0.5, 2.0)
+  shift = heading(rng.float()) * each(0.0, 0.5, 2.0, 50.0)
   (lower, upper) = (any_loop(edit rng), any_loop(edit rng).map(at => at + shift))
   check_least(lower, upper, F64(1).ldexp(rng.between(-12, 4)))
 }

@@ -4,14 +4,15 @@ import random
 import ../geometry/fractions { Fraction }
 import ../geometry/grid { Cell }
 import ../geometry/shapes { polygon, restarted }
-import ../skinning { Branch, Fork, Level, LoopId, Mesh, Side, skin }
+import ../skinning { Branch, Fork, Level, LoopId, Mesh, Reason, Side, skin }
 import ./stitched
+import ./surface { check_closed, refusal, stacked }
 
 type Outline = List<Cell>
 
 // The loops of two levels. Level 0 is the lower. Any forks are the mesh's, and stitched.tests
-// checks those.
-data Model { levels: List<List<Outline>>, forks: List<Fork> = [] }
+// checks those. Each named pair has its lower loop first.
+data Model { levels: List<List<Outline>>, forks: List<Fork> = [], named: List<skinning.Pair> = [] }
 
 data Pair { lower: LoopId, upper: LoopId, likeness: Fraction }
 
@@ -39,13 +40,18 @@ fn Model.is_in_fork(self, pair: Pair) -> Bool {
   @forks.any(fork => pair.has(fork.trunk) and fork.limbs.has(pair.other(fork.trunk)))
 }
 
+fn Model.pair(self, lower: LoopId, upper: LoopId) -> Pair {
+  likeness = fractions.likeness(polygon(@outline(lower)), polygon(@outline(upper)))
+  Pair { lower, upper, likeness }
+}
+
 // The pairs that share any area: the likeliest first, and equals in the order given.
 fn Model.overlapping(self) -> List<Pair> {
   var pairs = List<Pair>()
   for lower in @ids(0) {
     for upper in @ids(1) {
-      likeness = fractions.likeness(polygon(@outline(lower)), polygon(@outline(upper)))
-      if likeness.top.sign() > 0 { pairs.push(Pair { lower, upper, likeness }) }
+      pair = @pair(lower, upper)
+      if pair.likeness.top.sign() > 0 { pairs.push(pair) }
     }
   }
 
@@ -66,14 +72,16 @@ fn Model.matched(self) -> List<Pair> {
   }))
 
   // "A hole joins only a hole, and only if the loops round the two are joined."
-  walls = joined(matched_solids) + matched_solids.filter(pair => @is_in_fork(pair))
+  walls = @joined(matched_solids) + matched_solids.filter(pair => @is_in_fork(pair))
   matched_solids + overlapping.filter(pair => {
-    walls.any(wall => @parent(pair.lower) == wall.lower and @parent(pair.upper) == wall.upper)
+    @is_hole(pair.lower)
+      and walls.any(wall => @parent(pair.lower) == wall.lower and @parent(pair.upper) == wall.upper)
   })
 }
 
-fn joined(matched: [Pair]) -> List<Pair> {
-  var chosen = List<Pair>()
+// "Each pair gets a band. The loops that are still free are then joined by today's rules."
+fn Model.joined(self, matched: [Pair]) -> List<Pair> {
+  var chosen = @named.map(((lower, upper)) => @pair(lower, upper))
   for pair in matched {
     if not chosen.any(other => other.has(pair.lower) or other.has(pair.upper)) { chosen.push(pair) }
   }
@@ -109,30 +117,36 @@ fn Model.caps(self, joins: [Pair]) -> Set<(LoopId, List<LoopId>, Side)> {
   caps
 }
 
+fn upward(pair: skinning.Pair) -> skinning.Pair {
+  if pair.0.level < pair.1.level { pair } else { (pair.1, pair.0) }
+}
+
 // Skins the two levels, with each loop from any start, and checks the mesh against the model.
 fn checked_mesh(
   lower: List<Outline>,
   upper: List<Outline>,
   seed: u32 = 0,
   stitch: Bool = false,
+  named: [skinning.Pair] = [],
 ) -> Mesh {
   var rng = random.new(seed)
-  var model = Model { levels: [lower, upper] }
+  var model = Model { levels: [lower, upper], named: Set.of(named.map(upward)).keys() }
   levels = List.filled_by(2, level => Level {
     height: F64(level),
     loops: model.levels[level].map(cells => restarted(edit rng, polygon(cells))),
   })
 
-  mesh = skin(levels, stitch)
+  mesh = skin(levels, stitch, named)
   if stitch {
-    stitched.check_stitching(model.levels, mesh)
+    stitched.check_stitching(model.levels, mesh, named)
     model.forks = mesh.forks
   }
 
   matched = model.matched()
   forked = matched.filter(pair => model.is_in_fork(pair))
-  joins =
-    joined(matched).filter(pair => not model.is_in_fork(pair)).sorted_by(pair => pair.lower.index)
+  joins = model.joined(matched)
+    .filter(pair => not model.is_in_fork(pair))
+    .sorted_by(pair => pair.lower.index)
   expect joins_of(mesh) == joins.map(pair => (pair.lower.index, pair.upper.index))
   expect mesh.branches == model.flags(matched)
   expect Set.of(mesh.caps.map(cap => (cap.rim, cap.openings, cap.side)))
@@ -275,4 +289,77 @@ test "a lone loop that overlaps two outermost loops is flagged, whatever is in t
   trunk = LoopId { level, index: 0 }
   outermost = model.overlapping().count(pair => model.depth(pair.other(trunk)) == 0)
   expect outermost < 2 or mesh.branches.any(branch => branch.trunk == trunk)
+}
+
+// What's wrong with a pair, leaving aside the loops round it. The model has the good pairs before
+// it.
+fn Model.reason_against(self, a: LoopId, b: LoopId) -> Reason? {
+  if [a, b].first_where(id => not (@ids(0) + @ids(1)).has(id)) is some(id) {
+    return :no_such_loop(id)
+  }
+
+  if a.level == b.level { return :not_neighbors }
+  if @is_hole(a) != @is_hole(b) { return :hole_and_solid }
+
+  (lower, upper) = upward((a, b))
+  taken = @named.filter(pair => pair != (lower, upper)).flat_map(pair => [pair.0, pair.1])
+  :already_paired(try [lower, upper].first_where(id => taken.has(id)))
+}
+
+// Most of these are two holes or two solids, one from each level. The rest are anything at all.
+fn Model.draw_pairs(self, edit rng: random.Rng) -> List<skinning.Pair> {
+  alike = @ids(0).flat_map(a => @ids(1).filter(b => @is_hole(a) == @is_hole(b)).map(b => (a, b)))
+  List.filled_by(rng.between(1, 4), _ => {
+    if rng.chance(0.9) and rng.choice(alike) is some(pair) { return pair }
+    ids = List.filled_by(2, _ => LoopId { level: rng.below(3), index: rng.below(3) })
+    (ids[0], ids[1])
+  })
+}
+
+// The same pairs in another order. Some are turned round, and some are given twice.
+fn reordered(edit rng: random.Rng, named: [skinning.Pair]) -> List<skinning.Pair> {
+  var repeated = named.flat_map(pair => List.filled(rng.between(1, 2), pair))
+  rng.shuffle(edit repeated)
+  repeated.map(((a, b)) => if rng.chance(0.5) { (a, b) } else { (b, a) })
+}
+
+test "any pairs go by the rules in any order, or else the first bad one is refused" (seed: u32) {
+  var rng = random.new(seed)
+  cut = rng.between(6, 12)
+  whole = nest_within(edit rng, 0, 0, 18, 18)
+  halves = nest_within(edit rng, 0, 0, cut, 18) + nest_within(edit rng, cut, 0, 18, 18)
+  var model = Model { levels: [whole, halves].map(loops => some_of(edit rng, loops)) }
+  rng.shuffle(edit model.levels)
+  levels = stacked(model.levels.map(level => level.map(cells => polygon(cells))))
+  (drawn, stitch) = (model.draw_pairs(edit rng), rng.chance(0.5))
+  named = reordered(edit rng, drawn)
+
+  var reasons = List<Reason?>()
+  for (a, b) in named {
+    reason = model.reason_against(a, b)
+    if reason is none { model.named.push(upward((a, b))) }
+    reasons.push(reason)
+  }
+
+  // The solids are joined in the same way whichever holes are named.
+  solids = model.named.filter(pair => not model.is_hole(pair.0))
+  walls = checked_mesh(model.levels[0], model.levels[1], seed, stitch, solids)
+  for i, (a, b) in named {
+    is_stranded = reasons[i] is none
+      and model.is_hole(a)
+      and not are_joined(model.parent(a), model.parent(b), walls)
+    reason: Reason = if is_stranded { :solids_not_joined } else { reasons[i] else continue }
+    expect refusal(levels, named, stitch) == :cannot_join(a, b, reason)
+    return
+  }
+
+  check_closed(checked_mesh(model.levels[0], model.levels[1], seed, stitch, named))
+  expect skin(levels, stitch, named) == skin(levels, stitch, drawn)
+}
+
+fn are_joined(a: LoopId?, b: LoopId?, mesh: Mesh) -> Bool {
+  walls: List<List<LoopId>> = mesh.bands.map(band => [band.lower, band.upper])
+  (walls + mesh.forks.map(fork => fork.limbs + [fork.trunk])).any(ids => {
+    ids.any(id => id == a) and ids.any(id => id == b)
+  })
 }

@@ -1,7 +1,7 @@
 // Examples of pairs that the caller names, and of those that are refused.
 import ../geometry/shapes { polygon, rectangle, square }
 import ../skinning { Branch, Level, Loop, LoopId, Mesh, Pair, Problem, skin }
-import ./surface { check_closed, piece_count, stacked, volume }
+import ./surface { check_closed, piece_count, refusal, stacked, volume }
 
 fn id(level: Size, index: Size) -> LoopId { LoopId { level, index } }
 
@@ -66,11 +66,6 @@ test "a chain of pairs makes one piece of 19 sections of thin plating" {
   loops: List<List<Loop>> = List.filled_by(19, i => [rectangle(0, 2 * i, 10, 2 * i + 1)])
   mesh = paired(loops, List.filled_by(18, i => (id(i, 0), id(i + 1, 0))))
   expect piece_count(mesh.triangles()) == 1 and mesh.caps.size == 2 and volume(mesh) == 180.0
-}
-
-fn refusal(levels: [Level], pairs: [Pair]) -> Problem {
-  _ = skin(levels, pairs: pairs) catch problem { return problem }
-  panic("the pairs weren't refused")
 }
 
 const posts: List<Loop> = [rectangle(0, 0, 1, 1), rectangle(2, 0, 3, 1)]

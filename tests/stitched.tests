@@ -5,7 +5,7 @@ import random
 import vectors { vec3 }
 import ../geometry/grid { Cell }
 import ../geometry/shapes { polygon, restarted }
-import ../skinning { Fork, LoopId, Mesh, skin }
+import ../skinning { Fork, LoopId, Mesh, Pair, skin }
 import ./cuts
 import ./surface { check_closed, check_same_surface, stacked }
 import ./walls { Place }
@@ -36,14 +36,19 @@ fn outline_round(limbs: [List<Cell>], seams: List<(Cell, Cell)>) -> List<Cell> {
   cells
 }
 
-pub fn check_stitching(stack: Stack, mesh: Mesh) {
+pub fn check_stitching(stack: Stack, mesh: Mesh, pairs: [Pair] = []) {
   var edges = stack.map(level => level.flat_map(cells => grid.edges_of(cells))), count = 0
   for branch in mesh.branches {
     branches_back =
       mesh.branches.any(other => other.side != branch.side and branch.limbs.has(other.trunk))
     level = branch.limbs[0].level
     limbs = branch.limbs.map(id => counterclockwise(stack[level][id.index]))
-    seams = (if branches_back { none } else { grid.seams(limbs, edges[level]) }) else {
+    is_named = pairs.any(((a, b)) => {
+      Set.of([a.level, b.level]) == Set.of([branch.trunk.level, level])
+        and [a, b].any(id => id == branch.trunk or branch.limbs.has(id))
+    })
+
+    seams = (if branches_back or is_named { none } else { grid.seams(limbs, edges[level]) }) else {
       expect not branch.is_stitched
       continue
     }
@@ -95,9 +100,15 @@ fn check_by_cutting(fork: Fork, mesh: Mesh, faces_away: Bool) {
   }
 }
 
-fn stitched(stack: Stack) -> Mesh {
-  skin(stacked(stack.map(level => level.map(cells => polygon(cells)))), stitch_branches: true)
+fn stitched(stack: Stack, pairs: [Pair] = []) -> Mesh {
+  skin(
+    stacked(stack.map(level => level.map(cells => polygon(cells)))),
+    stitch_branches: true,
+    pairs: pairs,
+  )
 }
+
+const frame: List<Cell> = [(-1, -1), (15, -1), (15, 15), (-1, 15)]
 
 // Small loops between two levels of larger ones, so that forks from both sides want the same seams.
 // Some of the time, there's a frame round them all that makes them holes.
@@ -108,7 +119,7 @@ fn sandwich(edit rng: random.Rng) -> Stack {
 
   stack.insert(1, grid.scatter(edit rng, rng.between(3, 25)))
   if rng.chance(0.3) {
-    for edit level in stack { level.push([(-1, -1), (15, -1), (15, 15), (-1, 15)]) }
+    for edit level in stack { level.push(frame) }
   }
 
   stack
@@ -118,6 +129,25 @@ test "the right branches are stitched, by the right seams and the least open wal
   var rng = random.new(seed)
   stack = sandwich(edit rng)
   check_stitching(stack, stitched(stack))
+}
+
+// One of the loops that have nothing but the frame round them. Any two of those can be joined.
+fn any_outermost(edit rng: random.Rng, stack: Stack, level: Size) -> LoopId {
+  loops = stack[level].filter(cells => cells != frame)
+  loop {
+    index = rng.below(loops.size)
+    if not loops.any(other => other != loops[index] and grid.encloses(other, loops[index][0])) {
+      return LoopId { level, index }
+    }
+  }
+}
+
+test "a named pair stops just the branches that it touches between its own levels" (seed: u32) {
+  var rng = random.new(seed)
+  stack = sandwich(edit rng)
+  outer_level = 2 * rng.below(2)
+  pairs = [(any_outermost(edit rng, stack, outer_level), any_outermost(edit rng, stack, 1))]
+  check_stitching(stack, stitched(stack, pairs), pairs)
 }
 
 test "reversing or restarting loops, or repeating points, moves no seam and no fork" (seed: u32) {

@@ -4,10 +4,15 @@ import random
 import vectors { Vec3, vec2 }
 import ../geometry/grid
 import ../geometry/shapes { polygon, rectangle, restarted, square }
-import ../skinning { Level, Loop, LoopId, Mesh, Side, Triangle, skin }
+import ../skinning { Level, Loop, LoopId, Mesh, Pair, Problem, Side, Triangle, skin }
 
 pub fn stacked(loops: [List<Loop>]) -> List<Level> {
   List.filled_by(loops.size, i => Level { height: F64(i), loops: loops[i] })
+}
+
+pub fn refusal(levels: [Level], pairs: [Pair], stitch: Bool = false) -> Problem {
+  _ = skin(levels, stitch, pairs) catch problem { return problem }
+  panic("the pairs weren't refused")
 }
 
 // This is only the solid's volume if the surface is closed and faces out.

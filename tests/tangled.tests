@@ -3,7 +3,7 @@ import random
 import vectors { vec2 }
 import ../geometry/grid { Cell }
 import ../geometry/shapes { polygon, rectangle, restarted, square }
-import ../skinning { Level, Loop, Mesh, skin }
+import ../skinning { Level, Loop, LoopId, Mesh, Pair, skin }
 import ./cuts { Height }
 import ./surface { stacked, volume }
 
@@ -106,9 +106,9 @@ test "a branch makes no difference to whether a band is tangled" {
 
 // Checks that just the bands that meet themselves are tangled, that the rest face out at every
 // height, and that it doesn't matter where the loops start or which way they run.
-fn check_by_cutting(edit rng: random.Rng, levels: [List<List<Cell>>]) {
+fn check_by_cutting(edit rng: random.Rng, levels: [List<List<Cell>>], pairs: [Pair] = []) {
   loops = levels.map(level => level.map(cells => polygon(cells)))
-  mesh = skin(stacked(loops))
+  mesh = skin(stacked(loops), pairs: pairs)
   for band in mesh.bands {
     struts = cuts.struts_of(band.triangles, mesh.vertices)
     expect band.is_tangled == cuts.is_tangled(struts)
@@ -123,7 +123,7 @@ fn check_by_cutting(edit rng: random.Rng, levels: [List<List<Cell>>]) {
   }
 
   changed = loops.map(level => level.map(points => restarted(edit rng, points)))
-  expect flags(skin(stacked(changed))) == flags(mesh)
+  expect flags(skin(stacked(changed), pairs: pairs)) == flags(mesh)
 }
 
 // On the smallest grids, many bands only touch themselves, or fold flat.
@@ -132,6 +132,19 @@ test "a band between small loops is tangled just if a cut meets itself" (seed: u
   for size in 2..=12 {
     levels: List<List<List<Cell>>> = List.filled_by(4, _ => [grid.simple_loop(edit rng, size)])
     check_by_cutting(edit rng, levels)
+  }
+}
+
+test "a band between named loops is tangled just if a cut meets itself, though they're apart" (
+  seed: u32,
+) {
+  var rng = random.new(seed)
+  pair = (LoopId { level: 0, index: 0 }, LoopId { level: 1, index: 0 })
+  for size in 2..=12 {
+    (across, up) = (rng.between(0, 2 * size), rng.between(-size, size))
+    upper = grid.simple_loop(edit rng, size).map(((x, y)) => (x + across, y + up))
+    lower = grid.simple_loop(edit rng, size)
+    check_by_cutting(edit rng, [[lower], [upper]], [pair])
   }
 }
 
