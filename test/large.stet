@@ -1,7 +1,7 @@
 // Skins large stacks of several shapes, checks each mesh, and prints how long it took.
 import math { tau }
 import vectors { vec2 }
-import ../skinning { Level, Loop }
+import ../skinning { Level, Loop, LoopId, Pair }
 
 // A wavy loop that changes a little with its height.
 fn blob(corner_count: Size, height: F64) -> Loop {
@@ -60,9 +60,16 @@ fn stack(count: Size, loops_at: fn(F64) -> List<Loop>) -> List<Level> {
 }
 
 // By Euler's formula, a closed piece has 2 * vertices - 4 triangles, and 4 more for each handle.
-fn run(title: Str, levels: [Level], pieces: Int = 1, handles: Int = 0, stitch: Bool = false) {
+fn run(
+  title: Str,
+  levels: [Level],
+  pieces: Int = 1,
+  handles: Int = 0,
+  stitch: Bool = false,
+  pairs: [Pair] = [],
+) {
   start = Clock.monotonic()
-  mesh = skinning.skin(levels, stitch_branches: stitch)
+  mesh = skinning.skin(levels, stitch_branches: stitch, pairs: pairs)
   Console.print("{title}: {(Clock.monotonic() - start).ms()} ms")
   if mesh.triangles().size != 2 * mesh.vertices.size + 4 * (handles - pieces) {
     panic("the mesh has the wrong number of triangles")
@@ -73,6 +80,18 @@ fn run(title: Str, levels: [Level], pieces: Int = 1, handles: Int = 0, stitch: B
 
 fn two(lower: List<Loop>, upper: List<Loop>) -> List<Level> {
   [Level { height: 0.0, loops: lower }, Level { height: 1.0, loops: upper }]
+}
+
+// Names each loop with the one that has its index on the level before.
+fn all_pairs(levels: [Level]) -> List<Pair> {
+  var pairs = List<Pair>()
+  for level in 1..levels.size {
+    for index in 0..levels[level].loops.size {
+      pairs.push((LoopId { level, index }, LoopId { level: level - 1, index }))
+    }
+  }
+
+  pairs
 }
 
 fn main() {
@@ -107,4 +126,9 @@ fn main() {
   run("10,000 forks on a level", two(trunks, specks(200)), pieces: 10_000, stitch: true)
   chain = stack(10_001, height => if height % 2.0 == 0.0 { [blob(8, 1.0)] } else { fork(8) })
   run("a chain of 5,000 rings", chain, handles: 5_000, stitch: true)
+
+  tall = stack(100_000, height => [blob(8, height / 100.0)])
+  run("100,000 levels in a chain of pairs", tall, pairs: all_pairs(tall))
+  plate = stack(2, _ => [blob(100, 0.0)] + specks(300))
+  run("90,000 pairs of holes", plate, handles: 90_000, pairs: all_pairs(plate))
 }
