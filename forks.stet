@@ -16,7 +16,8 @@ fn joins_between(
   edit upper_edges: Obstacles,
 ) -> Joins {
   proved require lower.level != upper.level
-  claim result.are_between(lower, upper)
+  proved require named.is_between(lower.section, upper.section), named.links.is_empty()
+  claim result.are_between(lower, upper) and result.pairs.keeps(named)
   claim stitch_branches or result.forks.is_empty()
 
   var joins = Joins { links: [], pairs: named, forks: [], trunks: Map() }
@@ -49,6 +50,7 @@ fn Joins.add(
   }
 
   claim @are_between(lower, upper) and identical(@links, old @links + links)
+  claim @pairs.keeps(old @pairs)
   claim stitch_branches or identical(@forks, old @forks)
 
   if stitch_branches {
@@ -131,6 +133,12 @@ fn forks_among(
   claim every fork in result { fork.is_between(lower, upper) }
   claim every id: LoopId {
     result.count(fork => fork.has(id)) <= Int(is_linked(id, links, lower, upper))
+  }
+
+  claim every fork in result {
+    every id: LoopId {
+      not (fork.has(id) and has_a_partner(id, pairs, lower, upper))
+    }
   }
 
   branches = branches_between(lower, upper, links)

@@ -92,12 +92,92 @@ spec fn is_linked(id: LoopId, links: [Link], lower: Layer, upper: Layer) -> Bool
   any link in links { id == lower.id(link.lower) or id == upper.id(link.upper) }
 }
 
+spec fn has_a_partner(id: LoopId, pairs: Pairing, lower: Layer, upper: Layer) -> Bool {
+  (id.level == lower.level and goes_on(id.index, pairs.above))
+    or (id.level == upper.level and goes_on(id.index, pairs.below))
+}
+
+// There's a pairing between each layer and the next, and none has any links yet.
+spec fn fill_the_gaps(pairings: [Pairing], layers: [Layer]) -> Bool {
+  pairings.size == max(layers.size - 1, 0) and every k, partners in pairings {
+    partners.is_between(layers[k].section, layers[k + 1].section) and partners.links.is_empty()
+  }
+}
+
+spec fn are_partners(a: LoopId, b: LoopId, pairs: Pairing, lower: Layer, upper: Layer) -> Bool {
+  a.level == lower.level and b.level == upper.level and pairs.joins(a.index, b.index)
+}
+
+// Whether one of the pairings joins a to b, which is above it.
+spec fn are_named(a: LoopId, b: LoopId, pairings: [Pairing], layers: [Layer]) -> Bool {
+  any k in 0..min(pairings.size, layers.size - 1) {
+    are_partners(a, b, pairings[k], layers[k], layers[k + 1])
+  }
+}
+
+spec fn are_all_named(pairs: [Pair], pairings: [Pairing], layers: [Layer]) -> Bool {
+  opaque
+  every pair in pairs {
+    are_named(pair.0, pair.1, pairings, layers) or are_named(pair.1, pair.0, pairings, layers)
+  }
+}
+
+// Whether all the partners in the first `count` pairings have bands.
+spec fn have_bands(pairings: [Pairing], count: Int, layers: [Layer], bands: [Band]) -> Bool {
+  opaque
+  every k in 0..min(count, min(pairings.size, layers.size - 1)) {
+    every index, partner in pairings[k].above {
+      if partner is some(other) {
+        has_a_band(layers[k].id(index), layers[k + 1].id(other), bands)
+      }
+    }
+  }
+}
+
+spec fn are_stacked_from(layers: [Layer], levels: [Level]) -> Bool {
+  (every level in levels {
+    any layer in layers { layer.height == level.height }
+  })
+    and (every layer in layers { layer.is_from(levels) })
+    and (every i in 0..layers.size {
+      every j in 0..i { layers[j].height < layers[i].height }
+    })
+    and every id: LoopId {
+      layers.count(layer => layer.holds(id)) == Int(is_given(id, levels))
+    }
+}
+
+spec fn are_ranks_of(ranks: [Size], layers: [Layer], levels: [Level]) -> Bool {
+  ranks.size == levels.size and every id: LoopId {
+    if is_given(id, levels) {
+      ranks[id.level] < layers.size and layers[ranks[id.level]].holds(id) and every other: LoopId {
+        is_just_below(id, other, levels)
+          == (is_given(other, levels) and ranks[other.level] == ranks[id.level] + 1)
+      }
+    }
+  }
+}
+
+spec fn Problem.is_true_of_a_pair(self, levels: [Level], pairs: [Pair]) -> Bool {
+  opaque
+  self is :cannot_join(a, b, reason) and pairs.has((a, b)) and reason.is_true_of(a, b, levels)
+}
+
+// Each problem that `check` could fail with is true.
+spec fn Named.has_true_problems(self, levels: [Level], pairs: [Pair]) -> Bool {
+  (if @problem is some(problem) { problem.is_true_of_a_pair(levels, pairs) })
+    and every holes in @holes { holes.problem().is_true_of_a_pair(levels, pairs) }
+}
+
 // No loop is in two forks, or in a fork and a pair.
 spec fn Joins.are_between(self, lower: Layer, upper: Layer) -> Bool {
   @pairs.is_between(lower.section, upper.section)
     and run_between(@links, lower, upper)
     and (every fork in @forks { fork.is_between(lower, upper) })
     and (every id: LoopId { @forks.count(fork => fork.has(id)) == Int(@trunks.has(id)) })
+    and (every id: LoopId {
+      not (@trunks.has(id) and has_a_partner(id, @pairs, lower, upper))
+    })
     and every id: LoopId {
       Int(@trunks.has(id)) + Int(is_linked(id, @pairs.links, lower, upper))
         <= Int(is_linked(id, @links, lower, upper))
@@ -170,6 +250,33 @@ pub proof fn points_are_in_place(id: LoopId, levels: [Level]) {
   count_raised(earlier, level.height)
 }
 
+proof fn named_bands_are_added(
+  pairings: [Pairing],
+  k: Int,
+  layers: [Layer],
+  bands: [Band],
+  joined: Pairing,
+  added: [Band],
+) {
+  require 0 <= k < pairings.size, k + 1 < layers.size
+  require have_bands(pairings, k, layers, bands), joined.keeps(pairings[k])
+  require every index, partner in joined.above {
+    if partner is some(other) {
+      has_a_band(layers[k].id(index), layers[k + 1].id(other), added)
+    }
+  }
+
+  claim have_bands(pairings, k + 1, layers, bands + added)
+}
+
+proof fn each_pair_has_a_band(pairs: [Pair], pairings: [Pairing], layers: [Layer], bands: [Band]) {
+  require are_all_named(pairs, pairings, layers),
+    have_bands(pairings, layers.size - 1, layers, bands)
+  claim every pair in pairs {
+    has_a_band(pair.0, pair.1, bands) or has_a_band(pair.1, pair.0, bands)
+  }
+}
+
 proof fn two_ends_take_two_links(links: [Link], side: Side) {
   claim every one in links {
     every other in links {
@@ -203,6 +310,12 @@ proof fn fork_fits(fork: Fork, layer: Layer, next: Layer, levels: [Level]) {
   claim fork.has_the_right_size(levels) and fork.uses_just_its_corners(levels)
 
   sum_same(fork.limbs, limb => next.corner_count(limb), limb => corner_count_of(limb, levels))
+}
+
+proof fn forks_span_one_gap(forks: [Fork], i: Int, layers: [Layer], levels: [Level]) {
+  require are_stacked_from(layers, levels), 0 < i < layers.size
+  require every fork in forks { fork.is_between(layers[i - 1], layers[i]) }
+  claim every fork in forks { fork.spans_one_gap(levels) }
 }
 
 proof fn forks_are_on_the_inner_sides(joins: Joins, lower: Layer, upper: Layer) {

@@ -9,7 +9,18 @@ data Named { pairings: List<Pairing>, holes: List<NamedHoles> = [], problem: Pro
 // A pair of holes, and the loops round them.
 data NamedHoles { pair: Pair, solids: Pair }
 
-fn Named.of(pairs: [Pair], layers: [Layer]) -> Named fails Problem {
+fn NamedHoles.problem(self) -> Problem { :cannot_join(@pair.0, @pair.1, :solids_not_joined) }
+
+fn Named.of(pairs: [Pair], levels: [Level], layers: [Layer]) -> Named fails Problem {
+  proved require are_stacked_from(layers, levels)
+  claim if succeeds {
+    fill_the_gaps(result.pairings, layers) and result.has_true_problems(levels, pairs)
+  }
+
+  claim if succeeds and result.problem is none { are_all_named(pairs, result.pairings, layers) }
+  claim if succeeds and layers.is_empty() { pairs.is_empty() }
+  claim if fails problem { problem.is_true_of_a_pair(levels, pairs) }
+
   var named = Named { pairings: [] }
   for i in 1..layers.size {
     named.pairings.push(Pairing.new(layers[i - 1].section, layers[i].section))
@@ -17,9 +28,14 @@ fn Named.of(pairs: [Pair], layers: [Layer]) -> Named fails Problem {
 
   if pairs.is_empty() { return named }
 
-  ranks = ranks_of(layers)
-  for (a, b) in pairs {
-    solids = join_pair(edit named.pairings, a, b, layers, ranks) catch reason {
+  ranks = ranks_of(levels, layers)
+  for i, (a, b) in pairs {
+    invariant fill_the_gaps(named.pairings, layers)
+    invariant named.has_true_problems(levels, pairs)
+    invariant if named.problem is none { are_all_named(pairs[..i], named.pairings, layers) }
+    invariant if layers.is_empty() { i == 0 and named.holes.is_empty() }
+
+    solids = join_pair(edit named.pairings, a, b, levels, layers, ranks) catch reason {
       problem: Problem = :cannot_join(a, b, reason)
       if named.holes.is_empty() { fail problem }
       if named.problem is none { named.problem = problem }
@@ -37,13 +53,16 @@ fn Named.of(pairs: [Pair], layers: [Layer]) -> Named fails Problem {
 // Fails for the first bad pair. A band between holes whose solids aren't joined would run out
 // through a cap or a wall.
 fn Named.check(self, mesh: Mesh) fails Problem {
+  claim if succeeds { @problem is none }
+  claim if fails found {
+    @problem == found or any holes in @holes { holes.problem() == found }
+  }
+
   if not @holes.is_empty() {
     joined = joined_loops(mesh)
     for holes in @holes {
       (a, b) = holes.solids
-      if not (joined.has((a, b)) or joined.has((b, a))) {
-        fail :cannot_join(holes.pair.0, holes.pair.1, :solids_not_joined)
-      }
+      if not (joined.has((a, b)) or joined.has((b, a))) { fail holes.problem() }
     }
   }
 
@@ -58,18 +77,22 @@ fn joined_loops(mesh: Mesh) -> Set<Pair> {
 }
 
 // Each level's rank, which is its position among the layers.
-fn ranks_of(layers: [Layer]) -> Map<Size, Size> {
-  var ranks = Map<Size, Size>()
-  for rank, layer in layers { ranks[layer.level] = rank }
+fn ranks_of(levels: [Level], layers: [Layer]) -> List<Size> {
+  proved require are_stacked_from(layers, levels)
+  claim are_ranks_of(result, layers, levels)
+
+  var ranks: List<Size> = List.filled(levels.size, 0)
+  for rank, layer in layers {
+    invariant every k in 0..rank { ranks[layers[k].level] == k }
+
+    ranks[layer.level] = rank
+  }
+
   ranks
 }
 
-fn rank_of(id: LoopId, layers: [Layer], ranks: Map<Size, Size>) -> Size fails Reason {
-  if ranks.get(id.level) is some(rank) and id.index < layers[rank].section.rings.size {
-    return rank
-  }
-
-  fail :no_such_loop(id)
+fn check_exists(id: LoopId, levels: [Level]) fails Reason {
+  if id.level >= levels.size or id.index >= levels[id.level].loops.size { fail :no_such_loop(id) }
 }
 
 // Changes nothing if it fails. If the two are holes, it returns the loops round them.
@@ -77,10 +100,23 @@ fn join_pair(
   edit pairings: [Pairing],
   a: LoopId,
   b: LoopId,
+  levels: [Level],
   layers: [Layer],
-  ranks: Map<Size, Size>,
+  ranks: [Size],
 ) -> Pair? fails Reason {
-  (a_rank, b_rank) = (rank_of(a, layers, ranks), rank_of(b, layers, ranks))
+  proved require fill_the_gaps(pairings, layers), are_ranks_of(ranks, layers, levels)
+  claim fill_the_gaps(pairings, layers)
+  claim every k, partners in pairings { partners.keeps((old pairings)[k]) }
+  claim if succeeds { is_just_below(a, b, levels) or is_just_below(b, a, levels) }
+  claim if succeeds {
+    are_named(a, b, pairings, layers) or are_named(b, a, pairings, layers)
+  }
+
+  claim if fails reason { reason.is_true_of(a, b, levels) }
+
+  check_exists(a, levels)
+  check_exists(b, levels)
+  (a_rank, b_rank) = (ranks[a.level], ranks[b.level])
   if (a_rank - b_rank).abs() != 1 { fail :not_neighbors }
 
   (lower, upper, rank) = if a_rank < b_rank { (a, b, a_rank) } else { (b, a, b_rank) }

@@ -180,6 +180,12 @@ pub fn skin(levels: [Level], stitch_branches: Bool = false, pairs: [Pair] = []) 
     }
   }
 
+  claim if succeeds {
+    every pair in pairs {
+      has_a_band(pair.0, pair.1, result.bands) or has_a_band(pair.1, pair.0, result.bands)
+    }
+  }
+
   claim if succeeds and not stitch_branches { result.forks.is_empty() }
   claim if succeeds { are_below(result.triangles(), result.vertices.size) }
 
@@ -191,11 +197,12 @@ pub fn skin(levels: [Level], stitch_branches: Bool = false, pairs: [Pair] = []) 
   }
 
   claim if fails problem { problem.is_true_of(levels) }
+  claim if fails :cannot_join(a, b, _) { pairs.has((a, b)) }
   claim terminates
 
   var mesh = Mesh { vertices: vertices_of(levels), bands: [], caps: [], branches: [] }
   layers = stack(levels)
-  named = Named.of(pairs, layers)
+  named = Named.of(pairs, levels, layers)
   if layers.is_empty() { return mesh }
 
   (bottom, top) = (layers[0], layers[layers.size - 1])
@@ -226,6 +233,8 @@ pub fn skin(levels: [Level], stitch_branches: Bool = false, pairs: [Pair] = []) 
         and mesh.parts_on(id, :above) == layers[..i - 1].count(layer => layer.holds(id))
     }
 
+    invariant have_bands(named.pairings, i - 1, layers, mesh.bands)
+
     (lower, upper) = (layers[i - 1], layers[i])
     var upper_edges = Obstacles.new()
     joins = joins_between(
@@ -238,7 +247,13 @@ pub fn skin(levels: [Level], stitch_branches: Bool = false, pairs: [Pair] = []) 
     )
     proof forks_fit_their_loops(joins.forks, lower, upper, levels)
     proof forks_are_on_the_inner_sides(joins, lower, upper)
-    mesh.bands.append(bands_between(lower, upper, joins.pairs))
+
+    // The prover can do without this step, but only by a long search.
+    proof forks_span_one_gap(joins.forks, i, layers, levels)
+
+    bands = bands_between(lower, upper, joins.pairs)
+    proof named_bands_are_added(named.pairings, i - 1, layers, mesh.bands, joins.pairs, bands)
+    mesh.bands.append(bands)
     mesh.caps.append(caps_of(lower, :above, joins.endings(lower, joins.pairs.above)))
     mesh.caps.append(caps_of(upper, :below, joins.endings(upper, joins.pairs.below)))
     mesh.branches.append(joins.branches(lower, upper))
@@ -248,6 +263,7 @@ pub fn skin(levels: [Level], stitch_branches: Bool = false, pairs: [Pair] = []) 
 
   mesh.caps.append(caps_of(top, :above, top.all_ending()))
   named.check(mesh)
+  proof each_pair_has_a_band(pairs, named.pairings, layers, mesh.bands)
   proof indexes_are_in_range(mesh, levels)
   mesh
 }
@@ -274,29 +290,10 @@ fn Layer.id(self, index: Size) -> LoopId { LoopId { level: @level, index } }
 // Checks the levels, and puts them in order from the bottom up.
 fn stack(levels: [Level]) -> List<Layer> fails Problem {
   proved require points_on(levels) <= Size.largest()
-  claim if succeeds {
-    every level in levels {
-      any layer in result { layer.height == level.height }
-    }
+  claim if succeeds { are_stacked_from(result, levels) }
+  claim if fails problem {
+    problem.is_true_of(levels) and problem is not :cannot_join(_, _, _)
   }
-
-  claim if succeeds {
-    every layer in result { layer.is_from(levels) }
-  }
-
-  claim if succeeds {
-    every i in 0..result.size {
-      every j in 0..i { result[j].height < result[i].height }
-    }
-  }
-
-  claim if succeeds {
-    every id: LoopId {
-      result.count(layer => layer.holds(id)) == Int(is_given(id, levels))
-    }
-  }
-
-  claim if fails problem { problem.is_true_of(levels) }
 
   var layers = List<Layer>(), first_vertex = 0
   for position, level in levels {
@@ -355,6 +352,10 @@ fn is_in_range(number: F64) -> Bool { number.abs() <= max_coordinate }
 fn bands_between(lower: Layer, upper: Layer, pairs: Pairing) -> List<Band> {
   proved require pairs.is_between(lower.section, upper.section)
   claim joins_no_loop_twice(result)
+  claim every index, partner in pairs.above {
+    if partner is some(other) { has_a_band(lower.id(index), upper.id(other), result) }
+  }
+
   claim every band in result { band.is_between(lower, upper) }
   claim every id: LoopId {
     band_count(result, id, :above)

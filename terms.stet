@@ -102,6 +102,10 @@ pub spec fn joins_no_loop_twice(bands: [Band]) -> Bool {
   }
 }
 
+pub spec fn has_a_band(lower: LoopId, upper: LoopId, bands: [Band]) -> Bool {
+  any band in bands { band.lower == lower and band.upper == upper }
+}
+
 // Whether a band goes from one level up to the next, with no other level between them.
 pub spec fn rises_one_level(band: Band, levels: [Level]) -> Bool {
   is_just_below(band.lower, band.upper, levels)

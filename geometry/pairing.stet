@@ -72,6 +72,12 @@ pub spec fn Pairing.is_between(self, lower: Section, upper: Section) -> Bool {
   @above.size == lower.rings.size and @below.size == upper.rings.size
 }
 
+// Whether the rings that were joined in an earlier pairing are still joined.
+pub spec fn Pairing.keeps(self, earlier: Pairing) -> Bool {
+  @above.size == earlier.above.size
+    and every i, partner in earlier.above { partner is none or @above[i] == partner }
+}
+
 // No ring has a partner yet.
 pub fn Pairing.new(lower: Section, upper: Section) -> Pairing {
   Pairing {
@@ -123,6 +129,14 @@ pub fn Pairing.join_named(edit self, lower: Size, upper: Size) {
 pub fn Pairing.join_free(edit self, links: [Link]) {
   proved require are_within(links, @above.size, @below.size)
   claim identical(@links, old @links + links)
+  claim @keeps(old self)
+  claim every i, partner in @above {
+    partner == (old @above)[i] or any link in links { link.lower == i }
+  }
+
+  claim every j, partner in @below {
+    partner == (old @below)[j] or any link in links { link.upper == j }
+  }
 
   for link in links {
     @links.push(link)
