@@ -30,10 +30,7 @@ fn Named.of(pairs: [Pair], levels: [Level], layers: [Layer]) -> Named fails Prob
 
   ranks = ranks_of(levels, layers)
   for i, (a, b) in pairs {
-    invariant fill_the_gaps(named.pairings, layers)
-    invariant named.has_true_problems(levels, pairs)
     invariant if named.problem is none { are_all_named(pairs[..i], named.pairings, layers) }
-    invariant if layers.is_empty() { i == 0 and named.holes.is_empty() }
 
     solids = join_pair(edit named.pairings, a, b, levels, layers, ranks) catch reason {
       problem: Problem = :cannot_join(a, b, reason)

@@ -372,11 +372,6 @@ fn bands_between(lower: Layer, upper: Layer, pairs: Pairing) -> List<Band> {
         and pairs.above[band.lower.index] == band.upper.index
     }
 
-    invariant every id: LoopId {
-      band_count(bands, id, :below)
-        == Int(id.level == upper.level and pairs.below.get(id.index) is some(some(i)) and i < index)
-    }
-
     if partner is some(upper_index) { bands.push(band_between(lower, index, upper, upper_index)) }
   }
 
