@@ -57,6 +57,8 @@
 - A pair is refused if a loop doesn't exist, their levels aren't neighbors by height, one is a hole
   and the other isn't, an earlier pair gives either another partner on that side, or they're holes
   and the loops round them aren't joined. The first of those reasons that applies is given.
+- Any two solids can be named, however they're nested. As with a post that's joined by overlap, the
+  band may then pass through the cap of the hole that the post stands in.
 - Whether the loops round two named holes are joined is judged with all my good pairs, even later
   ones, and with none of the bad ones.
 - A level with no loops is a gap, and the loops on both sides of it are capped.

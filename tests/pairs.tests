@@ -166,3 +166,14 @@ test "of two bad pairs of holes, the first in the list is reported, even if it's
   expect refusal(stacked([pipe, walls + bores, pipe]), [first, second])
     == :cannot_join(first.0, first.1, :solids_not_joined)
 }
+
+test "a post can be named though the hole round it ends, just as overlap would join it" {
+  (plate, post) = (rectangle(0, 0, 12, 5), rectangle(9, 2, 10, 3))
+  levels = stacked([
+    [post, plate, rectangle(1, 1, 11, 4)],
+    [post, plate, rectangle(1, 1, 7, 4), rectangle(8, 1, 11, 4)],
+  ])
+
+  mesh = skin(levels, pairs: [(id(0, 0), id(1, 0))])
+  expect mesh == skin(levels) and mesh.caps.any(cap => cap.rim == id(1, 3) and cap.side == :below)
+}

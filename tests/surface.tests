@@ -221,3 +221,20 @@ test "loops that mix the largest and smallest numbers never panic, and close up"
   expect mesh.bands.all(band => band.area.is_finite() and band.area > 0.0)
   expect mesh.forks.all(fork => fork.area.is_finite() and fork.area > 0.0)
 }
+
+test "named loops of any size and at any distance close up, however they're given" (seed: u32) {
+  var rng = random.new(seed)
+  loops = List.filled_by(2, _ => {
+    numbers = List.filled_by(4, _ => odd_sizes[rng.below(odd_sizes.size)]).flat_map(x => [x, -x])
+    copy odd_loops(edit rng, numbers).first_items(1)
+  })
+
+  if loops.any(level => level.is_empty()) { return }
+  pairs = [(LoopId { level: 0, index: 0 }, LoopId { level: 1, index: 0 })]
+  mesh = skin(stacked(loops), pairs: pairs)
+  check_closed(mesh)
+  expect mesh.bands[0].area.is_finite() and mesh.bands[0].area > 0.0
+
+  changed = loops.map(level => level.map(points => restarted(edit rng, points)))
+  check_same_surface(mesh, skin(stacked(changed), pairs: pairs))
+}
