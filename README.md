@@ -2,7 +2,7 @@
 Builds a closed surface through a stack of cross-section outlines, such as a hull's sections or the
 traced slices of an object. It pairs the loops on neighboring levels by overlap, joins each pair
 with the band of triangles that has the least area, caps the loops that end, and flags those that
-seem to branch. If you ask, it stitches those into one solid.
+seem to branch. If you ask, it stitches those into one solid. You can also name pairs yourself.
 
 Add it to a Stet project with `stet add PATH_TO_THIS_FOLDER local/skinning`, and then:
 
@@ -62,6 +62,43 @@ under 1e-120.
 Unless you ask, a branch is flagged and not stitched: the trunk joins one limb at most, and a limb
 that joins nothing is capped.
 
+## Naming pairs
+To join loops that don't overlap, or to overrule a guess, name them as the mesh does:
+
+```stet
+import local/skinning { Level, LoopId, Mesh }
+
+// Joins each section's first loop to that of the next, if they're listed in order of height.
+fn plating(sections: [Level]) -> Mesh {
+  var pairs = List<skinning.Pair>()
+  for level in 1..sections.size {
+    pairs.push((LoopId { level: level - 1, index: 0 }, LoopId { level, index: 0 }))
+  }
+
+  skinning.skin(sections, pairs: pairs)
+}
+```
+
+Each pair gets an ordinary band, which is listed with the others. The order of the pairs, and of the
+two loops in each, makes no difference, and a pair that's given twice counts once. The loops that
+are still free are then joined by overlap, and holes go on through a named band as through any
+other. Branches are flagged by overlap alone, so a pair that doesn't overlap makes no limb.
+
+**Between loops that don't overlap, the band of least area can be much thinner in the middle, or
+tangled.** Look at its `is_tangled`, and add levels between loops that move far. Nothing flags a
+thin band, or one that passes through another band or a cap on its way.
+
+A pair that can't be joined is refused with `:cannot_join(first, second, reason)`. Faults in the
+levels are reported first, and then the first bad pair in your list.
+
+| Reason | When |
+|-|-|
+| `:no_such_loop(id)` | That loop or its level doesn't exist |
+| `:not_neighbors` | The loops are on one level, or another level lies between theirs, even an empty one |
+| `:hole_and_solid` | One is a hole and the other isn't, so no band could face the right way for both |
+| `:already_paired(id)` | An earlier pair gives that loop another partner on the same side |
+| `:solids_not_joined` | They're holes, and no band or fork joins the loops round them. Name those too, anywhere in the list |
+
 ## Stitching branches
 With `skinning.skin(levels, stitch_branches: true)`, a branch gets one **fork** in place of the band
 and caps between its trunk and limbs. No vertex is added or moved.
@@ -81,6 +118,7 @@ A hole is stitched in the same way, and its fork faces into the hole. Holes go o
 into any of its limbs.
 
 **Look at each branch's `is_stitched`,** since it's still only flagged if:
+- Its trunk or one of its limbs is in a pair that you named between those two levels.
 - One of its limbs is itself flagged as branching towards the trunk's level.
 - Other loops or earlier seams are in the way, so that the limbs can't all be tied. Where a pipe's
   wall and bore both split between the same two levels, no seam can tie the bores. The wall is
@@ -107,10 +145,10 @@ It's judged alone too, so **one that meets another part isn't detected,** even a
 That happens where a bore splits on the last level of its solid.
 
 ## Which loops are joined
-Pairs are joined from the likeliest down. A pair's likeness is the area that its loops share, over
-the area that they cover. Pairs that are exactly as likely, for the floats that you gave, always
-tie. A tie goes to the pair whose lower loop was given first, and then to the one whose upper loop
-was, so you can choose which side of a symmetric fork is joined.
+After any that you name, pairs are joined from the likeliest down. A pair's likeness is the area
+that its loops share, over the area that they cover. Pairs that are exactly as likely, for the
+floats that you gave, always tie. A tie goes to the pair whose lower loop was given first, and then
+to the one whose upper loop was, so you can choose which side of a symmetric fork is joined.
 
 Where two likenesses differ by less than 1 part in 10^15 (or by less than 1e-300), either pair may
 win. Beyond that, the likelier one does.
@@ -143,6 +181,9 @@ grows with the square of how many loops share an x, so a column along y takes ha
 Only pairs that are too close to call are measured exactly. That adds about 1 ms to a symmetric fork
 of 200 corners, and doubles the time for a lattice in which every loop ties four ways.
 
+Naming pairs adds little, even for 100,000 of them. Two holes can only be judged once the solids are
+joined, so a refusal takes as long as a mesh if it's of such a pair, or of one that comes after it.
+
 A fork of smooth loops costs one or two bands of its size, so 800 corners to two limbs of 400 take
 about 60 ms. Two kinds of branch cost much more. If another loop hides the limbs from each other,
 every pair of their corners is tried. And with thousands of limbs there are as many seams to find,
@@ -161,6 +202,7 @@ and the wall takes as long as a band to all their corners.
 - Its vertices are exactly the given points, unmoved and in order.
 - Every triangle's indexes are within the vertices.
 - Each loop has exactly one band, cap or fork above it, and exactly one below.
+- Each pair that you named has a band.
 - Each band goes from one level to the next one up.
 - Each band has as many triangles as its two loops have corners. They use every one of those corners
   and no other vertex, and each triangle reaches from one loop to the other.
@@ -171,12 +213,13 @@ and the wall takes as long as a band to all their corners.
 - A cap's triangles use only the corners of its rim and openings. That they fill it is only tested.
 
 Of the pairs that it finds could be joined, and that no fork takes, it never leaves both loops free,
-and it puts a band between no other pair. A loop is flagged just if it's in several pairs that could
-be joined on one side. Those two are proved of the steps that pair and flag. Finding the pairs,
-passing them between the steps, and listing a flag's limbs are only tested.
+and it puts a band between no other pair, except by name. A loop is flagged just if it's in several
+of the pairs that it finds on one side. Those two are proved of the steps that pair and flag.
+Finding the pairs, passing them between the steps, and listing a flag's limbs are only tested.
 
 If it refuses a height, a coordinate or a loop with too few corners, then the input has that fault.
-Its other refusals are only proved to name loops that exist.
+If it refuses a pair, that's one that you named, and if it says that a loop doesn't exist or that
+the levels aren't neighbors, that's so. Its other refusals are only proved to name loops that exist.
 
 ## Where it could panic
 Every index and sum in the package's own code is proved to be in range. It has six calls of `panic`,
@@ -198,7 +241,9 @@ also mentions two loops that may not terminate. The proof that `skin` ends cover
 - Good input is accepted and bad input refused.
 - The right loops are joined, flagged and capped. That's compared with a plain model of the rules,
   on loops that nest differently on each level.
-- Loops that are apart aren't joined, even combs with thousands of teeth.
+- The same goes when you name pairs, and the first bad one is refused, for the right reason.
+- Reordering, turning round or repeating your pairs changes nothing in the mesh.
+- Loops that are apart aren't joined unless you name them, even combs with thousands of teeth.
 - Ties and near ties go as described above. That's compared with areas in exact fractions.
 - A band is an open tube, its `area` is right, and no other has less. That's compared with trying
   every band for loops of up to five corners, and with a plain search that allows no pinch for
