@@ -10,7 +10,7 @@ data Joins { links: List<Link>, pairs: Pairing, forks: List<Fork>, trunks: Map<L
 fn joins_between(
   lower: Layer,
   upper: Layer,
-  named: Pairing,
+  take named: Pairing,
   stitch_branches: Bool,
   edit lower_edges: Obstacles,
   edit upper_edges: Obstacles,

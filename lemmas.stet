@@ -258,8 +258,8 @@ proof fn named_bands_are_added(
   joined: Pairing,
   added: [Band],
 ) {
-  require 0 <= k < pairings.size, k + 1 < layers.size
-  require have_bands(pairings, k, layers, bands), joined.keeps(pairings[k])
+  require 0 <= k < layers.size - 1, have_bands(pairings, k, layers, bands)
+  require if k < pairings.size { joined.keeps(pairings[k]) }
   require every index, partner in joined.above {
     if partner is some(other) {
       has_a_band(layers[k].id(index), layers[k + 1].id(other), added)

@@ -1,9 +1,9 @@
 // Checks the pairs of loops that the caller named, and joins them before any others.
 part of skinning
 
-// `pairings` has the named partners between each layer and the next. Two holes can only be judged
-// once the solids are joined, so `problem`, the first that's known, has to wait for the `holes`
-// that were named before it.
+// `pairings` has the named partners between each layer and the next, or is empty if there are no
+// pairs. Two holes can only be judged once the solids are joined, so `problem`, the first that's
+// known, has to wait for the `holes` that were named before it.
 data Named { pairings: List<Pairing>, holes: List<NamedHoles> = [], problem: Problem? = none }
 
 // A pair of holes, and the loops round them.
@@ -14,19 +14,20 @@ fn NamedHoles.problem(self) -> Problem { :cannot_join(@pair.0, @pair.1, :solids_
 fn Named.of(pairs: [Pair], levels: [Level], layers: [Layer]) -> Named fails Problem {
   proved require are_stacked_from(layers, levels)
   claim if succeeds {
-    fill_the_gaps(result.pairings, layers) and result.has_true_problems(levels, pairs)
+    result.pairings.is_empty() or fill_the_gaps(result.pairings, layers)
   }
 
+  claim if succeeds { result.has_true_problems(levels, pairs) }
   claim if succeeds and result.problem is none { are_all_named(pairs, result.pairings, layers) }
   claim if succeeds and layers.is_empty() { pairs.is_empty() }
   claim if fails problem { problem.is_true_of_a_pair(levels, pairs) }
 
   var named = Named { pairings: [] }
+  if pairs.is_empty() { return named }
+
   for i in 1..layers.size {
     named.pairings.push(Pairing.new(layers[i - 1].section, layers[i].section))
   }
-
-  if pairs.is_empty() { return named }
 
   ranks = ranks_of(levels, layers)
   for i, (a, b) in pairs {
@@ -45,6 +46,14 @@ fn Named.of(pairs: [Pair], levels: [Level], layers: [Layer]) -> Named fails Prob
   }
 
   named
+}
+
+// The named partners between the layer of this rank and the next.
+fn Named.above(self, rank: Size, layers: [Layer]) -> Pairing {
+  proved require rank + 1 < layers.size
+
+  if rank < @pairings.size { return @pairings[rank] }
+  Pairing.new(layers[rank].section, layers[rank + 1].section)
 }
 
 // Fails for the first bad pair. A band between holes whose solids aren't joined would run out

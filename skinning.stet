@@ -240,7 +240,7 @@ pub fn skin(levels: [Level], stitch_branches: Bool = false, pairs: [Pair] = []) 
     joins = joins_between(
       lower,
       upper,
-      named.pairings[i - 1],
+      named.above(i - 1, layers),
       stitch_branches,
       edit lower_edges,
       edit upper_edges,
