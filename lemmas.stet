@@ -250,25 +250,6 @@ pub proof fn points_are_in_place(id: LoopId, levels: [Level]) {
   count_raised(earlier, level.height)
 }
 
-proof fn named_bands_are_added(
-  pairings: [Pairing],
-  k: Int,
-  layers: [Layer],
-  bands: [Band],
-  joined: Pairing,
-  added: [Band],
-) {
-  require 0 <= k < layers.size - 1, have_bands(pairings, k, layers, bands)
-  require if k < pairings.size { joined.keeps(pairings[k]) }
-  require every index, partner in joined.above {
-    if partner is some(other) {
-      has_a_band(layers[k].id(index), layers[k + 1].id(other), added)
-    }
-  }
-
-  claim have_bands(pairings, k + 1, layers, bands + added)
-}
-
 proof fn each_pair_has_a_band(pairs: [Pair], pairings: [Pairing], layers: [Layer], bands: [Band]) {
   require are_all_named(pairs, pairings, layers),
     have_bands(pairings, layers.size - 1, layers, bands)

@@ -251,9 +251,7 @@ pub fn skin(levels: [Level], stitch_branches: Bool = false, pairs: [Pair] = []) 
     // The prover can do without this step, but only by a long search.
     proof forks_span_one_gap(joins.forks, i, layers, levels)
 
-    bands = bands_between(lower, upper, joins.pairs)
-    proof named_bands_are_added(named.pairings, i - 1, layers, mesh.bands, joins.pairs, bands)
-    mesh.bands.append(bands)
+    mesh.bands.append(bands_between(lower, upper, joins.pairs))
     mesh.caps.append(caps_of(lower, :above, joins.endings(lower, joins.pairs.above)))
     mesh.caps.append(caps_of(upper, :below, joins.endings(upper, joins.pairs.below)))
     mesh.branches.append(joins.branches(lower, upper))
