@@ -206,24 +206,30 @@ and the wall takes as long as a band to all their corners.
 - Each band goes from one level to the next one up.
 - Each band has as many triangles as its two loops have corners. They use every one of those corners
   and no other vertex, and each triangle reaches from one loop to the other.
-- Each fork's limbs are on the next level to its side of the trunk.
+- Each fork's limbs are on the level just above its trunk or just below, as its `side` says.
 - Each fork has one seam fewer than limbs, and as many triangles as its loops have corners, plus two
-  for each seam. They use every one of those corners and no other vertex.
-- There are no forks unless you ask. That you then get the right ones is only tested.
-- A cap's triangles use only the corners of its rim and openings. That they fill it is only tested.
+  for each seam. The triangles use every one of those corners and no other vertex.
+- There are no forks unless you ask for stitching.
+- A cap's triangles use only the corners of its rim and openings.
 
-Of the pairs that it finds could be joined, and that no fork takes, it never leaves both loops free,
-and it puts a band between no other pair, except by name. A loop is flagged just if it's in several
-of the pairs that it finds on one side. Those two are proved of the steps that pair and flag.
-Finding the pairs, passing them between the steps, and listing a flag's limbs are only tested.
+**The surface's shape is only tested:** that it's closed and faces out, that caps are filled, that
+bands and forks have the least area, and that tangles are flagged.
 
-If it refuses a height, a coordinate or a loop with too few corners, then the input has that fault.
-If it refuses a pair, that's one that you named, and if it says that a loop doesn't exist or that
-the levels aren't neighbors, that's so. Its other refusals are only proved to name loops that exist.
+Which loops it chooses to join, flag and stitch is only tested too, apart from two steps. Each is
+proved for whatever list of overlaps it's handed, but not that the list is right or that its answer
+reaches the mesh:
+- Pairing joins only loops that overlap or are named, and never leaves two that overlap both free.
+- Flagging marks a loop as a trunk just if it has several overlaps on one side.
+
+These refusals are proved to be true of your input: a bad or repeated height, a bad coordinate, too
+few corners, a named loop that doesn't exist, and a pair whose levels aren't neighbors. A refused
+pair is always one that you named. The other refusals are only tested, and so is that good input
+gets a mesh.
 
 ## Where it could panic
-Every index and sum in the package's own code is proved to be in range. It has six calls of `panic`,
-for things that it assumes and checks as it runs. No input is known to reach one.
+Every index and sum of integers in the package's own code is proved to be in range. Six things are
+assumed and not proved. It checks them as it runs, and panics if one is false. No input is known to
+cause that.
 
 | In geometry/ | It assumes that |
 |-|-|
