@@ -58,3 +58,53 @@ README.md or NOTES.md allows each of these. I saw each, and each could hurt a us
 - **Two slow cases.** Two limbs of 10,000 corners that a loop hides from each other take 137 s to be
   left unstitched, against 0.03 s without asking. Two levels of 90,000 squares take 43 s in a
   column, and 0.4 s in a row.
+
+## 2027-01-08, of 10643fd
+One new bug. The code hasn't changed since the review above, so its two bugs are still open. The
+notation is the same.
+
+### What I tried
+- The two things that the last review left. About 4,800 forks had the least area of any wall that
+  doesn't pinch, by my own search, even where the trunk has barely enough corners. For about 2,100
+  bands and forks, 60 of them tangled, `is_tangled` agreed with my own exact test. Many had corners
+  within rounding of a line or of each other, and their caps faced out and had the exact area.
+- Solids whose shape I know, traced by marching squares in 74 slices, at four tilts each: a ring,
+  linked rings, a tube, a foam, a shell, and a whole or cleft ball in a shell. Every surface was
+  closed. The balls led to the bug below, and the tube to the first gap.
+- The same part alone and inside another, and zeros of both signs.
+- Times for woodpiles, heat sinks, mirrored combs and squares with many corners in line, both
+  upright and turned. None took over 9 s. slow/importer.sh passes.
+
+### Bug
+1. **A post that narrows or splits inside a straight pipe is cut off, and nothing is flagged.**
+   - Input: the pipe Q(10) with the hole Q(9) on both levels, and in it the post Q(8) under Q(6).
+   - Right: three bands, and volume 273.3333. That's the pipe's 76 and the post's 197.3333, which
+     each gives alone. The two posts overlap, and neither has any other partner.
+   - Seen: two bands, and volume 76. The post is two flat sheets, with or without stitching. It's
+     joined if only the pipe's outside is changed, to Q(11). A closer fit needs less taper: in Q(10)
+     with the hole Q(9.8), it's lost between Q(9.6) and Q(9.2).
+   - A branch is lost too. In the first pipe, put Q(8) under [-8,-8,-1,8] and [1,-8,8,8], and ask
+     for stitching. Alone, or if the pipe's outside is Q(13), that's a listed branch with a fork of
+     area 208.0428. Here `branches` and `forks` are empty, and the volume is 76 and not 321.3333.
+     That breaks NOTES.md's rule 7, "Where one loop seems to become several, I'm told".
+   - It happens to ordinary slices. Take a ball of radius 8.5 in a shell of radii 9.5 and 10, all
+     centered on the origin, as circles of 64 corners at each whole height from -9 to 9. The ball's
+     slices at ±7 and ±8 are loose sheets, and its volume is 2259.93, against 2539.88 alone.
+   - This fits the letter of NOTES.md's "A loop isn't matched with those that lie inside or round
+     its likeliest one", but README.md's "Which loops are joined" has no such exception. The last
+     review left a like case to the owner, where the pipe changed too. Here the pipe doesn't change
+     and is rightly joined, so there's no doubt which loops belong together. Naming the two posts
+     joins them, but naming the pipe or a limb doesn't get the branch flagged.
+
+### For the owner to decide
+README.md or NOTES.md allows each of these. I saw each, and each could hurt a user.
+- **A window in a pipe's side plugs its bore at both ends of the window, unflagged.** Put Q(10) with
+  the hole Q(9) at heights 0, 1, 3 and 4. At height 2, give that ring as one C-shaped loop, with
+  [9,-1,10,1] cut out. The bore is capped at heights 1 and 3, and the volume is 734.67, where the
+  whole pipe's is 304. A hole can't be named with the C, and stitching changes nothing. A plain open
+  tube that's sliced 29° off its axis likewise comes out as a sealed cavity.
+- **A post is joined to the outside of its pipe in ordinary slices too.** Give the ball above a
+  radius of 9, and eight bands run between it and the shell's outside, with none flagged.
+- **A loop whose last point is its first, but for rounding, may be refused.** The 25 points
+  (cos a, sin a), with a = 3° + 2πi/24 for i from 0 to 24, gave "crosses or touches itself". So did
+  67 of the 360 whole degrees as a start. Leaving out the last point cures it.
