@@ -14,6 +14,14 @@ pub fn rectangle(left: Int, bottom: Int, right: Int, top: Int) -> List<Point> {
 // A square round the origin.
 pub fn square(radius: Int) -> List<Point> { rectangle(-radius, -radius, radius, radius) }
 
+// A regular polygon round the origin, with its first corner on the x axis.
+pub fn circle(corner_count: Size, radius: F64) -> List<Point> {
+  List.filled_by(corner_count, i => {
+    angle = tau * F64(i) / F64(corner_count)
+    vec2(angle.cos(), angle.sin()) * radius
+  })
+}
+
 // A jagged loop that never crosses itself. Its corners are from 0.3 to 1 away from its center.
 pub fn star(edit rng: random.Rng, corner_count: Size, center: Point) -> List<Point> {
   List.filled_by(corner_count, i => {
