@@ -29,12 +29,32 @@ fn Model.ids(self, level: Size) -> List<LoopId> {
 }
 
 fn Model.around(self, id: LoopId) -> List<LoopId> {
-  @ids(id.level).filter(other => other != id and grid.encloses(@outline(other), @outline(id)[0]))
+  @ids(id.level).filter(other => @is_inside(id, other))
 }
 
 fn Model.depth(self, id: LoopId) -> Size { @around(id).size }
 fn Model.is_hole(self, id: LoopId) -> Bool { @depth(id) % 2 == 1 }
 fn Model.parent(self, id: LoopId) -> LoopId? { @around(id).max_by(other => @depth(other)) }
+
+fn Model.is_inside(self, inner: LoopId, outer: LoopId) -> Bool {
+  inner != outer and grid.encloses(@outline(outer), @outline(inner)[0])
+}
+
+fn Model.are_nested(self, a: LoopId, b: LoopId) -> Bool { @is_inside(a, b) or @is_inside(b, a) }
+
+fn Model.are_solids(self, pair: Pair) -> Bool {
+  not @is_hole(pair.lower) and not @is_hole(pair.upper)
+}
+
+// "Two pairs of solids clash if they share a loop, and one of their other two loops lies inside the
+// other. They also clash if one pair's loop is inside the other pair's on one level, and round it
+// on the other."
+fn Model.clash(self, a: Pair, b: Pair) -> Bool {
+  (a.lower == b.lower and @are_nested(a.upper, b.upper))
+    or (a.upper == b.upper and @are_nested(a.lower, b.lower))
+    or (@is_inside(a.lower, b.lower) and @is_inside(b.upper, a.upper))
+    or (@is_inside(b.lower, a.lower) and @is_inside(a.upper, b.upper))
+}
 
 fn Model.is_in_fork(self, pair: Pair) -> Bool {
   @forks.any(fork => pair.has(fork.trunk) and fork.limbs.has(pair.other(fork.trunk)))
@@ -44,6 +64,8 @@ fn Model.pair(self, lower: LoopId, upper: LoopId) -> Pair {
   likeness = fractions.likeness(polygon(@outline(lower)), polygon(@outline(upper)))
   Pair { lower, upper, likeness }
 }
+
+fn Model.named_pairs(self) -> List<Pair> { @named.map(((lower, upper)) => @pair(lower, upper)) }
 
 // The pairs that share any area: the likeliest first, and equals in the order given.
 fn Model.overlapping(self) -> List<Pair> {
@@ -62,14 +84,17 @@ fn Model.overlapping(self) -> List<Pair> {
 // The pairs that may be joined, and that count toward a flag.
 fn Model.matched(self) -> List<Pair> {
   overlapping = @overlapping()
-  solids = overlapping.filter(pair => not @is_hole(pair.lower) and not @is_hole(pair.upper))
+  solids = overlapping.filter(pair => @are_solids(pair))
 
-  // "A loop isn't matched with those that lie inside or round its likeliest one."
-  matched_solids = solids.filter(pair => [pair.lower, pair.upper].all(id => {
-    likeliest = solids.first_where(rival => rival.has(id)) else panic("this pair has it")
-    (other, best) = (pair.other(id), likeliest.other(id))
-    not @around(other).has(best) and not @around(best).has(other)
-  }))
+  // "A pair that I named always counts, ahead of the rest, though it makes a limb only if it
+  // overlaps." Each of the others "counts unless it clashes with one that already counts".
+  var counted = @named_pairs().filter(pair => @are_solids(pair)), matched_solids = List<Pair>()
+  for pair in solids {
+    if @named.has((pair.lower, pair.upper)) or not counted.any(other => @clash(pair, other)) {
+      counted.push(pair)
+      matched_solids.push(pair)
+    }
+  }
 
   // "A hole joins only a hole, and only if the loops round the two are joined."
   walls = @joined(matched_solids) + matched_solids.filter(pair => @is_in_fork(pair))
@@ -81,7 +106,7 @@ fn Model.matched(self) -> List<Pair> {
 
 // "Each pair gets a band. The loops that are still free are then joined by today's rules."
 fn Model.joined(self, matched: [Pair]) -> List<Pair> {
-  var chosen = @named.map(((lower, upper)) => @pair(lower, upper))
+  var chosen = @named_pairs()
   for pair in matched {
     if not chosen.any(other => other.has(pair.lower) or other.has(pair.upper)) { chosen.push(pair) }
   }
@@ -121,6 +146,32 @@ fn upward(pair: skinning.Pair) -> skinning.Pair {
   if pair.0.level < pair.1.level { pair } else { (pair.1, pair.0) }
 }
 
+// What must never happen to solids. This goes by what the mesh joins and flags, and not by the
+// rule for which pairs count, so that it can't share a mistake in that.
+fn Model.check_no_harm(self, mesh: Mesh) {
+  for branch in mesh.branches {
+    expect not branch.limbs.any(a => branch.limbs.any(b => @is_inside(a, b)))
+  }
+
+  ids = mesh.bands.map(band => (band.lower, band.upper))
+    + mesh.branches.flat_map(branch => branch.limbs.map(limb => upward((branch.trunk, limb))))
+  shown = ids.map(((lower, upper)) => @pair(lower, upper)).filter(pair => @are_solids(pair))
+  for pair in shown {
+    expect @named.has((pair.lower, pair.upper)) or not shown.any(other => @clash(pair, other))
+  }
+
+  // A pair can count and not be shown, if one of its loops is named with one that's apart from it.
+  solids = @overlapping().filter(pair => @are_solids(pair))
+  apart = shown.filter(pair => pair.likeness.top.sign() == 0)
+  hidden = solids.filter(pair => apart.any(other => other.has(pair.lower) or other.has(pair.upper)))
+  capped = mesh.caps.flat_map(cap => (cap.openings + [cap.rim]).map(id => (id, cap.side)))
+  for pair in solids {
+    if capped.has((pair.lower, :above)) and capped.has((pair.upper, :below)) {
+      expect (shown + hidden).any(other => @clash(pair, other))
+    }
+  }
+}
+
 // Skins the two levels, with each loop from any start, and checks the mesh against the model.
 fn checked_mesh(
   lower: List<Outline>,
@@ -137,6 +188,7 @@ fn checked_mesh(
   })
 
   mesh = skin(levels, stitch, named)
+  model.check_no_harm(mesh)
   if stitch {
     stitched.check_stitching(model.levels, mesh, named)
     model.forks = mesh.forks
@@ -212,6 +264,14 @@ test "any two nests of squares go by the rules" {
   _ = checked_mesh(squares(nests[0]), squares(nests[1]))
 }
 
+test "nests of squares go by the rules, whichever one or two pairs of solids are named" {
+  (lower, upper) = (each(0, 2, 4), each(0, 2, 4))
+  indexes: List<(Size, Size)> = [(lower, upper), ((lower + 2) % 6, (upper + each(2, 4)) % 6)]
+  named = indexes.map(((i, j)) => (LoopId { level: 0, index: i }, LoopId { level: 1, index: j }))
+  radii = each([10, 9, 7, 6, 4], [8, 7, 6, 5, 2], [5, 4, 3, 2, 1])
+  _ = checked_mesh(squares([10, 9, 8, 7, 5]), squares(radii), named: named[..each(1, 2)])
+}
+
 // Blocks inside and beside each other, all strictly within this box. Some have a corner cut off.
 fn nest_within(
   edit rng: random.Rng,
@@ -257,6 +317,15 @@ test "blocks that nest differently on each level go by the rules" (seed: u32) {
   lower = some_of(edit rng, nests[0])
   upper = some_of(edit rng, nests[each(0, 1)])
   _ = checked_mesh(lower, shifted(edit rng, upper), seed)
+}
+
+// Each pair then ties with its mirror image, and the two may clash though they share no loop.
+test "nested blocks under their mirror image go by the rules" (seed: u32) {
+  var rng = random.new(seed)
+  lower = shifted(edit rng, some_of(edit rng, nest_within(edit rng, 0, 0, 18, 18)))
+  var upper = lower.map(cells => cells.map(((x, y)) => (y, x)))
+  rng.shuffle(edit upper)
+  _ = checked_mesh(lower, upper, seed)
 }
 
 test "tangles that nest differently on each level go by the rules" (seed: u32) {
