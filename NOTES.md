@@ -1,9 +1,7 @@
 # Notes
 
 ## Open questions
-- Should I be able to name two holes when the loops round them aren't joined? The ticket doesn't
-  say. Their band would run out through a cap or a wall, so for now that pair is refused, and I have
-  to name the loops round them too.
+None.
 
 ## Rules that must always hold
 1. Every point that I give is in the mesh, exactly where I put it.
@@ -27,6 +25,10 @@
     and its tied limbs has less area.
 16. Whenever I get a mesh, every pair that I named has a band in it.
 17. The order of my pairs, and of the two loops in a pair, changes nothing in the mesh.
+18. No branch has one limb inside another, and no two bands clash unless I named both. README.md
+    says which pairs clash, and which count.
+19. Two solids that overlap are never both capped towards each other, unless their pair clashes with
+    one that counts.
 
 ## Other rules
 - A band may not pinch shut. Between loops that barely overlap, the least area can belong to two
@@ -43,17 +45,15 @@
   counts wherever the other pair lies, so a loop far away can decide whether a sliver is joined.
 - A hole joins only a hole, and only if the loops round the two are joined, by a band or as a fork's
   trunk and limb. Otherwise it ends, and that isn't flagged.
-- A loop isn't matched with those that lie inside or round its likeliest one, so a pipe isn't said
-  to branch into a post that stands in it.
-- A loop that overlaps several is flagged even if each of them has a partner of its own.
+- A loop whose overlaps with several count is flagged even if each of them has a partner of its own.
+- A pair that counts rules out those that clash with it, even if it isn't joined.
 - A branch is stitched only if I ask, none of its limbs is itself flagged towards the trunk's level,
   none of its loops is in a pair that I named between those two levels, and it has seams and a wall.
   Otherwise it leaves no seams, and its trunk joins one limb at most.
 - Seams are taken from the shortest up, and equals go by their lesser end and then the other. They
   aren't chosen again if every wall round them pinches, though other seams might have allowed one.
 - Branches take their seams from the bottom of the stack up, and on one level in the order given.
-- Named pairs are joined first, and don't count as overlap. A loop's likeliest one is still the same
-  if a pair takes it, so the loop isn't then matched with those inside or round it.
+- Only solids clash, so naming two holes rules out no pair of solids.
 - A pair is refused if a loop doesn't exist, their levels aren't neighbors by height, one is a hole
   and the other isn't, an earlier pair gives either another partner on that side, or they're holes
   and the loops round them aren't joined. The first of those reasons that applies is given.

@@ -82,7 +82,8 @@ fn plating(sections: [Level]) -> Mesh {
 Each pair gets an ordinary band, which is listed with the others. The order of the pairs, and of the
 two loops in each, makes no difference, and a pair that's given twice counts once. The loops that
 are still free are then joined by overlap, and holes go on through a named band as through any
-other. Branches are flagged by overlap alone, so a pair that doesn't overlap makes no limb.
+other. A pair that doesn't overlap makes no limb of a branch. A pair of solids also rules out those
+that [clash](#posts-in-pipes) with it, unless you name them too.
 
 **Between loops that don't overlap, the band of least area can be much thinner in the middle, or
 tangled.** Look at its `is_tangled`, and add levels between loops that move far. Nothing flags a
@@ -156,6 +157,21 @@ win. Beyond that, the likelier one does.
 Loops that only touch don't overlap, so they're neither joined nor flagged. Nor do loops whose
 shared area is as small as a rounding error (a few parts in 10^12 of the box round both, or more if
 they're very jagged), unless they tie with another pair of solids, or of holes, that does overlap.
+
+### Posts in pipes
+A post is a solid that stands in a pipe's bore. Whatever overlaps it overlaps the pipe's outer loop
+too, so not every overlap counts. Between two levels, two pairs of solids **clash** if they share a
+loop, and one of their other two loops lies inside the other. They also clash if one pair's loop is
+inside the other pair's on one level, and round it on the other. Inside means at any depth.
+
+- A pair that you named always counts, ahead of the rest, though it makes a limb only if it overlaps.
+- The other overlapping pairs are taken from the likeliest down, with ties as above. Each counts
+  unless it clashes with one that already counts.
+- A pair that doesn't count isn't joined or flagged, and rules out no other.
+
+**A post that's likeliest to the outside of a pipe is joined to it, and that isn't flagged,** since
+outlines alone can't tell a pipe that shrinks from a telescope. It happens near the ends of a ball
+that fits its shell closely. To cure it, name the pipe's outer loops on the two levels as a pair.
 
 ## Speed
 A band between loops of m and n corners takes about m × n × log(min(m, n)) steps and m × n bytes.
@@ -248,6 +264,8 @@ also mentions two loops that may not terminate. The proof that `skin` ends cover
 - The right loops are joined, flagged and capped. That's compared with a plain model of the rules,
   on loops that nest differently on each level.
 - The same goes when you name pairs, and the first bad one is refused, for the right reason.
+- No branch has one limb inside another, and no two bands clash unless you named both. Two solids
+  that overlap aren't both capped towards each other, unless they clash with a pair that counts.
 - Reordering, turning round or repeating your pairs changes nothing in the mesh.
 - Loops that are apart aren't joined unless you name them, even combs with thousands of teeth.
 - Ties and near ties go as described above. That's compared with areas in exact fractions.

@@ -24,7 +24,7 @@ fn joins_between(
 
   // Holes have to wait for the solids round them. That changes no seam, since the seams of holes
   // run through solid and those of solids don't.
-  solids = pairing.solid_links(lower.section, upper.section)
+  solids = pairing.solid_links(lower.section, upper.section, joins.pairs)
   joins.add(solids, lower, upper, stitch_branches, edit lower_edges, edit upper_edges)
   holes =
     pairing.hole_links(lower.section, upper.section, (i, j) => joins.has(lower.id(i), upper.id(j)))

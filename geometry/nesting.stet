@@ -2,7 +2,6 @@
 // touch. As in Shamos and Hoey's method, only edges that are neighbors on the line are compared.
 import ./plane { Point }
 import ./ring { Ring }
-import ./span { Span }
 import ./sweep { Stop }
 
 // `parent` is the innermost ring round this one, and `depth` is how many there are in all.
@@ -103,31 +102,4 @@ pub fn outermost_first(nestings: [Nesting]) -> List<Size> {
   var order: List<Size> = List.filled_by(nestings.size, i => i)
   order.sort_by(i => nestings[i].depth)
   order
-}
-
-// Lays the rings out along a line, so that two spans overlap just if one ring is inside the other.
-// That can then be asked of any pair without going through the rings between them.
-pub fn lay_out(nestings: [Nesting]) -> List<Span> {
-  proved require has_parents_within(nestings)
-  claim result.size == nestings.size
-
-  // From the inside out, each ring is put beside the others that have the same parent.
-  order = outermost_first(nestings)
-  var spans = List.filled(nestings.size, Span { low: 0.0, high: 0.0 })
-  var filled = List.filled(nestings.size, 0.0), filled_outside = 0.0
-  for index in reverse order {
-    length = filled[index] + 1.0
-    edit end = if nestings[index].parent is some(parent) { filled[parent] } else { filled_outside }
-    spans[index] = Span { low: end, high: end + length }
-    end += length
-  }
-
-  // Then each is moved to where its parent is.
-  for index in order {
-    parent = nestings[index].parent else continue
-    start = spans[parent].low
-    spans[index] = Span { low: start + spans[index].low, high: start + spans[index].high }
-  }
-
-  spans
 }

@@ -34,14 +34,11 @@ fn check_against_grid(loops: [List<Cell>]) {
     return
   }
 
-  spans = lay_out(nestings)
   for i, nesting in nestings {
     var around = List<Size>()
     for j, other in loops {
       expect not collides(loops, i, j)
       if j != i and grid.encloses(other, loops[i][0]) { around.push(j) }
-      is_nested = grid.encloses(other, loops[i][0]) or grid.encloses(loops[i], other[0])
-      expect j == i or (spans[i] != spans[j] and spans[i].overlaps(spans[j]) == is_nested)
     }
 
     expect nesting.depth == around.size

@@ -1,23 +1,23 @@
 // Decides which rings of one level continue into which of the next.
+import ./clashes
 import ./exact { Judge }
 import ./nesting { Collision, Nesting }
 import ./overlap { Kind }
 import ./ring { Ring }
 import ./span { Span }
 
-// The rings of one level, the nesting of each, and its place as given by `nesting.lay_out`.
-pub type Section {
-  pub readonly rings: List<Ring>,
-  pub readonly nestings: List<Nesting>,
-  places: List<Span>,
-} where nestings.size == rings.size and places.size == rings.size
+// The rings of one level, and the nesting of each.
+pub type Section { pub readonly rings: List<Ring>, pub readonly nestings: List<Nesting> }
+  where nestings.size == rings.size
+  claim nesting.has_parents_within(@nestings)
 
 pub fn Section.of(take rings: List<Ring>) -> Section fails Collision {
   claim if succeeds { identical(result.rings, rings) }
 
-  nestings = nesting.nest(rings)
-  Section { places: nesting.lay_out(nestings), nestings, rings }
+  Section { nestings: nesting.nest(rings), rings }
 }
+
+fn Section.has_posts(self) -> Bool { @nestings.any(nesting => nesting.depth >= 2) }
 
 // Two rings that could join. `likeness` is the area that they share, over the mean of their areas.
 // That ranks links just as dividing by the area that they cover would, and its error is easier to
@@ -87,13 +87,21 @@ pub fn Pairing.new(lower: Section, upper: Section) -> Pairing {
   }
 }
 
-// The pairs of solids that could join, likeliest first.
-pub fn solid_links(lower: Section, upper: Section) -> List<Link> {
+// The pairs of solids that overlap and count, likeliest first. `named` has the caller's pairs.
+pub fn solid_links(lower: Section, upper: Section, named: Pairing) -> List<Link> {
+  proved require named.is_between(lower, upper)
   claim are_within(result, lower.rings.size, upper.rings.size)
   claim are_all(result, lower, upper, holes: false)
 
   links = links_between(lower, upper, holes: false, may_join: (_, _) => true)
-  without_nested_rivals(links, lower, upper)
+  if not (lower.has_posts() or upper.has_posts()) { return links }
+
+  var named_solids = Set<clashes.Pair>()
+  for i, partner in named.above {
+    if partner is some(j) and not lower.nestings[i].is_hole() { named_solids.add((i, j)) }
+  }
+
+  clashes.links_that_count(links, named_solids, lower.nestings, upper.nestings)
 }
 
 // The same for holes. `are_joined` is asked of the lower and the upper ring round them, since a
@@ -219,6 +227,10 @@ inline fn each_link(
 // Links are rivals if they have a ring in common, and only the order of rivals decides anything.
 // Where rounding could have changed that order, both get their exact likeness, so that equals tie.
 // So does a link that could tie with a faint one.
+//
+// Two links can also clash with no ring in common. But then the link of their outer rings, or that
+// of their inner ones, is a rival of both, and is at least as likely as one of them. So it either
+// fixes their order, or comes first, and then one of them is ruled out whether or not it counts.
 fn settle_close_calls(edit links: [Link], lower: Section, upper: Section, highest_faint: F64) {
   proved require are_within(links, lower.rings.size, upper.rings.size)
   claim are_within(links, lower.rings.size, upper.rings.size)
@@ -267,24 +279,3 @@ fn mark_close_rivals(
     lowest[ring_of(link)] = i
   }
 }
-
-// Whatever overlaps a post in a pipe also lies within the pipe's outer loop, and that's no sign of
-// a branch. So a ring loses its links to any rings that are inside or round its likeliest one.
-fn without_nested_rivals(links: [Link], lower: Section, upper: Section) -> List<Link> {
-  proved require are_within(links, lower.rings.size, upper.rings.size)
-  claim are_within(result, lower.rings.size, upper.rings.size)
-
-  var likeliest_above = List.filled(lower.rings.size, Span { low: 0.0, high: 0.0 })
-  var likeliest_below = List.filled(upper.rings.size, Span { low: 0.0, high: 0.0 })
-  for link in reverse links {
-    likeliest_above[link.lower] = upper.places[link.upper]
-    likeliest_below[link.upper] = lower.places[link.lower]
-  }
-
-  links.filter(link => {
-    not are_nested(likeliest_above[link.lower], upper.places[link.upper])
-      and not are_nested(likeliest_below[link.upper], lower.places[link.lower])
-  })
-}
-
-fn are_nested(place: Span, other: Span) -> Bool { place != other and place.overlaps(other) }

@@ -11,7 +11,7 @@ fn section_of(loops: [List<Point>]) -> Section {
 fn paired(lower: [List<Point>], upper: [List<Point>]) -> Pairing {
   (below, above) = (section_of(lower), section_of(upper))
   var pairing = Pairing.new(below, above)
-  pairing.join_free(solid_links(below, above))
+  pairing.join_free(solid_links(below, above, pairing))
   pairing.join_free(hole_links(below, above, (i, j) => pairing.joins(i, j)))
   pairing
 }
