@@ -231,9 +231,11 @@ and the wall takes as long as a band to all their corners.
 **The surface's shape is only tested:** that it's closed and faces out, that caps are filled, that
 bands and forks have the least area, and that tangles are flagged.
 
-Which loops it chooses to join, flag and stitch is only tested too, apart from two steps. Each is
+Which loops it chooses to join, flag and stitch is only tested too, apart from three steps. Each is
 proved for whatever list of overlaps it's handed, but not that the list is right or that its answer
 reaches the mesh:
+- No two pairs that count clash unless you named both, and a pair that doesn't count clashes with
+  one that does. That supposes that the loops' nesting was found rightly.
 - Pairing joins only loops that overlap or are named, and never leaves two that overlap both free.
 - Flagging marks a loop as a trunk just if it has several overlaps on one side.
 

@@ -1,13 +1,32 @@
 // Decides which pairs of solids count. Whatever overlaps a post in a pipe also overlaps the pipe's
 // outer ring, and that's no sign of a branch.
-//
-// Say that a ring is within itself, and within each that's round it. Two pairs clash if one has its
-// lower ring within the other's, and the other has its upper ring within the first's.
-import ./nesting { Nesting, has_parents_within }
+import ./nesting { Nesting, has_parents_within, has_shallower_parents, is_within }
 import ./pairing { Link }
 
 // A lower ring and an upper one.
 pub type Pair = (Size, Size)
+
+// A ring is within itself, so this covers pairs that share a ring, and is true of a pair and
+// itself.
+spec fn clash(a: Pair, b: Pair, lower: [Nesting], upper: [Nesting]) -> Bool {
+  (is_within(a.0, b.0, lower) and is_within(b.1, a.1, upper))
+    or (is_within(b.0, a.0, lower) and is_within(a.1, b.1, upper))
+}
+
+spec fn clashes_with_any(
+  pair: Pair,
+  named: Set<Pair>,
+  links: [Link],
+  lower: [Nesting],
+  upper: [Nesting],
+) -> Bool {
+  (any other in named { clash(pair, other, lower, upper) })
+    or any link in links { clash(pair, (link.lower, link.upper), lower, upper) }
+}
+
+spec fn are_sound(lower: [Nesting], upper: [Nesting]) -> Bool {
+  has_shallower_parents(lower) and has_shallower_parents(upper)
+}
 
 // The named pairs count first, and then each link in turn, unless it clashes with one that does.
 pub fn links_that_count(
@@ -23,9 +42,40 @@ pub fn links_that_count(
     any given in links { identical(link, given) }
   }
 
+  // No link that counts clashes with a named pair or an earlier link, unless it's named itself.
+  claim if are_sound(lower, upper) {
+    every i, link in result {
+      named.has((link.lower, link.upper))
+        or not clashes_with_any((link.lower, link.upper), named, result[..i], lower, upper)
+    }
+  }
+
+  // Each link counts, or clashes with a pair that does.
+  claim if are_sound(lower, upper) {
+    every link in links {
+      clashes_with_any((link.lower, link.upper), named, result, lower, upper)
+    }
+  }
+
   var marks = Marks {}, counted = List<Link>()
-  for pair in named { marks.add(pair, lower, upper) }
+  for pair in named {
+    invariant if are_sound(lower, upper) {
+      every other: Pair {
+        marks.cover(other, lower, upper)
+          == any done in named { not _rest.has(done) and clash(other, done, lower, upper) }
+      }
+    }
+
+    marks.add(pair, lower, upper)
+  }
+
   for link in links {
+    invariant if are_sound(lower, upper) {
+      every other: Pair {
+        marks.cover(other, lower, upper) == clashes_with_any(other, named, counted, lower, upper)
+      }
+    }
+
     pair = (link.lower, link.upper)
     if not named.has(pair) and marks.rule_out(pair, lower, upper) { continue }
     marks.add(pair, lower, upper)
@@ -39,13 +89,54 @@ pub fn links_that_count(
 // whose upper ring is within its own. It's `narrowing` if that's so with the levels swapped.
 type Marks { widening: Set<Pair> = Set(), narrowing: Set<Pair> = Set() }
 
+spec fn Marks.cover(self, pair: Pair, lower: [Nesting], upper: [Nesting]) -> Bool {
+  any ring: Size {
+    (is_within(pair.0, ring, lower) and @widening.has((ring, pair.1)))
+      or (is_within(pair.1, ring, upper) and @narrowing.has((pair.0, ring)))
+  }
+}
+
+// Whether a walk out from one ring has reached another, and has at most this many parents to go.
+spec fn has_reached(inner: Size, outer: Size, steps: Int, nestings: [Nesting]) -> Bool {
+  outer < nestings.size
+    and is_within(inner, outer, nestings)
+    and (nestings[outer].parent is none or nestings[outer].depth <= steps)
+}
+
 // Marks a pair that counts, and each that has one of its rings and a ring round the other.
 fn Marks.add(edit self, pair: Pair, lower: [Nesting], upper: [Nesting]) {
   proved require has_parents_within(lower), has_parents_within(upper)
   proved require pair.0 < lower.size, pair.1 < upper.size
+  claim if are_sound(lower, upper) {
+    every other: Pair {
+      @cover(other, lower, upper)
+        == ((old self).cover(other, lower, upper) or clash(other, pair, lower, upper))
+    }
+  }
 
+  proof nesting.within_is_transitive(pair.0, lower)
+  proof nesting.within_is_transitive(pair.1, upper)
+  depth = max(lower[pair.0].depth, upper[pair.1].depth)
   var outer = pair
-  for _ in 0..=max(lower[pair.0].depth, upper[pair.1].depth) {
+  for step in 0..depth + 1 {
+    invariant if are_sound(lower, upper) {
+      has_reached(pair.0, outer.0, depth - step, lower)
+        and has_reached(pair.1, outer.1, depth - step, upper)
+    }
+
+    invariant if are_sound(lower, upper) {
+      every other: Pair {
+        (@widening.has(other)
+              or (step <= depth and other.0 == pair.0 and is_within(outer.1, other.1, upper)))
+            == ((old @widening).has(other)
+              or (other.0 == pair.0 and is_within(pair.1, other.1, upper)))
+          and (@narrowing.has(other)
+              or (step <= depth and other.1 == pair.1 and is_within(outer.0, other.0, lower)))
+            == ((old @narrowing).has(other)
+              or (other.1 == pair.1 and is_within(pair.0, other.0, lower)))
+      }
+    }
+
     @widening.add((pair.0, outer.1))
     @narrowing.add((outer.0, pair.1))
     outer = (lower[outer.0].parent else outer.0, upper[outer.1].parent else outer.1)
@@ -57,9 +148,37 @@ fn Marks.add(edit self, pair: Pair, lower: [Nesting], upper: [Nesting]) {
 fn Marks.rule_out(edit self, pair: Pair, lower: [Nesting], upper: [Nesting]) -> Bool {
   proved require has_parents_within(lower), has_parents_within(upper)
   proved require pair.0 < lower.size, pair.1 < upper.size
+  claim if are_sound(lower, upper) { result == (old self).cover(pair, lower, upper) }
+  claim every other: Pair {
+    if are_sound(lower, upper) {
+      @cover(other, lower, upper) == (old self).cover(other, lower, upper)
+    }
+  } by {
+    nesting.within_is_transitive(other.0, lower)
+    nesting.within_is_transitive(other.1, upper)
+  }
 
+  proof nesting.within_is_transitive(pair.0, lower)
+  proof nesting.within_is_transitive(pair.1, upper)
+  depth = max(lower[pair.0].depth, upper[pair.1].depth)
   var outer = pair
-  for _ in 0..=max(lower[pair.0].depth, upper[pair.1].depth) {
+  for step in 0..depth + 1 {
+    invariant if are_sound(lower, upper) {
+      has_reached(pair.0, outer.0, depth - step, lower)
+        and has_reached(pair.1, outer.1, depth - step, upper)
+    }
+
+    invariant if are_sound(lower, upper) {
+      every ring: Size {
+        (if is_within(pair.0, ring, lower) and @widening.has((ring, pair.1)) {
+          step <= depth and is_within(outer.0, ring, lower)
+        })
+          and if is_within(pair.1, ring, upper) and @narrowing.has((pair.0, ring)) {
+            step <= depth and is_within(outer.1, ring, upper)
+          }
+      }
+    }
+
     if @widening.has((outer.0, pair.1)) {
       @widening.add(pair)
       return true

@@ -15,6 +15,42 @@ pub spec fn has_parents_within(nestings: [Nesting]) -> Bool {
   }
 }
 
+pub spec fn has_shallower_parents(nestings: [Nesting]) -> Bool {
+  every nesting in nestings {
+    if nesting.parent is some(parent) { depth_of(parent, nestings) < nesting.depth }
+  }
+}
+
+spec fn depth_of(index: Size, nestings: [Nesting]) -> Size { nestings.get(index)?.depth else 0 }
+
+// Whether one ring is the other, or is inside it at any depth.
+pub spec fn is_within(inner: Size, outer: Size, nestings: [Nesting]) -> Bool {
+  decreases depth_of(inner, nestings)
+
+  inner == outer
+    or (inner < nestings.size
+      and nestings[inner].parent is some(parent)
+      and depth_of(parent, nestings) < depth_of(inner, nestings)
+      and is_within(parent, outer, nestings))
+}
+
+pub proof fn within_is_transitive(inner: Size, nestings: [Nesting]) {
+  decreases depth_of(inner, nestings)
+  claim every middle: Size {
+    every outer: Size {
+      if is_within(inner, middle, nestings) and is_within(middle, outer, nestings) {
+        is_within(inner, outer, nestings)
+      }
+    }
+  }
+
+  if inner < nestings.size
+      and nestings[inner].parent is some(parent)
+      and depth_of(parent, nestings) < depth_of(inner, nestings) {
+    within_is_transitive(parent, nestings)
+  }
+}
+
 // Two rings that cross or touch. They're the same if a ring meets itself.
 pub data Collision { first: Size, second: Size }
 
