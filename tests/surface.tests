@@ -196,10 +196,23 @@ test "a tangle that's repeated makes a prism, at any angle" (seed: u32) {
 }
 
 // From the least that a float can hold to the most that's allowed, with some a rounding apart.
-const odd_sizes = [0.0, 5e-324, 3e-308, 1e-170, 1e-59, 0.1, 0.1 + 0.2, 0.3, 1.0, 1e16, 9e59, 1e60]
+pub const odd_sizes = [
+  0.0,
+  5e-324,
+  3e-308,
+  1e-170,
+  1e-59,
+  0.1,
+  0.1 + 0.2,
+  0.3,
+  1.0,
+  1e16,
+  9e59,
+  1e60,
+]
 
 // Draws loops from a few such numbers, and keeps each one that the level is still accepted with.
-fn odd_loops(edit rng: random.Rng, numbers: [F64]) -> List<Loop> {
+pub fn odd_loops(edit rng: random.Rng, numbers: [F64]) -> List<Loop> {
   var loops = List<Loop>()
   for _ in 0..12 {
     points = List.filled_by(rng.between(3, 6), _ => {
