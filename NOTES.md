@@ -8,7 +8,7 @@ None.
 2. A band has exactly as many triangles as its two loops have corners.
 3. Each loop has exactly one band, cap or fork above it, and exactly one below. So unless I ask for
    stitching, no loop joins more than one loop above it, or more than one below.
-4. No other band between the same two loops has less area.
+4. No other band between the same two loops has less area, beyond rounding.
 5. It doesn't matter where a loop starts, or which way round it runs.
 6. The surface has no gaps, caps face out, and so does every band or fork that isn't tangled: away
    from the inside of its loops, or towards it for a hole.
@@ -29,6 +29,7 @@ None.
     says which pairs clash, and which count.
 19. Two solids that overlap are never both capped towards each other, unless their pair clashes with
     one that counts.
+20. No band or fork loses its shape just because its levels are far apart.
 
 ## Other rules
 - A band may not pinch shut. Between loops that barely overlap, the least area can belong to two

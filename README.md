@@ -145,6 +145,15 @@ A fork is tangled by the same rule, and is returned all the same. One that isn't
 It's judged alone too, so **one that meets another part isn't detected,** even a cap along its seam.
 That happens where a bore splits on the last level of its solid.
 
+## Long rods
+Levels can be as far apart as you like. Walls are compared by their *extra* area, beyond what their
+triangles would have if they all stood upright, so a great height doesn't hide a twist.
+
+Where the extra areas of two walls are equal but for rounding, either may be returned, though their
+shapes and volumes may differ. Rounding is about 1 part in 10^15, or more with many corners. So a
+wall can still twist at a detail whose share of the extra area is as small as that, such as a notch
+that's a million times smaller than the distance its loop moves or tapers by.
+
 ## Which loops are joined
 After any that you name, pairs are joined from the likeliest down. A pair's likeness is the area
 that its loops share, over the area that they cover. Pairs that are exactly as likely, for the
@@ -276,6 +285,8 @@ also mentions two loops that may not terminate. The proof that `skin` ends cover
   stars, spirals, combs and other loops of a few dozen.
 - Reversing a loop, changing its start or repeating a point moves no triangle, and changes no area,
   no branch and no band's `is_tangled`.
+- Bands and forks keep their shape at any distance. A long one still has the least area when it's
+  squashed, and a round taper is a frustum.
 - The surface is closed, and each cap covers its area exactly once.
 - A band is called tangled just if it meets itself. That's compared with cutting it at every height
   that could matter, for small loops on a grid, which are also stretched to extreme sizes.

@@ -5,6 +5,10 @@
 // long side in turn, and then of the first again, one lap later. For a given first apex, dynamic
 // programming finds the cheapest path. Cheapest paths never need to cross, so each new one is
 // looked for between two that are known, and all the starts take long * short * log(short) steps.
+//
+// A triangle's cost is twice the area that it has beyond an upright one on the same side. Every
+// band has the same sides, so the cheapest has the least area. Whole areas wouldn't do, since
+// between levels that are far apart, what a twist adds to them is lost in rounding.
 part wall
 
 import ./outline { Outline, Role }
@@ -15,22 +19,16 @@ import ./triangle { Triangle }
 
 pub data Stitching { triangles: List<Triangle>, area: F64, is_tangled: Bool }
 
-// `upright` is the square of the side's length times the gap between the levels. Only the sides of
-// an outline have a role.
+// `upright` is the side's length times the gap between the levels. Only the sides of an outline
+// have a role.
 data Side { from: Point, along: Point, upright: F64, role: Role? }
 
 // `short` goes round twice and one side further, so that a path can start anywhere without
 // wrapping. `is_tiny` says that some triangle's area may be too small to square.
-data Sides {
-  long: List<Side>,
-  short: List<Side>,
-  lap: Size,
-  gap: F64,
-  is_tiny: Bool,
-  is_fork: Bool,
-} where long.size > 0 and short.size == 2 * lap + 1
+data Sides { long: List<Side>, short: List<Side>, lap: Size, is_tiny: Bool, is_fork: Bool }
+  where long.size > 0 and short.size == 2 * lap + 1
 
-data Path { apexes: List<Int>, twice_area: F64 }
+data Path { apexes: List<Int>, cost: F64 }
 
 // A path has an apex for each long side, never goes back, and ends one lap after it starts.
 spec fn is_one_lap(apexes: [Int], side_count: Int, lap: Int) -> Bool {
@@ -107,10 +105,11 @@ fn stitch_long_below(long: Rim, short: Rim, gap: F64) -> Stitching {
     (sides_of(long, long.corners.size, gap), sides_of(short, 2 * lap + 1, gap))
   is_tiny = long_sides.any(side => side.underflows()) or short_sides.any(side => side.underflows())
   is_fork = not (long.roles.is_empty() and short.roles.is_empty())
-  path = cheapest_path(Sides { long: long_sides, short: short_sides, lap, gap, is_tiny, is_fork })
+  upright = long_sides.sum(side => side.upright) + short_sides[..lap].sum(side => side.upright)
+  path = cheapest_path(Sides { long: long_sides, short: short_sides, lap, is_tiny, is_fork })
   Stitching {
     triangles: triangles_along(path.apexes, long.corners, short.corners),
-    area: path.twice_area / 2.0,
+    area: (upright + path.cost) / 2.0,
     is_tangled: tangle.is_tangled(rungs_along(path.apexes, long.corners, short.corners)),
   }
 }
@@ -120,21 +119,38 @@ fn sides_of(rim: Rim, count: Size, gap: F64) -> List<Side> {
     from = corner_at(rim.corners, i).at
     along = corner_at(rim.corners, i + 1).at - from
     role = rim.roles.get(i % rim.corners.size)
-    Side { from, along, upright: (along * gap).length_squared(), role }
+    Side { from, along, upright: along.x.hypot(along.y) * gap, role }
   })
 }
 
-fn Side.twice_area(self, apex: Point) -> F64 {
-  flat = @along.cross(apex - @from)
-  (@upright + flat * flat).sqrt()
+// Twice the area that a triangle on this side covers, as seen from above. It may be negative.
+fn Side.flat(self, apex: Point) -> F64 { @along.cross(apex - @from) }
+
+// The cost of each side's triangle, with the start of the other as its apex. That's
+// hypot(upright, flat) - upright, in a form where nothing cancels. Working out two at once pays for
+// the division.
+inline fn triangle_costs(a: Side, b: Side) -> (F64, F64) {
+  (flats, uprights) = ([a.flat(b.from), b.flat(a.from)], [a.upright, b.upright])
+  var costs = [0.0; 2]
+  for k in 0..2 {
+    (flat, upright) = (flats[k], uprights[k])
+    costs[k] = flat * flat / ((upright * upright + flat * flat).sqrt() + upright)
+  }
+
+  (costs[0], costs[1])
 }
 
 // This is slower, but squares nothing, so it doesn't underflow.
-fn Side.tiny_twice_area(self, apex: Point, gap: F64) -> F64 {
-  (@along.x.hypot(@along.y) * gap).hypot(@along.cross(apex - @from))
+fn tiny_triangle_costs(a: Side, b: Side) -> (F64, F64) {
+  (a.tiny_cost(b.from), b.tiny_cost(a.from))
 }
 
-fn Side.underflows(self) -> Bool { @upright < F64.smallest_normal() }
+fn Side.tiny_cost(self, apex: Point) -> F64 {
+  flat = @flat(apex)
+  if flat == 0.0 { 0.0 } else { flat * (flat / (@upright.hypot(flat) + @upright)) }
+}
+
+fn Side.underflows(self) -> Bool { @upright * @upright < F64.smallest_normal() }
 
 fn cheapest_path(sides: Sides) -> Path {
   claim is_one_lap(result.apexes, sides.long.size, sides.lap)
@@ -160,7 +176,7 @@ fn improve(edit best: Path, sides: Sides, low: [Int], high: [Int], halvings: u8 
 
   if high[0] - low[0] < 2 { return }
   middle = cheapest_from(sides, (low[0] + high[0]) / 2, low, high)
-  if middle.twice_area < best.twice_area { best = middle }
+  if middle.cost < best.cost { best = middle }
   improve(edit best, sides, low, middle.apexes, halvings - 1)
   improve(edit best, sides, middle.apexes, high, halvings - 1)
 }
@@ -189,20 +205,13 @@ fn cheapest_from(sides: Sides, start: Size, low: [Int], high: [Int]) -> Path {
 
     // Choosing here, and not for each triangle, saves about a tenth of the time.
     if sides.is_fork {
-      advance_fork(edit costs, edit held, edit row_marks, row, short, side, (base, apex) => {
-        if sides.is_tiny { base.tiny_twice_area(apex, sides.gap) } else { base.twice_area(apex) }
+      advance_fork(edit costs, edit held, edit row_marks, row, short, side, (a, b) => {
+        if sides.is_tiny { tiny_triangle_costs(a, b) } else { triangle_costs(a, b) }
       })
     } else if sides.is_tiny {
-      advance(
-        edit costs,
-        edit row_marks,
-        row,
-        short,
-        side,
-        (base, apex) => base.tiny_twice_area(apex, sides.gap),
-      )
+      advance(edit costs, edit row_marks, row, short, side, tiny_triangle_costs)
     } else {
-      advance(edit costs, edit row_marks, row, short, side, (base, apex) => base.twice_area(apex))
+      advance(edit costs, edit row_marks, row, short, side, triangle_costs)
     }
 
     done += row.size()
@@ -215,7 +224,7 @@ fn cheapest_from(sides: Sides, start: Size, low: [Int], high: [Int]) -> Path {
     fork_apex_before(apex, row, row_marks, short, side, edit must_hold)
   })
 
-  Path { apexes, twice_area: costs[sides.lap] }
+  Path { apexes, cost: costs[sides.lap] }
 }
 
 // The apexes, counted from the start, that a path may pass between one long side and the next.
@@ -236,18 +245,18 @@ fn cell_count(rows: [Row]) -> Size {
   count
 }
 
-// costs holds twice the area of the cheapest path so far, for each apex that the last long side
-// could have. This moves it on to the next long side.
+// costs holds the cost of the cheapest path so far, for each apex that the last long side could
+// have. This moves it on to the next long side.
 //
 // A path mustn't go the whole lap between two long sides, since the band would then pinch shut into
 // two cones. So the fan from the start is costed apart from the rest, and can't reach the end.
-fn advance(
+simd fn advance(
   edit costs: [F64],
   edit marks: [u8],
   row: Row,
   short: [Side],
   side: Side,
-  twice_area: fn(Side, Point) -> F64,
+  costs_of: fn(Side, Side) -> (F64, F64),
 ) {
   require marks.size == row.size(), row.last < short.size, costs.size == short.size
 
@@ -258,9 +267,9 @@ fn advance(
     if enters { rest = costs[apex] }
     fans = apex < short.size - 1 and fan <= rest
     mark = u8(enters) * enters_here + u8(fans) * fans_from_start
-    costs[apex] = (if fans { fan } else { rest }) + twice_area(side, short[apex].from)
 
-    step = twice_area(short[apex], side.from)
+    (cost, step) = costs_of(side, short[apex])
+    costs[apex] = (if fans { fan } else { rest }) + cost
     fan += step
     rest += step
   }

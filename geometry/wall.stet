@@ -24,13 +24,13 @@ pub fn stitch_fork(trunk: Ring, limbs: Outline, gap: F64) -> Stitching? {
   )
 }
 
-// Twice the areas of the cheapest path to some cell, and of the cheapest that holds the lobe which
-// it's in. They're the same outside a lobe.
+// The costs of the cheapest path to some cell, and of the cheapest that holds the lobe which it's
+// in. They're the same outside a lobe.
 data Costs { least: F64, held: F64 }
 
 // Adds a triangle whose base has this role, which is none for a side of the trunk.
-fn Costs.after(self, role: Role?, twice_area: F64) -> Costs {
-  (least, held) = (@least + twice_area, @held + twice_area)
+fn Costs.after(self, role: Role?, cost: F64) -> Costs {
+  (least, held) = (@least + cost, @held + cost)
   match role {
     none => Costs { least, held: least }
     some(:opens_lobe) => Costs { least, held: F64.infinity() }
@@ -44,14 +44,14 @@ const least_enters_here: u8 = 1
 const held_enters_here: u8 = 2
 
 // This is `advance` for a fork. A path that holds every lobe can't pinch into two cones either.
-fn advance_fork(
+simd fn advance_fork(
   edit least: [F64],
   edit held: [F64],
   edit marks: [u8],
   row: Row,
   short: [Side],
   side: Side,
-  twice_area: fn(Side, Point) -> F64,
+  costs_of: fn(Side, Side) -> (F64, F64),
 ) {
   require marks.size == row.size(), row.last < short.size
   require least.size == short.size, held.size == short.size
@@ -64,10 +64,11 @@ fn advance_fork(
     if held_enters { here.held = held[apex] }
     mark = u8(least_enters) * least_enters_here + u8(held_enters) * held_enters_here
 
-    next = here.after(side.role, twice_area(side, short[apex].from))
+    (cost, step) = costs_of(side, short[apex])
+    next = here.after(side.role, cost)
     least[apex] = next.least
     held[apex] = next.held
-    here = here.after(short[apex].role, twice_area(short[apex], side.from))
+    here = here.after(short[apex].role, step)
   }
 }
 
