@@ -30,6 +30,8 @@ None.
 19. Two solids that overlap are never both capped towards each other, unless their pair clashes with
     one that counts.
 20. No band or fork loses its shape just because its levels are far apart.
+21. A band between a loop and its copy straight above is the upright prism, untangled, however far
+    apart they are.
 
 ## Other rules
 - A band may not pinch shut. Between loops that barely overlap, the least area can belong to two

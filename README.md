@@ -147,7 +147,8 @@ That happens where a bore splits on the last level of its solid.
 
 ## Long rods
 Levels can be as far apart as you like. Walls are compared by their *extra* area, beyond what their
-triangles would have if they all stood upright, so a great height doesn't hide a twist.
+triangles would have if they all stood upright, so a great height doesn't hide a twist. A band
+between a loop and its copy straight above is always the upright prism.
 
 Where the extra areas of two walls are equal but for rounding, either may be returned, though their
 shapes and volumes may differ. Rounding is about 1 part in 10^15, or more with many corners. So a
@@ -286,7 +287,7 @@ also mentions two loops that may not terminate. The proof that `skin` ends cover
 - Reversing a loop, changing its start or repeating a point moves no triangle, and changes no area,
   no branch and no band's `is_tangled`.
 - Bands and forks keep their shape at any distance. A long one still has the least area when it's
-  squashed, and a round taper is a frustum.
+  squashed, a round taper is a frustum, and a loop and its copy make an untangled, upright prism.
 - The surface is closed, and each cap covers its area exactly once.
 - A band is called tangled just if it meets itself. That's compared with cutting it at every height
   that could matter, for small loops on a grid, which are also stretched to extreme sizes.

@@ -152,10 +152,21 @@ fn Side.tiny_cost(self, apex: Point) -> F64 {
 
 fn Side.underflows(self) -> Bool { @upright * @upright < F64.smallest_normal() }
 
+// Rings have a standard form, so copies have their corners in the same order.
+fn Sides.are_copies(self) -> Bool {
+  @long.size == @lap and every i in 0..@lap { @long[i].from == @short[i].from }
+}
+
 fn cheapest_path(sides: Sides) -> Path {
   claim is_one_lap(result.apexes, sides.long.size, sides.lap)
 
   count = sides.long.size + 1
+
+  // The upright band costs nothing. Where corners are nearly in line, others can seem to as well.
+  if sides.are_copies() {
+    return Path { apexes: List.filled_by(count, i => i), cost: 0.0 }
+  }
+
   first = cheapest_from(sides, 0, List.filled(count, 0), List.filled(count, sides.lap))
   var best = copy first
   improve(edit best, sides, first.apexes, first.apexes.map(apex => apex + sides.lap))
