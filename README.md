@@ -152,8 +152,11 @@ between a loop and its copy straight above is always the upright prism.
 
 Where the extra areas of two walls are equal but for rounding, either may be returned, though their
 shapes and volumes may differ. Rounding is about 1 part in 10^15, or more with many corners. So a
-wall can still twist at a detail whose share of the extra area is as small as that, such as a notch
-that's a million times smaller than the distance its loop moves or tapers by.
+part of a wall can still twist if it has as small a share of the extra area as that. It happens to a
+long taper whose loops are more than about 10^15 times as wide as they're thick.
+
+At any distance, the wall of least area needn't be the straight one. A round rod that leans by half
+its radius comes out 2% short of its volume. Add levels to such a rod.
 
 ## Which loops are joined
 After any that you name, pairs are joined from the likeliest down. A pair's likeness is the area

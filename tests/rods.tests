@@ -40,6 +40,12 @@ test "a long fork keeps its volume" {
   expect (untangled_volume(rectangle(0, 0, 5, 2), limbs, 1e9) / 1e9).to_fixed(4) == "9.3333"
 }
 
+test "a wedge with a side that's too short to square keeps its shape at any height" {
+  lower = [vec2(0.0, 1e-250)] + rectangle(0, 0, 2, 1)
+  (upper, height) = (rectangle(0, 0, 1, 1), each(1e-100, 1.0, 1e60))
+  expect (untangled_volume(lower, [upper], height) / height).is_near(1.5, 1e-15)
+}
+
 // The least wall hardly changes once its levels are thousands of widths apart. At 1e5, a twist
 // still adds to the area of these loops' walls by much more than rounding does.
 test "any long band or fork still has the least area when it's squashed" (seed: u32) {
