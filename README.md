@@ -186,6 +186,16 @@ inside the other pair's on one level, and round it on the other. Inside means at
 outlines alone can't tell a pipe that shrinks from a telescope. It happens near the ends of a ball
 that fits its shell closely. To cure it, name the pipe's outer loops on the two levels as a pair.
 
+### Holes that end
+A hole joins only a hole, and only if the loops round the two are joined. **A hole that opens to the
+outside, or moves clear of itself, is capped, and that isn't flagged.** A slice through a window in
+a pipe's side is one loop, shaped like a C, so the bore is plugged above and below the window. That
+can more than double the volume.
+
+- Where a hole opens, cut a hairline slit in each of the pipe's rings, in line with the window, so
+  that every slice is one loop.
+- Where a hole moves, name it and the next one as a pair.
+
 ## Speed
 A band between loops of m and n corners takes about m × n × log(min(m, n)) steps and m × n bytes.
 On one core that's about 2 ms for 200 corners each, 60 ms for 1,000 and 2 s for 5,000, so thin out

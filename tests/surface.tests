@@ -81,6 +81,26 @@ test "a pipe's ends are open, and a cup's floor is a cap on its hole" {
   ]
 }
 
+// The ring between square(10) and square(9) as one loop, with a slit through its right side.
+fn slit_ring(half_width: F64) -> Loop {
+  faces = [10, 9].map(r => {
+    [vec2(F64(r), half_width)]
+      + polygon([(r, r), (-r, r), (-r, -r), (r, -r)])
+      + [vec2(F64(r), -half_width)]
+  })
+
+  faces[0] + faces[1].reversed()
+}
+
+test "a window in a pipe's side plugs its bore, unless the other rings are slit" {
+  (ring, band_count, expected): (List<Loop>, Int, Str) =
+    each(([square(10), square(9)], 6, "734.6667"), ([slit_ring(0.001)], 4, "301.9940"))
+  mesh = skin(stacked([ring, ring, [slit_ring(1.0)], ring, ring]))
+  check_closed(mesh)
+  expect mesh.bands.size == band_count and mesh.branches.is_empty()
+  expect volume(mesh).to_fixed(4) == expected
+}
+
 test "a loop that joins nothing is capped on both sides" {
   mesh = skin(stacked([[square(1)], [rectangle(5, 5, 6, 6)]]))
   expect mesh.bands.is_empty()
