@@ -55,6 +55,11 @@ fn barred_fork(corner_count: Size) -> List<Level> {
   two([trunk], fork(corner_count) + [bar])
 }
 
+// Pipes, each in the bore of the next.
+fn nest(pipe_count: Size, least_scale: F64) -> List<Loop> {
+  List.filled_by(2 * pipe_count, i => blob(4, 0.0).map(at => at * (least_scale + F64(i))))
+}
+
 fn stack(count: Size, loops_at: fn(F64) -> List<Loop>) -> List<Level> {
   List.filled_by(count, i => Level { height: F64(i), loops: loops_at(F64(i)) })
 }
@@ -131,4 +136,12 @@ fn main() {
   run("100,000 levels in a chain of pairs", tall, pairs: all_pairs(tall))
   plate = stack(2, _ => [blob(100, 0.0)] + specks(300))
   run("90,000 pairs of holes", plate, handles: 90_000, pairs: all_pairs(plate))
+
+  pipe = [2.0, 1.0].map(scale => blob(100, 0.0).map(at => at * scale))
+  run("90,000 posts in a pipe", stack(2, _ => pipe + specks(300)), pieces: 90_001, handles: 1)
+  run("a telescope of 750 pipes", two(nest(500, 1.0), nest(500, 501.0)), pieces: 750, handles: 750)
+  run("2,000 corners that are 1e60 apart", [
+    Level { height: 0.0, loops: [blob(2_000, 0.0)] },
+    Level { height: 1e60, loops: [blob(2_000, 1.0)] },
+  ])
 }
