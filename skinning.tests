@@ -33,16 +33,21 @@ test "a loop that ends with its first point again has no extra corner" {
   expect mesh.vertices.size == 10 and mesh.bands[0].triangles.size == 8
 }
 
+// A band from square(1) to this is upright, but has to be searched for, since it isn't a copy.
+const five_cornered_square: Loop = square(1) + [vec2(-1.0, 0.0)]
+
 test "the largest and smallest loops have the right area" {
   size = each(max_coordinate, 1e-60)
   loops = [square(1).map(at => at * size)]
-  mesh = skin([Level { height: -size, loops }, Level { height: size, loops }])
+  upper = each(square(1), five_cornered_square).map(at => at * size)
+  mesh = skin([Level { height: -size, loops }, Level { height: size, loops: [upper] }])
   expect (mesh.bands[0].area / (size * size)).is_near(16.0, 1e-12)
 }
 
 test "a band between levels that are next to no distance apart has the right area" {
   (loops, gap) = ([square(1)], each(1e-150, 1e-160, 1e-170, 1e-300))
-  mesh = skin([Level { height: 0.0, loops }, Level { height: gap, loops }])
+  upper = each(square(1), five_cornered_square)
+  mesh = skin([Level { height: 0.0, loops }, Level { height: gap, loops: [upper] }])
   expect (mesh.bands[0].area / gap).is_near(8.0, 1e-12)
 }
 
