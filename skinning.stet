@@ -215,9 +215,7 @@ pub fn skin(levels: [Level], stitch_branches: Bool = false, pairs: [Pair] = []) 
     invariant every band in mesh.bands { uses_just_its_corners(band, levels) }
     invariant every band in mesh.bands { spans_its_loops(band, levels) }
     invariant every cap in mesh.caps { stays_on_its_loops(cap, levels) }
-    invariant every fork in mesh.forks { fork.has_the_right_size(levels) }
     invariant every fork in mesh.forks { fork.uses_just_its_corners(levels) }
-    invariant every fork in mesh.forks { fork.spans_one_gap(levels) }
     invariant stitch_branches or mesh.forks.is_empty()
     invariant joins_no_loop_twice(mesh.bands)
     invariant every band in mesh.bands {

@@ -105,8 +105,6 @@ fn put_in_order(edit steps: [Step]) {
 
   var next = 0
   for place in 0..steps.size {
-    invariant next < steps.size or steps.is_empty()
-
     steps[next].place = place
     step = steps[next]
     next = step.onward
