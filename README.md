@@ -177,7 +177,7 @@ too, so not every overlap counts. Between two levels, two pairs of solids **clas
 loop, and one of their other two loops lies inside the other. They also clash if one pair's loop is
 inside the other pair's on one level, and round it on the other. Inside means at any depth.
 
-- A pair that you named always counts, ahead of the rest, though it makes a limb only if it overlaps.
+- A pair that you named always counts, ahead of the rest, but makes a limb only if it overlaps.
 - The other overlapping pairs are taken from the likeliest down, with ties as above. Each counts
   unless it clashes with one that already counts.
 - A pair that doesn't count isn't joined or flagged, and rules out no other.
@@ -199,7 +199,7 @@ can more than double the volume.
 ## Speed
 A band between loops of m and n corners takes about m × n × log(min(m, n)) steps and m × n bytes.
 On one core that's about 2 ms for 200 corners each, 60 ms for 1,000 and 2 s for 5,000, so thin out
-very dense outlines first.
+very dense outlines first. A loop and its copy straight above need no such search.
 
 Looking for tangles adds next to nothing for smooth loops of hundreds of corners, so 300 slices of
 800 take about 11 s. It adds about a fifth for loops of a dozen, and needs 160 bytes for each
