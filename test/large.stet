@@ -4,7 +4,7 @@ import vectors { vec2 }
 import ../skinning { Level, Loop, LoopId, Pair }
 
 // A wavy loop that changes a little with its height.
-fn blob(corner_count: Size, height: F64) -> Loop {
+pub fn blob(corner_count: Size, height: F64) -> Loop {
   List.filled_by(corner_count, i => {
     angle = tau * F64(i) / F64(corner_count)
     vec2(angle.cos(), angle.sin()) * (100.0 + 10.0 * (5.0 * angle + height / 10.0).sin())
@@ -36,7 +36,7 @@ fn sunburst(corner_count: Size) -> Loop {
 }
 
 // Two loops that are mirror images, so that they tie as partners for a symmetric one.
-fn fork(corner_count: Size) -> List<Loop> {
+pub fn fork(corner_count: Size) -> List<Loop> {
   limb = blob(corner_count, 0.0).map(at => at * 0.5 + vec2(60.0, 0.0))
   [limb, limb.map(at => vec2(-at.x, at.y))]
 }
@@ -60,12 +60,12 @@ fn nest(pipe_count: Size, least_scale: F64) -> List<Loop> {
   List.filled_by(2 * pipe_count, i => blob(4, 0.0).map(at => at * (least_scale + F64(i))))
 }
 
-fn stack(count: Size, loops_at: fn(F64) -> List<Loop>) -> List<Level> {
+pub fn stack(count: Size, loops_at: fn(F64) -> List<Loop>) -> List<Level> {
   List.filled_by(count, i => Level { height: F64(i), loops: loops_at(F64(i)) })
 }
 
 // By Euler's formula, a closed piece has 2 * vertices - 4 triangles, and 4 more for each handle.
-fn run(
+pub fn run(
   title: Str,
   levels: [Level],
   pieces: Int = 1,
@@ -83,7 +83,7 @@ fn run(
   if mesh.bands.any(band => band.is_tangled) { panic("a band is called tangled") }
 }
 
-fn two(lower: List<Loop>, upper: List<Loop>) -> List<Level> {
+pub fn two(lower: List<Loop>, upper: List<Loop>) -> List<Level> {
   [Level { height: 0.0, loops: lower }, Level { height: 1.0, loops: upper }]
 }
 
@@ -102,7 +102,6 @@ fn all_pairs(levels: [Level]) -> List<Pair> {
 fn main() {
   run("500 levels of 200 corners", stack(500, height => [blob(200, height)]))
   run("2 levels of 1,000 corners", stack(2, height => [blob(1_000, height)]))
-  run("2 levels of 5,000 corners", stack(2, height => [blob(5_000, height)]))
   run("100,000 levels of 8 corners", stack(100_000, height => [blob(8, height / 100.0)]))
   run("1,000,000 corners to 8", two([blob(1_000_000, 0.0)], [blob(8, 0.0)]))
   run("2 levels of 90,000 loops", stack(2, _ => specks(300)), pieces: 90_000)
@@ -116,7 +115,6 @@ fn main() {
 
   run("800 corners to 800", two([blob(800, 0.0)], [blob(800, 1.0)]))
   run("800 stitched to two of 400", two([blob(800, 0.0)], fork(400)), stitch: true)
-  run("5,000 stitched to two of 2,500", two([blob(5_000, 0.0)], fork(2_500)), stitch: true)
   run("200,000 stitched to two of 8", two([blob(200_000, 1.0)], fork(8)), stitch: true)
   run("8 stitched to two of 100,000", two([blob(8, 1.0)], fork(100_000)), stitch: true)
   run("1,000 stitched to 900 loops", two([blob(1_000, 0.0)], specks(30)), stitch: true)
