@@ -1,17 +1,10 @@
 import vectors { vec2, vec3 }
 import ./geometry/shapes { polygon, rectangle, square }
-
-// Puts the levels at heights 0, 1, 2 and so on.
-fn stacked(loops: [List<Loop>]) -> List<Level> {
-  List.filled_by(loops.size, i => Level { height: F64(i), loops: loops[i] })
-}
-
-fn id(level: Size, index: Size) -> LoopId { LoopId { level, index } }
-fn joins(mesh: Mesh) -> List<(LoopId, LoopId)> { mesh.bands.map(band => (band.lower, band.upper)) }
+import ./tests/helpers/stacks { id, refusal, stacked }
 
 test "a square and a triangle are joined by seven triangles, through the points as given" {
   mesh = skin(stacked([[square(2)], [polygon([(0, 1), (1, 0), (-1, 0)])]]))
-  expect joins(mesh) == [(id(0, 0), id(1, 0))]
+  expect mesh.bands.map(band => (band.lower, band.upper)) == [(id(0, 0), id(1, 0))]
   expect mesh.bands[0].triangles.size == 7
   expect mesh.vertices.size == 7
   expect mesh.vertices[0] == vec3(-2.0, -2.0, 0.0) and mesh.vertices[5] == vec3(1.0, 0.0, 1.0)
@@ -19,7 +12,8 @@ test "a square and a triangle are joined by seven triangles, through the points 
 
 test "levels may come in any order" {
   mesh = skin([2.0, -5.0, 0.5].map(height => Level { height, loops: [square(1)] }))
-  expect joins(mesh) == [(id(1, 0), id(2, 0)), (id(2, 0), id(0, 0))]
+  expect mesh.bands.map(band => (band.lower, band.upper))
+    == [(id(1, 0), id(2, 0)), (id(2, 0), id(0, 0))]
   expect mesh.bands.map(band => band.area) == [44.0, 12.0]
 }
 
@@ -61,24 +55,21 @@ test "a number that's out of range is refused" {
   })
 }
 
-fn refusal(levels: [Level]) -> Text {
-  _ = skin(levels) catch problem { return "{problem}" }
-  "none"
-}
+fn message(levels: [Level]) -> Text { "{refusal(levels)}" }
 
 test "a refusal says what's wrong, and where" {
-  expect refusal([Level { height: F64.nan(), loops: [] }])
+  expect message([Level { height: F64.nan(), loops: [] }])
     == "the height of level 0 isn't a number from -1e+60 to 1e+60"
-  expect refusal(stacked([[square(1).map(at => at * 1e61)]]))
+  expect message(stacked([[square(1).map(at => at * 1e61)]]))
     == "loop 0 of level 0 has a coordinate that isn't a number from -1e+60 to 1e+60"
-  expect refusal([0.0, 1.0, -0.0].map(height => Level { height, loops: [] }))
+  expect message([0.0, 1.0, -0.0].map(height => Level { height, loops: [] }))
     == "levels 0 and 2 are at the same height"
-  expect refusal(stacked([[square(1), polygon([(5, 5), (6, 6)])]]))
+  expect message(stacked([[square(1), polygon([(5, 5), (6, 6)])]]))
     == "loop 1 of level 0 has fewer than three corners"
-  expect refusal(stacked([[], [polygon([(0, 0), (2, 2), (2, 0), (0, 2)])]]))
+  expect message(stacked([[], [polygon([(0, 0), (2, 2), (2, 0), (0, 2)])]]))
     == "loop 0 of level 1 crosses or touches itself"
-  expect refusal(stacked([[square(1), rectangle(0, 0, 2, 2)]]))
+  expect message(stacked([[square(1), rectangle(0, 0, 2, 2)]]))
     == "loop 0 of level 0 crosses or touches loop 1 of level 0"
-  expect refusal(stacked([[square(1).map(at => at * 1e-200)]]))
+  expect message(stacked([[square(1).map(at => at * 1e-200)]]))
     == "loop 0 of level 0 has an area of less than 1e-120"
 }

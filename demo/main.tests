@@ -1,5 +1,5 @@
 import system { FakeLog, FakeStdout }
-import ../tests/surface { piece_count }
+import ../tests/helpers/meshes { piece_count }
 
 fn index_in(word: Str) -> Size { word.to_int() else panic("a face has whole numbers") }
 

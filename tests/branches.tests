@@ -1,12 +1,7 @@
 import random
 import ../geometry/shapes { polygon, rectangle, square }
-import ../skinning { Branch, Level, Loop, LoopId, Mesh, Side, skin }
-
-fn skin_two(lower: List<Loop>, upper: List<Loop>) -> Mesh {
-  skin([Level { height: 0.0, loops: lower }, Level { height: 1.0, loops: upper }])
-}
-
-fn id(level: Size, index: Size) -> LoopId { LoopId { level, index } }
+import ../skinning { Branch, Side }
+import ./helpers/stacks { id, skin_two }
 
 test "a trunk that splits is flagged, and goes on into its larger limb" {
   mesh = skin_two([square(5)], [rectangle(-5, -5, -2, 5), rectangle(0, -5, 5, 5)])

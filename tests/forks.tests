@@ -1,14 +1,11 @@
 // Examples of branches that are stitched, and of those that can't be.
 import ../geometry/shapes { polygon, rectangle }
-import ../skinning { Branch, Fork, Loop, LoopId, Mesh, Pair, skin }
-import ./surface { check_closed, piece_count, stacked, volume }
-
-fn id(level: Size, index: Size) -> LoopId { LoopId { level, index } }
+import ../skinning { Branch, Fork, Loop, Mesh, Pair, skin }
+import ./helpers/meshes { piece_count, volume }
+import ./helpers/stacks { bores, closed_mesh, id, pipe, stacked, walls }
 
 fn stitched(loops: [List<Loop>], pairs: [Pair] = []) -> Mesh {
-  mesh = skin(stacked(loops), stitch_branches: true, pairs: pairs)
-  check_closed(mesh)
-  mesh
+  closed_mesh(loops, stitch: true, pairs: pairs)
 }
 
 fn seams_of(fork: Fork, mesh: Mesh) -> Text {
@@ -75,10 +72,6 @@ test "a tangled fork is returned all the same" {
   mesh = stitched([[polygon([(3, 3), (7, 3), (1, 1)])], limbs])
   check_forks(mesh, [("(2,6)-(3,6)", 11, "44.2953")], are_tangled: true)
 }
-
-const pipe: List<Loop> = [rectangle(0, 0, 9, 4), rectangle(1, 1, 8, 3)]
-const walls: List<Loop> = [rectangle(0, 0, 4, 4), rectangle(5, 0, 9, 4)]
-const bores: List<Loop> = [rectangle(1, 1, 3, 3), rectangle(6, 1, 8, 3)]
 
 test "a bore that splits before its wall is stitched, and goes on through the wall's fork" {
   mesh = stitched([pipe, [pipe[0]] + bores, walls + bores])

@@ -6,7 +6,8 @@ import ../geometry/grid { Cell }
 import ../geometry/shapes { polygon, restarted }
 import ../skinning { Branch, Fork, Level, LoopId, Mesh, Reason, Side, skin }
 import ./stitched
-import ./surface { check_closed, refusal, stacked }
+import ./helpers/meshes { check_closed, joins }
+import ./helpers/stacks { refusal, stacked }
 
 type Outline = List<Cell>
 
@@ -129,10 +130,10 @@ fn Model.is_rim(self, id: LoopId, ending: [LoopId]) -> Bool {
   ending.has(id) and not (@parent(id) is some(parent) and @is_rim(parent, ending))
 }
 
-fn Model.caps(self, joins: [Pair]) -> Set<(LoopId, List<LoopId>, Side)> {
+fn Model.caps(self, joined: [Pair]) -> Set<(LoopId, List<LoopId>, Side)> {
   var caps = Set<(LoopId, List<LoopId>, Side)>()
   for side in Side.all {
-    going_on = joins.map(pair => if side == :above { pair.lower } else { pair.upper })
+    going_on = joined.map(pair => if side == :above { pair.lower } else { pair.upper })
     ending = (@ids(0) + @ids(1)).filter(id => not going_on.has(id))
     for rim in ending.filter(id => @is_rim(id, ending)) {
       caps.add((rim, ending.filter(id => @parent(id) == rim), side))
@@ -196,13 +197,13 @@ fn checked_mesh(
 
   matched = model.matched()
   forked = matched.filter(pair => model.is_in_fork(pair))
-  joins = model.joined(matched)
+  banded = model.joined(matched)
     .filter(pair => not model.is_in_fork(pair))
     .sorted_by(pair => pair.lower.index)
-  expect joins_of(mesh) == joins.map(pair => (pair.lower.index, pair.upper.index))
+  expect joins(mesh) == banded.map(pair => (pair.lower.index, pair.upper.index))
   expect mesh.branches == model.flags(matched)
   expect Set.of(mesh.caps.map(cap => (cap.rim, cap.openings, cap.side)))
-    == model.caps(joins + forked)
+    == model.caps(banded + forked)
 
   // A solid's cap faces away from its wall, and a hole's faces back into the hole.
   for cap in mesh.caps {
@@ -216,10 +217,6 @@ fn checked_mesh(
   mesh
 }
 
-fn joins_of(mesh: Mesh) -> List<(Size, Size)> {
-  mesh.bands.map(band => (band.lower.index, band.upper.index))
-}
-
 fn block(left: Int, bottom: Int, right: Int, top: Int) -> Outline {
   [(left, bottom), (right, bottom), (right, top), (left, top)]
 }
@@ -228,31 +225,31 @@ fn squares(radii: [Int]) -> List<Outline> { radii.map(r => block(-r, -r, r, r)) 
 
 test "a pipe goes on into the inner of two pipes, and its hole goes with it" {
   mesh = checked_mesh(squares([4, 3]), squares([9, 8, 4, 3]))
-  expect joins_of(mesh) == [(0, 2), (1, 3)] and mesh.branches.is_empty()
+  expect joins(mesh) == [(0, 2), (1, 3)] and mesh.branches.is_empty()
 }
 
 test "a solid that's most like the posts in a pipe branches into them, and not into the pipe" {
   posts = [block(-3, -3, -1, 3), block(0, -3, 3, 3)]
   mesh = checked_mesh(squares([3]), squares([9, 8]) + posts)
-  expect joins_of(mesh) == [(0, 3)]
+  expect joins(mesh) == [(0, 3)]
   expect mesh.branches.map(branch => branch.limbs.map(limb => limb.index)) == [[2, 3]]
 }
 
 test "a solid that's as like a pipe as the post in it joins the one that was given first" {
   mesh = checked_mesh(squares([4]), squares(each([8, 6, 2], [2, 6, 8])))
-  expect joins_of(mesh) == [(0, 0)] and mesh.branches.is_empty()
+  expect joins(mesh) == [(0, 0)] and mesh.branches.is_empty()
 }
 
 test "a solid that overlaps a post and a block outside the post's pipe is flagged" {
   mesh = checked_mesh([block(-2, -2, 12, 2)], squares([9, 8, 2]) + [block(10, -2, 12, 2)])
-  expect joins_of(mesh) == [(0, 2)]
+  expect joins(mesh) == [(0, 2)]
   expect mesh.branches.map(branch => branch.limbs.map(limb => limb.index)) == [[2, 3]]
 }
 
 test "a solid whose likeliest post is taken goes on into a block outside the post's pipe" {
   (post, outside) = (block(-7, -2, 7, 2), block(10, -2, 11, 2))
   mesh = checked_mesh([block(-7, -2, 1, 2), block(2, -2, 11, 2)], squares([9, 8]) + [post, outside])
-  expect joins_of(mesh) == [(0, 2), (1, 3)]
+  expect joins(mesh) == [(0, 2), (1, 3)]
 }
 
 test "any two nests of squares go by the rules" {

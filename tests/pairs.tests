@@ -1,15 +1,10 @@
 // Examples of pairs that the caller names, and of those that are refused.
 import ../geometry/shapes { polygon, rectangle, square }
 import ../skinning { Branch, Level, Loop, LoopId, Mesh, Pair, Problem, skin }
-import ./surface { check_closed, piece_count, refusal, stacked, volume }
+import ./helpers/meshes { check_closed, piece_count, volume }
+import ./helpers/stacks { bores, closed_mesh, id, pipe, refusal, stacked, walls }
 
-fn id(level: Size, index: Size) -> LoopId { LoopId { level, index } }
-
-fn paired(loops: [List<Loop>], pairs: [Pair]) -> Mesh {
-  mesh = skin(stacked(loops), pairs: pairs)
-  check_closed(mesh)
-  mesh
-}
+fn paired(loops: [List<Loop>], pairs: [Pair]) -> Mesh { closed_mesh(loops, pairs: pairs) }
 
 fn bands_of(mesh: Mesh) -> List<(LoopId, LoopId, Text)> {
   mesh.bands.map(band => (band.lower, band.upper, band.area.to_fixed(4)))
@@ -41,10 +36,6 @@ test "a loop whose likeliest partner is in a pair joins the next, and is still f
   expect bands_of(mesh) == [(id(0, 0), id(1, 1), "18.7466"), (id(0, 1), id(1, 0), "18.5836")]
   expect mesh.branches == [Branch { trunk: id(0, 0), limbs: [id(1, 0), id(1, 1)], side: :above }]
 }
-
-const pipe: List<Loop> = [rectangle(0, 0, 9, 4), rectangle(1, 1, 8, 3)]
-const walls: List<Loop> = [rectangle(0, 0, 4, 4), rectangle(5, 0, 9, 4)]
-const bores: List<Loop> = [rectangle(1, 1, 3, 3), rectangle(6, 1, 8, 3)]
 
 test "a pair overrules a tie, and the hole follows it" {
   expect paired([pipe, walls + bores], []).bands[0].upper == id(1, 0)

@@ -1,27 +1,10 @@
 // Examples of posts, which are solids that stand in a pipe's bore.
 import ../geometry/shapes { circle, rectangle, square }
-import ../skinning { Branch, Level, Loop, LoopId, Mesh, Pair, skin }
-import ./surface { check_closed, piece_count, stacked, volume }
+import ../skinning { Branch, Level, Loop, skin }
+import ./helpers/meshes { areas, joins, piece_count, volume }
+import ./helpers/stacks { id, skin_two }
 
-fn id(level: Size, index: Size) -> LoopId { LoopId { level, index } }
 fn squares(radii: [Int]) -> List<Loop> { radii.map(square) }
-
-fn skin_two(
-  lower: List<Loop>,
-  upper: List<Loop>,
-  stitch: Bool = false,
-  pairs: [Pair] = [],
-) -> Mesh {
-  mesh = skin(stacked([lower, upper]), stitch, pairs)
-  check_closed(mesh)
-  mesh
-}
-
-fn joins(mesh: Mesh) -> List<(Size, Size)> {
-  mesh.bands.map(band => (band.lower.index, band.upper.index))
-}
-
-fn areas(mesh: Mesh) -> List<Text> { mesh.bands.map(band => band.area.to_fixed(4)) }
 
 test "a post that narrows in a straight pipe goes on" {
   mesh = skin_two(squares([10, 9, 8]), squares([10, 9, 6]))

@@ -5,7 +5,8 @@ import ../geometry/grid
 import ../geometry/plane
 import ../geometry/shapes { circle, polygon, rectangle, restarted }
 import ../skinning { Level, Loop, LoopId, Mesh, Pair, skin }
-import ./surface { check_closed, odd_loops, odd_sizes, volume }
+import ./helpers/meshes { check_closed, volume }
+import ./helpers/stacks { odd_loops, odd_numbers }
 import ./walls { area_of }
 
 fn rod(lower: List<Loop>, upper: List<Loop>, height: F64, pairs: [Pair] = []) -> Mesh {
@@ -107,6 +108,6 @@ test "a loop that mixes the largest and smallest numbers has an upright band to 
   seed: u32,
 ) {
   var rng = random.new(seed)
-  numbers = List.filled_by(4, _ => odd_sizes[rng.below(odd_sizes.size)]).flat_map(x => [x, -x])
+  numbers = odd_numbers(edit rng)
   check_prisms(edit rng, odd_loops(edit rng, numbers))
 }

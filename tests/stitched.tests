@@ -7,7 +7,8 @@ import ../geometry/grid { Cell }
 import ../geometry/shapes { polygon, restarted }
 import ../skinning { Fork, LoopId, Mesh, Pair, skin }
 import ./cuts
-import ./surface { check_closed, check_same_surface, stacked }
+import ./helpers/meshes { check_closed, check_same_surface, places }
+import ./helpers/stacks { stacked }
 import ./walls { Place }
 
 // The loops of each level, from the bottom up.
@@ -84,7 +85,7 @@ fn is_solid(id: LoopId, stack: Stack) -> Bool {
 // There's a triangle for each of these corners, they use just those, and no edge is used twice
 // over.
 fn check_corners(fork: Fork, mesh: Mesh, corners: [Place]) {
-  used = fork.triangles.flat_map(face => face.map(vertex => mesh.vertices[vertex]))
+  used = places(mesh, fork.triangles)
   expect fork.triangles.size == corners.size
   expect corners.all(corner => used.has(corner)) and used.all(corner => corners.has(corner))
   expect Set.of(fork.triangles.flat_map(([a, b, c]) => [(a, b), (b, c), (c, a)])).size == used.size

@@ -1,66 +1,13 @@
 // The rules that the whole surface keeps, checked through the package's public names alone.
-import graph
 import random
 import vectors { Vec3, vec2 }
 import ../geometry/grid
 import ../geometry/shapes { polygon, rectangle, restarted, square }
-import ../skinning { Level, Loop, LoopId, Mesh, Pair, Problem, Side, Triangle, skin }
+import ../skinning { Level, Loop, LoopId, Side, skin }
+import ./helpers/meshes { check_closed, check_same_surface, places, volume }
+import ./helpers/stacks { closed_mesh, odd_loops, odd_numbers, stacked }
 
-pub fn stacked(loops: [List<Loop>]) -> List<Level> {
-  List.filled_by(loops.size, i => Level { height: F64(i), loops: loops[i] })
-}
-
-pub fn refusal(levels: [Level], pairs: [Pair], stitch: Bool = false) -> Problem {
-  _ = skin(levels, stitch, pairs) catch problem { return problem }
-  panic("the pairs weren't refused")
-}
-
-// This is only the solid's volume if the surface is closed and faces out.
-pub fn volume(mesh: Mesh) -> F64 {
-  at = mesh.vertices
-  mesh.triangles().sum(([a, b, c]) => at[a].dot(at[b].cross(at[c]))) / 6.0
-}
-
-// Every edge is used once in each direction. A loop that joins nothing is a sheet with a cap on
-// each face, so the edges across it are used twice. So is a seam that's also an edge of a cap.
-pub fn check_closed(mesh: Mesh) {
-  var counts = Map<(Int, Int), Int>(), is_joined = Set<Int>()
-  for [a, b, c] in mesh.triangles() {
-    for edge in [(a, b), (b, c), (c, a)] { counts.increment(edge) }
-  }
-
-  walls = mesh.bands.flat_map(band => band.triangles) + mesh.forks.flat_map(fork => fork.triangles)
-  is_joined.extend(walls.flat_map(triangle => triangle))
-
-  seams = mesh.forks.flat_map(fork => fork.seams)
-  lids = mesh.caps.flat_map(cap => cap.triangles)
-  shared = seams.filter(([a, b]) => lids.any(face => face.has(a) and face.has(b)))
-  for (a, b), count in counts {
-    expect counts.get((b, a)) == count
-    if shared.has([a, b]) or shared.has([b, a]) {
-      expect count == 2
-      continue
-    }
-
-    expect count == 1 or (count == 2 and not is_joined.has(a) and not is_joined.has(b))
-  }
-}
-
-pub fn piece_count(triangles: [Triangle]) -> Size {
-  var pieces = graph.UnionFind.new()
-  for [a, b, c] in triangles {
-    _ = pieces.union(a, b)
-    _ = pieces.union(a, c)
-  }
-
-  Set.of(triangles.map(triangle => pieces.find(triangle[0]))).size
-}
-
-fn closed_volume(loops: [List<Loop>]) -> F64 {
-  mesh = skin(stacked(loops))
-  check_closed(mesh)
-  volume(mesh)
-}
+fn closed_volume(loops: [List<Loop>]) -> F64 { volume(closed_mesh(loops)) }
 
 test "solids have the volumes that they should" {
   (wall, hole, post) = (square(3), square(2), square(1))
@@ -128,10 +75,6 @@ fn points_of(levels: [Level], id: LoopId) -> List<Vec3<F64>> {
   levels[id.level].loops[id.index].map(point => Vec3.of(point, levels[id.level].height))
 }
 
-fn places(mesh: Mesh, triangles: [Triangle]) -> List<Vec3<F64>> {
-  triangles.flat_map(triangle => triangle.map(vertex => mesh.vertices[vertex]))
-}
-
 test "any stack is closed, and each loop has one band or cap on each side" (seed: u32) {
   var rng = random.new(seed)
   levels = tangled_levels(edit rng)
@@ -155,20 +98,6 @@ test "any stack is closed, and each loop has one band or cap on each side" (seed
 
   expect uses_of.size == 2 * levels.sum(level => level.loops.size)
   expect uses_of.all((_, count) => count == 1)
-}
-
-fn seam_ends(mesh: Mesh) -> List<Vec3<F64>> {
-  mesh.forks.flat_map(fork => fork.seams).flat_map(seam => seam.map(end => mesh.vertices[end]))
-}
-
-pub fn check_same_surface(before: Mesh, after: Mesh) {
-  expect places(before, before.triangles()) == places(after, after.triangles())
-  expect before.bands.map(band => band.area) == after.bands.map(band => band.area)
-  expect before.bands.map(band => band.is_tangled) == after.bands.map(band => band.is_tangled)
-  expect before.branches == after.branches
-  expect seam_ends(before) == seam_ends(after)
-  expect before.forks.map(fork => (fork.area, fork.is_tangled))
-    == after.forks.map(fork => (fork.area, fork.is_tangled))
 }
 
 test "reversing or restarting loops moves no triangle, and changes no area" (seed: u32) {
@@ -215,40 +144,9 @@ test "a tangle that's repeated makes a prism, at any angle" (seed: u32) {
   expect closed_volume([loops, loops]).is_near(area, 1e-9)
 }
 
-// From the least that a float can hold to the most that's allowed, with some a rounding apart.
-pub const odd_sizes = [
-  0.0,
-  5e-324,
-  3e-308,
-  1e-170,
-  1e-59,
-  0.1,
-  0.1 + 0.2,
-  0.3,
-  1.0,
-  1e16,
-  9e59,
-  1e60,
-]
-
-// Draws loops from a few such numbers, and keeps each one that the level is still accepted with.
-pub fn odd_loops(edit rng: random.Rng, numbers: [F64]) -> List<Loop> {
-  var loops = List<Loop>()
-  for _ in 0..12 {
-    points = List.filled_by(rng.between(3, 6), _ => {
-      vec2(numbers[rng.below(numbers.size)], numbers[rng.below(numbers.size)])
-    })
-
-    _ = skin(stacked([loops + [points]])) catch _ { continue }
-    loops.push(points)
-  }
-
-  loops
-}
-
 test "loops that mix the largest and smallest numbers never panic, and close up" (seed: u32) {
   var rng = random.new(seed)
-  numbers = List.filled_by(4, _ => odd_sizes[rng.below(odd_sizes.size)]).flat_map(x => [x, -x])
+  numbers = odd_numbers(edit rng)
   mesh = skin(stacked(List.filled_by(3, _ => odd_loops(edit rng, numbers))), each(false, true))
   check_closed(mesh)
   expect mesh.bands.all(band => band.area.is_finite() and band.area > 0.0)
@@ -258,7 +156,7 @@ test "loops that mix the largest and smallest numbers never panic, and close up"
 test "named loops of any size and at any distance close up, however they're given" (seed: u32) {
   var rng = random.new(seed)
   loops = List.filled_by(2, _ => {
-    numbers = List.filled_by(4, _ => odd_sizes[rng.below(odd_sizes.size)]).flat_map(x => [x, -x])
+    numbers = odd_numbers(edit rng)
     copy odd_loops(edit rng, numbers).first_items(1)
   })
 

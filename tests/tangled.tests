@@ -5,7 +5,8 @@ import ../geometry/grid { Cell }
 import ../geometry/shapes { polygon, rectangle, restarted, square }
 import ../skinning { Level, Loop, LoopId, Mesh, Pair, skin }
 import ./cuts { Height }
-import ./surface { stacked, volume }
+import ./helpers/meshes { volume }
+import ./helpers/stacks { stacked }
 
 // Two thin triangles that cross like an X.
 const falling: Loop = polygon([(1, -3), (2, -3), (-3, 2)])

@@ -3,17 +3,9 @@ import random
 import vectors { vec2 }
 import ../geometry/fractions { Fraction, fraction }
 import ../geometry/shapes { polygon, restarted, square }
-import ../skinning { Branch, Level, Loop, LoopId, Mesh, skin }
-
-fn skin_two(lower: List<Loop>, upper: List<Loop>) -> Mesh {
-  skin([Level { height: 0.0, loops: lower }, Level { height: 1.0, loops: upper }])
-}
-
-fn id(level: Size, index: Size) -> LoopId { LoopId { level, index } }
-
-fn joins(mesh: Mesh) -> List<(Size, Size)> {
-  mesh.bands.map(band => (band.lower.index, band.upper.index))
-}
+import ../skinning { Branch, Level, Loop, skin }
+import ./helpers/meshes { joins }
+import ./helpers/stacks { id, skin_two }
 
 fn mirrored(points: Loop) -> Loop { points.map(at => vec2(-at.x, at.y)) }
 
