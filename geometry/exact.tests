@@ -19,16 +19,9 @@ fn check_likeness(a: List<Point>, b: List<Point>) {
   expect (shared.area - expected.rounded() * mean).abs() <= shared.error
 }
 
-fn simple_scribble(edit rng: random.Rng) -> List<Point> {
-  loop {
-    cells = grid.scribble(edit rng, 6)
-    if not grid.meets_itself(cells) { return polygon(cells) }
-  }
-}
-
 test "loops on a grid have the model's likeness, however they're stretched" (seed: u32) {
   var rng = random.new(seed)
-  (a, b) = (simple_scribble(edit rng), simple_scribble(edit rng))
+  (a, b) = (polygon(grid.simple_loop(edit rng, 6)), polygon(grid.simple_loop(edit rng, 6)))
   stretch = each(vec2(1.0, 1.0), vec2(0.1, 0.7), vec2(1e59, 1e59), vec2(1e59, 1e-170))
   stretched = [a, b].map(points => points.map(at => vec2(at.x * stretch.x, at.y * stretch.y)))
   check_likeness(stretched[0], stretched[1])

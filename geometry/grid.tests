@@ -56,8 +56,17 @@ pub fn encloses(cells: [Cell], point: Cell) -> Bool {
   crossings % 2 == 1
 }
 
+// Whether one of a level's loops has an even number of the others round it.
+pub fn is_solid(loops: [List<Cell>], index: Size) -> Bool {
+  loops.count(other => other != loops[index] and encloses(other, loops[index][0])) % 2 == 0
+}
+
 pub fn runs_counterclockwise(cells: [Cell]) -> Bool {
   edges_of(cells).sum(((a, b)) => cross((0, 0), a, b)) > 0
+}
+
+pub fn counterclockwise(cells: List<Cell>) -> List<Cell> {
+  if runs_counterclockwise(cells) { cells } else { cells.reversed() }
 }
 
 // A loop on a grid from 0 to size, which may well cross itself. No two corners in a row are equal.

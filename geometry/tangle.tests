@@ -21,11 +21,7 @@ fn any_walk(edit rng: random.Rng, lower_count: Size, upper_count: Size) -> List<
 }
 
 fn any_band(edit rng: random.Rng, size: Int) -> List<Strut> {
-  loops = List.filled_by(2, _ => {
-    cells = grid.simple_loop(edit rng, size)
-    if grid.runs_counterclockwise(cells) { cells } else { cells.reversed() }
-  })
-
+  loops = List.filled_by(2, _ => grid.counterclockwise(grid.simple_loop(edit rng, size)))
   walk = any_walk(edit rng, loops[0].size, loops[1].size)
   walk.map(((i, j)) => Strut { lower: loops[0][i], upper: loops[1][j] })
 }

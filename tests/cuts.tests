@@ -10,6 +10,22 @@ pub data Strut { lower: Cell, upper: Cell }
 // A height that divides the gap in this ratio.
 pub data Height { below: Int, above: Int }
 
+// Checks that a band or a fork is called tangled just if a cut meets itself, and that otherwise it
+// faces out at every height.
+pub fn check_by_cutting(
+  triangles: [Triangle],
+  vertices: [Vec3<F64>],
+  is_called_tangled: Bool,
+  is_solid: Bool,
+) {
+  struts = struts_of(triangles, vertices)
+  expect is_called_tangled == is_tangled(struts)
+  if is_called_tangled { return }
+  for height in heights_to_try(struts) {
+    expect grid.runs_counterclockwise(cut(struts, height)) == is_solid
+  }
+}
+
 // The struts in the order that the triangles lead round the band. Seen from above, the triangles
 // face to the right of a walk in that order.
 pub fn struts_of(triangles: [Triangle], vertices: [Vec3<F64>]) -> List<Strut> {
@@ -51,7 +67,7 @@ pub fn is_tangled(struts: [Strut]) -> Bool {
 
 // Whether the outline meets itself can only change where a corner crosses the line of a side, or
 // passes another corner's x or y. These are all such heights, and one in each gap that they leave.
-pub fn heights_to_try(struts: [Strut]) -> List<Height> {
+fn heights_to_try(struts: [Strut]) -> List<Height> {
   middle = cut(struts, Height { below: 1, above: 1 })
   var changes = Set.of([Height { below: 0, above: 1 }, Height { below: 1, above: 0 }])
   for i, from in struts {

@@ -18,10 +18,6 @@ fn raised(cells: [Cell], level: Size) -> List<Place> {
   cells.map(((x, y)) => vec3(F64(x), F64(y), F64(level)))
 }
 
-fn counterclockwise(cells: List<Cell>) -> List<Cell> {
-  if grid.runs_counterclockwise(cells) { cells } else { cells.reversed() }
-}
-
 fn bearing(from: Cell, to: Cell) -> F64 { F64(to.1 - from.1).atan2(F64(to.0 - from.0)) }
 
 fn outline_round(limbs: [List<Cell>], seams: List<(Cell, Cell)>) -> List<Cell> {
@@ -43,7 +39,7 @@ pub fn check_stitching(stack: Stack, mesh: Mesh, pairs: [Pair] = []) {
     branches_back =
       mesh.branches.any(other => other.side != branch.side and branch.limbs.has(other.trunk))
     level = branch.limbs[0].level
-    limbs = branch.limbs.map(id => counterclockwise(stack[level][id.index]))
+    limbs = branch.limbs.map(id => grid.counterclockwise(stack[level][id.index]))
     is_named = pairs.any(((a, b)) => {
       Set.of([a.level, b.level]) == Set.of([branch.trunk.level, level])
         and [a, b].any(id => id == branch.trunk or branch.limbs.has(id))
@@ -54,8 +50,10 @@ pub fn check_stitching(stack: Stack, mesh: Mesh, pairs: [Pair] = []) {
       continue
     }
 
-    trunk =
-      raised(counterclockwise(stack[branch.trunk.level][branch.trunk.index]), branch.trunk.level)
+    trunk = raised(
+      grid.counterclockwise(stack[branch.trunk.level][branch.trunk.index]),
+      branch.trunk.level,
+    )
     outline = raised(outline_round(limbs, seams), level)
     least = walls.least_area(trunk, outline)
     expect branch.is_stitched == (least is not none)
@@ -68,18 +66,14 @@ pub fn check_stitching(stack: Stack, mesh: Mesh, pairs: [Pair] = []) {
     expect fork.area.is_near(area, 1e-9)
     expect fork.triangles.sum(([a, b, c]) => walls.area_of(at[a], at[b], at[c])).is_near(area, 1e-9)
     check_corners(fork, mesh, trunk + outline)
-    check_by_cutting(fork, mesh, is_solid(branch.trunk, stack))
+    is_solid = grid.is_solid(stack[branch.trunk.level], branch.trunk.index)
+    cuts.check_by_cutting(fork.triangles, at, fork.is_tangled, is_solid)
     edges[level].extend(seams)
     count += 1
   }
 
   expect mesh.forks.size == count
   check_closed(mesh)
-}
-
-fn is_solid(id: LoopId, stack: Stack) -> Bool {
-  cells = stack[id.level][id.index]
-  stack[id.level].count(other => other != cells and grid.encloses(other, cells[0])) % 2 == 0
 }
 
 // There's a triangle for each of these corners, they use just those, and no edge is used twice
@@ -89,16 +83,6 @@ fn check_corners(fork: Fork, mesh: Mesh, corners: [Place]) {
   expect fork.triangles.size == corners.size
   expect corners.all(corner => used.has(corner)) and used.all(corner => corners.has(corner))
   expect Set.of(fork.triangles.flat_map(([a, b, c]) => [(a, b), (b, c), (c, a)])).size == used.size
-}
-
-// The fork is tangled just if a cut meets itself, and otherwise it faces out at every height.
-fn check_by_cutting(fork: Fork, mesh: Mesh, faces_away: Bool) {
-  struts = cuts.struts_of(fork.triangles, mesh.vertices)
-  expect fork.is_tangled == cuts.is_tangled(struts)
-  if fork.is_tangled { return }
-  for height in cuts.heights_to_try(struts) {
-    expect grid.runs_counterclockwise(cuts.cut(struts, height)) == faces_away
-  }
 }
 
 fn stitched(stack: Stack, pairs: [Pair] = []) -> Mesh {

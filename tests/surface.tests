@@ -135,10 +135,9 @@ test "a tangle that's repeated makes a prism, at any angle" (seed: u32) {
   loops = tangle.map(cells => polygon(cells).map(at => at.rotate(vec2(angle.cos(), angle.sin()))))
   var area = 0.0
   for i, points in loops {
-    around = tangle.count(other => other != tangle[i] and grid.encloses(other, tangle[i][0]))
     var twice = 0.0
     for k, point in points { twice += point.cross(points[(k + 1) % points.size]) }
-    area += twice.abs() / if around % 2 == 0 { 2.0 } else { -2.0 }
+    area += twice.abs() / if grid.is_solid(tangle, i) { 2.0 } else { -2.0 }
   }
 
   expect closed_volume([loops, loops]).is_near(area, 1e-9)

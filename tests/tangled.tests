@@ -107,20 +107,12 @@ test "a branch makes no difference to whether a band is tangled" {
 
 // Checks that just the bands that meet themselves are tangled, that the rest face out at every
 // height, and that it doesn't matter where the loops start or which way they run.
-fn check_by_cutting(edit rng: random.Rng, levels: [List<List<Cell>>], pairs: [Pair] = []) {
+fn check_grid_stack(edit rng: random.Rng, levels: [List<List<Cell>>], pairs: [Pair] = []) {
   loops = levels.map(level => level.map(cells => polygon(cells)))
   mesh = skin(stacked(loops), pairs: pairs)
   for band in mesh.bands {
-    struts = cuts.struts_of(band.triangles, mesh.vertices)
-    expect band.is_tangled == cuts.is_tangled(struts)
-    if band.is_tangled { continue }
-
-    level = levels[band.lower.level]
-    lower = level[band.lower.index]
-    is_solid = level.count(other => other != lower and grid.encloses(other, lower[0])) % 2 == 0
-    for height in cuts.heights_to_try(struts) {
-      expect grid.runs_counterclockwise(cuts.cut(struts, height)) == is_solid
-    }
+    is_solid = grid.is_solid(levels[band.lower.level], band.lower.index)
+    cuts.check_by_cutting(band.triangles, mesh.vertices, band.is_tangled, is_solid)
   }
 
   changed = loops.map(level => level.map(points => restarted(edit rng, points)))
@@ -132,7 +124,7 @@ test "a band between small loops is tangled just if a cut meets itself" (seed: u
   var rng = random.new(seed)
   for size in 2..=12 {
     levels: List<List<List<Cell>>> = List.filled_by(4, _ => [grid.simple_loop(edit rng, size)])
-    check_by_cutting(edit rng, levels)
+    check_grid_stack(edit rng, levels)
   }
 }
 
@@ -145,14 +137,14 @@ test "a band between named loops is tangled just if a cut meets itself, though t
     (across, up) = (rng.between(0, 2 * size), rng.between(-size, size))
     upper = grid.simple_loop(edit rng, size).map(((x, y)) => (x + across, y + up))
     lower = grid.simple_loop(edit rng, size)
-    check_by_cutting(edit rng, [[lower], [upper]], [pair])
+    check_grid_stack(edit rng, [[lower], [upper]], [pair])
   }
 }
 
 test "among holes and branches, a band is tangled just if a cut meets itself" (seed: u32) {
   var rng = random.new(seed)
   levels = List.filled_by(2, _ => grid.tangle(edit rng, moves: 60))
-  check_by_cutting(edit rng, levels)
+  check_grid_stack(edit rng, levels)
 }
 
 test "a solid with no tangled band has a positive volume" (seed: u32) {
