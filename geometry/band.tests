@@ -172,7 +172,7 @@ fn Shape.draw(self, edit rng: random.Rng) -> List<Point> {
     :comb => comb(edit rng, rng.between(2, 6))
     :round => List.filled_by(count, i => heading(F64(i) / F64(count)))
     :on_grid => {
-      cells = grid.tangle(edit rng).max_by(cells => cells.size) else panic("a tangle has a loop")
+      cells = grid.nest(edit rng).max_by(cells => cells.size) else panic("a nest has a loop")
       polygon(cells).map(at => at / 32.0)
     }
   }

@@ -55,9 +55,9 @@ test "jagged loops are filled" (seed: u32) {
   check_fill([star(edit rng, rng.between(3, 100), vec2(0.0, 0.0))], [0])
 }
 
-test "each loop of a tangle is filled round the loops inside it" (seed: u32) {
+test "each loop of a nest is filled round the loops inside it" (seed: u32) {
   var rng = random.new(seed)
-  loops = grid.tangle(edit rng).map(cells => polygon(cells))
+  loops = grid.nest(edit rng).map(cells => polygon(cells))
   nestings = nesting.nest(rings_of(loops))
   for i in 0..loops.size {
     var chosen: List<Size> = [i]

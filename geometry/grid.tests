@@ -87,7 +87,7 @@ pub fn simple_loop(edit rng: random.Rng, size: Int) -> List<Cell> {
 
 // Loops that neither cross nor touch, on a grid from 0 to 24. They start as a nest of squares and
 // some triangles, and then grow and move corners at random.
-pub fn tangle(edit rng: random.Rng, moves: Size = 150) -> List<List<Cell>> {
+pub fn nest(edit rng: random.Rng, moves: Size = 150) -> List<List<Cell>> {
   var loops = List<List<Cell>>()
   for low in [0, 3, 6, 9] {
     high = 24 - low

@@ -54,11 +54,11 @@ test "scribbles collide just when some two of their edges meet" (seed: u32) {
   }
 }
 
-test "tangled loops nest as a plain count says, until a corner is moved onto or over an edge" (
+test "drawn loops nest as a plain count says, until a corner is moved onto or over an edge" (
   seed: u32,
 ) {
   var rng = random.new(seed)
-  var loops = grid.tangle(edit rng)
+  var loops = grid.nest(edit rng)
   check_against_grid(loops)
 
   cell = (rng.below(25), rng.below(25))

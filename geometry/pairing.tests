@@ -80,9 +80,9 @@ test "a hole ends with the loop round it" {
   expect pairing.above == [2, none]
 }
 
-test "a tangle joins each loop of a copy of itself" (seed: u32) {
+test "a nest joins each loop of a copy of itself" (seed: u32) {
   var rng = random.new(seed)
-  loops = grid.tangle(edit rng).map(cells => polygon(cells))
+  loops = grid.nest(edit rng).map(cells => polygon(cells))
   pairing = paired(loops, loops.reversed())
   for i, partner in pairing.above { expect partner == loops.size - 1 - i }
   expect pairing.links.size == loops.size

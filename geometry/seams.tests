@@ -52,11 +52,7 @@ test "a seam doesn't cross an earlier one of its own fork" {
 
 test "the seams are those that sorting every pair of corners gives, at any scale" (seed: u32) {
   var rng = random.new(seed)
-  loops = if rng.chance(0.2) {
-    grid.tangle(edit rng, moves: 40)
-  } else {
-    grid.scatter(edit rng, 30)
-  }
+  loops = if rng.chance(0.2) { grid.nest(edit rng, moves: 40) } else { grid.scatter(edit rng, 30) }
 
   limbs = List.filled_by(loops.size, i => Size(i)).filter(i => i < 2 or rng.chance(0.5))
   if limbs.size < 2 { return }

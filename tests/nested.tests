@@ -325,10 +325,10 @@ test "nested blocks under their mirror image go by the rules" (seed: u32) {
   _ = checked_mesh(lower, upper, seed)
 }
 
-test "tangles that nest differently on each level go by the rules" (seed: u32) {
+test "jagged loops that nest differently on each level go by the rules" (seed: u32) {
   var rng = random.new(seed)
-  tangle = grid.tangle(edit rng, moves: 30)
-  (lower, upper) = (some_of(edit rng, tangle), some_of(edit rng, tangle))
+  nest = grid.nest(edit rng, moves: 30)
+  (lower, upper) = (some_of(edit rng, nest), some_of(edit rng, nest))
   _ = checked_mesh(lower, shifted(edit rng, upper), seed)
 }
 

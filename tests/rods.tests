@@ -93,11 +93,11 @@ fn check_prisms(edit rng: random.Rng, loops: List<Loop>) {
   }
 }
 
-// Once a tangle is turned, corners that were in line miss it by a rounding error.
+// Once a nest is turned, corners that were in line miss it by a rounding error.
 test "any loop and its copy have an upright band, at any distance" (seed: u32) {
   var rng = random.new(seed)
   angle = each(0.0, rng.float())
-  loops = grid.tangle(edit rng).map(cells => {
+  loops = grid.nest(edit rng).map(cells => {
     polygon(cells).map(at => at.rotate(vec2(angle.cos(), angle.sin())))
   })
 

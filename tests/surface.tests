@@ -65,8 +65,8 @@ test "no levels give an empty mesh" {
   expect mesh.vertices.is_empty() and mesh.triangles().is_empty()
 }
 
-fn tangled_levels(edit rng: random.Rng) -> List<Level> {
-  var levels = stacked(List.filled_by(3, _ => grid.tangle(edit rng).map(cells => polygon(cells))))
+fn nested_levels(edit rng: random.Rng) -> List<Level> {
+  var levels = stacked(List.filled_by(3, _ => grid.nest(edit rng).map(cells => polygon(cells))))
   rng.shuffle(edit levels)
   levels
 }
@@ -77,7 +77,7 @@ fn points_of(levels: [Level], id: LoopId) -> List<Vec3<F64>> {
 
 test "any stack is closed, and each loop has one band or cap on each side" (seed: u32) {
   var rng = random.new(seed)
-  levels = tangled_levels(edit rng)
+  levels = nested_levels(edit rng)
   mesh = skin(levels)
   check_closed(mesh)
 
@@ -102,7 +102,7 @@ test "any stack is closed, and each loop has one band or cap on each side" (seed
 
 test "reversing or restarting loops moves no triangle, and changes no area" (seed: u32) {
   var rng = random.new(seed)
-  levels = tangled_levels(edit rng)
+  levels = nested_levels(edit rng)
   var changed = copy levels
   for edit level in changed {
     level.loops = level.loops.map(points => restarted(edit rng, points))
@@ -113,7 +113,7 @@ test "reversing or restarting loops moves no triangle, and changes no area" (see
 
 test "repeating points moves no triangle, and only one of each run is used" (seed: u32) {
   var rng = random.new(seed)
-  levels = tangled_levels(edit rng)
+  levels = nested_levels(edit rng)
   var changed = copy levels
   for edit level in changed {
     for edit points in level.loops {
@@ -127,17 +127,17 @@ test "repeating points moves no triangle, and only one of each run is used" (see
   expect Set.of(after.triangles().flat_map(triangle => triangle)).size == before.vertices.size
 }
 
-// Once a tangle is turned, corners that were in line miss it by a rounding error.
-test "a tangle that's repeated makes a prism, at any angle" (seed: u32) {
+// Once a nest is turned, corners that were in line miss it by a rounding error.
+test "a nest that's repeated makes a prism, at any angle" (seed: u32) {
   var rng = random.new(seed)
-  tangle = grid.tangle(edit rng)
+  nest = grid.nest(edit rng)
   angle = each(0.0, 90.0, 45.0, 360.0 * rng.float()).to_radians()
-  loops = tangle.map(cells => polygon(cells).map(at => at.rotate(vec2(angle.cos(), angle.sin()))))
+  loops = nest.map(cells => polygon(cells).map(at => at.rotate(vec2(angle.cos(), angle.sin()))))
   var area = 0.0
   for i, points in loops {
     var twice = 0.0
     for k, point in points { twice += point.cross(points[(k + 1) % points.size]) }
-    area += twice.abs() / if grid.is_solid(tangle, i) { 2.0 } else { -2.0 }
+    area += twice.abs() / if grid.is_solid(nest, i) { 2.0 } else { -2.0 }
   }
 
   expect closed_volume([loops, loops]).is_near(area, 1e-9)

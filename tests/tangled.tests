@@ -143,7 +143,7 @@ test "a band between named loops is tangled just if a cut meets itself, though t
 
 test "among holes and branches, a band is tangled just if a cut meets itself" (seed: u32) {
   var rng = random.new(seed)
-  levels = List.filled_by(2, _ => grid.tangle(edit rng, moves: 60))
+  levels = List.filled_by(2, _ => grid.nest(edit rng, moves: 60))
   check_grid_stack(edit rng, levels)
 }
 
