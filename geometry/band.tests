@@ -1,7 +1,7 @@
 import math { tau }
 import random
 import vectors { Vec3, vec2 }
-import ../tests/walls { Place, area_of }
+import ../tests/models/walls { Place, area_of }
 import ./grid
 import ./shapes { comb, polygon, rectangle, rings_of, spiral, square, star }
 

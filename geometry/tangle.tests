@@ -1,7 +1,7 @@
 import math { pi }
 import random
 import vectors { vec2 }
-import ../tests/cuts { Strut }
+import ../tests/models/cuts { Strut }
 import ./grid { Cell }
 import ./shapes { comb, spiral, star }
 

@@ -5,13 +5,13 @@ import ../geometry/fractions { Fraction }
 import ../geometry/grid { Cell }
 import ../geometry/shapes { polygon, restarted }
 import ../skinning { Branch, Fork, Level, LoopId, Mesh, Reason, Side, skin }
-import ./stitched
 import ./helpers/meshes { check_closed, joins }
 import ./helpers/stacks { refusal, stacked }
+import ./models/stitching
 
 type Outline = List<Cell>
 
-// The loops of two levels. Level 0 is the lower. Any forks are the mesh's, and stitched.tests
+// The loops of two levels. Level 0 is the lower. Any forks are the mesh's, and stitching.tests
 // checks those. Each named pair has its lower loop first.
 data Model { levels: List<List<Outline>>, forks: List<Fork> = [], named: List<skinning.Pair> = [] }
 
@@ -191,7 +191,7 @@ fn checked_mesh(
   mesh = skin(levels, stitch, named)
   model.check_no_harm(mesh)
   if stitch {
-    stitched.check_stitching(model.levels, mesh, named)
+    stitching.check_stitching(model.levels, mesh, named)
     model.forks = mesh.forks
   }
 

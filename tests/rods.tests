@@ -7,7 +7,7 @@ import ../geometry/shapes { circle, polygon, rectangle, restarted }
 import ../skinning { Level, Loop, LoopId, Mesh, Pair, skin }
 import ./helpers/meshes { check_closed, volume }
 import ./helpers/stacks { odd_loops, odd_numbers }
-import ./walls { area_of }
+import ./models/walls { area_of }
 
 fn rod(lower: List<Loop>, upper: List<Loop>, height: F64, pairs: [Pair] = []) -> Mesh {
   levels = [Level { height: 0.0, loops: lower }, Level { height, loops: upper }]

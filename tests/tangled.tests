@@ -4,7 +4,7 @@ import vectors { vec2 }
 import ../geometry/grid { Cell }
 import ../geometry/shapes { polygon, rectangle, restarted, square }
 import ../skinning { Level, Loop, LoopId, Mesh, Pair, skin }
-import ./cuts { Height }
+import ./models/cuts { Height }
 import ./helpers/meshes { volume }
 import ./helpers/stacks { stacked }
 

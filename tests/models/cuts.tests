@@ -1,8 +1,8 @@
 // A slow, plain way to tell whether a band between loops on a grid is tangled. It cuts the band at
 // every height that could matter, and judges each outline as it would a given loop.
 import vectors { Vec3 }
-import ../geometry/grid { Cell }
-import ../skinning { Triangle }
+import /geometry/grid { Cell }
+import /skinning { Triangle }
 
 // An edge of the band that goes from one level to the other.
 pub data Strut { lower: Cell, upper: Cell }
