@@ -1,33 +1,33 @@
 // Decides what joins two neighboring layers, and stitches their branches if that's asked for.
 part of skinning
 
-// `links` has every pair of loops that could join, and `pairs` those that no fork took. `trunks`
+// `links` has every pair of loops that could join, and `pairing` those that no fork took. `trunks`
 // has each loop that's in a fork, with that fork's trunk.
-data Joins { links: List<Link>, pairs: Pairing, forks: List<Fork>, trunks: Map<LoopId, LoopId> }
+data Joins { links: List<Link>, pairing: Pairing, forks: List<Fork>, trunks: Map<LoopId, LoopId> }
 
-// `named` has the caller's pairs. The edges are those that a seam may not touch on each layer.
-// They're empty until one is needed.
+// `named_pairing` has the caller's pairs. The edges are those that a seam may not touch on each
+// layer. They're empty until one is needed.
 fn joins_between(
   lower: Layer,
   upper: Layer,
-  take named: Pairing,
+  take named_pairing: Pairing,
   stitch_branches: Bool,
   edit lower_edges: Obstacles,
   edit upper_edges: Obstacles,
 ) -> Joins {
   proved require lower.level != upper.level
-  proved require named.is_between(lower.section, upper.section), named.links.is_empty()
-  claim result.are_between(lower, upper) and result.pairs.keeps(named)
+  proved require named_pairing.is_between(lower.section, upper.section),
+    named_pairing.links.is_empty()
+  claim result.are_between(lower, upper) and result.pairing.keeps(named_pairing)
   claim stitch_branches or result.forks.is_empty()
 
-  var joins = Joins { links: [], pairs: named, forks: [], trunks: Map() }
+  var joins = Joins { links: [], pairing: named_pairing, forks: [], trunks: Map() }
 
   // Holes have to wait for the solids round them. That changes no seam, since the seams of holes
   // run through solid and those of solids don't.
-  solids = pairing.solid_links(lower.section, upper.section, joins.pairs)
+  solids = solid_links(lower.section, upper.section, joins.pairing)
   joins.add(solids, lower, upper, stitch_branches, edit lower_edges, edit upper_edges)
-  holes =
-    pairing.hole_links(lower.section, upper.section, (i, j) => joins.has(lower.id(i), upper.id(j)))
+  holes = hole_links(lower.section, upper.section, (i, j) => joins.has(lower.id(i), upper.id(j)))
   joins.add(holes, lower, upper, stitch_branches, edit lower_edges, edit upper_edges)
 
   joins.forks.sort_by(fork => (fork.side == :below, fork.trunk.index))
@@ -50,14 +50,14 @@ fn Joins.add(
   }
 
   claim @are_between(lower, upper) and identical(@links, old @links + links)
-  claim @pairs.keeps(old @pairs)
+  claim @pairing.keeps(old @pairing)
   claim stitch_branches or identical(@forks, old @forks)
 
   if stitch_branches {
-    @add_forks(forks_among(links, @pairs, lower, upper, edit lower_edges, edit upper_edges))
+    @add_forks(forks_among(links, @pairing, lower, upper, edit lower_edges, edit upper_edges))
   }
 
-  @pairs.join_free(links.filter(link => {
+  @pairing.join_free(links.filter(link => {
     not @trunks.has(lower.id(link.lower)) and not @trunks.has(upper.id(link.upper))
   }))
 
@@ -83,7 +83,7 @@ fn note_loops(edit trunks: Map<LoopId, LoopId>, fork: Fork) {
 
 // Whether a band or a fork joins these two loops.
 fn Joins.has(self, lower: LoopId, upper: LoopId) -> Bool {
-  @pairs.joins(lower.index, upper.index)
+  @pairing.joins(lower.index, upper.index)
     or @trunks.get(lower) == upper
     or @trunks.get(upper) == lower
 }
@@ -123,7 +123,7 @@ fn branches_between(lower: Layer, upper: Layer, links: [Link]) -> List<Branch> {
 // These links haven't been paired yet, so any partner that one of their loops has was named.
 fn forks_among(
   links: [Link],
-  pairs: Pairing,
+  pairing: Pairing,
   lower: Layer,
   upper: Layer,
   edit lower_edges: Obstacles,
@@ -137,7 +137,7 @@ fn forks_among(
 
   claim every fork in result {
     every id: LoopId {
-      not (fork.has(id) and has_a_partner(id, pairs, lower, upper))
+      not (fork.has(id) and has_a_partner(id, pairing, lower, upper))
     }
   }
 
@@ -152,7 +152,7 @@ fn forks_among(
       })
     }
 
-    if branch.limbs.any(limb => flagged.has(limb)) or branch.has_a_partner_in(pairs) { continue }
+    if branch.limbs.any(limb => flagged.has(limb)) or branch.has_a_partner_in(pairing) { continue }
     found = match branch.side {
       :above => fork_of(branch, lower, upper, edit upper_edges)
       :below => fork_of(branch, upper, lower, edit lower_edges)
@@ -164,9 +164,9 @@ fn forks_among(
   forks
 }
 
-fn Branch.has_a_partner_in(self, pairs: Pairing) -> Bool {
-  near = if @side == :above { pairs.above[..] } else { pairs.below[..] }
-  far = if @side == :above { pairs.below[..] } else { pairs.above[..] }
+fn Branch.has_a_partner_in(self, pairing: Pairing) -> Bool {
+  near = if @side == :above { pairing.above[..] } else { pairing.below[..] }
+  far = if @side == :above { pairing.below[..] } else { pairing.above[..] }
   near.get(@trunk.index) is some(some(_))
     or @limbs.any(limb => far.get(limb.index) is some(some(_)))
 }

@@ -92,20 +92,20 @@ spec fn is_linked(id: LoopId, links: [Link], lower: Layer, upper: Layer) -> Bool
   any link in links { id == lower.id(link.lower) or id == upper.id(link.upper) }
 }
 
-spec fn has_a_partner(id: LoopId, pairs: Pairing, lower: Layer, upper: Layer) -> Bool {
-  (id.level == lower.level and goes_on(id.index, pairs.above))
-    or (id.level == upper.level and goes_on(id.index, pairs.below))
+spec fn has_a_partner(id: LoopId, pairing: Pairing, lower: Layer, upper: Layer) -> Bool {
+  (id.level == lower.level and goes_on(id.index, pairing.above))
+    or (id.level == upper.level and goes_on(id.index, pairing.below))
 }
 
 // There's a pairing between each layer and the next, and none has any links yet.
 spec fn fill_the_gaps(pairings: [Pairing], layers: [Layer]) -> Bool {
-  pairings.size == max(layers.size - 1, 0) and every k, partners in pairings {
-    partners.is_between(layers[k].section, layers[k + 1].section) and partners.links.is_empty()
+  pairings.size == max(layers.size - 1, 0) and every k, pairing in pairings {
+    pairing.is_between(layers[k].section, layers[k + 1].section) and pairing.links.is_empty()
   }
 }
 
-spec fn are_partners(a: LoopId, b: LoopId, pairs: Pairing, lower: Layer, upper: Layer) -> Bool {
-  a.level == lower.level and b.level == upper.level and pairs.joins(a.index, b.index)
+spec fn are_partners(a: LoopId, b: LoopId, pairing: Pairing, lower: Layer, upper: Layer) -> Bool {
+  a.level == lower.level and b.level == upper.level and pairing.joins(a.index, b.index)
 }
 
 // Whether one of the pairings joins a to b, which is above it.
@@ -163,23 +163,23 @@ spec fn Problem.is_true_of_a_pair(self, levels: [Level], pairs: [Pair]) -> Bool 
   self is :cannot_join(a, b, reason) and pairs.has((a, b)) and reason.is_true_of(a, b, levels)
 }
 
-// Each problem that `check` could fail with is true.
-spec fn Named.has_true_problems(self, levels: [Level], pairs: [Pair]) -> Bool {
+// Each problem that `finish_checking` could fail with is true.
+spec fn CheckedPairs.has_true_problems(self, levels: [Level], pairs: [Pair]) -> Bool {
   (if @problem is some(problem) { problem.is_true_of_a_pair(levels, pairs) })
     and every holes in @holes { holes.problem().is_true_of_a_pair(levels, pairs) }
 }
 
 // No loop is in two forks, or in a fork and a pair.
 spec fn Joins.are_between(self, lower: Layer, upper: Layer) -> Bool {
-  @pairs.is_between(lower.section, upper.section)
+  @pairing.is_between(lower.section, upper.section)
     and run_between(@links, lower, upper)
     and (every fork in @forks { fork.is_between(lower, upper) })
     and (every id: LoopId { @forks.count(fork => fork.has(id)) == Int(@trunks.has(id)) })
     and (every id: LoopId {
-      not (@trunks.has(id) and has_a_partner(id, @pairs, lower, upper))
+      not (@trunks.has(id) and has_a_partner(id, @pairing, lower, upper))
     })
     and every id: LoopId {
-      Int(@trunks.has(id)) + Int(is_linked(id, @pairs.links, lower, upper))
+      Int(@trunks.has(id)) + Int(is_linked(id, @pairing.links, lower, upper))
         <= Int(is_linked(id, @links, lower, upper))
     }
 }

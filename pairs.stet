@@ -4,14 +4,18 @@ part of skinning
 // `pairings` has the named partners between each layer and the next, or is empty if there are no
 // pairs. Two holes can only be judged once the solids are joined, so `problem`, the first that's
 // known, has to wait for the `holes` that were named before it.
-data Named { pairings: List<Pairing>, holes: List<NamedHoles> = [], problem: Problem? = none }
+data CheckedPairs {
+  pairings: List<Pairing>,
+  holes: List<NamedHoles> = [],
+  problem: Problem? = none,
+}
 
 // A pair of holes, and the loops round them.
 data NamedHoles { pair: Pair, solids: Pair }
 
 fn NamedHoles.problem(self) -> Problem { :cannot_join(@pair.0, @pair.1, :solids_not_joined) }
 
-fn Named.of(pairs: [Pair], levels: [Level], layers: [Layer]) -> Named fails Problem {
+fn CheckedPairs.of(pairs: [Pair], levels: [Level], layers: [Layer]) -> CheckedPairs fails Problem {
   proved require are_stacked_from(layers, levels)
   claim if succeeds {
     result.pairings.is_empty() or fill_the_gaps(result.pairings, layers)
@@ -22,34 +26,34 @@ fn Named.of(pairs: [Pair], levels: [Level], layers: [Layer]) -> Named fails Prob
   claim if succeeds and layers.is_empty() { pairs.is_empty() }
   claim if fails problem { problem.is_true_of_a_pair(levels, pairs) }
 
-  var named = Named { pairings: [] }
-  if pairs.is_empty() { return named }
+  var checked = CheckedPairs { pairings: [] }
+  if pairs.is_empty() { return checked }
 
   for i in 1..layers.size {
-    named.pairings.push(Pairing.new(layers[i - 1].section, layers[i].section))
+    checked.pairings.push(Pairing.new(layers[i - 1].section, layers[i].section))
   }
 
   ranks = ranks_of(levels, layers)
   for i, (a, b) in pairs {
-    invariant if named.problem is none { are_all_named(pairs[..i], named.pairings, layers) }
+    invariant if checked.problem is none { are_all_named(pairs[..i], checked.pairings, layers) }
 
-    solids = join_pair(edit named.pairings, a, b, levels, layers, ranks) catch reason {
+    solids = join_pair(edit checked.pairings, a, b, levels, layers, ranks) catch reason {
       problem: Problem = :cannot_join(a, b, reason)
-      if named.holes.is_empty() { fail problem }
-      if named.problem is none { named.problem = problem }
+      if checked.holes.is_empty() { fail problem }
+      if checked.problem is none { checked.problem = problem }
       continue
     }
 
-    if named.problem is none and solids is some(around) {
-      named.holes.push(NamedHoles { pair: (a, b), solids: around })
+    if checked.problem is none and solids is some(around) {
+      checked.holes.push(NamedHoles { pair: (a, b), solids: around })
     }
   }
 
-  named
+  checked
 }
 
 // The named partners between the layer of this rank and the next.
-fn Named.above(self, rank: Size, layers: [Layer]) -> Pairing {
+fn CheckedPairs.pairing_above(self, rank: Size, layers: [Layer]) -> Pairing {
   proved require rank + 1 < layers.size
 
   if rank < @pairings.size { return @pairings[rank] }
@@ -58,7 +62,7 @@ fn Named.above(self, rank: Size, layers: [Layer]) -> Pairing {
 
 // Fails for the first bad pair. A band between holes whose solids aren't joined would run out
 // through a cap or a wall.
-fn Named.check(self, mesh: Mesh) fails Problem {
+fn CheckedPairs.finish_checking(self, mesh: Mesh) fails Problem {
   claim if succeeds { @problem is none }
   claim if fails found {
     @problem == found or any holes in @holes { holes.problem() == found }
@@ -112,7 +116,7 @@ fn join_pair(
 ) -> Pair? fails Reason {
   proved require fill_the_gaps(pairings, layers), are_ranks_of(ranks, layers, levels)
   claim fill_the_gaps(pairings, layers)
-  claim every k, partners in pairings { partners.keeps((old pairings)[k]) }
+  claim every k, pairing in pairings { pairing.keeps((old pairings)[k]) }
   claim if succeeds { is_just_below(a, b, levels) or is_just_below(b, a, levels) }
   claim if succeeds {
     are_named(a, b, pairings, layers) or are_named(b, a, pairings, layers)
@@ -130,11 +134,11 @@ fn join_pair(
   above = layers[rank + 1].section.nestings[upper.index]
   if below.is_hole() != above.is_hole() { fail :hole_and_solid }
 
-  edit partners = pairings[rank]
-  if not partners.joins(lower.index, upper.index) {
-    if partners.above[lower.index] is not none { fail :already_paired(lower) }
-    if partners.below[upper.index] is not none { fail :already_paired(upper) }
-    partners.join_named(lower.index, upper.index)
+  edit pairing = pairings[rank]
+  if not pairing.joins(lower.index, upper.index) {
+    if pairing.above[lower.index] is not none { fail :already_paired(lower) }
+    if pairing.below[upper.index] is not none { fail :already_paired(upper) }
+    pairing.join_named(lower.index, upper.index)
   }
 
   if not below.is_hole() { return none }

@@ -14,7 +14,7 @@ import ./geometry/cap
 import ./geometry/nesting { Nesting }
 import ./geometry/obstacles { Obstacles }
 import ./geometry/outline { Outline }
-import ./geometry/pairing { Link, Pairing, Section }
+import ./geometry/pairing { Link, Pairing, Section, hole_links, solid_links }
 import ./geometry/ring { Ring }
 import ./geometry/seams
 import ./geometry/triangle
@@ -202,7 +202,7 @@ pub fn skin(levels: [Level], stitch_branches: Bool = false, pairs: [Pair] = []) 
 
   var mesh = Mesh { vertices: vertices_of(levels), bands: [], caps: [], branches: [] }
   layers = stack(levels)
-  named = Named.of(pairs, levels, layers)
+  checked_pairs = CheckedPairs.of(pairs, levels, layers)
   if layers.is_empty() { return mesh }
 
   (bottom, top) = (layers[0], layers[layers.size - 1])
@@ -231,14 +231,14 @@ pub fn skin(levels: [Level], stitch_branches: Bool = false, pairs: [Pair] = []) 
         and mesh.parts_on(id, :above) == layers[..i - 1].count(layer => layer.holds(id))
     }
 
-    invariant have_bands(named.pairings, i - 1, layers, mesh.bands)
+    invariant have_bands(checked_pairs.pairings, i - 1, layers, mesh.bands)
 
     (lower, upper) = (layers[i - 1], layers[i])
     var upper_edges = Obstacles.new()
     joins = joins_between(
       lower,
       upper,
-      named.above(i - 1, layers),
+      checked_pairs.pairing_above(i - 1, layers),
       stitch_branches,
       edit lower_edges,
       edit upper_edges,
@@ -249,17 +249,17 @@ pub fn skin(levels: [Level], stitch_branches: Bool = false, pairs: [Pair] = []) 
     // The prover can do without this step, but only by a long search.
     proof forks_span_one_gap(joins.forks, i, layers, levels)
 
-    mesh.bands.append(bands_between(lower, upper, joins.pairs))
-    mesh.caps.append(caps_of(lower, :above, joins.endings(lower, joins.pairs.above)))
-    mesh.caps.append(caps_of(upper, :below, joins.endings(upper, joins.pairs.below)))
+    mesh.bands.append(bands_between(lower, upper, joins.pairing))
+    mesh.caps.append(caps_of(lower, :above, joins.endings(lower, joins.pairing.above)))
+    mesh.caps.append(caps_of(upper, :below, joins.endings(upper, joins.pairing.below)))
     mesh.branches.append(joins.branches(lower, upper))
     mesh.forks.append(take joins.forks)
     lower_edges = upper_edges
   }
 
   mesh.caps.append(caps_of(top, :above, top.all_ending()))
-  named.check(mesh)
-  proof each_pair_has_a_band(pairs, named.pairings, layers, mesh.bands)
+  checked_pairs.finish_checking(mesh)
+  proof each_pair_has_a_band(pairs, checked_pairs.pairings, layers, mesh.bands)
   proof indexes_are_in_range(mesh, levels)
   mesh
 }
@@ -345,27 +345,27 @@ fn layer_of(level: Level, position: Size, first_vertex: Size) -> Layer fails Pro
 
 fn is_in_range(number: F64) -> Bool { number.abs() <= max_coordinate }
 
-fn bands_between(lower: Layer, upper: Layer, pairs: Pairing) -> List<Band> {
-  proved require pairs.is_between(lower.section, upper.section)
+fn bands_between(lower: Layer, upper: Layer, pairing: Pairing) -> List<Band> {
+  proved require pairing.is_between(lower.section, upper.section)
   claim joins_no_loop_twice(result)
-  claim every index, partner in pairs.above {
+  claim every index, partner in pairing.above {
     if partner is some(other) { has_a_band(lower.id(index), upper.id(other), result) }
   }
 
   claim every band in result { band.is_between(lower, upper) }
   claim every id: LoopId {
     band_count(result, id, :above)
-        == Int(id.level == lower.level and goes_on(id.index, pairs.above))
+        == Int(id.level == lower.level and goes_on(id.index, pairing.above))
       and band_count(result, id, :below)
-        == Int(id.level == upper.level and goes_on(id.index, pairs.below))
+        == Int(id.level == upper.level and goes_on(id.index, pairing.below))
   }
 
   var bands = List<Band>()
-  for index, partner in pairs.above {
+  for index, partner in pairing.above {
     invariant every band in bands {
       band.is_between(lower, upper)
         and band.lower.index < index
-        and pairs.above[band.lower.index] == band.upper.index
+        and pairing.above[band.lower.index] == band.upper.index
     }
 
     if partner is some(upper_index) { bands.push(band_between(lower, index, upper, upper_index)) }

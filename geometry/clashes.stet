@@ -4,23 +4,23 @@ import ./nesting { Nesting, has_parents_within, has_shallower_parents, is_within
 import ./pairing { Link }
 
 // A lower ring and an upper one.
-pub type Pair = (Size, Size)
+pub type RingPair = (Size, Size)
 
 // A ring is within itself, so this covers pairs that share a ring, and is true of a pair and
 // itself.
-spec fn clash(a: Pair, b: Pair, lower: [Nesting], upper: [Nesting]) -> Bool {
+spec fn clash(a: RingPair, b: RingPair, lower: [Nesting], upper: [Nesting]) -> Bool {
   (is_within(a.0, b.0, lower) and is_within(b.1, a.1, upper))
     or (is_within(b.0, a.0, lower) and is_within(a.1, b.1, upper))
 }
 
 spec fn clashes_with_any(
-  pair: Pair,
-  named: Set<Pair>,
+  pair: RingPair,
+  named_solids: Set<RingPair>,
   links: [Link],
   lower: [Nesting],
   upper: [Nesting],
 ) -> Bool {
-  (any other in named { clash(pair, other, lower, upper) })
+  (any other in named_solids { clash(pair, other, lower, upper) })
     or any link in links { clash(pair, (link.lower, link.upper), lower, upper) }
 }
 
@@ -31,13 +31,13 @@ spec fn are_sound(lower: [Nesting], upper: [Nesting]) -> Bool {
 // The named pairs count first, and then each link in turn, unless it clashes with one that does.
 pub fn links_that_count(
   links: [Link],
-  named: Set<Pair>,
+  named_solids: Set<RingPair>,
   lower: [Nesting],
   upper: [Nesting],
 ) -> List<Link> {
   proved require has_parents_within(lower), has_parents_within(upper)
   proved require pairing.are_within(links, lower.size, upper.size)
-  proved require every pair in named { pair.0 < lower.size and pair.1 < upper.size }
+  proved require every pair in named_solids { pair.0 < lower.size and pair.1 < upper.size }
   claim every link in result {
     any given in links { identical(link, given) }
   }
@@ -45,24 +45,24 @@ pub fn links_that_count(
   // No link that counts clashes with a named pair or an earlier link, unless it's named itself.
   claim if are_sound(lower, upper) {
     every i, link in result {
-      named.has((link.lower, link.upper))
-        or not clashes_with_any((link.lower, link.upper), named, result[..i], lower, upper)
+      named_solids.has((link.lower, link.upper))
+        or not clashes_with_any((link.lower, link.upper), named_solids, result[..i], lower, upper)
     }
   }
 
   // Each link counts, or clashes with a pair that does.
   claim if are_sound(lower, upper) {
     every link in links {
-      clashes_with_any((link.lower, link.upper), named, result, lower, upper)
+      clashes_with_any((link.lower, link.upper), named_solids, result, lower, upper)
     }
   }
 
   var marks = Marks {}, counted = List<Link>()
-  for pair in named {
+  for pair in named_solids {
     invariant if are_sound(lower, upper) {
-      every other: Pair {
+      every other: RingPair {
         marks.cover(other, lower, upper)
-          == any done in named { not _rest.has(done) and clash(other, done, lower, upper) }
+          == any done in named_solids { not _rest.has(done) and clash(other, done, lower, upper) }
       }
     }
 
@@ -71,13 +71,14 @@ pub fn links_that_count(
 
   for link in links {
     invariant if are_sound(lower, upper) {
-      every other: Pair {
-        marks.cover(other, lower, upper) == clashes_with_any(other, named, counted, lower, upper)
+      every other: RingPair {
+        marks.cover(other, lower, upper)
+          == clashes_with_any(other, named_solids, counted, lower, upper)
       }
     }
 
     pair = (link.lower, link.upper)
-    if not named.has(pair) and marks.rule_out(pair, lower, upper) { continue }
+    if not named_solids.has(pair) and marks.rule_out(pair, lower, upper) { continue }
     marks.add(pair, lower, upper)
     counted.push(link)
   }
@@ -87,9 +88,9 @@ pub fn links_that_count(
 
 // A pair is `widening` if it's known to have its lower ring within that of a pair that counts,
 // whose upper ring is within its own. It's `narrowing` if that's so with the levels swapped.
-type Marks { widening: Set<Pair> = Set(), narrowing: Set<Pair> = Set() }
+type Marks { widening: Set<RingPair> = Set(), narrowing: Set<RingPair> = Set() }
 
-spec fn Marks.cover(self, pair: Pair, lower: [Nesting], upper: [Nesting]) -> Bool {
+spec fn Marks.cover(self, pair: RingPair, lower: [Nesting], upper: [Nesting]) -> Bool {
   any ring: Size {
     (is_within(pair.0, ring, lower) and @widening.has((ring, pair.1)))
       or (is_within(pair.1, ring, upper) and @narrowing.has((pair.0, ring)))
@@ -104,11 +105,11 @@ spec fn has_reached(inner: Size, outer: Size, steps: Int, nestings: [Nesting]) -
 }
 
 // Marks a pair that counts, and each that has one of its rings and a ring round the other.
-fn Marks.add(edit self, pair: Pair, lower: [Nesting], upper: [Nesting]) {
+fn Marks.add(edit self, pair: RingPair, lower: [Nesting], upper: [Nesting]) {
   proved require has_parents_within(lower), has_parents_within(upper)
   proved require pair.0 < lower.size, pair.1 < upper.size
   claim if are_sound(lower, upper) {
-    every other: Pair {
+    every other: RingPair {
       @cover(other, lower, upper)
         == ((old self).cover(other, lower, upper) or clash(other, pair, lower, upper))
     }
@@ -125,7 +126,7 @@ fn Marks.add(edit self, pair: Pair, lower: [Nesting], upper: [Nesting]) {
     }
 
     invariant if are_sound(lower, upper) {
-      every other: Pair {
+      every other: RingPair {
         (@widening.has(other)
               or (step <= depth and other.0 == pair.0 and is_within(outer.1, other.1, upper)))
             == ((old @widening).has(other)
@@ -145,11 +146,11 @@ fn Marks.add(edit self, pair: Pair, lower: [Nesting], upper: [Nesting]) {
 
 // Whether a new pair clashes with one that counts. If so it's marked too, so that in a deep nest,
 // the search from a ring inside one of its own stops here.
-fn Marks.rule_out(edit self, pair: Pair, lower: [Nesting], upper: [Nesting]) -> Bool {
+fn Marks.rule_out(edit self, pair: RingPair, lower: [Nesting], upper: [Nesting]) -> Bool {
   proved require has_parents_within(lower), has_parents_within(upper)
   proved require pair.0 < lower.size, pair.1 < upper.size
   claim if are_sound(lower, upper) { result == (old self).cover(pair, lower, upper) }
-  claim every other: Pair {
+  claim every other: RingPair {
     if are_sound(lower, upper) {
       @cover(other, lower, upper) == (old self).cover(other, lower, upper)
     }

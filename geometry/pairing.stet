@@ -40,13 +40,13 @@ pub spec fn are_all(links: [Link], lower: Section, upper: Section, holes: Bool) 
 }
 
 // `above` has the partner of each lower ring, and `below` that of each upper ring. `links` has
-// every pair that was considered, whether or not it was joined, and `named` those that were joined
-// by name.
+// every pair that was considered, whether or not it was joined, and `named_rings` those that were
+// joined by name.
 pub type Pairing {
   pub readonly above: List<Size?>,
   pub readonly below: List<Size?>,
   pub readonly links: List<Link>,
-  named: ProofOnly<List<(Size, Size)>> = proof_only([]),
+  named_rings: ProofOnly<List<(Size, Size)>> = proof_only([]),
 }
   claim are_within(@links, @above.size, @below.size)
 
@@ -61,7 +61,7 @@ pub type Pairing {
   // Only named or linked rings are joined, and no two linked rings are both left without a partner.
   claim every i, partner in @above {
     if partner is some(j) {
-      @named.has((i, j)) or any link in @links { link.lower == i and link.upper == j }
+      @named_rings.has((i, j)) or any link in @links { link.lower == i and link.upper == j }
     }
   }
   claim every link in @links {
@@ -87,17 +87,17 @@ pub fn Pairing.new(lower: Section, upper: Section) -> Pairing {
   }
 }
 
-// The pairs of solids that overlap and count, likeliest first. `named` has the caller's pairs.
-pub fn solid_links(lower: Section, upper: Section, named: Pairing) -> List<Link> {
-  proved require named.is_between(lower, upper)
+// The pairs of solids that overlap and count, likeliest first.
+pub fn solid_links(lower: Section, upper: Section, named_pairing: Pairing) -> List<Link> {
+  proved require named_pairing.is_between(lower, upper)
   claim are_within(result, lower.rings.size, upper.rings.size)
   claim are_all(result, lower, upper, holes: false)
 
   links = links_between(lower, upper, holes: false, may_join: (_, _) => true)
   if not (lower.has_posts() or upper.has_posts()) { return links }
 
-  var named_solids = Set<clashes.Pair>()
-  for i, partner in named.above {
+  var named_solids = Set<clashes.RingPair>()
+  for i, partner in named_pairing.above {
     if partner is some(j) and not lower.nestings[i].is_hole() { named_solids.add((i, j)) }
   }
 
@@ -128,7 +128,7 @@ pub fn Pairing.join_named(edit self, lower: Size, upper: Size) {
   proved require lower < @above.size, upper < @below.size
   proved require @above[lower] is none, @below[upper] is none
 
-  @named = proof_only(@named + [(lower, upper)])
+  @named_rings = proof_only(@named_rings + [(lower, upper)])
   @above[lower] = upper
   @below[upper] = lower
 }

@@ -22,9 +22,9 @@ fn Candidate.of(a: End, b: End) -> Candidate {
 fn Candidate.arrow(self) -> Arrow { Arrow { from: @from.corner.at, to: @to.corner.at } }
 
 // `least` is the square of the distance between the nodes' boxes, rounded.
-data Pair { a: Node, b: Node, least: F64 }
+data NodePair { a: Node, b: Node, least: F64 }
 
-spec fn Pair.is_within(self, count: Int) -> Bool { @a.to <= count and @b.to <= count }
+spec fn NodePair.is_within(self, count: Int) -> Bool { @a.to <= count and @b.to <= count }
 
 // A pair weighs more than all the pairs that it's split into.
 spec fn weight(a: Node, b: Node) -> Int {
@@ -33,7 +33,9 @@ spec fn weight(a: Node, b: Node) -> Int {
   2 * (a.to - a.from) * (b.to - b.from) - 1
 }
 
-spec fn weight_of(queue: Heap<Pair>) -> Int { queue.items().sum(pair => weight(pair.a, pair.b)) }
+spec fn weight_of(queue: Heap<NodePair>) -> Int {
+  queue.items().sum(pair => weight(pair.a, pair.b))
+}
 
 spec fn End.is_on(self, rings: [Ring], limbs: [Size]) -> Bool {
   @limb < limbs.size and ring.is_on_any(@corner.vertex, rings, limbs)
@@ -43,16 +45,16 @@ spec fn Candidate.is_on(self, rings: [Ring], limbs: [Size]) -> Bool {
   @from.is_on(rings, limbs) and @to.is_on(rings, limbs)
 }
 
-fn is_nearer(one: Pair, other: Pair) -> Bool { one.least < other.least }
+fn is_nearer(one: NodePair, other: NodePair) -> Bool { one.least < other.least }
 
-fn enqueue(edit queue: Heap<Pair>, ends: Tree<End>, a: Node, b: Node) {
+fn enqueue(edit queue: Heap<NodePair>, ends: Tree<End>, a: Node, b: Node) {
   proved require a.to <= ends.entries.size, b.to <= ends.entries.size
   proved require every pair in queue.items() { pair.is_within(ends.entries.size) }
   claim every pair in queue.items() { pair.is_within(ends.entries.size) }
   claim weight_of(queue) == weight_of(old queue) + weight(a, b)
 
   least = ends.bounds(a).gap_to(ends.bounds(b)).length_squared()
-  queue.push(Pair { a, b, least }, is_nearer)
+  queue.push(NodePair { a, b, least }, is_nearer)
 }
 
 // `limbs` has the indexes of the rings to tie. The seams are in the order that they were taken, and
@@ -64,7 +66,7 @@ pub fn tie(rings: [Ring], limbs: [Size], level: Obstacles) -> List<Seam>? {
   }
 
   ends = try Tree.of(ends_of(rings, limbs))
-  var ties = Ties.new(limbs.size, ends.entries.size), queue = Heap<Pair>()
+  var ties = Ties.new(limbs.size, ends.entries.size), queue = Heap<NodePair>()
   enqueue(edit queue, ends, ends.root(), ends.root())
 
   // Candidates wait here until all that's left is longer by more than rounding could account for.
@@ -110,7 +112,7 @@ fn ends_of(rings: [Ring], limbs: [Size]) -> List<Entry<End>> {
 }
 
 // Queues smaller pairs that have just the same pairs of corners between them.
-fn split(edit queue: Heap<Pair>, ends: Tree<End>, pair: Pair) {
+fn split(edit queue: Heap<NodePair>, ends: Tree<End>, pair: NodePair) {
   proved require pair.is_within(ends.entries.size), pair.a.size() > 1 or pair.b.size() > 1
   proved require every queued in queue.items() { queued.is_within(ends.entries.size) }
   claim every queued in queue.items() { queued.is_within(ends.entries.size) }
@@ -189,7 +191,7 @@ fn Ties.offer(edit self, candidate: Candidate) {
 }
 
 // Whether all the corners of both nodes are in one group.
-fn Ties.has_tied(edit self, ends: [Entry<End>], pair: Pair) -> Bool {
+fn Ties.has_tied(edit self, ends: [Entry<End>], pair: NodePair) -> Bool {
   proved require pair.is_within(ends.size), ends.size == @run_ends.size
   proved require every entry in ends { entry.item.limb < @group_of.size }
 

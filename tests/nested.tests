@@ -4,26 +4,26 @@ import random
 import ../geometry/fractions { Fraction }
 import ../geometry/grid { Cell }
 import ../geometry/shapes { polygon, restarted }
-import ../skinning { Branch, Fork, Level, LoopId, Mesh, Reason, Side, skin }
+import ../skinning { Branch, Fork, Level, LoopId, Mesh, Pair, Reason, Side, skin }
 import ./helpers/meshes { check_closed, joins }
 import ./helpers/stacks { refusal, stacked }
 import ./models/stitching
 
-type Outline = List<Cell>
+type GridLoop = List<Cell>
 
 // The loops of two levels. Level 0 is the lower. Any forks are the mesh's, and stitching.tests
 // checks those. Each named pair has its lower loop first.
-data Model { levels: List<List<Outline>>, forks: List<Fork> = [], named: List<skinning.Pair> = [] }
+data Model { levels: List<List<GridLoop>>, forks: List<Fork> = [], pairs: List<Pair> = [] }
 
-data Pair { lower: LoopId, upper: LoopId, likeness: Fraction }
+data RatedPair { lower: LoopId, upper: LoopId, likeness: Fraction }
 
-fn Pair.has(self, id: LoopId) -> Bool { @lower == id or @upper == id }
+fn RatedPair.has(self, id: LoopId) -> Bool { @lower == id or @upper == id }
 
-fn Pair.other(self, id: LoopId) -> LoopId {
+fn RatedPair.other(self, id: LoopId) -> LoopId {
   if @lower == id { @upper } else { @lower }
 }
 
-fn Model.outline(self, id: LoopId) -> Outline { @levels[id.level][id.index] }
+fn Model.cells_of(self, id: LoopId) -> GridLoop { @levels[id.level][id.index] }
 
 fn Model.ids(self, level: Size) -> List<LoopId> {
   List.filled_by(@levels[level].size, index => LoopId { level, index })
@@ -38,60 +38,62 @@ fn Model.is_hole(self, id: LoopId) -> Bool { @depth(id) % 2 == 1 }
 fn Model.parent(self, id: LoopId) -> LoopId? { @around(id).max_by(other => @depth(other)) }
 
 fn Model.is_inside(self, inner: LoopId, outer: LoopId) -> Bool {
-  inner != outer and grid.encloses(@outline(outer), @outline(inner)[0])
+  inner != outer and grid.encloses(@cells_of(outer), @cells_of(inner)[0])
 }
 
 fn Model.are_nested(self, a: LoopId, b: LoopId) -> Bool { @is_inside(a, b) or @is_inside(b, a) }
 
-fn Model.are_solids(self, pair: Pair) -> Bool {
+fn Model.are_solids(self, pair: RatedPair) -> Bool {
   not @is_hole(pair.lower) and not @is_hole(pair.upper)
 }
 
 // "Two pairs of solids clash if they share a loop, and one of their other two loops lies inside the
 // other. They also clash if one pair's loop is inside the other pair's on one level, and round it
 // on the other."
-fn Model.clash(self, a: Pair, b: Pair) -> Bool {
+fn Model.clash(self, a: RatedPair, b: RatedPair) -> Bool {
   (a.lower == b.lower and @are_nested(a.upper, b.upper))
     or (a.upper == b.upper and @are_nested(a.lower, b.lower))
     or (@is_inside(a.lower, b.lower) and @is_inside(b.upper, a.upper))
     or (@is_inside(b.lower, a.lower) and @is_inside(a.upper, b.upper))
 }
 
-fn Model.is_in_fork(self, pair: Pair) -> Bool {
+fn Model.is_in_fork(self, pair: RatedPair) -> Bool {
   @forks.any(fork => pair.has(fork.trunk) and fork.limbs.has(pair.other(fork.trunk)))
 }
 
-fn Model.pair(self, lower: LoopId, upper: LoopId) -> Pair {
-  likeness = fractions.likeness(polygon(@outline(lower)), polygon(@outline(upper)))
-  Pair { lower, upper, likeness }
+fn Model.rated(self, lower: LoopId, upper: LoopId) -> RatedPair {
+  likeness = fractions.likeness(polygon(@cells_of(lower)), polygon(@cells_of(upper)))
+  RatedPair { lower, upper, likeness }
 }
 
-fn Model.named_pairs(self) -> List<Pair> { @named.map(((lower, upper)) => @pair(lower, upper)) }
+fn Model.named_pairs(self) -> List<RatedPair> {
+  @pairs.map(((lower, upper)) => @rated(lower, upper))
+}
 
 // The pairs that share any area: the likeliest first, and equals in the order given.
-fn Model.overlapping(self) -> List<Pair> {
-  var pairs = List<Pair>()
+fn Model.overlapping(self) -> List<RatedPair> {
+  var found = List<RatedPair>()
   for lower in @ids(0) {
     for upper in @ids(1) {
-      pair = @pair(lower, upper)
-      if pair.likeness.top.sign() > 0 { pairs.push(pair) }
+      pair = @rated(lower, upper)
+      if pair.likeness.top.sign() > 0 { found.push(pair) }
     }
   }
 
-  pairs.sort_with((a, b) => a.likeness.compare(b.likeness) > 0)
-  pairs
+  found.sort_with((a, b) => a.likeness.compare(b.likeness) > 0)
+  found
 }
 
 // The pairs that may be joined, and that count toward a flag.
-fn Model.matched(self) -> List<Pair> {
+fn Model.matched(self) -> List<RatedPair> {
   overlapping = @overlapping()
   solids = overlapping.filter(pair => @are_solids(pair))
 
   // "A pair that I named always counts, ahead of the rest, though it makes a limb only if it
   // overlaps." Each of the others "counts unless it clashes with one that already counts".
-  var counted = @named_pairs().filter(pair => @are_solids(pair)), matched_solids = List<Pair>()
+  var counted = @named_pairs().filter(pair => @are_solids(pair)), matched_solids = List<RatedPair>()
   for pair in solids {
-    if @named.has((pair.lower, pair.upper)) or not counted.any(other => @clash(pair, other)) {
+    if @pairs.has((pair.lower, pair.upper)) or not counted.any(other => @clash(pair, other)) {
       counted.push(pair)
       matched_solids.push(pair)
     }
@@ -106,7 +108,7 @@ fn Model.matched(self) -> List<Pair> {
 }
 
 // "Each pair gets a band. The loops that are still free are then joined by today's rules."
-fn Model.joined(self, matched: [Pair]) -> List<Pair> {
+fn Model.joined(self, matched: [RatedPair]) -> List<RatedPair> {
   var chosen = @named_pairs()
   for pair in matched {
     if not chosen.any(other => other.has(pair.lower) or other.has(pair.upper)) { chosen.push(pair) }
@@ -115,7 +117,7 @@ fn Model.joined(self, matched: [Pair]) -> List<Pair> {
   chosen
 }
 
-fn Model.flags(self, matched: [Pair]) -> List<Branch> {
+fn Model.flags(self, matched: [RatedPair]) -> List<Branch> {
   (@ids(0) + @ids(1)).filter_map(trunk => {
     limbs =
       @ids(1 - trunk.level).filter(id => matched.any(pair => pair.has(trunk) and pair.has(id)))
@@ -130,7 +132,7 @@ fn Model.is_rim(self, id: LoopId, ending: [LoopId]) -> Bool {
   ending.has(id) and not (@parent(id) is some(parent) and @is_rim(parent, ending))
 }
 
-fn Model.caps(self, joined: [Pair]) -> Set<(LoopId, List<LoopId>, Side)> {
+fn Model.caps(self, joined: [RatedPair]) -> Set<(LoopId, List<LoopId>, Side)> {
   var caps = Set<(LoopId, List<LoopId>, Side)>()
   for side in Side.all {
     going_on = joined.map(pair => if side == :above { pair.lower } else { pair.upper })
@@ -143,7 +145,7 @@ fn Model.caps(self, joined: [Pair]) -> Set<(LoopId, List<LoopId>, Side)> {
   caps
 }
 
-fn upward(pair: skinning.Pair) -> skinning.Pair {
+fn upward(pair: Pair) -> Pair {
   if pair.0.level < pair.1.level { pair } else { (pair.1, pair.0) }
 }
 
@@ -156,9 +158,9 @@ fn Model.check_no_harm(self, mesh: Mesh) {
 
   ids = mesh.bands.map(band => (band.lower, band.upper))
     + mesh.branches.flat_map(branch => branch.limbs.map(limb => upward((branch.trunk, limb))))
-  shown = ids.map(((lower, upper)) => @pair(lower, upper)).filter(pair => @are_solids(pair))
+  shown = ids.map(((lower, upper)) => @rated(lower, upper)).filter(pair => @are_solids(pair))
   for pair in shown {
-    expect @named.has((pair.lower, pair.upper)) or not shown.any(other => @clash(pair, other))
+    expect @pairs.has((pair.lower, pair.upper)) or not shown.any(other => @clash(pair, other))
   }
 
   // A pair can count and not be shown, if one of its loops is named with one that's apart from it.
@@ -175,23 +177,23 @@ fn Model.check_no_harm(self, mesh: Mesh) {
 
 // Skins the two levels, with each loop from any start, and checks the mesh against the model.
 fn checked_mesh(
-  lower: List<Outline>,
-  upper: List<Outline>,
+  lower: List<GridLoop>,
+  upper: List<GridLoop>,
   seed: u32 = 0,
   stitch: Bool = false,
-  named: [skinning.Pair] = [],
+  pairs: [Pair] = [],
 ) -> Mesh {
   var rng = random.new(seed)
-  var model = Model { levels: [lower, upper], named: Set.of(named.map(upward)).keys() }
+  var model = Model { levels: [lower, upper], pairs: Set.of(pairs.map(upward)).keys() }
   levels = List.filled_by(2, level => Level {
     height: F64(level),
     loops: model.levels[level].map(cells => restarted(edit rng, polygon(cells))),
   })
 
-  mesh = skin(levels, stitch, named)
+  mesh = skin(levels, stitch, pairs)
   model.check_no_harm(mesh)
   if stitch {
-    stitching.check_stitching(model.levels, mesh, named)
+    stitching.check_stitching(model.levels, mesh, pairs)
     model.forks = mesh.forks
   }
 
@@ -217,11 +219,11 @@ fn checked_mesh(
   mesh
 }
 
-fn block(left: Int, bottom: Int, right: Int, top: Int) -> Outline {
+fn block(left: Int, bottom: Int, right: Int, top: Int) -> GridLoop {
   [(left, bottom), (right, bottom), (right, top), (left, top)]
 }
 
-fn squares(radii: [Int]) -> List<Outline> { radii.map(r => block(-r, -r, r, r)) }
+fn squares(radii: [Int]) -> List<GridLoop> { radii.map(r => block(-r, -r, r, r)) }
 
 test "a pipe goes on into the inner of two pipes, and its hole goes with it" {
   mesh = checked_mesh(squares([4, 3]), squares([9, 8, 4, 3]))
@@ -264,9 +266,9 @@ test "any two nests of squares go by the rules" {
 test "nests of squares go by the rules, whichever one or two pairs of solids are named" {
   (lower, upper) = (each(0, 2, 4), each(0, 2, 4))
   indexes: List<(Size, Size)> = [(lower, upper), ((lower + 2) % 6, (upper + each(2, 4)) % 6)]
-  named = indexes.map(((i, j)) => (LoopId { level: 0, index: i }, LoopId { level: 1, index: j }))
+  pairs = indexes.map(((i, j)) => (LoopId { level: 0, index: i }, LoopId { level: 1, index: j }))
   radii = each([10, 9, 7, 6, 4], [8, 7, 6, 5, 2], [5, 4, 3, 2, 1])
-  _ = checked_mesh(squares([10, 9, 8, 7, 5]), squares(radii), named: named[..each(1, 2)])
+  _ = checked_mesh(squares([10, 9, 8, 7, 5]), squares(radii), pairs: pairs[..each(1, 2)])
 }
 
 // Blocks inside and beside each other, all strictly within this box. Some have a corner cut off.
@@ -276,7 +278,7 @@ fn nest_within(
   bottom: Int,
   right: Int,
   top: Int,
-) -> List<Outline> {
+) -> List<GridLoop> {
   room = min(right - left, top - bottom) - 2
   if room < 1 or rng.chance(0.05) { return [] }
   if rng.chance(0.3) {
@@ -297,13 +299,13 @@ fn nest_within(
 }
 
 // Leaving out a loop turns the solids inside it into holes, and the holes into solids.
-fn some_of(edit rng: random.Rng, loops: [Outline]) -> List<Outline> {
+fn some_of(edit rng: random.Rng, loops: [GridLoop]) -> List<GridLoop> {
   var kept = loops.filter(_ => rng.chance(0.75))
   rng.shuffle(edit kept)
   kept
 }
 
-fn shifted(edit rng: random.Rng, loops: [Outline]) -> List<Outline> {
+fn shifted(edit rng: random.Rng, loops: [GridLoop]) -> List<GridLoop> {
   (across, up) = (rng.between(-2, 2), rng.between(-2, 2))
   loops.map(cells => cells.map(((x, y)) => (x + across, y + up)))
 }
@@ -368,12 +370,12 @@ fn Model.reason_against(self, a: LoopId, b: LoopId) -> Reason? {
   if @is_hole(a) != @is_hole(b) { return :hole_and_solid }
 
   (lower, upper) = upward((a, b))
-  taken = @named.filter(pair => pair != (lower, upper)).flat_map(pair => [pair.0, pair.1])
+  taken = @pairs.filter(pair => pair != (lower, upper)).flat_map(pair => [pair.0, pair.1])
   :already_paired(try [lower, upper].first_where(id => taken.has(id)))
 }
 
 // Most of these are two holes or two solids, one from each level. The rest are anything at all.
-fn Model.draw_pairs(self, edit rng: random.Rng) -> List<skinning.Pair> {
+fn Model.draw_pairs(self, edit rng: random.Rng) -> List<Pair> {
   alike = @ids(0).flat_map(a => @ids(1).filter(b => @is_hole(a) == @is_hole(b)).map(b => (a, b)))
   List.filled_by(rng.between(1, 4), _ => {
     if rng.chance(0.9) and rng.choice(alike) is some(pair) { return pair }
@@ -383,8 +385,8 @@ fn Model.draw_pairs(self, edit rng: random.Rng) -> List<skinning.Pair> {
 }
 
 // The same pairs in another order. Some are turned round, and some are given twice.
-fn reordered(edit rng: random.Rng, named: [skinning.Pair]) -> List<skinning.Pair> {
-  var repeated = named.flat_map(pair => List.filled(rng.between(1, 2), pair))
+fn reordered(edit rng: random.Rng, pairs: [Pair]) -> List<Pair> {
+  var repeated = pairs.flat_map(pair => List.filled(rng.between(1, 2), pair))
   rng.shuffle(edit repeated)
   repeated.map(((a, b)) => if rng.chance(0.5) { (a, b) } else { (b, a) })
 }
@@ -398,29 +400,29 @@ test "any pairs go by the rules in any order, or else the first bad one is refus
   rng.shuffle(edit model.levels)
   levels = stacked(model.levels.map(level => level.map(cells => polygon(cells))))
   (drawn, stitch) = (model.draw_pairs(edit rng), rng.chance(0.5))
-  named = reordered(edit rng, drawn)
+  pairs = reordered(edit rng, drawn)
 
   var reasons = List<Reason?>()
-  for (a, b) in named {
+  for (a, b) in pairs {
     reason = model.reason_against(a, b)
-    if reason is none { model.named.push(upward((a, b))) }
+    if reason is none { model.pairs.push(upward((a, b))) }
     reasons.push(reason)
   }
 
   // The solids are joined in the same way whichever holes are named.
-  solids = model.named.filter(pair => not model.is_hole(pair.0))
+  solids = model.pairs.filter(pair => not model.is_hole(pair.0))
   walls = checked_mesh(model.levels[0], model.levels[1], seed, stitch, solids)
-  for i, (a, b) in named {
+  for i, (a, b) in pairs {
     is_stranded = reasons[i] is none
       and model.is_hole(a)
       and not are_joined(model.parent(a), model.parent(b), walls)
     reason: Reason = if is_stranded { :solids_not_joined } else { reasons[i] else continue }
-    expect refusal(levels, named, stitch) == :cannot_join(a, b, reason)
+    expect refusal(levels, pairs, stitch) == :cannot_join(a, b, reason)
     return
   }
 
-  check_closed(checked_mesh(model.levels[0], model.levels[1], seed, stitch, named))
-  expect skin(levels, stitch, named) == skin(levels, stitch, drawn)
+  check_closed(checked_mesh(model.levels[0], model.levels[1], seed, stitch, pairs))
+  expect skin(levels, stitch, pairs) == skin(levels, stitch, drawn)
 }
 
 fn are_joined(a: LoopId?, b: LoopId?, mesh: Mesh) -> Bool {
