@@ -3,6 +3,7 @@
 import random
 
 pub type Cell = (Int, Int)
+pub type GridLoop = List<Cell>
 
 fn cross(a: Cell, b: Cell, c: Cell) -> Int { (b.0 - a.0) * (c.1 - a.1) - (b.1 - a.1) * (c.0 - a.0) }
 
