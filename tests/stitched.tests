@@ -3,8 +3,10 @@ import random
 import ../geometry/grid { Cell }
 import ../geometry/shapes { polygon, restarted }
 import ../skinning { LoopId, Mesh, Pair, skin }
+import ./helpers/blocks { shifted, some_of, whole_and_halves }
 import ./helpers/meshes { check_same_surface }
 import ./helpers/stacks { stacked }
+import ./models/joining { checked_mesh }
 import ./models/stitching { Stack, check_stitching }
 
 fn stitched(stack: Stack, pairs: [Pair] = []) -> Mesh {
@@ -66,4 +68,12 @@ test "reversing or restarting loops, or repeating points, moves no seam and no f
   }))
 
   check_same_surface(stitched(stack), skin(stacked(changed), stitch_branches: true))
+}
+
+test "nested blocks go by the rules when their branches are stitched" (seed: u32) {
+  var rng = random.new(seed)
+  nests = whole_and_halves(edit rng)
+  var levels = nests.map(loops => shifted(edit rng, some_of(edit rng, loops)))
+  rng.shuffle(edit levels)
+  _ = checked_mesh(levels[0], levels[1], seed, stitch: true)
 }
