@@ -1,5 +1,5 @@
-// The terms and lemmas that only the proofs in skinning.stet need. What `skin` promises can be read
-// without them. None of this is ever compiled.
+// The terms and lemmas for the proofs in skinning.stet and all its parts. What `skin` promises can
+// be read without them. None of this is ever compiled.
 part of skinning
 
 spec fn has_the_corners_of(rings: [Ring], loops: [Loop], first_vertex: Int) -> Bool {

@@ -6,7 +6,7 @@ pub module
 // This covers geometry/ too, so a release has to prove every index and sum in the package.
 must only panic explicitly
 
-part forks, lemmas, pairs, terms
+part bands, caps, forks, layers, lemmas, pairs, terms
 
 import vectors { Vec2, Vec3 }
 import ./geometry/band
@@ -262,205 +262,6 @@ pub fn skin(levels: [Level], stitch_branches: Bool = false, pairs: [Pair] = []) 
   proof each_pair_has_a_band(pairs, checked_pairs.pairings, layers, mesh.bands)
   proof indexes_are_in_range(mesh, levels)
   mesh
-}
-
-fn vertices_of(levels: [Level]) -> List<Vec3<F64>> {
-  claim identical(result, given_points(levels))
-  claim result.size == points_on(levels)
-
-  var vertices = List<Vec3<F64>>()
-  for level in levels {
-    for points in level.loops {
-      for point in points { vertices.push(Vec3.of(point, level.height)) }
-    }
-  }
-
-  vertices
-}
-
-// A level that has been checked. Its rings are in the same order as its loops.
-data Layer { level: Size, height: F64, section: Section }
-
-fn Layer.id(self, index: Size) -> LoopId { LoopId { level: @level, index } }
-
-// Checks the levels, and puts them in order from the bottom up.
-fn stack(levels: [Level]) -> List<Layer> fails Problem {
-  proved require points_on(levels) <= Size.largest()
-  claim if succeeds { are_stacked_from(result, levels) }
-  claim if fails problem {
-    problem.is_true_of(levels) and problem is not :cannot_join(_, _, _)
-  }
-
-  var layers = List<Layer>(), first_vertex = 0
-  for position, level in levels {
-    invariant layers.size == position and first_vertex == points_on(levels[..position])
-    invariant every i, layer in layers { layer.level == i and layer.is_from(levels) }
-    invariant every id: LoopId {
-      layers.count(layer => layer.holds(id)) == Int(id.level < position and is_given(id, levels))
-    }
-
-    layers.push(layer_of(level, position, first_vertex))
-    first_vertex += level.loops.sum(points => points.size)
-  }
-
-  layers.sort_with((a, b) => a.height < b.height)
-  for i in 1..layers.size {
-    (lower, upper) = (layers[i - 1], layers[i])
-    if lower.height == upper.height { fail :same_height(lower.level, upper.level) }
-  }
-
-  layers
-}
-
-fn layer_of(level: Level, position: Size, first_vertex: Size) -> Layer fails Problem {
-  proved require first_vertex + points_in(level.loops) <= Size.largest()
-  claim if succeeds {
-    result.level == position
-      and result.height == level.height
-      and has_the_corners_of(result.section.rings, level.loops, first_vertex)
-  }
-
-  if not is_in_range(level.height) { fail :bad_height(position) }
-  var rings = List<Ring>(), vertex = first_vertex
-  for index, points in level.loops {
-    id = LoopId { level: position, index }
-    if not points.all(at => is_in_range(at.x) and is_in_range(at.y)) { fail :bad_coordinate(id) }
-    rings.push(Ring.of(points, vertex) else fail :too_few_corners(id))
-    vertex += points.size
-  }
-
-  section = Section.of(rings) catch collision {
-    first = LoopId { level: position, index: collision.first }
-    second = LoopId { level: position, index: collision.second }
-    fail if first == second { :meets_itself(first) } else { :loops_meet(first, second) }
-  }
-
-  // This comes last, since a loop that crosses itself can seem to have no area.
-  if section.rings.find_where(ring => ring.area < min_loop_area) is some(index) {
-    fail :too_small(LoopId { level: position, index })
-  }
-
-  Layer { level: position, height: level.height, section }
-}
-
-fn is_in_range(number: F64) -> Bool { number.abs() <= max_coordinate }
-
-fn bands_between(lower: Layer, upper: Layer, pairing: Pairing) -> List<Band> {
-  proved require pairing.is_between(lower.section, upper.section)
-  claim joins_no_loop_twice(result)
-  claim every index, partner in pairing.above {
-    if partner is some(other) { has_a_band(lower.id(index), upper.id(other), result) }
-  }
-
-  claim every band in result { band.is_between(lower, upper) }
-  claim every id: LoopId {
-    band_count(result, id, :above)
-        == Int(id.level == lower.level and goes_on(id.index, pairing.above))
-      and band_count(result, id, :below)
-        == Int(id.level == upper.level and goes_on(id.index, pairing.below))
-  }
-
-  var bands = List<Band>()
-  for index, partner in pairing.above {
-    invariant every band in bands {
-      band.is_between(lower, upper)
-        and band.lower.index < index
-        and pairing.above[band.lower.index] == band.upper.index
-    }
-
-    if partner is some(upper_index) { bands.push(band_between(lower, index, upper, upper_index)) }
-  }
-
-  bands
-}
-
-fn band_between(lower: Layer, lower_index: Size, upper: Layer, upper_index: Size) -> Band {
-  proved require lower.has(lower_index), upper.has(upper_index)
-  claim result.lower.index == lower_index and result.upper.index == upper_index
-  claim result.is_between(lower, upper)
-
-  gap = upper.height - lower.height
-  var wall = band.stitch(lower.section.rings[lower_index], upper.section.rings[upper_index], gap)
-  if lower.section.nestings[lower_index].is_hole() { triangle.flip_all(edit wall.triangles) }
-  Band {
-    lower: lower.id(lower_index),
-    upper: upper.id(upper_index),
-    area: wall.area,
-    is_tangled: wall.is_tangled,
-    triangles: take wall.triangles,
-  }
-}
-
-fn Layer.all_ending(self) -> List<Bool> { List.filled(@section.rings.size, true) }
-
-// `endings` says which loops join nothing on this side, and so are capped.
-fn caps_of(layer: Layer, side: Side, endings: [Bool]) -> List<Cap> {
-  proved require endings.size == layer.section.rings.size
-  claim every cap in result { cap.is_on(layer) }
-  claim every id: LoopId {
-    every on: Side {
-      cap_count(result, id, on)
-        == Int(on == side and id.level == layer.level and ends(id.index, endings))
-    }
-  }
-
-  rims = rims_of(layer.section.nestings, endings).entry_list()
-  var caps = List<Cap>()
-  for i, rim in rims {
-    invariant every id: LoopId {
-      every on: Side {
-        cap_count(caps, id, on)
-          == if on == side and id.level == layer.level { rim_count(rims[..i], id.index) } else { 0 }
-      }
-    }
-
-    caps.push(cap_of(layer, side, rim.key, rim.value))
-  }
-
-  caps
-}
-
-// Each loop that ends is the rim of a cap, unless it's directly inside such a rim. Then it's one of
-// the openings that are listed under that rim.
-fn rims_of(nestings: [Nesting], endings: [Bool]) -> Map<Size, List<Size>> {
-  require nestings.size == endings.size
-  claim every index: Size {
-    rim_count(result.entry_list(), index) == Int(ends(index, endings))
-  }
-
-  var rims = Map<Size, List<Size>>()
-  order = nesting.outermost_first(nestings)
-  for i, index in order {
-    invariant every other: Size {
-      rim_count(rims.entry_list(), other) == Int(order[..i].has(other) and ends(other, endings))
-    }
-
-    if not endings[index] { continue }
-    prove rim_count(rims.entry_list(), index) == 0
-    prove not rims.has(index)
-    if nestings[index].parent is some(parent) and edit rims.get(parent) is some(openings) {
-      openings.push(index)
-    } else {
-      rims[index] = []
-    }
-  }
-
-  rims
-}
-
-fn cap_of(layer: Layer, side: Side, rim: Size, openings: [Size]) -> Cap {
-  proved require layer.has(rim), every opening in openings { layer.has(opening) }
-  claim result.is_on(layer) and result.side == side
-  claim every id: LoopId {
-    result.closes(id) == (id.level == layer.level and (id.index == rim or openings.has(id.index)))
-  }
-
-  var triangles = cap.fill(layer.section.rings, [rim] + openings)
-
-  // Where a hole ends there's solid beyond it, so its cap faces back into the hole.
-  faces_up = (side == :above) != layer.section.nestings[rim].is_hole()
-  if not faces_up { triangle.flip_all(edit triangles) }
-  Cap { rim: layer.id(rim), openings: openings.map(index => layer.id(index)), side, triangles }
 }
 
 // `next` is the layer on that side of this one.
