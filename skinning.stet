@@ -6,7 +6,7 @@ pub module
 // This covers geometry/ too, so a release has to prove every index and sum in the package.
 must only panic explicitly
 
-part bands, caps, forks, layers, lemmas, pairs, terms
+part bands, branches, caps, forks, joins, layers, lemmas, pairs, terms
 
 import vectors { Vec2, Vec3 }
 import ./geometry/band
@@ -262,48 +262,4 @@ pub fn skin(levels: [Level], stitch_branches: Bool = false, pairs: [Pair] = []) 
   proof each_pair_has_a_band(pairs, checked_pairs.pairings, layers, mesh.bands)
   proof indexes_are_in_range(mesh, levels)
   mesh
-}
-
-// `next` is the layer on that side of this one.
-fn branches_of(layer: Layer, side: Side, next: Layer, links: [Link]) -> List<Branch> {
-  proved require every link in links { layer.has(near_end(link, side)) }
-  claim every index in 0..layer.section.rings.size {
-    (any branch in result { branch.trunk == layer.id(index) and branch.side == side })
-      == (link_count(links, index, side) >= 2)
-  }
-
-  claim have_different_trunks(result)
-  claim every branch in result {
-    layer.holds(branch.trunk)
-      and branch.side == side
-      and branch.limbs.size >= 2
-      and every limb in branch.limbs {
-        limb.level == next.level and has_link(links, side, branch.trunk.index, limb.index)
-      }
-  }
-
-  var linked = List.filled(layer.section.rings.size, List<Size>())
-  for i, link in links {
-    invariant every index, others in linked { others.size == link_count(links[..i], index, side) }
-    invariant every index, others in linked {
-      every other in others { has_link(links, side, index, other) }
-    }
-
-    match side {
-      :above => linked[link.lower].push(link.upper)
-      :below => linked[link.upper].push(link.lower)
-    }
-  }
-
-  var branches = List<Branch>()
-  for index, others in linked {
-    invariant have_different_trunks(branches)
-      and every branch in branches { branch.trunk.index < index }
-
-    if others.size < 2 { continue }
-    limbs = others.sorted().map(other => next.id(other))
-    branches.push(Branch { trunk: layer.id(index), limbs, side })
-  }
-
-  branches
 }
