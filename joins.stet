@@ -1,7 +1,7 @@
 // Decides what joins two neighboring layers: which loops get a band, which a fork, and which end.
 part of skinning
 
-// `links` has every pair of loops that could join, and `pairing` those that no fork took. `trunks`
+// `links` has every two loops whose overlap counts, and `pairing` those that get a band. `trunks`
 // has each loop that's in a fork, with that fork's trunk.
 data Joins { links: List<Link>, pairing: Pairing, forks: List<Fork>, trunks: Map<LoopId, LoopId> }
 
@@ -17,7 +17,7 @@ fn joins_between(
 ) -> Joins {
   proved require lower.level != upper.level
   proved require named_pairing.is_between(lower.section, upper.section),
-    named_pairing.links.is_empty()
+    named_pairing.offered.is_empty()
   claim result.are_between(lower, upper) and result.pairing.keeps(named_pairing)
   claim stitch_branches or result.forks.is_empty()
 

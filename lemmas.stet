@@ -97,10 +97,10 @@ spec fn has_a_partner(id: LoopId, pairing: Pairing, lower: Layer, upper: Layer) 
     or (id.level == upper.level and goes_on(id.index, pairing.below))
 }
 
-// There's a pairing between each layer and the next, and none has any links yet.
+// There's a pairing between each layer and the next, and none has been offered any links yet.
 spec fn fill_the_gaps(pairings: [Pairing], layers: [Layer]) -> Bool {
   pairings.size == max(layers.size - 1, 0) and every k, pairing in pairings {
-    pairing.is_between(layers[k].section, layers[k + 1].section) and pairing.links.is_empty()
+    pairing.is_between(layers[k].section, layers[k + 1].section) and pairing.offered.is_empty()
   }
 }
 
@@ -179,7 +179,7 @@ spec fn Joins.are_between(self, lower: Layer, upper: Layer) -> Bool {
       not (@trunks.has(id) and has_a_partner(id, @pairing, lower, upper))
     })
     and every id: LoopId {
-      Int(@trunks.has(id)) + Int(is_linked(id, @pairing.links, lower, upper))
+      Int(@trunks.has(id)) + Int(is_linked(id, @pairing.offered, lower, upper))
         <= Int(is_linked(id, @links, lower, upper))
     }
 }

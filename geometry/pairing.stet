@@ -39,16 +39,16 @@ pub spec fn are_all(links: [Link], lower: Section, upper: Section, holes: Bool) 
   }
 }
 
-// `above` has the partner of each lower ring, and `below` that of each upper ring. `links` has
-// every pair that was considered, whether or not it was joined, and `named_rings` those that were
-// joined by name.
+// `above` has the partner of each lower ring, and `below` that of each upper ring. For the claims
+// alone, `offered` records the links that `join_free` was given, and `named_rings` the rings that
+// `join_named` was.
 pub type Pairing {
   pub readonly above: List<Size?>,
   pub readonly below: List<Size?>,
-  pub readonly links: List<Link>,
+  pub readonly offered: ProofOnly<List<Link>> = proof_only([]),
   named_rings: ProofOnly<List<(Size, Size)>> = proof_only([]),
 }
-  claim are_within(@links, @above.size, @below.size)
+  claim are_within(@offered, @above.size, @below.size)
 
   // Partners name each other, so no two rings have the same one.
   claim every i, partner in @above {
@@ -61,10 +61,10 @@ pub type Pairing {
   // Only named or linked rings are joined, and no two linked rings are both left without a partner.
   claim every i, partner in @above {
     if partner is some(j) {
-      @named_rings.has((i, j)) or any link in @links { link.lower == i and link.upper == j }
+      @named_rings.has((i, j)) or any link in @offered { link.lower == i and link.upper == j }
     }
   }
-  claim every link in @links {
+  claim every link in @offered {
     @above[link.lower] is not none or @below[link.upper] is not none
   }
 
@@ -80,11 +80,7 @@ pub spec fn Pairing.keeps(self, earlier: Pairing) -> Bool {
 
 // No ring has a partner yet.
 pub fn Pairing.new(lower: Section, upper: Section) -> Pairing {
-  Pairing {
-    above: List.filled(lower.rings.size, none),
-    below: List.filled(upper.rings.size, none),
-    links: [],
-  }
+  Pairing { above: List.filled(lower.rings.size, none), below: List.filled(upper.rings.size, none) }
 }
 
 // The pairs of solids that overlap and count, likeliest first.
@@ -136,7 +132,7 @@ pub fn Pairing.join_named(edit self, lower: Size, upper: Size) {
 // Joins each link in turn, unless one of its rings already has a partner.
 pub fn Pairing.join_free(edit self, links: [Link]) {
   proved require are_within(links, @above.size, @below.size)
-  claim identical(@links, old @links + links)
+  claim identical(@offered, old @offered + links)
   claim @keeps(old self)
   claim every i, partner in @above {
     partner == (old @above)[i] or any link in links { link.lower == i }
@@ -147,7 +143,7 @@ pub fn Pairing.join_free(edit self, links: [Link]) {
   }
 
   for link in links {
-    @links.push(link)
+    @offered = proof_only(@offered + [link])
     if @above[link.lower] is none and @below[link.upper] is none {
       @above[link.lower] = link.upper
       @below[link.upper] = link.lower

@@ -8,21 +8,26 @@ fn section_of(loops: [List<Point>]) -> Section {
   Section.of(rings_of(loops)) catch _ { panic("a test's loops are apart") }
 }
 
-fn paired(lower: [List<Point>], upper: [List<Point>]) -> Pairing {
+// Each loop's partner, and all the links that were found.
+data Outcome { above: List<Size?>, below: List<Size?>, links: List<Link> }
+
+fn paired(lower: [List<Point>], upper: [List<Point>]) -> Outcome {
   (below, above) = (section_of(lower), section_of(upper))
   var pairing = Pairing.new(below, above)
-  pairing.join_free(solid_links(below, above, pairing))
-  pairing.join_free(hole_links(below, above, (i, j) => pairing.joins(i, j)))
-  pairing
+  solids = solid_links(below, above, pairing)
+  pairing.join_free(solids)
+  holes = hole_links(below, above, (i, j) => pairing.joins(i, j))
+  pairing.join_free(holes)
+  Outcome { above: pairing.above, below: pairing.below, links: solids + holes }
 }
 
 fn strip(left: Int, right: Int) -> List<Point> { rectangle(left, 0, right, 1) }
 
 test "loops join those that they overlap, and not those that they only touch" {
-  pairing =
+  outcome =
     paired([strip(0, 2), strip(4, 6), strip(8, 10)], [strip(5, 7), strip(10, 12), strip(1, 3)])
-  expect pairing.above == [2, 0, none]
-  expect pairing.below == [1, none, 0]
+  expect outcome.above == [2, 0, none]
+  expect outcome.below == [1, none, 0]
 }
 
 test "a loop joins the likeliest of several, and the first of equals" {
@@ -61,31 +66,31 @@ test "a thin pipe that narrows quickly joins wall to wall and hole to hole" {
 }
 
 test "a post goes on when the pipe round it ends" {
-  pairing = paired([square(10), square(9), square(2)], [square(3)])
-  expect pairing.above == [none, none, 0]
-  expect pairing.links.size == 1
+  outcome = paired([square(10), square(9), square(2)], [square(3)])
+  expect outcome.above == [none, none, 0]
+  expect outcome.links.size == 1
 }
 
 test "a pipe isn't linked to the posts in it" {
   loops = [square(10), square(9), strip(-3, -1), strip(1, 3)]
-  pairing = paired(loops, loops)
-  expect pairing.above == [0, 1, 2, 3]
-  expect pairing.links.size == 4
+  outcome = paired(loops, loops)
+  expect outcome.above == [0, 1, 2, 3]
+  expect outcome.links.size == 4
 }
 
 test "a hole ends with the loop round it" {
   hole = rectangle(1, 1, 2, 2)
-  pairing =
+  outcome =
     paired([rectangle(0, 0, 9, 3), hole], [rectangle(0, 0, 3, 3), hole, rectangle(4, 0, 9, 3)])
-  expect pairing.above == [2, none]
+  expect outcome.above == [2, none]
 }
 
 test "a nest joins each loop of a copy of itself" (seed: u32) {
   var rng = random.new(seed)
   loops = grid.nest(edit rng).map(cells => polygon(cells))
-  pairing = paired(loops, loops.reversed())
-  for i, partner in pairing.above { expect partner == loops.size - 1 - i }
-  expect pairing.links.size == loops.size
+  outcome = paired(loops, loops.reversed())
+  for i, partner in outcome.above { expect partner == loops.size - 1 - i }
+  expect outcome.links.size == loops.size
 }
 
 test "just those links are measured exactly whose bounds meet a rival's or a faint one's" (
