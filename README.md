@@ -274,7 +274,7 @@ cause that.
 
 | In geometry/ | It assumes that |
 |-|-|
-| band.stet | The cheapest band or fork has a finite area, so it can be traced back |
+| wall.stet | The cheapest band or fork has a finite area, so it can be traced back |
 | cap.stet | An edge that ends bounds a region that's being filled |
 | nesting.stet | An edge that ends is one that the sweep is crossing |
 | plane.stet | A coordinate is a whole multiple of the unit that was chosen for exact sums |

@@ -36,7 +36,7 @@ fn band_between(lower: Layer, lower_index: Size, upper: Layer, upper_index: Size
   claim result.is_between(lower, upper)
 
   gap = upper.height - lower.height
-  var wall = band.stitch(lower.section.rings[lower_index], upper.section.rings[upper_index], gap)
+  var wall = band_wall(lower.section.rings[lower_index], upper.section.rings[upper_index], gap)
   if lower.section.nestings[lower_index].is_hole() { triangle.flip_all(edit wall.triangles) }
   Band {
     lower: lower.id(lower_index),

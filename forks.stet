@@ -71,8 +71,7 @@ fn fork_of(branch: Branch, layer: Layer, next: Layer, edit edges: Obstacles) -> 
   if edges.is_empty() { edges.add(rings.flat_map(other => other.sides())) }
   tied = try seams.tie(rings, limbs, edges)
   (trunk, gap) = (branch.trunk.index, (next.height - layer.height).abs())
-  var wall =
-    try band.stitch_fork(layer.section.rings[trunk], Outline.around(rings, limbs, tied), gap)
+  var wall = try fork_wall(layer.section.rings[trunk], Outline.around(rings, limbs, tied), gap)
   edges.add(tied.map(seam => seam.arrow()))
 
   // The wall was made for a solid whose trunk is below its limbs.

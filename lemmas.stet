@@ -26,7 +26,7 @@ spec fn Band.is_between(self, lower: Layer, upper: Layer) -> Bool {
     and @triangles.size
       == lower.section.rings[@lower.index].corners.size
         + upper.section.rings[@upper.index].corners.size
-    and band.connects(
+    and wall.connects(
       @triangles,
       lower.section.rings[@lower.index].corners,
       upper.section.rings[@upper.index].corners,

@@ -9,7 +9,6 @@ must only panic explicitly
 part bands, branches, caps, forks, joins, layers, lemmas, pairs, terms
 
 import vectors { Vec2, Vec3 }
-import ./geometry/band
 import ./geometry/cap
 import ./geometry/nesting { Nesting }
 import ./geometry/obstacles { Obstacles }
@@ -18,6 +17,7 @@ import ./geometry/pairing { Link, Pairing, Section, hole_links, solid_links }
 import ./geometry/ring { Ring }
 import ./geometry/seams
 import ./geometry/triangle
+import ./geometry/wall { band_wall, fork_wall }
 
 // Areas are squared along the way, so they would overflow or vanish not far beyond these.
 pub const max_coordinate = 1e60

@@ -1,260 +1,18 @@
-// Finds the band of least area between two rings, by the method of Fuchs, Kedem and Uselton (1977).
-//
-// Each side of either ring makes one triangle with a corner of the other, its apex. Call the ring
-// with more corners "long" and the other "short". A band is fixed by its path: the apex of each
-// long side in turn, and then of the first again, one lap later. For a given first apex, dynamic
-// programming finds the cheapest path. Cheapest paths never need to cross, so each new one is
-// looked for between two that are known, and all the starts take long * short * log(short) steps.
-//
-// A triangle's cost is twice the area that it has beyond an upright one on the same side. Every
-// band has the same sides, so the cheapest has the least area. Whole areas wouldn't do, since
-// between levels that are far apart, what a twist adds to them is lost in rounding.
-part wall
+// Finds the wall of a band, which joins one ring to another.
+part of wall
 
-import ./outline { Outline, Role }
-import ./plane { Point }
-import ./ring { Corner, Ring, corner_at, is_among }
-import ./tangle { Rung }
-import ./triangle { Triangle }
+// The triangles face away from the rings' insides.
+pub fn band_wall(lower: Ring, upper: Ring, gap: F64) -> Wall {
+  claim result.triangles.size == lower.corners.size + upper.corners.size
+  claim connects(result.triangles, lower.corners, upper.corners)
 
-pub data Stitching { triangles: List<Triangle>, area: F64, is_tangled: Bool }
-
-// `upright` is the side's length times the gap between the levels. Only the sides of an outline
-// have a role.
-data Side { from: Point, along: Point, upright: F64, role: Role? }
-
-// `short` goes round twice and one side further, so that a path can start anywhere without
-// wrapping. `is_tiny` says that some triangle's area may be too small to square.
-data Sides { long: List<Side>, short: List<Side>, lap: Size, is_tiny: Bool, is_fork: Bool }
-  where long.size > 0 and short.size == 2 * lap + 1
-
-data Path { apexes: List<Int>, cost: F64 }
-
-// A path has an apex for each long side, never goes back, and ends one lap after it starts.
-spec fn is_one_lap(apexes: [Int], side_count: Int, lap: Int) -> Bool {
-  apexes.size == side_count + 1
-    and apexes.size > 0
-    and apexes[0] <= lap
-    and apexes[side_count] == apexes[0] + lap
-    and never_goes_back(apexes)
-}
-
-spec fn never_goes_back(apexes: [Int]) -> Bool {
-  every i in 0..apexes.size {
-    every j in 0..=i { 0 <= apexes[j] <= apexes[i] }
-  }
-}
-
-spec fn stays_behind(low: [Int], high: [Int]) -> Bool {
-  low.size == high.size and every i in 0..low.size { low[i] <= high[i] }
-}
-
-// Whether a path from this start can go a whole lap between low and high.
-spec fn Sides.has_room(self, start: Int, low: [Int], high: [Int]) -> Bool {
-  low.size == @long.size + 1
-    and stays_behind(low, high)
-    and never_goes_back(low)
-    and never_goes_back(high)
-    and low[0] <= start <= high[0] <= @lap
-    and low[@long.size] <= start + @lap <= high[@long.size]
+  least_wall(Rim { corners: lower.corners }, Rim { corners: upper.corners }, gap)
 }
 
 // Each cell of the search has a mark, from which its path is traced back. One bit says that this is
 // the best apex for the side before, leaving aside the start, and one that the start is better yet.
 const enters_here: u8 = 1
 const fans_from_start: u8 = 2
-
-// Whether the triangles use every corner of the two lists and no other vertex, and each of them
-// reaches from one list to the other.
-pub spec fn connects(triangles: [Triangle], a: [Corner], b: [Corner]) -> Bool {
-  (every vertex: Int {
-    triangle.is_used(vertex, triangles) == (is_among(vertex, a) or is_among(vertex, b))
-  }) and every face in triangles { touches(face, a) and touches(face, b) }
-}
-
-spec fn touches(face: Triangle, corners: [Corner]) -> Bool {
-  is_among(face[0], corners) or is_among(face[1], corners) or is_among(face[2], corners)
-}
-
-// The triangles face away from the rings' insides.
-pub fn stitch(lower: Ring, upper: Ring, gap: F64) -> Stitching {
-  claim result.triangles.size == lower.corners.size + upper.corners.size
-  claim connects(result.triangles, lower.corners, upper.corners)
-
-  stitch_rims(Rim { corners: lower.corners }, Rim { corners: upper.corners }, gap)
-}
-
-// One edge of a band: a ring, which has no roles, or the outline of a fork's limbs.
-data Rim { corners: [Corner], roles: [Role] = [] } where corners.size > 0
-
-fn stitch_rims(lower: Rim, upper: Rim, gap: F64) -> Stitching {
-  claim result.triangles.size == lower.corners.size + upper.corners.size
-  claim connects(result.triangles, lower.corners, upper.corners)
-
-  if lower.corners.size >= upper.corners.size { return stitch_long_below(lower, upper, gap) }
-
-  // A band that's mirrored top to bottom has the same area and tangles, and faces the other way.
-  var mirrored = stitch_long_below(upper, lower, gap)
-  triangle.flip_all(edit mirrored.triangles)
-  mirrored
-}
-
-fn stitch_long_below(long: Rim, short: Rim, gap: F64) -> Stitching {
-  lap = short.corners.size
-  (long_sides, short_sides) =
-    (sides_of(long, long.corners.size, gap), sides_of(short, 2 * lap + 1, gap))
-  is_tiny = long_sides.any(side => side.underflows()) or short_sides.any(side => side.underflows())
-  is_fork = not (long.roles.is_empty() and short.roles.is_empty())
-  upright = long_sides.sum(side => side.upright) + short_sides[..lap].sum(side => side.upright)
-  path = cheapest_path(Sides { long: long_sides, short: short_sides, lap, is_tiny, is_fork })
-  Stitching {
-    triangles: triangles_along(path.apexes, long.corners, short.corners),
-    area: (upright + path.cost) / 2.0,
-    is_tangled: tangle.is_tangled(rungs_along(path.apexes, long.corners, short.corners)),
-  }
-}
-
-fn sides_of(rim: Rim, count: Size, gap: F64) -> List<Side> {
-  List.filled_by(count, i => {
-    from = corner_at(rim.corners, i).at
-    along = corner_at(rim.corners, i + 1).at - from
-    role = rim.roles.get(i % rim.corners.size)
-    Side { from, along, upright: along.x.hypot(along.y) * gap, role }
-  })
-}
-
-// Twice the area that a triangle on this side covers, as seen from above. It may be negative.
-fn Side.flat(self, apex: Point) -> F64 { @along.cross(apex - @from) }
-
-// The cost of each side's triangle, with the start of the other as its apex. That's
-// hypot(upright, flat) - upright, in a form where nothing cancels. Working out two at once pays for
-// the division.
-inline fn triangle_costs(a: Side, b: Side) -> (F64, F64) {
-  (flats, uprights) = ([a.flat(b.from), b.flat(a.from)], [a.upright, b.upright])
-  var costs = [0.0; 2]
-  for k in 0..2 {
-    (flat, upright) = (flats[k], uprights[k])
-    costs[k] = flat * flat / ((upright * upright + flat * flat).sqrt() + upright)
-  }
-
-  (costs[0], costs[1])
-}
-
-// This is slower, but squares nothing, so it doesn't underflow.
-fn tiny_triangle_costs(a: Side, b: Side) -> (F64, F64) {
-  (a.tiny_cost(b.from), b.tiny_cost(a.from))
-}
-
-fn Side.tiny_cost(self, apex: Point) -> F64 {
-  flat = @flat(apex)
-  if flat == 0.0 { 0.0 } else { flat * (flat / (@upright.hypot(flat) + @upright)) }
-}
-
-fn Side.underflows(self) -> Bool { @upright * @upright < F64.smallest_normal() }
-
-// Rings have a standard form, so copies have their corners in the same order.
-fn Sides.are_copies(self) -> Bool {
-  @long.size == @lap and every i in 0..@lap { @long[i].from == @short[i].from }
-}
-
-fn cheapest_path(sides: Sides) -> Path {
-  claim is_one_lap(result.apexes, sides.long.size, sides.lap)
-
-  count = sides.long.size + 1
-
-  // The upright band costs nothing. Where corners are nearly in line, others can seem to as well.
-  if sides.are_copies() {
-    return Path { apexes: List.filled_by(count, i => i), cost: 0.0 }
-  }
-
-  first = cheapest_from(sides, 0, List.filled(count, 0), List.filled(count, sides.lap))
-  var best = copy first
-  improve(edit best, sides, first.apexes, first.apexes.map(apex => apex + sides.lap))
-  best
-}
-
-// Tries every start that's strictly between those of the paths low and high. `halvings` is only
-// there to prove that the calls fit on the stack.
-fn improve(edit best: Path, sides: Sides, low: [Int], high: [Int], halvings: u8 = 56) {
-  proved require is_one_lap(low, sides.long.size, sides.lap)
-  proved require is_one_lap(high, sides.long.size, sides.lap)
-  proved require stays_behind(low, high)
-  proved require high[0] - low[0] <= 1 << Int(halvings)
-  decreases halvings
-  claim if is_one_lap((old best).apexes, sides.long.size, sides.lap) {
-    is_one_lap(best.apexes, sides.long.size, sides.lap)
-  }
-
-  if high[0] - low[0] < 2 { return }
-  middle = cheapest_from(sides, (low[0] + high[0]) / 2, low, high)
-  if middle.cost < best.cost { best = middle }
-  improve(edit best, sides, low, middle.apexes, halvings - 1)
-  improve(edit best, sides, middle.apexes, high, halvings - 1)
-}
-
-// The cheapest path from this start that stays between the paths low and high.
-fn cheapest_from(sides: Sides, start: Size, low: [Int], high: [Int]) -> Path {
-  proved require sides.has_room(start, low, high)
-  claim is_one_lap(result.apexes, sides.long.size, sides.lap) and result.apexes[0] == start
-  claim stays_behind(low, result.apexes) and stays_behind(result.apexes, high)
-
-  short = sides.short[start..start + sides.lap + 1]
-  rows = List.filled_by(sides.long.size, i => Row {
-    first: max(low[i] - start, 0),
-    last: min(high[i + 1] - start, sides.lap),
-  })
-
-  var marks = List.filled(cell_count(rows), u8(0)), done = 0
-  var costs = List.filled(short.size, F64.infinity())
-  costs[0] = 0.0
-  var held: List<F64> = if sides.is_fork { copy costs } else { [] }
-  for i, row in rows {
-    invariant done == cells_in(rows[..i])
-
-    side = sides.long[(i + 1) % sides.long.size]
-    edit row_marks = marks[done..done + row.size()]
-
-    // Choosing here, and not for each triangle, saves about a tenth of the time.
-    if sides.is_fork {
-      advance_fork(edit costs, edit held, edit row_marks, row, short, side, (a, b) => {
-        if sides.is_tiny { tiny_triangle_costs(a, b) } else { triangle_costs(a, b) }
-      })
-    } else if sides.is_tiny {
-      advance(edit costs, edit row_marks, row, short, side, tiny_triangle_costs)
-    } else {
-      advance(edit costs, edit row_marks, row, short, side, triangle_costs)
-    }
-
-    done += row.size()
-  }
-
-  var must_hold = false
-  apexes = trace_back(rows, marks, start, sides.lap, (i, row, apex, row_marks) => {
-    if not sides.is_fork { return apex_before(apex, row, row_marks) }
-    side = sides.long[(i + 1) % sides.long.size]
-    fork_apex_before(apex, row, row_marks, short, side, edit must_hold)
-  })
-
-  Path { apexes, cost: costs[sides.lap] }
-}
-
-// The apexes, counted from the start, that a path may pass between one long side and the next.
-data Row { first: Size, last: Size } where first <= last
-
-fn Row.size(self) -> Int { @last - @first + 1 }
-
-spec fn Row.allows(self, from: Int, to: Int) -> Bool { @first <= from and to <= @last }
-
-spec fn cells_in(rows: [Row]) -> Int { rows.sum(row => row.last - row.first + 1) }
-
-// No list can be as long as the cap, so a count that reaches it runs out of memory.
-fn cell_count(rows: [Row]) -> Size {
-  claim result == min(cells_in(rows), Size.largest())
-
-  var count: Size = 0
-  for row in rows { count = min(count + row.size(), Size.largest()) }
-  count
-}
 
 // costs holds the cost of the cheapest path so far, for each apex that the last long side could
 // have. This moves it on to the next long side.
@@ -286,47 +44,6 @@ simd fn advance(
   }
 }
 
-// `entry_to` is given a row's index, the row, the apex at which the path leaves it, and its marks.
-fn trace_back(
-  rows: [Row],
-  marks: [u8],
-  start: Size,
-  lap: Size,
-  entry_to: fn(Size, Row, Size, [u8]) -> Size?,
-) -> List<Int> {
-  proved require rows.size > 0, rows[0].first == 0, marks.size == cells_in(rows), start <= lap
-  claim is_one_lap(result, rows.size, lap) and result[0] == start
-  claim every i, row in rows { row.allows(result[i] - start, result[i + 1] - start) }
-
-  var apexes = List.filled(rows.size + 1, Int(start)), apex = lap, end = marks.size
-  for i, row in reverse rows {
-    invariant if i == rows.size {
-      apex == lap
-    } else {
-      start + apex <= apexes[i + 1] and apexes[rows.size] == start + lap
-    }
-
-    invariant end == cells_in(rows[..i])
-    invariant 0 <= apex <= lap
-    invariant every k in i + 1..apexes.size {
-      every j in i + 1..=k { start + apex <= apexes[j] <= apexes[k] }
-    }
-
-    invariant every k in i..rows.size {
-      rows[k].allows(if k == i { apex } else { apexes[k] - start }, apexes[k + 1] - start)
-    }
-
-    apexes[i + 1] = start + apex
-    apex = entry_to(i, row, apex, marks[end - row.size()..end]) else {
-      panic("the cheapest path has a finite area, so its marks lead back to the start")
-    }
-
-    end -= row.size()
-  }
-
-  apexes
-}
-
 fn apex_before(apex: Size, row: Row, marks: [u8]) -> Size? {
   require marks.size == row.size()
   claim if result is some(before) { row.first <= before <= apex <= row.last }
@@ -335,55 +52,4 @@ fn apex_before(apex: Size, row: Row, marks: [u8]) -> Size? {
   cell = apex - row.first
   if row.first == 0 and (marks[cell] & fans_from_start) != 0 { return 0 }
   row.first + try marks[..cell + 1].find_last_where(mark => (mark & enters_here) != 0)
-}
-
-spec fn spans(face: Triangle, a: [Corner], b: [Corner]) -> Bool {
-  touches(face, a)
-    and touches(face, b)
-    and every vertex in face { is_among(vertex, a) or is_among(vertex, b) }
-}
-
-// Whether the triangles use each corner from one position up to another, within two laps.
-spec fn passes(triangles: [Triangle], corners: [Corner], from: Int, to: Int) -> Bool {
-  every k, corner in corners {
-    if from <= k < to or from <= k + corners.size < to {
-      triangle.is_used(corner.vertex, triangles)
-    }
-  }
-}
-
-fn triangles_along(apexes: [Int], long: [Corner], short: [Corner]) -> List<Triangle> {
-  proved require short.size > 0, is_one_lap(apexes, long.size, short.size)
-  claim result.size == long.size + short.size
-  claim connects(result, long, short)
-
-  var triangles = List<Triangle>()
-  for i in 0..long.size {
-    invariant triangles.size == i + apexes[i] - apexes[0]
-    invariant every face in triangles { spans(face, long, short) }
-    invariant every k in 0..i { triangle.is_used(long[k].vertex, triangles) }
-
-    next = corner_at(long, i + 1).vertex
-    triangles.push([corner_at(long, i).vertex, next, corner_at(short, apexes[i]).vertex])
-    for j in apexes[i]..apexes[i + 1] {
-      invariant passes(triangles, short, apexes[0], j)
-
-      triangles.push([corner_at(short, j + 1).vertex, corner_at(short, j).vertex, next])
-    }
-  }
-
-  triangles
-}
-
-// The edges that each triangle of a path shares with the next.
-fn rungs_along(apexes: [Int], long: [Corner], short: [Corner]) -> List<Rung> {
-  proved require short.size > 0, is_one_lap(apexes, long.size, short.size)
-
-  var rungs = List<Rung>()
-  for i in 0..long.size {
-    lower = corner_at(long, i + 1).at
-    for j in apexes[i]..=apexes[i + 1] { rungs.push(Rung { lower, upper: corner_at(short, j).at }) }
-  }
-
-  rungs
 }

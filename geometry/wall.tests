@@ -99,10 +99,10 @@ fn least_open_area(lower: [Place], upper: [Place]) -> F64 {
   least
 }
 
-// Stitches two counterclockwise loops, checks that the result is a tube, and returns its area.
+// Joins two counterclockwise loops, checks that the result is a tube, and returns its area.
 fn checked_area(lower: List<Point>, upper: List<Point>, gap: F64) -> F64 {
   rings = rings_of([lower, upper])
-  band = stitch(rings[0], rings[1], gap)
+  band = band_wall(rings[0], rings[1], gap)
   expect band.triangles.size == lower.size + upper.size
 
   places = raised(lower, 0.0) + raised(upper, gap)
@@ -251,7 +251,7 @@ test "a fork's wall is the least that doesn't pinch, whichever edge is the longe
   (rings, gap) = (rings_of([trunk] + loops), if rng.chance(0.1) { 1e-200 } else { rng.float() })
   limbs = tied_anyhow(edit rng, rings[1..])
   least = walls.least_area(raised(trunk, 0.0), raised(limbs.corners.map(corner => corner.at), gap))
-  found = stitch_fork(rings[0], limbs, gap)
+  found = fork_wall(rings[0], limbs, gap)
   expect (found is none) == (least is none)
   (some(wall), some(area)) = (found, least) else return
 
