@@ -6,11 +6,31 @@ pub fn band_wall(lower: Ring, upper: Ring, gap: F64) -> Wall {
   claim result.triangles.size == lower.corners.size + upper.corners.size
   claim connects(result.triangles, lower.corners, upper.corners)
 
-  least_wall(Rim { corners: lower.corners }, Rim { corners: upper.corners }, gap)
+  least_wall(lower.corners, upper.corners, gap, :band)
 }
 
-// Each cell of the search has a mark, from which its path is traced back. One bit says that this is
-// the best apex for the side before, leaving aside the start, and one that the start is better yet.
+inline fn band_path(
+  rows: [Row],
+  sides: Sides,
+  start: Size,
+  costs_of: fn(Side, Side) -> (F64, F64),
+) -> Path {
+  short = sides.short[start..start + sides.lap + 1]
+  var costs = List.filled(short.size, F64.infinity())
+  costs[0] = 0.0
+  marks = mark_cells(rows, (i, row, edit row_marks) => {
+    advance_band(edit costs, edit row_marks, row, short, sides.long[sides.long_after(i)], costs_of)
+  })
+
+  apexes = trace_back(rows, marks, start, sides.lap, (_, row, apex, row_marks) => {
+    band_apex_before(apex, row, row_marks)
+  })
+
+  Path { apexes, cost: costs[sides.lap] }
+}
+
+// One bit of a cell's mark says that this is the best apex for the side before, leaving aside the
+// start, and one that the start is better yet.
 const enters_here: u8 = 1
 const fans_from_start: u8 = 2
 
@@ -19,7 +39,7 @@ const fans_from_start: u8 = 2
 //
 // A path mustn't go the whole lap between two long sides, since the band would then pinch shut into
 // two cones. So the fan from the start is costed apart from the rest, and can't reach the end.
-simd fn advance(
+simd fn advance_band(
   edit costs: [F64],
   edit marks: [u8],
   row: Row,
@@ -44,7 +64,7 @@ simd fn advance(
   }
 }
 
-fn apex_before(apex: Size, row: Row, marks: [u8]) -> Size? {
+fn band_apex_before(apex: Size, row: Row, marks: [u8]) -> Size? {
   require marks.size == row.size()
   claim if result is some(before) { row.first <= before <= apex <= row.last }
 

@@ -17,16 +17,57 @@ pub fn fork_wall(trunk: Ring, limbs: Outline, gap: F64) -> Wall? {
   }
 
   if limbs.lobe_count() > trunk.corners.size { return none }
-  least_wall(
-    Rim { corners: trunk.corners },
-    Rim { corners: limbs.corners, roles: limbs.roles },
-    gap,
-  )
+  lower = twice_round(List.filled(trunk.corners.size, none))
+  upper = twice_round(limbs.roles.map(role => some(role)))
+  least_wall(trunk.corners, limbs.corners, gap, :fork(Roles { lower, upper }))
+}
+
+// The role of each side of the two rims, which is none on the trunk. Either rim may be the short
+// one, so both go round twice and one side further.
+data Roles { lower: List<Role?>, upper: List<Role?> }
+
+fn Roles.fit(self, lower_count: Size, upper_count: Size) -> Bool {
+  @lower.size == 2 * lower_count + 1 and @upper.size == 2 * upper_count + 1
+}
+
+fn twice_round(roles: [Role?]) -> List<Role?> {
+  require roles.size > 0
+
+  roles + roles + roles[..1]
+}
+
+// The long rim is the lower one.
+inline fn fork_path(
+  rows: [Row],
+  sides: Sides,
+  roles: Roles,
+  start: Size,
+  costs_of: fn(Side, Side) -> (F64, F64),
+) -> Path {
+  end = start + sides.lap + 1
+  (short, short_roles) = (sides.short[start..end], roles.upper[start..end])
+  var costs = List.filled(short.size, unreached)
+  costs[0] = Costs { least: 0.0, held: 0.0 }
+  marks = mark_cells(rows, (i, row, edit row_marks) => {
+    index = sides.long_after(i)
+    (side, role) = (sides.long[index], roles.lower[index])
+    advance_fork(edit costs, edit row_marks, row, short, short_roles, side, role, costs_of)
+  })
+
+  var must_hold = false
+  apexes = trace_back(rows, marks, start, sides.lap, (i, row, apex, row_marks) => {
+    role = roles.lower[sides.long_after(i)]
+    fork_apex_before(apex, row, row_marks, short_roles, role, edit must_hold)
+  })
+
+  Path { apexes, cost: costs[sides.lap].least }
 }
 
 // The costs of the cheapest path to some cell, and of the cheapest that holds the lobe which it's
 // in. They're the same outside a lobe.
 data Costs { least: F64, held: F64 }
+
+const unreached = Costs { least: F64.infinity(), held: F64.infinity() }
 
 // Adds a triangle whose base has this role, which is none for a side of the trunk.
 fn Costs.after(self, role: Role?, cost: F64) -> Costs {
@@ -43,51 +84,50 @@ fn Costs.after(self, role: Role?, cost: F64) -> Costs {
 const least_enters_here: u8 = 1
 const held_enters_here: u8 = 2
 
-// This is `advance` for a fork. A path that holds every lobe can't pinch into two cones either.
+// This is `advance_band` for a fork. A path that holds every lobe can't pinch into two cones.
 simd fn advance_fork(
-  edit least: [F64],
-  edit held: [F64],
+  edit costs: [Costs],
   edit marks: [u8],
   row: Row,
   short: [Side],
+  short_roles: [Role?],
   side: Side,
+  role: Role?,
   costs_of: fn(Side, Side) -> (F64, F64),
 ) {
   require marks.size == row.size(), row.last < short.size
-  require least.size == short.size, held.size == short.size
+  require costs.size == short.size, short_roles.size == short.size
 
-  var here = Costs { least: F64.infinity(), held: F64.infinity() }
+  var here = unreached
   for i, edit mark in marks {
     apex = row.first + i
-    (least_enters, held_enters) = (least[apex] <= here.least, held[apex] <= here.held)
-    if least_enters { here.least = least[apex] }
-    if held_enters { here.held = held[apex] }
+    (least_enters, held_enters) = (costs[apex].least <= here.least, costs[apex].held <= here.held)
+    if least_enters { here.least = costs[apex].least }
+    if held_enters { here.held = costs[apex].held }
     mark = u8(least_enters) * least_enters_here + u8(held_enters) * held_enters_here
 
     (cost, step) = costs_of(side, short[apex])
-    next = here.after(side.role, cost)
-    least[apex] = next.least
-    held[apex] = next.held
-    here = here.after(short[apex].role, step)
+    costs[apex] = here.after(role, cost)
+    here = here.after(short_roles[apex], step)
   }
 }
 
-// This is `apex_before` for a fork. `must_hold` says that the path is in a lobe, and that the part
-// of it that's been traced doesn't hold that lobe.
+// This is `band_apex_before` for a fork. `must_hold` says that the path is in a lobe, and that the
+// part of it that's been traced doesn't hold that lobe.
 fn fork_apex_before(
   apex: Size,
   row: Row,
   marks: [u8],
-  short: [Side],
-  side: Side,
+  short_roles: [Role?],
+  long_role: Role?,
   edit must_hold: Bool,
 ) -> Size? {
-  require marks.size == row.size(), row.last < short.size
+  require marks.size == row.size(), row.last < short_roles.size
   claim if result is some(before) { row.first <= before <= apex <= row.last }
 
   if not row.first <= apex <= row.last { return none }
   for before in reverse row.first..apex + 1 {
-    role = if before == apex { side.role } else { short[before].role }
+    role = if before == apex { long_role } else { short_roles[before] }
     if role != :plain { must_hold = role == :closes_lobe }
     enters = if must_hold { held_enters_here } else { least_enters_here }
     if (marks[before - row.first] & enters) != 0 { return before }

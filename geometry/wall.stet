@@ -21,14 +21,31 @@ import ./triangle { Triangle }
 
 pub data Wall { triangles: List<Triangle>, area: F64, is_tangled: Bool }
 
-// `upright` is the side's length times the gap between the levels. Only the sides of an outline
-// have a role.
-data Side { from: Point, along: Point, upright: F64, role: Role? }
+// A fork's search has to know which sides open and close its lobes.
+type Kind = band | fork(Roles)
+
+// Whether it suits a lower and an upper rim with this many sides.
+fn Kind.fits(self, lower_count: Size, upper_count: Size) -> Bool {
+  match self {
+    :band => true
+    :fork(roles) => roles.fit(lower_count, upper_count)
+  }
+}
+
+fn Kind.mirrored(take self) -> Kind {
+  match take self {
+    :band => :band
+    :fork(Roles { lower, upper }) => :fork(Roles { lower: upper, upper: lower })
+  }
+}
+
+// `upright` is the side's length times the gap between the levels.
+data Side { from: Point, along: Point, upright: F64 }
 
 // `short` goes round twice and one side further, so that a path can start anywhere without
 // wrapping. `is_tiny` says that some triangle's area may be too small to square.
-data Sides { long: List<Side>, short: List<Side>, lap: Size, is_tiny: Bool, is_fork: Bool }
-  where long.size > 0 and short.size == 2 * lap + 1
+data Sides { long: List<Side>, short: List<Side>, lap: Size, is_tiny: Bool, kind: Kind }
+  where long.size > 0 and short.size == 2 * lap + 1 and kind.fits(long.size, lap)
 
 data Path { apexes: List<Int>, cost: F64 }
 
@@ -73,42 +90,41 @@ spec fn touches(face: Triangle, corners: [Corner]) -> Bool {
   is_among(face[0], corners) or is_among(face[1], corners) or is_among(face[2], corners)
 }
 
-// One edge of a wall: a ring, which has no roles, or the outline of a fork's limbs.
-data Rim { corners: [Corner], roles: [Role] = [] } where corners.size > 0
+fn least_wall(lower: [Corner], upper: [Corner], gap: F64, take kind: Kind) -> Wall {
+  require lower.size > 0, upper.size > 0, kind.fits(lower.size, upper.size)
+  claim result.triangles.size == lower.size + upper.size
+  claim connects(result.triangles, lower, upper)
 
-fn least_wall(lower: Rim, upper: Rim, gap: F64) -> Wall {
-  claim result.triangles.size == lower.corners.size + upper.corners.size
-  claim connects(result.triangles, lower.corners, upper.corners)
-
-  if lower.corners.size >= upper.corners.size { return wall_with_long_below(lower, upper, gap) }
+  if lower.size >= upper.size { return wall_with_long_below(lower, upper, gap, kind) }
 
   // A wall that's mirrored top to bottom has the same area and tangles, and faces the other way.
-  var mirrored = wall_with_long_below(upper, lower, gap)
+  var mirrored = wall_with_long_below(upper, lower, gap, kind.mirrored())
   triangle.flip_all(edit mirrored.triangles)
   mirrored
 }
 
-fn wall_with_long_below(long: Rim, short: Rim, gap: F64) -> Wall {
-  lap = short.corners.size
-  (long_sides, short_sides) =
-    (sides_of(long, long.corners.size, gap), sides_of(short, 2 * lap + 1, gap))
+fn wall_with_long_below(long: [Corner], short: [Corner], gap: F64, take kind: Kind) -> Wall {
+  require long.size > 0, short.size > 0, kind.fits(long.size, short.size)
+
+  lap = short.size
+  (long_sides, short_sides) = (sides_of(long, long.size, gap), sides_of(short, 2 * lap + 1, gap))
   is_tiny = long_sides.any(side => side.underflows()) or short_sides.any(side => side.underflows())
-  is_fork = not (long.roles.is_empty() and short.roles.is_empty())
   upright = long_sides.sum(side => side.upright) + short_sides[..lap].sum(side => side.upright)
-  path = cheapest_path(Sides { long: long_sides, short: short_sides, lap, is_tiny, is_fork })
+  path = cheapest_path(Sides { long: long_sides, short: short_sides, lap, is_tiny, kind })
   Wall {
-    triangles: triangles_along(path.apexes, long.corners, short.corners),
+    triangles: triangles_along(path.apexes, long, short),
     area: (upright + path.cost) / 2.0,
-    is_tangled: tangle.is_tangled(rungs_along(path.apexes, long.corners, short.corners)),
+    is_tangled: tangle.is_tangled(rungs_along(path.apexes, long, short)),
   }
 }
 
-fn sides_of(rim: Rim, count: Size, gap: F64) -> List<Side> {
+fn sides_of(rim: [Corner], count: Size, gap: F64) -> List<Side> {
+  require rim.size > 0
+
   List.filled_by(count, i => {
-    from = corner_at(rim.corners, i).at
-    along = corner_at(rim.corners, i + 1).at - from
-    role = rim.roles.get(i % rim.corners.size)
-    Side { from, along, upright: along.x.hypot(along.y) * gap, role }
+    from = corner_at(rim, i).at
+    along = corner_at(rim, i + 1).at - from
+    Side { from, along, upright: along.x.hypot(along.y) * gap }
   })
 }
 
@@ -187,50 +203,39 @@ fn cheapest_from(sides: Sides, start: Size, low: [Int], high: [Int]) -> Path {
   claim is_one_lap(result.apexes, sides.long.size, sides.lap) and result.apexes[0] == start
   claim stays_behind(low, result.apexes) and stays_behind(result.apexes, high)
 
-  short = sides.short[start..start + sides.lap + 1]
   rows = List.filled_by(sides.long.size, i => Row {
     first: max(low[i] - start, 0),
     last: min(high[i + 1] - start, sides.lap),
   })
 
-  var marks = List.filled(cell_count(rows), u8(0)), done = 0
-  var costs = List.filled(short.size, F64.infinity())
-  costs[0] = 0.0
-  var held: List<F64> = if sides.is_fork { copy costs } else { [] }
-  for i, row in rows {
-    invariant done == cells_in(rows[..i])
-
-    side = sides.long[(i + 1) % sides.long.size]
-    edit row_marks = marks[done..done + row.size()]
-
-    // Choosing here, and not for each triangle, saves about a tenth of the time.
-    if sides.is_fork {
-      advance_fork(edit costs, edit held, edit row_marks, row, short, side, (a, b) => {
-        if sides.is_tiny { tiny_triangle_costs(a, b) } else { triangle_costs(a, b) }
-      })
-    } else if sides.is_tiny {
-      advance(edit costs, edit row_marks, row, short, side, tiny_triangle_costs)
-    } else {
-      advance(edit costs, edit row_marks, row, short, side, triangle_costs)
-    }
-
-    done += row.size()
+  // Choosing here, and not for each triangle, saves about a tenth of the time.
+  if sides.is_tiny {
+    cheapest_within(rows, sides, start, tiny_triangle_costs)
+  } else {
+    cheapest_within(rows, sides, start, triangle_costs)
   }
+}
 
-  var must_hold = false
-  apexes = trace_back(rows, marks, start, sides.lap, (i, row, apex, row_marks) => {
-    if not sides.is_fork { return apex_before(apex, row, row_marks) }
-    side = sides.long[(i + 1) % sides.long.size]
-    fork_apex_before(apex, row, row_marks, short, side, edit must_hold)
-  })
-
-  Path { apexes, cost: costs[sides.lap] }
+inline fn cheapest_within(
+  rows: [Row],
+  sides: Sides,
+  start: Size,
+  costs_of: fn(Side, Side) -> (F64, F64),
+) -> Path {
+  match sides.kind {
+    :band => band_path(rows, sides, start, costs_of)
+    :fork(roles) => fork_path(rows, sides, roles, start, costs_of)
+  }
 }
 
 // The apexes, counted from the start, that a path may pass between one long side and the next.
 data Row { first: Size, last: Size } where first <= last
 
 fn Row.size(self) -> Int { @last - @first + 1 }
+
+// The index of the long side whose triangle ends a row. The start is already the apex of side 0, so
+// row 0 leads on to side 1, and the last row comes back round to side 0.
+fn Sides.long_after(self, row_index: Size) -> Size { (row_index + 1) % @long.size }
 
 spec fn Row.allows(self, from: Int, to: Int) -> Bool { @first <= from and to <= @last }
 
@@ -243,6 +248,20 @@ fn cell_count(rows: [Row]) -> Size {
   var count: Size = 0
   for row in rows { count = min(count + row.size(), Size.largest()) }
   count
+}
+
+// Each cell of the search has a mark, from which its path is traced back. `mark_row` is given each
+// row's index in turn, the row, and its marks to fill in.
+inline fn mark_cells(rows: [Row], mark_row: fn(Size, Row, edit [u8])) -> List<u8> {
+  var marks = List.filled(cell_count(rows), u8(0)), done = 0
+  for i, row in rows {
+    invariant done == cells_in(rows[..i])
+
+    mark_row(i, row, edit marks[done..done + row.size()])
+    done += row.size()
+  }
+
+  marks
 }
 
 // `entry_to` is given a row's index, the row, the apex at which the path leaves it, and its marks.
