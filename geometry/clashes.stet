@@ -1,13 +1,12 @@
 // Decides which pairs of solids count. Whatever overlaps a post in a pipe also overlaps the pipe's
 // outer ring, and that's no sign of a branch.
-import ./nesting { Nesting, has_parents_within, has_shallower_parents, is_within }
+import ./nesting { Nesting, has_parents_within, is_within }
+import ./outwards { Outwards, RingPair, are_sound, can_walk_from }
 import ./pairing { Link }
 
-// A lower ring and an upper one.
-pub type RingPair = (Size, Size)
-
-// A ring is within itself, so this covers pairs that share a ring, and is true of a pair and
-// itself.
+// Two pairs clash if one's ring is inside the other's on one level, and round it on the other. A
+// ring is within itself, so that covers README.md's pairs that share a loop too. It also makes a
+// pair clash with itself.
 spec fn clash(a: RingPair, b: RingPair, lower: [Nesting], upper: [Nesting]) -> Bool {
   (is_within(a.0, b.0, lower) and is_within(b.1, a.1, upper))
     or (is_within(b.0, a.0, lower) and is_within(a.1, b.1, upper))
@@ -22,10 +21,6 @@ spec fn clashes_with_any(
 ) -> Bool {
   (any other in named_solids { clash(pair, other, lower, upper) })
     or any link in links { clash(pair, (link.lower, link.upper), lower, upper) }
-}
-
-spec fn are_sound(lower: [Nesting], upper: [Nesting]) -> Bool {
-  has_shallower_parents(lower) and has_shallower_parents(upper)
 }
 
 // The named pairs count first, and then each link in turn, unless it clashes with one that does.
@@ -57,101 +52,72 @@ pub fn links_that_count(
     }
   }
 
-  var marks = Marks {}, counted = List<Link>()
+  var known = KnownClashes {}, counted = List<Link>()
   for pair in named_solids {
     invariant if are_sound(lower, upper) {
       every other: RingPair {
-        marks.cover(other, lower, upper)
+        known.cover(other, lower, upper)
           == any done in named_solids { not _rest.has(done) and clash(other, done, lower, upper) }
       }
     }
 
-    marks.add(pair, lower, upper)
+    known.add_clashes_with(pair, lower, upper)
   }
 
   for link in links {
     invariant if are_sound(lower, upper) {
       every other: RingPair {
-        marks.cover(other, lower, upper)
+        known.cover(other, lower, upper)
           == clashes_with_any(other, named_solids, counted, lower, upper)
       }
     }
 
     pair = (link.lower, link.upper)
-    if not named_solids.has(pair) and marks.rule_out(pair, lower, upper) { continue }
-    marks.add(pair, lower, upper)
-    counted.push(link)
+    if not named_solids.has(pair) and known.find_clash(pair, lower, upper) is some(way) {
+      known.remember(pair, way, lower, upper)
+    } else {
+      known.add_clashes_with(pair, lower, upper)
+      counted.push(link)
+    }
   }
 
   counted
 }
 
-// A pair is `widening` if it's known to have its lower ring within that of a pair that counts,
-// whose upper ring is within its own. It's `narrowing` if that's so with the levels swapped.
-type Marks { widening: Set<RingPair> = Set(), narrowing: Set<RingPair> = Set() }
+// The two ways that one pair can clash with another. If it's `inside_below`, its lower ring is
+// within the other's, and the other's upper ring is within its own. `inside_above` is the reverse.
+type Way = inside_below | inside_above
 
-spec fn Marks.cover(self, pair: RingPair, lower: [Nesting], upper: [Nesting]) -> Bool {
-  any ring: Size {
-    (is_within(pair.0, ring, lower) and @widening.has((ring, pair.1)))
-      or (is_within(pair.1, ring, upper) and @narrowing.has((pair.0, ring)))
+// Pairs that clash in each way with one that counts. A pair still clashes if its inside ring is
+// swapped for one further in, so those needn't be kept, and are found by walking outwards.
+type KnownClashes { inside_below: Set<RingPair> = Set(), inside_above: Set<RingPair> = Set() }
+
+spec fn KnownClashes.cover_in(
+  self,
+  way: Way,
+  pair: RingPair,
+  lower: [Nesting],
+  upper: [Nesting],
+) -> Bool {
+  match way {
+    :inside_below => any ring: Size {
+      is_within(pair.0, ring, lower) and @inside_below.has((ring, pair.1))
+    }
+    :inside_above => any ring: Size {
+      is_within(pair.1, ring, upper) and @inside_above.has((pair.0, ring))
+    }
   }
 }
 
-// Whether a walk out from one ring has reached another, and has at most this many parents to go.
-spec fn has_reached(inner: Size, outer: Size, steps: Int, nestings: [Nesting]) -> Bool {
-  outer < nestings.size
-    and is_within(inner, outer, nestings)
-    and (nestings[outer].parent is none or nestings[outer].depth <= steps)
+spec fn KnownClashes.cover(self, pair: RingPair, lower: [Nesting], upper: [Nesting]) -> Bool {
+  @cover_in(:inside_below, pair, lower, upper) or @cover_in(:inside_above, pair, lower, upper)
 }
 
-// Marks a pair that counts, and each that has one of its rings and a ring round the other.
-fn Marks.add(edit self, pair: RingPair, lower: [Nesting], upper: [Nesting]) {
-  proved require has_parents_within(lower), has_parents_within(upper)
-  proved require pair.0 < lower.size, pair.1 < upper.size
-  claim if are_sound(lower, upper) {
-    every other: RingPair {
-      @cover(other, lower, upper)
-        == ((old self).cover(other, lower, upper) or clash(other, pair, lower, upper))
-    }
-  }
-
-  proof nesting.within_is_transitive(pair.0, lower)
-  proof nesting.within_is_transitive(pair.1, upper)
-  depth = max(lower[pair.0].depth, upper[pair.1].depth)
-  var outer = pair
-  for step in 0..depth + 1 {
-    invariant if are_sound(lower, upper) {
-      has_reached(pair.0, outer.0, depth - step, lower)
-        and has_reached(pair.1, outer.1, depth - step, upper)
-    }
-
-    invariant if are_sound(lower, upper) {
-      every other: RingPair {
-        (@widening.has(other)
-              or (step <= depth and other.0 == pair.0 and is_within(outer.1, other.1, upper)))
-            == ((old @widening).has(other)
-              or (other.0 == pair.0 and is_within(pair.1, other.1, upper)))
-          and (@narrowing.has(other)
-              or (step <= depth and other.1 == pair.1 and is_within(outer.0, other.0, lower)))
-            == ((old @narrowing).has(other)
-              or (other.1 == pair.1 and is_within(pair.0, other.0, lower)))
-      }
-    }
-
-    @widening.add((pair.0, outer.1))
-    @narrowing.add((outer.0, pair.1))
-    outer = (lower[outer.0].parent else outer.0, upper[outer.1].parent else outer.1)
-  }
-}
-
-// Whether a new pair clashes with one that counts. If so it's marked too, so that in a deep nest,
-// the search from a ring inside one of its own stops here.
-fn Marks.rule_out(edit self, pair: RingPair, lower: [Nesting], upper: [Nesting]) -> Bool {
-  proved require has_parents_within(lower), has_parents_within(upper)
-  proved require pair.0 < lower.size, pair.1 < upper.size
-  claim if are_sound(lower, upper) { result == (old self).cover(pair, lower, upper) }
+// Keeps a clash that was found. That changes no answer, but in a deep nest, it lets the walks from
+// further in stop here.
+fn KnownClashes.remember(edit self, pair: RingPair, way: Way, lower: [Nesting], upper: [Nesting]) {
   claim every other: RingPair {
-    if are_sound(lower, upper) {
+    if (old self).cover_in(way, pair, lower, upper) {
       @cover(other, lower, upper) == (old self).cover(other, lower, upper)
     }
   } by {
@@ -159,39 +125,59 @@ fn Marks.rule_out(edit self, pair: RingPair, lower: [Nesting], upper: [Nesting])
     nesting.within_is_transitive(other.1, upper)
   }
 
-  proof nesting.within_is_transitive(pair.0, lower)
-  proof nesting.within_is_transitive(pair.1, upper)
-  depth = max(lower[pair.0].depth, upper[pair.1].depth)
-  var outer = pair
-  for step in 0..depth + 1 {
-    invariant if are_sound(lower, upper) {
-      has_reached(pair.0, outer.0, depth - step, lower)
-        and has_reached(pair.1, outer.1, depth - step, upper)
-    }
+  match way {
+    :inside_below => @inside_below.add(pair)
+    :inside_above => @inside_above.add(pair)
+  }
+}
 
+// Adds each pair that has one of this pair's rings, and the other or a ring round it.
+fn KnownClashes.add_clashes_with(edit self, pair: RingPair, lower: [Nesting], upper: [Nesting]) {
+  proved require can_walk_from(pair, lower, upper)
+  claim if are_sound(lower, upper) {
+    every other: RingPair {
+      @cover(other, lower, upper)
+        == ((old self).cover(other, lower, upper) or clash(other, pair, lower, upper))
+    }
+  }
+
+  for outer in Outwards.from(pair, lower, upper) {
     invariant if are_sound(lower, upper) {
-      every ring: Size {
-        (if is_within(pair.0, ring, lower) and @widening.has((ring, pair.1)) {
-          step <= depth and is_within(outer.0, ring, lower)
-        })
-          and if is_within(pair.1, ring, upper) and @narrowing.has((pair.0, ring)) {
-            step <= depth and is_within(outer.1, ring, upper)
-          }
+      every other: RingPair {
+        (@inside_below.has(other) or any rings in _rest.remaining() { other == (pair.0, rings.1) })
+          == ((old @inside_below).has(other)
+            or (other.0 == pair.0 and is_within(pair.1, other.1, upper)))
       }
     }
 
-    if @widening.has((outer.0, pair.1)) {
-      @widening.add(pair)
-      return true
+    invariant if are_sound(lower, upper) {
+      every other: RingPair {
+        (@inside_above.has(other) or any rings in _rest.remaining() { other == (rings.0, pair.1) })
+          == ((old @inside_above).has(other)
+            or (other.1 == pair.1 and is_within(pair.0, other.0, lower)))
+      }
     }
 
-    if @narrowing.has((pair.0, outer.1)) {
-      @narrowing.add(pair)
-      return true
-    }
+    @inside_below.add((pair.0, outer.1))
+    @inside_above.add((outer.0, pair.1))
+  }
+}
 
-    outer = (lower[outer.0].parent else outer.0, upper[outer.1].parent else outer.1)
+// How a pair clashes with one that counts, if it does.
+fn KnownClashes.find_clash(self, pair: RingPair, lower: [Nesting], upper: [Nesting]) -> Way? {
+  proved require can_walk_from(pair, lower, upper)
+  claim if are_sound(lower, upper) {
+    if result is some(way) {
+      @cover_in(way, pair, lower, upper)
+    } else {
+      not @cover(pair, lower, upper)
+    }
   }
 
-  false
+  for outer in Outwards.from(pair, lower, upper) {
+    if @inside_below.has((outer.0, pair.1)) { return :inside_below }
+    if @inside_above.has((pair.0, outer.1)) { return :inside_above }
+  }
+
+  none
 }

@@ -2,6 +2,7 @@
 import ./clashes
 import ./exact { Judge }
 import ./nesting { Collision, Nesting }
+import ./outwards { RingPair }
 import ./overlap { Kind }
 import ./ring { Ring }
 import ./span { Span }
@@ -90,9 +91,11 @@ pub fn solid_links(lower: Section, upper: Section, named_pairing: Pairing) -> Li
   claim are_all(result, lower, upper, holes: false)
 
   links = links_between(lower, upper, holes: false, may_join: (_, _) => true)
+
+  // Two different pairs can only clash if one solid is inside another, which makes it a post.
   if not (lower.has_posts() or upper.has_posts()) { return links }
 
-  var named_solids = Set<clashes.RingPair>()
+  var named_solids = Set<RingPair>()
   for i, partner in named_pairing.above {
     if partner is some(j) and not lower.nestings[i].is_hole() { named_solids.add((i, j)) }
   }
