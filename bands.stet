@@ -3,7 +3,6 @@ part of skinning
 
 fn bands_between(lower: Layer, upper: Layer, pairing: Pairing) -> List<Band> {
   proved require pairing.is_between(lower.section, upper.section)
-  claim joins_no_loop_twice(result)
   claim every index, partner in pairing.above {
     if partner is some(other) { has_a_band(lower.id(index), upper.id(other), result) }
   }

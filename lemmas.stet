@@ -258,6 +258,21 @@ proof fn each_pair_has_a_band(pairs: [Pair], pairings: [Pairing], layers: [Layer
   }
 }
 
+proof fn no_loop_is_joined_twice(bands: [Band]) {
+  require every id: LoopId {
+    band_count(bands, id, :above) <= 1 and band_count(bands, id, :below) <= 1
+  }
+
+  claim joins_no_loop_twice(bands)
+
+  if bands.last() is some(last) {
+    earlier = bands[..bands.size - 1]
+    no_loop_is_joined_twice(earlier)
+    prove band_count(earlier, last.lower, :above) == 0
+      and band_count(earlier, last.upper, :below) == 0
+  }
+}
+
 proof fn two_ends_take_two_links(links: [Link], side: Side) {
   claim every one in links {
     every other in links {

@@ -189,12 +189,14 @@ pub fn skin(levels: [Level], stitch_branches: Bool = false, pairs: [Pair] = []) 
   claim if succeeds and not stitch_branches { result.forks.is_empty() }
   claim if succeeds { are_below(result.triangles(), result.vertices.size) }
 
-  claim if succeeds { joins_no_loop_twice(result.bands) }
   claim if succeeds {
     every id: LoopId {
       every side: Side { result.parts_on(id, side) == Int(is_given(id, levels)) }
     }
   }
+
+  // This follows from the claim above, but an importer's proof wouldn't find that by itself.
+  claim if succeeds { joins_no_loop_twice(result.bands) }
 
   claim if fails problem { problem.is_true_of(levels) }
   claim if fails :cannot_join(a, b, _) { pairs.has((a, b)) }
@@ -217,15 +219,6 @@ pub fn skin(levels: [Level], stitch_branches: Bool = false, pairs: [Pair] = []) 
     invariant every cap in mesh.caps { stays_on_its_loops(cap, levels) }
     invariant every fork in mesh.forks { fork.uses_just_its_corners(levels) }
     invariant stitch_branches or mesh.forks.is_empty()
-    invariant joins_no_loop_twice(mesh.bands)
-    invariant every band in mesh.bands {
-      every k in i - 1..layers.size { band.lower.level != layers[k].level }
-    }
-
-    invariant every band in mesh.bands {
-      every k in i..layers.size { band.upper.level != layers[k].level }
-    }
-
     invariant every id: LoopId {
       mesh.parts_on(id, :below) == layers[..i].count(layer => layer.holds(id))
         and mesh.parts_on(id, :above) == layers[..i - 1].count(layer => layer.holds(id))
@@ -261,5 +254,6 @@ pub fn skin(levels: [Level], stitch_branches: Bool = false, pairs: [Pair] = []) 
   checked_pairs.finish_checking(mesh)
   proof each_pair_has_a_band(pairs, checked_pairs.pairings, layers, mesh.bands)
   proof indexes_are_in_range(mesh, levels)
+  proof no_loop_is_joined_twice(mesh.bands)
   mesh
 }
