@@ -30,7 +30,7 @@ fn main() {
   }
 }
 ```
-```
+```text
 18 vertices, 28 triangles
 loop 0 of level 0 seems to branch into 2
 ```
@@ -67,6 +67,7 @@ To join loops that don't overlap, or to overrule a guess, name them as the mesh 
 
 ```stet
 import local/skinning { Level, LoopId, Mesh }
+import vectors { vec2 }
 
 // Joins each section's first loop to that of the next, if they're listed in order of height.
 fn plating(sections: [Level]) -> Mesh {
@@ -77,6 +78,22 @@ fn plating(sections: [Level]) -> Mesh {
 
   skinning.skin(sections, pairs: pairs)
 }
+
+fn main() {
+  // A thin plate that leans so far that no section overlaps the next.
+  plate = [vec2(0.0, 0.0), vec2(10.0, 0.0), vec2(10.0, 1.0), vec2(0.0, 1.0)]
+  sections = [0.0, 1.0, 2.0].map(height => Level {
+    height,
+    loops: [plate.map(at => at + vec2(0.0, 2.0 * height))],
+  })
+
+  Console.print("{skinning.skin(sections).bands.size} bands by overlap")
+  Console.print("{plating(sections).bands.size} bands with the pairs named")
+}
+```
+```text
+0 bands by overlap
+2 bands with the pairs named
 ```
 
 Each pair gets an ordinary band, which is listed with the others. The order of the pairs, and of the
