@@ -9,12 +9,15 @@ pub fn band_wall(lower: Ring, upper: Ring, gap: F64) -> Wall {
   least_wall(lower.corners, upper.corners, gap, :band)
 }
 
-inline fn band_path(
+fn band_path(
   rows: [Row],
   sides: Sides,
   start: Size,
   costs_of: fn(Side, Side) -> (F64, F64),
 ) -> Path {
+  proved require sides.can_search(rows, start)
+  claim keeps_within(result.apexes, rows, start, sides.lap)
+
   short = sides.short[start..start + sides.lap + 1]
   var costs = List.filled(short.size, F64.infinity())
   costs[0] = 0.0

@@ -37,13 +37,16 @@ fn twice_round(roles: [Role?]) -> List<Role?> {
 }
 
 // The long rim is the lower one.
-inline fn fork_path(
+fn fork_path(
   rows: [Row],
   sides: Sides,
   roles: Roles,
   start: Size,
   costs_of: fn(Side, Side) -> (F64, F64),
 ) -> Path {
+  proved require sides.can_search(rows, start), roles.fit(sides.long.size, sides.lap)
+  claim keeps_within(result.apexes, rows, start, sides.lap)
+
   end = start + sides.lap + 1
   (short, short_roles) = (sides.short[start..end], roles.upper[start..end])
   var costs = List.filled(short.size, unreached)

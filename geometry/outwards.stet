@@ -33,6 +33,7 @@ pub fn Outwards.from(rings: RingPair, lower: [Nesting], upper: [Nesting]) -> Out
 
 pub Outwards is Iterator {
   fn next(edit self) -> RingPair? {
+    claim result is none or 0 <= @steps_left < old @steps_left
     claim if result is some(rings) {
       (old self).remaining() == [rings] + @remaining()
     } else {

@@ -216,12 +216,15 @@ fn cheapest_from(sides: Sides, start: Size, low: [Int], high: [Int]) -> Path {
   }
 }
 
-inline fn cheapest_within(
+fn cheapest_within(
   rows: [Row],
   sides: Sides,
   start: Size,
   costs_of: fn(Side, Side) -> (F64, F64),
 ) -> Path {
+  proved require sides.can_search(rows, start)
+  claim keeps_within(result.apexes, rows, start, sides.lap)
+
   match sides.kind {
     :band => band_path(rows, sides, start, costs_of)
     :fork(roles) => fork_path(rows, sides, roles, start, costs_of)
@@ -238,6 +241,20 @@ fn Row.size(self) -> Int { @last - @first + 1 }
 fn Sides.long_after(self, row_index: Size) -> Size { (row_index + 1) % @long.size }
 
 spec fn Row.allows(self, from: Int, to: Int) -> Bool { @first <= from and to <= @last }
+
+spec fn Sides.can_search(self, rows: [Row], start: Int) -> Bool {
+  rows.size == @long.size
+    and rows[0].first == 0
+    and start <= @lap
+    and every row in rows { row.last <= @lap }
+}
+
+// Whether a path goes one lap from this start, and only where the rows allow.
+spec fn keeps_within(apexes: [Int], rows: [Row], start: Int, lap: Int) -> Bool {
+  is_one_lap(apexes, rows.size, lap)
+    and apexes[0] == start
+    and every i, row in rows { row.allows(apexes[i] - start, apexes[i + 1] - start) }
+}
 
 spec fn cells_in(rows: [Row]) -> Int { rows.sum(row => row.last - row.first + 1) }
 
@@ -273,8 +290,7 @@ fn trace_back(
   entry_to: fn(Size, Row, Size, [u8]) -> Size?,
 ) -> List<Int> {
   proved require rows.size > 0, rows[0].first == 0, marks.size == cells_in(rows), start <= lap
-  claim is_one_lap(result, rows.size, lap) and result[0] == start
-  claim every i, row in rows { row.allows(result[i] - start, result[i + 1] - start) }
+  claim keeps_within(result, rows, start, lap)
 
   var apexes = List.filled(rows.size + 1, Int(start)), apex = lap, end = marks.size
   for i, row in reverse rows {
