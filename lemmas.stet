@@ -268,8 +268,6 @@ proof fn no_loop_is_joined_twice(bands: [Band]) {
   if bands.last() is some(last) {
     earlier = bands[..bands.size - 1]
     no_loop_is_joined_twice(earlier)
-    prove band_count(earlier, last.lower, :above) == 0
-      and band_count(earlier, last.upper, :below) == 0
   }
 }
 

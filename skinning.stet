@@ -211,6 +211,7 @@ pub fn skin(levels: [Level], stitch_branches: Bool = false, pairs: [Pair] = []) 
   mesh.caps.append(caps_of(bottom, :below, bottom.all_ending()))
   var lower_edges = Obstacles.new()
   for i in 1..layers.size {
+    // What is claimed of the whole mesh holds of the parts that have been made so far.
     invariant identical(mesh.vertices, given_points(levels))
     invariant every band in mesh.bands { has_a_triangle_per_corner(band, levels) }
     invariant every band in mesh.bands { rises_one_level(band, levels) }
