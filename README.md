@@ -72,9 +72,10 @@ OBJ file for any 3D viewer. Run this in the package's folder:
     stet build demo/main.stet -o tmp/demo && tmp/demo > tmp/vase.obj
 
 ## What's proved, and what's only tested
-The proofs cover which parts a mesh has, and which points they use. **The surface's shape is only
-tested:** that it's closed and faces out, that caps are filled, that bands and forks have the least
-area, and that tangles are flagged.
+It's proved that no point is moved, and that each loop has just one part on each side of it. **The
+surface's shape is only tested:** that it's closed and faces out, that caps are filled, that bands
+and forks have the least area, and that tangles are flagged. The [rules](#rules) explain the seams,
+clashes and pinches that these lists mention.
 
 ### Proved
 `skin` never loops forever, and whenever it returns a mesh:
@@ -113,7 +114,8 @@ gets a mesh.
   that overlap aren't both capped towards each other, unless they clash with a pair that counts.
 - Reordering, turning round or repeating your pairs changes nothing in the mesh.
 - Loops that are apart aren't joined unless you name them, even combs with thousands of teeth.
-- Ties and near ties go as described above. That's compared with areas in exact fractions.
+- Ties and near ties go by [the rule](#which-loops-are-joined). That's compared with areas in exact
+  fractions.
 - A band is an open tube, its `area` is right, and no other has less. That's compared with trying
   every band for loops of up to five corners, and with a plain search that allows no pinch for
   stars, spirals, combs and other loops of a few dozen.
@@ -161,7 +163,7 @@ A point that's repeated in a row, or at both ends of a loop, is allowed, and cou
 After any that you name, pairs are joined from the likeliest down. A pair's likeness is the area
 that its loops share, over the area that they cover. Pairs that are exactly as likely, for the
 floats that you gave, always tie. A tie goes to the pair whose lower loop was given first, and then
-to the one whose upper loop was, so you can choose which side of a symmetric fork is joined.
+to the one whose upper loop was, so you can choose which side of a symmetric branch is joined.
 
 Where two likenesses differ by less than 1 part in 10^15 (or by less than 1e-300), either pair may
 win. Beyond that, the likelier one does.
@@ -333,8 +335,8 @@ program that was made by `stet build`:
 | 800 corners, stitched to two limbs of 400 | 40 ms |
 | 5,000 corners, stitched to two limbs of 2,500 | 2 s |
 
-Only pairs that are too close to call are measured exactly. That adds about 1 ms to a symmetric fork
-of 200 corners, and doubles the time for a lattice in which every loop ties four ways.
+Only pairs that are too close to call are measured exactly. That adds about 1 ms to a symmetric
+branch of 200 corners, and doubles the time for a lattice in which every loop ties four ways.
 
 Naming pairs adds little, even for 100,000 of them. Two holes can only be judged once the solids are
 joined, so a refusal takes as long as a mesh if it's of such a pair, or of one that comes after it.
